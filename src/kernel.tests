@@ -1,0 +1,44 @@
+import random
+import ./correction { term_count }
+import ./samples { in_proportion, scaled_ink }
+
+fn expect_same_as_plain(correction: Correction, row: [u8]) {
+  var pixels = copy row, marked = row.reversed()
+  var plain_pixels = copy row, plain_marked = row.reversed()
+  unreachable = correct_row(correction, edit pixels, edit marked)
+  expect unreachable == plain_correct_row(correction, edit plain_pixels, edit plain_marked)
+  expect pixels == plain_pixels
+  expect marked == plain_marked
+}
+
+fn noise(width: Int, seed: u16) -> List<u8> {
+  var rng = random.new(seed), row = List<u8>()
+  for _ in 0..3 * width { row.push(u8(rng.below(256))) }
+  row
+}
+
+test "SIMD matches the plain version" (rows: [[i16; term_count]; 3], width: u8, seed: u16) {
+  expect_same_as_plain(in_proportion(rows), noise(width, seed))
+}
+
+test "SIMD matches at each width around a block's edges" {
+  expect_same_as_plain(scaled_ink(9), noise(each(0..=2 * lanes + 1), 1))
+}
+
+test "SIMD matches at the cube's corners, with the whole limit spent on one coefficient" {
+  var row = [i16(0); term_count], corners = List<u8>()
+  row[each(0..term_count)] = each(-15_000, 15_000)
+  for corner in 0..8 {
+    for bit in 0..3 { corners.push(u8(255 * ((corner >> bit) & 1))) }
+  }
+
+  expect_same_as_plain(in_proportion([row, row, row]), corners)
+}
+
+test "only unreachable pixels are marked, and the mark stays out of the corrected row" {
+  var pixels: List<u8> = [255, 255, 255, 200, 210, 220, 255, 255, 100]
+  var marked = copy pixels
+  expect correct_row(scaled_ink(16), edit pixels, edit marked) == 1
+  expect pixels == [255, 255, 255, 145, 165, 185, 255, 255, 0]
+  expect marked == [255, 255, 255, 200, 210, 220, 255, 0, 255]
+}
