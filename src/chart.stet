@@ -16,22 +16,22 @@ pub const patches: List<Patch> = all_patches()
 
 const gray_steps = 24
 
-// Fourteen lightnesses from L* 20 to 90, each as a reddish, a middle and a yellowish hue.
+// Fourteen lightnesses from L* 16 to 93, each as a reddish, a middle and a yellowish hue.
 const skin_tones: [u32] = [
-  0x3d2c28, 0x3e2c22, 0x392e23,
-  0x4c3731, 0x4d3729, 0x473a2a,
-  0x5d423b, 0x5e4231, 0x564532,
-  0x6d4d44, 0x6f4d39, 0x65513a,
-  0x7e594e, 0x805941, 0x755d42,
-  0x8f6559, 0x91654a, 0x856a4c,
-  0xa07165, 0xa27154, 0x957756,
-  0xb07f71, 0xb27f60, 0xa48562,
-  0xbe8d80, 0xc08d6f, 0xb29371,
-  0xcb9c8f, 0xce9c7e, 0xc0a280,
-  0xd8ab9f, 0xdbab8f, 0xceb191,
-  0xe4bbb0, 0xe6bba2, 0xdac0a4,
-  0xeeccc3, 0xf0ccb7, 0xe6d0b9,
-  0xf6ded7, 0xf8decf, 0xf0e0d0,
+  0x312522, 0x31251e, 0x2e261e,
+  0x43302a, 0x443023, 0x3e3224,
+  0x553b34, 0x563b2b, 0x4f3f2c,
+  0x67473f, 0x684833, 0x5f4c35,
+  0x79544a, 0x7b543c, 0x70593e,
+  0x8b6156, 0x8d6247, 0x816749,
+  0x9d6f63, 0x9f6f52, 0x927554,
+  0xaf7e70, 0xb07e5e, 0xa18560,
+  0xbe8e80, 0xbf8e6e, 0xaf9570,
+  0xcd9e90, 0xce9f7e, 0xbda580,
+  0xdaafa3, 0xdab091, 0xcdb68d,
+  0xe7c1b6, 0xe7c2a6, 0xdcc79b,
+  0xf1d3cb, 0xf1d5bf, 0xe9d8b2,
+  0xf9e7e2, 0xf9e8da, 0xf4ead0,
 ]
 
 fn all_patches() -> List<Patch> {

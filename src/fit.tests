@@ -1,0 +1,82 @@
+import ./chart { Patch, patches }
+import ./printers { Printer }
+import ./samples { scaled_ink }
+
+// The Monk skin tone scale, which isn't where the chart's tones come from.
+const skin: [Rgb] = [
+  [246, 237, 228],
+  [243, 231, 219],
+  [247, 234, 208],
+  [234, 218, 186],
+  [215, 189, 150],
+  [160, 126, 86],
+  [130, 92, 67],
+  [96, 65, 52],
+  [58, 49, 42],
+  [41, 36, 32],
+]
+
+// Every fifth gray that's lighter than the printers' black.
+const grays: List<Rgb> = List.filled_by(43, i => [u8(40 + 5 * i); 3])
+
+fn fitted(measured: [Measured]) -> Correction {
+  fit(measured.filter(each => not each.patch.is_left_out))
+    else panic("a real printer can be fitted")
+}
+
+fn error_in_print(printer: Printer, correction: Correction, wanted: Rgb) -> F64 {
+  printer.print(correction.apply(wanted)).distance(Lab.of(wanted))
+}
+
+test "a perfect printer gets a correction that changes nothing" {
+  perfect = patches.map(patch => Measured { patch, printed: Lab.of(patch.sent) })
+  expect fit(perfect) == scaled_ink(8)
+}
+
+test "skin and grays print faithfully, and closer than before" (printer: Printer, seed: u16) {
+  correction = fitted(printer.measure(seed))
+  for wanted in copy skin + grays {
+    error = error_in_print(printer, correction, wanted)
+    expect error < 2.0
+    expect error < error_in_print(printer, scaled_ink(8), wanted)
+  }
+}
+
+test "the extra weight makes skin and grays print better" {
+  printer = each(Printer.all)
+  weighted = fitted(printer.measure())
+  unweighted = fitted(printer.measure()
+    .map(each => Measured { ..each, patch: Patch { ..each.patch, kind: :other } }))
+
+  colors = each(copy skin, grays)
+  expect colors.sum(wanted => error_in_print(printer, weighted, wanted))
+    < colors.sum(wanted => error_in_print(printer, unweighted, wanted))
+}
+
+test "black hair gets full ink, and grays never get lighter as they darken" {
+  printer = each(Printer.all)
+  correction = fitted(printer.measure())
+  expect correction.apply([0, 0, 0]) == [0, 0, 0]
+  ramp = List.filled_by(256, level => printer.print(correction.apply([u8(level); 3])).lightness)
+  for level in 1..256 { expect ramp[level - 1] <= ramp[level] }
+}
+
+test "colors well out of the printer's reach are marked" {
+  printer = each(Printer.all)
+  correction = fitted(printer.measure())
+  for wanted in anchors() {
+    if correction.can_reach(wanted) { expect printer.shortfall(wanted) < 5.0 }
+  }
+}
+
+test "skin, grays and near whites aren't marked" (printer: Printer, seed: u16) {
+  correction = fitted(printer.measure(seed))
+  near_whites: List<Rgb> = [[254, 254, 254], [255, 253, 250], [250, 252, 255]]
+  for wanted in copy skin + grays + near_whites { expect correction.can_reach(wanted) }
+}
+
+test "readings that are all alike can't be fitted" {
+  reading = Lab.of(each(white, [120, 90, 80]))
+  expect fit(patches.map(patch => Measured { patch, printed: reading })) is none
+  expect fit([]) is none
+}
