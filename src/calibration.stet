@@ -1,0 +1,100 @@
+// Fits a correction to some of the chart, and judges it on the rest.
+import ./chart { Kind }
+import ./color { Lab, Rgb }
+import ./correction { Correction }
+import ./fit { fit }
+import ./measurements { Measured }
+
+// Errors are compared as they're printed, to two places.
+pub type DeltaE = Decimal(2)
+
+// The mean error on some left-out patches, without the correction and with it.
+pub data Score { before: DeltaE, after: DeltaE }
+
+pub data Scores { grays: Score, skin: Score, other: Score, overall: Score }
+
+pub type Calibration { pub readonly correction: Correction, pub readonly scores: Scores }
+
+pub table Refusal | reason: Str {
+  no_fit          | "no correction fits these readings"
+  no_better       | "it doesn't reduce the error on the left-out patches"
+  harms_faces     | "it makes grays or skin print worse"
+  still_far       | "the error is still large, so the readings may be in the wrong order"
+}
+
+// Noise in the readings alone can move a score by about this much.
+const noise: DeltaE = 0.5
+
+// Readings in the wrong order start so far off that even a useless correction brings them closer.
+// A real printer comes out at about 1 to 3.
+const max_error_after: DeltaE = 6
+
+// `measured` has every patch of the chart.
+pub fn calibrate(measured: [Measured]) -> Calibration {
+  claim if succeeds { fit(fitted(measured)) == result.correction }
+  claim if succeeds {
+    result.scores.overall == score(result.correction, left_out(measured))
+  }
+
+  correction = fit(fitted(measured)) else fail Refusal.no_fit
+  judges = left_out(measured)
+  scores = Scores {
+    grays: score(correction, of_kind(judges, :gray)),
+    skin: score(correction, of_kind(judges, :skin)),
+    other: score(correction, of_kind(judges, :other)),
+    overall: score(correction, judges),
+  }
+
+  Calibration { correction, scores }
+}
+
+// Returns none if a correction with these scores may be used.
+pub fn Scores.refusal(self) -> Refusal? {
+  claim if result is none { @overall.after < @overall.before }
+
+  // A better average never pays for a worse face.
+  claim if result is none { not @skin.is_worse() and not @grays.is_worse() }
+
+  if @overall.after >= @overall.before { return :no_better }
+  if @skin.is_worse() or @grays.is_worse() { return :harms_faces }
+  if @overall.after > max_error_after { return :still_far }
+  none
+}
+
+fn Score.is_worse(self) -> Bool { @after > @before + noise }
+
+fn fitted(measured: [Measured]) -> List<Measured> {
+  claim every each in result { not each.patch.is_left_out }
+
+  measured.filter(each => not each.patch.is_left_out)
+}
+
+fn left_out(measured: [Measured]) -> List<Measured> {
+  claim every each in result { each.patch.is_left_out }
+
+  measured.filter(each => each.patch.is_left_out)
+}
+
+fn of_kind(measured: [Measured], kind: Kind) -> List<Measured> {
+  measured.filter(each => each.patch.kind == kind)
+}
+
+// A patch shows the right color to send for the color that it printed as. Without a correction,
+// that printed color itself would be sent. Comparing each choice with the right one takes no second
+// print and no model of the printer, and it tries the same integer arithmetic that pictures get.
+fn score(correction: Correction, measured: [Measured]) -> Score {
+  Score {
+    before: mean_error(measured, wanted => wanted),
+    after: mean_error(measured, wanted => correction.apply(wanted)),
+  }
+}
+
+fn mean_error(measured: [Measured], choose: fn(Rgb) -> Rgb) -> DeltaE {
+  total = measured.sum(each => F64(each.patch.kind.weight) * error_of(each, choose))
+  mean = total / F64(measured.sum(each => each.patch.kind.weight))
+  DeltaE.units((100.0 * mean).round().to_int() else panic("the chart leaves out some of each kind"))
+}
+
+fn error_of(measured: Measured, choose: fn(Rgb) -> Rgb) -> F64 {
+  Lab.of(choose(measured.printed.to_rgb())).distance(Lab.of(measured.patch.sent))
+}

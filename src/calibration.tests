@@ -1,0 +1,86 @@
+import random
+import ./chart { patches }
+import ./printers { Printer }
+
+fn refusal_of(measured: [Measured]) -> Refusal? {
+  calibration = calibrate(measured) catch refusal { return refusal }
+  calibration.scores.refusal()
+}
+
+// Gives each patch the reading of the patch that `source` names by its index.
+fn rearranged(measured: [Measured], source: fn(Int) -> Int) -> List<Measured> {
+  List.filled_by(measured.size, at => Measured {
+    patch: measured[at].patch,
+    printed: measured[source(at)].printed,
+  })
+}
+
+test "a real printer's correction is accepted" (printer: Printer, seed: u16) {
+  calibration = calibrate(printer.measure(seed))
+  expect calibration.scores.refusal() is none
+  expect calibration.scores.overall.after * 3 < calibration.scores.overall.before
+}
+
+test "left-out patches have no effect on the fit" (printer: Printer, reading: Rgb) {
+  var changed = printer.measure()
+  for edit each in changed {
+    if each.patch.is_left_out { each.printed = Lab.of(reading) }
+  }
+
+  expect calibrate(changed).correction == calibrate(printer.measure()).correction
+}
+
+test "a correction that only helps the fitted patches is refused" (printer: Printer) {
+  var measured = printer.measure()
+  for edit each in measured {
+    if each.patch.is_left_out { each.printed = Lab.of(each.patch.sent) }
+  }
+
+  expect refusal_of(measured) == :no_better
+}
+
+test "a perfect printer's tie is refused" {
+  expect refusal_of(patches.map(patch => Measured { patch, printed: Lab.of(patch.sent) }))
+    == :no_better
+}
+
+test "a correction that helps on average but harms skin or grays is refused" {
+  kind = each(Kind.skin, Kind.gray)
+  var measured = Printer.absorbent.measure()
+  for edit each in measured {
+    if each.patch.is_left_out and each.patch.kind == kind { each.printed = Lab.of(each.patch.sent) }
+  }
+
+  expect refusal_of(measured) == :harms_faces
+}
+
+test "readings in a random order are refused" (printer: Printer, seed: u16) {
+  var order = List.filled_by(patches.size, at => at), rng = random.new(seed)
+  rng.shuffle(edit order)
+  expect refusal_of(rearranged(printer.measure(), at => order[at])) is not none
+}
+
+test "readings taken by columns, or one patch late, are refused" (printer: Printer) {
+  expect refusal_of(rearranged(printer.measure(), at => at % 15 * 10 + at / 15)) is not none
+  expect refusal_of(rearranged(printer.measure(), at => min(at + 1, 149))) is not none
+}
+
+test "a score is the weighted mean of the errors" {
+  measured = [
+    Measured { patch: patches[23], printed: Lab.of([255, 255, 255]) },  // Black is off by 100.
+    Measured { patch: patches[149], printed: Lab.of(patches[149].sent) },
+  ]
+
+  expect mean_error(measured, wanted => wanted) == 88.89
+}
+
+test "each limit on the scores is exact" {
+  good = Score { before: 9, after: 6 }
+  scores = Scores { grays: good, skin: good, other: Score { before: 1, after: 9 }, overall: good }
+  expect scores.refusal() is none
+  expect Scores { ..scores, overall: Score { before: 9, after: 6.01 } }.refusal() == :still_far
+  expect Scores { ..scores, overall: Score { before: 2, after: 1.99 } }.refusal() is none
+  expect Scores { ..scores, overall: Score { before: 2, after: 2 } }.refusal() == :no_better
+  expect Scores { ..scores, skin: Score { before: 1, after: 1.5 } }.refusal() is none
+  expect Scores { ..scores, skin: Score { before: 1, after: 1.51 } }.refusal() == :harms_faces
+}
