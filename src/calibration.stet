@@ -1,8 +1,8 @@
 // Fits a correction to some of the chart, and judges it on the rest.
 import ./chart { Kind }
-import ./color { Lab, Rgb }
+import ./color { Rgb }
 import ./correction { Correction }
-import ./fit { fit }
+import ./fit { error_of, fit, is_suspect }
 import ./measurements { Measured }
 
 // Errors are compared as they're printed, to two places.
@@ -13,7 +13,11 @@ pub data Score { before: DeltaE, after: DeltaE }
 
 pub data Scores { grays: Score, skin: Score, other: Score, overall: Score }
 
-pub type Calibration { pub readonly correction: Correction, pub readonly scores: Scores }
+pub type Calibration {
+  pub readonly correction: Correction,
+  pub readonly scores: Scores,
+  pub readonly suspects: List<Int>,  // The numbers of the patches to measure again.
+}
 
 pub table Refusal | reason: Str {
   no_fit          | "no correction fits these readings"
@@ -45,7 +49,8 @@ pub fn calibrate(measured: [Measured]) -> Calibration {
     overall: score(correction, judges),
   }
 
-  Calibration { correction, scores }
+  suspects = measured.filter(each => is_suspect(each, correction)).map(each => each.patch.number)
+  Calibration { correction, scores, suspects }
 }
 
 // Returns none if a correction with these scores may be used.
@@ -79,9 +84,8 @@ fn of_kind(measured: [Measured], kind: Kind) -> List<Measured> {
   measured.filter(each => each.patch.kind == kind)
 }
 
-// A patch shows the right color to send for the color that it printed as. Without a correction,
-// that printed color itself would be sent. Comparing each choice with the right one takes no second
-// print and no model of the printer, and it tries the same integer arithmetic that pictures get.
+// Without a correction, the wanted color itself is sent. With one, this tries the same integer
+// arithmetic that pictures get.
 fn score(correction: Correction, measured: [Measured]) -> Score {
   Score {
     before: mean_error(measured, wanted => wanted),
@@ -93,8 +97,4 @@ fn mean_error(measured: [Measured], choose: fn(Rgb) -> Rgb) -> DeltaE {
   total = measured.sum(each => F64(each.patch.kind.weight) * error_of(each, choose))
   mean = total / F64(measured.sum(each => each.patch.kind.weight))
   DeltaE.units((100.0 * mean).round().to_int() else panic("the chart leaves out some of each kind"))
-}
-
-fn error_of(measured: Measured, choose: fn(Rgb) -> Rgb) -> F64 {
-  Lab.of(choose(measured.printed.to_rgb())).distance(Lab.of(measured.patch.sent))
 }

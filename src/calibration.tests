@@ -1,5 +1,6 @@
 import random
 import ./chart { patches }
+import ./color { Lab }
 import ./printers { Printer }
 
 fn refusal_of(measured: [Measured]) -> Refusal? {
@@ -19,6 +20,7 @@ test "a real printer's correction is accepted" (printer: Printer, seed: u16) {
   calibration = calibrate(printer.measure(seed))
   expect calibration.scores.refusal() is none
   expect calibration.scores.overall.after * 3 < calibration.scores.overall.before
+  expect calibration.suspects == []
 }
 
 test "left-out patches have no effect on the fit" (printer: Printer, reading: Rgb) {
@@ -63,6 +65,25 @@ test "readings in a random order are refused" (printer: Printer, seed: u16) {
 test "readings taken by columns, or one patch late, are refused" (printer: Printer) {
   expect refusal_of(rearranged(printer.measure(), at => at % 15 * 10 + at / 15)) is not none
   expect refusal_of(rearranged(printer.measure(), at => min(at + 1, 149))) is not none
+}
+
+test "a mistyped reading is named, and doesn't spoil the fit" {
+  printer = each(Printer.all)
+  var measured = printer.measure()
+  edit slip = measured[each(1..patches.size)]
+  if slip.patch.kind == :other or slip.printed.lightness < 35.0 { return }
+  slip.printed.lightness /= 10.0
+  number = slip.patch.number
+
+  calibration = calibrate(measured)
+  expect calibration.suspects == [number]
+  expect score(calibration.correction, left_out(printer.measure())).after < 1.5
+}
+
+test "two patches whose readings were swapped are both named" {
+  swapped =
+    rearranged(Printer.glossy.measure(), at => if at == 7 { 79 } else if at == 79 { 7 } else { at })
+  expect calibrate(swapped).suspects == [8, 80]
 }
 
 test "a score is the weighted mean of the errors" {

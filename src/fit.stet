@@ -1,52 +1,96 @@
 // Fits a correction. Each patch shows that to get the color that it printed as, the printer has to
 // be sent the color that it was sent, so the cubics are fitted from the first to the second.
 import arrays
+import math
 import ./color { Lab, Rgb, white }
 import ./correction { Correction, Cubic, fraction_bits, term_count, term_powers }
 import ./least_squares { Problem }
 import ./measurements { Measured }
 
-data Example { wanted: Rgb, sent: Rgb, weight: F64 }
+// A patch as the fit sees it. Everything is a difference from white, so that the fit passes through
+// white exactly.
+data Example { wanted: [F64; 3], terms: [F64; term_count], sent: [F64; 3], weight: F64 }
+
+type Coefficients = [F64; term_count]
 
 // No patch prints in the corners of sRGB that are out of the printer's reach, and there a cubic is
 // free to swing back into the printable range, which would hide those colors from the marking. So
-// a grid of faint anchors over all of sRGB holds it near the best straight-line correction.
+// a grid of anchors over all of sRGB holds it near the best straight-line correction.
 const anchor_levels: [u8] = [0, 64, 128, 191, 255]
-const anchor_weight = 0.001
+
+// The anchors' weight in each round of fitting. The first rounds are too stiff to bend toward a
+// mistyped reading, so it stands out and loses its weight before the cubics are let go.
+const anchor_weights: [F64] = [1.0, 0.1, 0.01, 0.001, 0.001, 0.001]
+
+// An example that's this many levels from one round's fit has a quarter of its weight in the next.
+const doubtful_miss = 20.0
+
+// In ΔE, a good reading is seldom 10 away from the fit.
+const suspect_error = 15.0
 
 // Returns none if no correction fits, as when the patches all read alike.
 pub fn fit(measured: [Measured]) -> Correction? {
   examples = measured.filter(each => is_in_srgb(each.printed)).map(each => Example {
-    wanted: each.printed.to_rgb(),
-    sent: each.patch.sent,
+    wanted: from_white(each.printed.to_rgb()),
+    terms: terms_from_white(each.printed.to_rgb()),
+    sent: from_white(each.patch.sent),
     weight: F64(each.patch.kind.weight),
   })
 
+  var cubics = [[0.0; term_count]; 3], trusted = copy examples
+  for anchor_weight in anchor_weights {
+    for channel in 0..3 {
+      cubics[channel] = try fit_channel(trusted, channel, anchor_weight)
+    }
+
+    trusted = examples.map(each => Example { ..each, weight: each.weight * trust(each, cubics) })
+  }
+
+  [red, green, blue] = cubics
   Correction {
-    cubics: [try fit_cubic(examples, 0), try fit_cubic(examples, 1), try fit_cubic(examples, 2)],
+    cubics: [try to_fixed_point(red), try to_fixed_point(green), try to_fixed_point(blue)],
   }
 }
 
-// Some inks go beyond sRGB. No picture asks for those colors, so their patches teach nothing.
-pub fn is_in_srgb(printed: Lab) -> Bool { Lab.of(printed.to_rgb()).distance(printed) <= 2.0 }
+// Returns true if this patch looks mismeasured or mistyped.
+pub fn is_suspect(measured: Measured, correction: Correction) -> Bool {
+  // Only strong colors have a reason to print outside sRGB.
+  if not is_in_srgb(measured.printed) { return measured.patch.kind != :other }
+  error_of(measured, wanted => correction.apply(wanted)) > suspect_error
+}
 
-// Both fits work in differences from white, so that they pass through white exactly.
-fn fit_cubic(examples: [Example], channel: Int) -> Cubic? {
+// A patch shows the right color to send for the color that it printed as. This is how far `choose`
+// is from that, which takes no second print and no model of the printer.
+pub fn error_of(measured: Measured, choose: fn(Rgb) -> Rgb) -> F64 {
+  Lab.of(choose(measured.printed.to_rgb())).distance(Lab.of(measured.patch.sent))
+}
+
+// Some inks go beyond sRGB. No picture asks for those colors, so their patches teach nothing.
+fn is_in_srgb(printed: Lab) -> Bool { Lab.of(printed.to_rgb()).distance(printed) <= 2.0 }
+
+fn fit_channel(examples: [Example], channel: Int, anchor_weight: F64) -> Coefficients? {
   var line = Problem.new<3>(), cubic = Problem.new<term_count>()
   for example in examples {
-    target = from_white(example.sent)[channel]
-    line.add(from_white(example.wanted), target, example.weight)
-    cubic.add(terms_from_white(example.wanted), target, example.weight)
+    line.add(example.wanted, example.sent[channel], example.weight)
+    cubic.add(example.terms, example.sent[channel], example.weight)
   }
 
   slopes = try line.solve()
   for anchor in anchors() {
-    [red, green, blue] = from_white(anchor)
-    on_line = slopes[0] * red + slopes[1] * green + slopes[2] * blue
-    cubic.add(terms_from_white(anchor), on_line, anchor_weight)
+    cubic.add(terms_from_white(anchor), math.dot(slopes, from_white(anchor)), anchor_weight)
   }
 
-  to_fixed_point(try cubic.solve())
+  cubic.solve()
+}
+
+// Returns the share of its weight that an example keeps, by Geman and McClure's rule.
+fn trust(example: Example, cubics: [Coefficients; 3]) -> F64 {
+  var squared_miss = 0.0
+  for channel, cubic in cubics {
+    squared_miss += (math.dot(cubic, example.terms) - example.sent[channel]).powi(2)
+  }
+
+  (1.0 + squared_miss / doubtful_miss.powi(2)).powi(-2)
 }
 
 fn anchors() -> List<Rgb> {
@@ -71,7 +115,7 @@ fn term(color: Rgb, powers: [Int; 3]) -> F64 {
   red.powi(powers[0]) * green.powi(powers[1]) * blue.powi(powers[2])
 }
 
-fn to_fixed_point(coefficients: [F64; term_count]) -> Cubic? {
+fn to_fixed_point(coefficients: Coefficients) -> Cubic? {
   var fixed = [i16(0); term_count]
   for at, coefficient in coefficients {
     fixed[at] = try i16.of(try coefficient.ldexp(fraction_bits).round().to_int())
