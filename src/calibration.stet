@@ -20,7 +20,7 @@ pub type Calibration {
 }
 
 pub table Refusal | reason: Str {
-  no_fit          | "no correction fits these readings"
+  no_fit          | "no correction fits the readings, so they may be in the wrong order"
   no_better       | "it doesn't reduce the error on the left-out patches"
   harms_faces     | "it makes grays or skin print worse"
   still_far       | "the error is still large, so the readings may be in the wrong order"

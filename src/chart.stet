@@ -3,10 +3,10 @@
 import ./color { Rgb }
 
 // `weight` is how much a patch's error counts, both in the fit and in its score.
-pub table Kind | weight: Int | title: Str {
-  gray         | 8           | "grays"
-  skin         | 8           | "skin"
-  other        | 1           | "other colors"
+pub table Kind | weight: Int {
+  gray         | 8
+  skin         | 8
+  other        | 1
 }
 
 pub data Patch { number: Int, sent: Rgb, kind: Kind, is_left_out: Bool }

@@ -2,15 +2,20 @@
 import cli
 import io
 import system
+import ./calibration { Calibration, Refusal, calibrate }
 import ./measurements
+import ./profile { Profile }
 import ./sheet
 
 // Learns a photo printer's color errors from a test sheet, and corrects portraits for it.
 type Command =
   | chart(sheet: cli.File, readings: cli.File)  // write a BMP to print, and a CSV to fill in
+  | fit(readings: cli.File, profile: cli.File)  // learn a correction from the filled-in CSV
 
 Command is cli.Cli
 
+// Exit codes
+const refused: u8 = 1
 const stopped: u8 = 2
 
 fn main() -> u8 {
@@ -21,6 +26,7 @@ fn main() -> u8 {
 fn run(command: Command) -> u8 {
   match command {
     :chart(sheet_file, readings) => write_chart(sheet_file, readings)
+    :fit(readings, profile_file) => fit_profile(readings, profile_file)
   }
 }
 
@@ -34,6 +40,55 @@ fn write_chart(sheet_file: cli.File, readings: cli.File) -> u8 {
   io.save_new(readings.path(), measurements.blank_form())
   Console.print("Print {sheet_file.text()}, and enter each patch's L*a*b* in {readings.text()}.")
   0
+}
+
+fn fit_profile(readings: cli.File, profile_file: cli.File) -> u8 {
+  claim before io.save(_, _) { Profile.accept returned _ }
+
+  if holds_something_else(profile_file) {
+    return report(stopped, "{profile_file.text()} isn't a profile, so it won't be replaced")
+  }
+
+  measured = measurements.parse(io.read_text(readings.path())) catch measurements.Error(e) {
+    return report(stopped, "{readings.text()}: {e.message}")
+  }
+
+  calibration = calibrate(measured) catch refusal { return report_refusal(refusal) }
+  print_scores(calibration)
+  profile = Profile.accept(calibration) catch refusal { return report_refusal(refusal) }
+  io.save(profile_file.path(), profile.encode())
+  Console.print("Accepted, and saved as {profile_file.text()}.")
+  0
+}
+
+// A slip on the command line mustn't cost the owner a portrait or a sheet's readings.
+fn holds_something_else(profile_file: cli.File) -> Bool {
+  contents = io.read(profile_file.path()) catch io.Error { reason: :missing, .. } { return false }
+  _ = Profile.decode(contents) catch _ { return true }
+  false
+}
+
+fn print_scores(calibration: Calibration) {
+  scores = calibration.scores
+  Console.print("Mean error (ΔE) on the left-out patches")
+  Console.print("               before   after")
+  for (title, score) in [
+    ("grays", scores.grays),
+    ("skin", scores.skin),
+    ("other colors", scores.other),
+    ("weighted", scores.overall),
+  ] {
+    Console.print(title.pad_end(13) + "{score.before}".pad_start(8) + "{score.after}".pad_start(8))
+  }
+
+  if not calibration.suspects.is_empty() {
+    numbers = calibration.suspects.map(number => "{number}").join(", ")
+    Console.print("Measure these patches again, since they disagree with the rest: {numbers}")
+  }
+}
+
+fn report_refusal(refusal: Refusal) -> u8 {
+  report(refused, "the correction is refused, and nothing was saved: {refusal.reason}")
 }
 
 fn report(exit_code: u8, message: Str) -> u8 {

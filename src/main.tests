@@ -1,6 +1,10 @@
 // These tests run the real main on a simulated machine.
 import server/scenarios { CommandResult, read_file, read_file_bytes, run_command, write_file }
 import ./bmp
+import ./chart { patches }
+import ./color { Lab }
+import ./measurements { Measured }
+import ./printers { Printer }
 
 fn with_tool(scene: fn()) { scenarios.run(main, autostart: false, scene) }
 
@@ -27,5 +31,78 @@ test "chart replaces nothing" with scenarios {
       == stopped_with("\"mine\": it already exists")
     expect read_file("mine") == "an hour's work"
     expect read_file_bytes("sheet.bmp") is none and read_file("readings.csv") is none
+  })
+}
+
+fn csv_of(measured: [Measured]) -> Text {
+  var text = "patch,L,a,b\n"
+  for each in measured {
+    Lab { lightness, a, b } = each.printed
+    text.add("{each.patch.number},{lightness.to_fixed(2)},{a.to_fixed(2)},{b.to_fixed(2)}\n")
+  }
+
+  text
+}
+
+fn profile_of(printer: Printer) -> Profile {
+  Profile.accept(calibrate(measurements.parse(csv_of(printer.measure()))))
+}
+
+test "fit shows the scores, and saves an accepted correction" with scenarios {
+  with_tool(() => {
+    write_file("readings.csv", csv_of(Printer.glossy.measure()))
+    if each(false, true) { write_file("batch.json", profile_of(:greenish).encode()) }
+    expect run_command("fit readings.csv batch.json") == CommandResult {
+      stdout: """
+        Mean error (ΔE) on the left-out patches
+                       before   after
+        grays           10.41    0.86
+        skin             7.89    0.97
+        other colors    30.75    1.74
+        weighted        12.30    1.06
+        Accepted, and saved as batch.json.
+
+        """,
+    }
+
+    expect read_file("batch.json") == profile_of(:glossy).encode()
+  })
+}
+
+test "fit names a mistyped patch" with scenarios {
+  with_tool(() => {
+    var measured = Printer.glossy.measure()
+    measured[48].printed.a *= -1.0
+    write_file("readings.csv", csv_of(measured))
+    expect run_command("fit readings.csv batch.json").stdout.contains("with the rest: 49\n")
+  })
+}
+
+test "a refused correction leaves the old profile alone" with scenarios {
+  (measured, refusal) = each(
+    (patches.map(patch => Measured { patch, printed: Lab.of(patch.sent) }), Refusal.no_better),
+    (patches.map(patch => Measured { patch, printed: Lab.of([255, 255, 255]) }), Refusal.no_fit),
+  )
+
+  with_tool(() => {
+    write_file("readings.csv", csv_of(measured))
+    write_file("batch.json", profile_of(:glossy).encode())
+    result = run_command("fit readings.csv batch.json")
+    expect result.exit_code == 1
+    expect result.stderr
+      == "printfix: the correction is refused, and nothing was saved: {refusal.reason}\n"
+    expect read_file("batch.json") == profile_of(:glossy).encode()
+  })
+}
+
+test "fit stops at bad readings, and never saves over them" with scenarios {
+  with_tool(() => {
+    expect run_command("fit r.csv p.json") == stopped_with("\"r.csv\": no such file or folder")
+    write_file("r.csv", csv_of(Printer.glossy.measure()[..149]))
+    expect run_command("fit r.csv p.json") == stopped_with("r.csv: patch 150 is missing")
+    write_file("r.csv", csv_of(Printer.glossy.measure()))
+    expect run_command("fit r.csv ./r.csv")
+      == stopped_with("./r.csv isn't a profile, so it won't be replaced")
+    expect read_file("r.csv") == csv_of(Printer.glossy.measure())
   })
 }
