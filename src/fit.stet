@@ -23,7 +23,7 @@ const anchor_levels: [u8] = [0, 64, 128, 191, 255]
 const anchor_weights: [F64] = [1.0, 0.1, 0.01, 0.001, 0.001, 0.001]
 
 // An example that's this many levels from one round's fit has a quarter of its weight in the next.
-const doubtful_miss = 20.0
+const doubtful_miss = 25.0
 
 // In ΔE, a good reading is seldom 10 away from the fit.
 const suspect_error = 15.0

@@ -56,10 +56,10 @@ test "fit shows the scores, and saves an accepted correction" with scenarios {
       stdout: """
         Mean error (ΔE) on the left-out patches
                        before   after
-        grays           10.41    0.86
-        skin             7.89    0.97
-        other colors    30.75    1.74
-        weighted        12.30    1.06
+        grays           10.41    1.29
+        skin             7.89    1.12
+        other colors    30.75    1.69
+        weighted        12.30    1.26
         Accepted, and saved as batch.json.
 
         """,
