@@ -1,9 +1,12 @@
 // printfix: reads the command line and the files, and says what happened.
 import cli
 import io
+import printf
 import system
+import ./bmp
 import ./calibration { Calibration, Refusal, calibrate }
 import ./measurements
+import ./picture
 import ./profile { Profile }
 import ./sheet
 
@@ -11,8 +14,16 @@ import ./sheet
 type Command =
   | chart(sheet: cli.File, readings: cli.File)  // write a BMP to print, and a CSV to fill in
   | fit(readings: cli.File, profile: cli.File)  // learn a correction from the filled-in CSV
+  | apply(profile: cli.File, pictures: Pictures, Apply)  // correct BMP portraits
+
+data Apply {
+  out: cli.File,  // where the corrected pictures go, with marked copies in FOLDER/marked
+}
+
+type Pictures = List<cli.File> where it.size > 0
 
 Command is cli.Cli
+Apply is cli.Cli { out as "-o --out FOLDER" }
 
 // Exit codes
 const refused: u8 = 1
@@ -27,6 +38,7 @@ fn run(command: Command) -> u8 {
   match command {
     :chart(sheet_file, readings) => write_chart(sheet_file, readings)
     :fit(readings, profile_file) => fit_profile(readings, profile_file)
+    :apply(profile_file, pictures, options) => apply_profile(profile_file, pictures, options.out)
   }
 }
 
@@ -89,6 +101,61 @@ fn print_scores(calibration: Calibration) {
 
 fn report_refusal(refusal: Refusal) -> u8 {
   report(refused, "the correction is refused, and nothing was saved: {refusal.reason}")
+}
+
+fn apply_profile(profile_file: cli.File, pictures: [cli.File], out: cli.File) -> u8 {
+  contents = io.read(profile_file.path())
+  profile = Profile.decode(contents) catch e {
+    return report(stopped, "{profile_file.text()} isn't a usable profile: {e}")
+  }
+
+  if clash(pictures, out) is some(message) { return report(stopped, message) }
+  io.make_folders("{out.path()}/marked")
+
+  // One bad file doesn't hold up the other customers' pictures.
+  var exit_code: u8 = 0
+  for file in pictures {
+    correct_file(profile, file, out) catch e {
+      exit_code = match e {
+        bmp.Problem(problem) => report(stopped, "{file.text()}: {problem.message}")
+        io.Error(error) => report(stopped, "{error}")
+      }
+    }
+  }
+
+  exit_code
+}
+
+// Says why not, if writing these pictures to `out` could replace an original or another's result.
+fn clash(pictures: [cli.File], out: cli.File) -> Text? {
+  var names = Set<Text>()
+  for file in pictures {
+    if io.is_within(file.path(), out.path()) {
+      return "{file.text()} is inside {out.text()}, so choose another folder for the results"
+    }
+
+    // Many disks ignore case.
+    name = name_of(file).lower_ascii()
+    if names.has(name) { return "two of the pictures are named {name_of(file)}" }
+    names.add(name)
+  }
+
+  none
+}
+
+fn correct_file(profile: Profile, file: cli.File, out: cli.File) {
+  corrected = picture.correct(profile.correction, io.read(file.path()))
+  name = name_of(file)
+  io.save("{out.path()}/marked/{name}", corrected.marked)
+  io.save("{out.path()}/{name}", corrected.to_print)
+
+  share = "{corrected.unreachable.with_commas()} of {corrected.pixel_count.with_commas()} pixels"
+  Console.print("{printf.replace_control_chars(name)}: corrected, with {share} out of reach")
+}
+
+fn name_of(file: cli.File) -> Text {
+  (first, last) = file.setting().path_text().cut_last('/')
+  last else first
 }
 
 fn report(exit_code: u8, message: Str) -> u8 {

@@ -2,7 +2,8 @@
 import server/scenarios { CommandResult, read_file, read_file_bytes, run_command, write_file }
 import ./bmp
 import ./chart { patches }
-import ./color { Lab }
+import ./color { Lab, Rgb, white }
+import ./kernel { mark_color }
 import ./measurements { Measured }
 import ./printers { Printer }
 
@@ -81,7 +82,7 @@ test "fit names a mistyped patch" with scenarios {
 test "a refused correction leaves the old profile alone" with scenarios {
   (measured, refusal) = each(
     (patches.map(patch => Measured { patch, printed: Lab.of(patch.sent) }), Refusal.no_better),
-    (patches.map(patch => Measured { patch, printed: Lab.of([255, 255, 255]) }), Refusal.no_fit),
+    (patches.map(patch => Measured { patch, printed: Lab.of(white) }), Refusal.no_fit),
   )
 
   with_tool(() => {
@@ -104,5 +105,96 @@ test "fit stops at bad readings, and never saves over them" with scenarios {
     expect run_command("fit r.csv ./r.csv")
       == stopped_with("./r.csv isn't a profile, so it won't be replaced")
     expect read_file("r.csv") == csv_of(Printer.glossy.measure())
+  })
+}
+
+// A white background, a face, and a shirt that's bluer than any ink.
+const portrait: [Rgb; 3] = [white, [160, 113, 84], [0, 0, 255]]
+
+fn file_of(colors: [Rgb; 3]) -> List<u8> { bmp.encode(3, 1, 300, (x, _) => colors[x]) }
+
+const portrait_line = "corrected, with 1 of 3 pixels out of reach\n"
+
+fn with_shop(scene: fn()) {
+  with_tool(() => {
+    write_file("batch.json", profile_of(:glossy).encode())
+    for name in ["in/asha.bmp", "in/ravi.bmp", "more/Asha.bmp"] {
+      write_file(name, file_of(portrait))
+    }
+
+    scene()
+  })
+}
+
+test "apply writes each picture corrected, and a marked copy" with scenarios {
+  with_shop(() => {
+    expect run_command("apply batch.json in/asha.bmp in/ravi.bmp --out print")
+      == CommandResult { stdout: "asha.bmp: {portrait_line}ravi.bmp: {portrait_line}" }
+
+    correction = profile_of(:glossy).correction
+    [_, face, shirt] = portrait
+    for name in ["asha.bmp", "ravi.bmp"] {
+      expect read_file_bytes("print/{name}")
+        == file_of([white, correction.apply(face), correction.apply(shirt)])
+      expect read_file_bytes("print/marked/{name}") == file_of([white, face, mark_color])
+      expect read_file_bytes("in/{name}") == file_of(portrait)
+    }
+  })
+}
+
+test "apply reports a bad picture, and goes on to the rest" with scenarios {
+  with_shop(() => {
+    write_file("in/a.jpg", "JFIF")
+    expect run_command("apply batch.json in/a.jpg in/b.bmp in/ravi.bmp -o print") == CommandResult {
+      exit_code: 2,
+      stdout: "ravi.bmp: {portrait_line}",
+      stderr: "printfix: in/a.jpg: it isn't a BMP file\n"
+        + "printfix: \"in/b.bmp\": no such file or folder\n",
+    }
+
+    expect read_file_bytes("print/a.jpg") is none
+  })
+}
+
+test "apply won't write over an original" with scenarios {
+  with_shop(() => {
+    out = each("in", "./in/", ".", "more/../in")
+    expect run_command("apply batch.json in/asha.bmp -o {out}")
+      == stopped_with("in/asha.bmp is inside {out}, so choose another folder for the results")
+    expect read_file_bytes("in/asha.bmp") == file_of(portrait)
+  })
+}
+
+test "apply won't let one customer's picture replace another's" with scenarios {
+  with_shop(() => {
+    expect run_command("apply batch.json in/asha.bmp more/Asha.bmp -o print")
+      == stopped_with("two of the pictures are named Asha.bmp")
+    expect read_file_bytes("print/asha.bmp") is none
+  })
+}
+
+test "apply needs a real profile" with scenarios {
+  with_shop(() => {
+    result = run_command("apply in/ravi.bmp in/asha.bmp -o print")
+    expect result.exit_code == 2
+    expect result.stderr.starts_with("printfix: in/ravi.bmp isn't a usable profile: ")
+    expect read_file_bytes("print/asha.bmp") is none
+  })
+}
+
+test "a crash or a failing disk leaves the old profile or the new one" with scenarios {
+  with_shop(() => {
+    write_file("readings.csv", csv_of(Printer.greenish.measure()))
+    scenarios.check_all_or_nothing("fit readings.csv batch.json")
+  })
+}
+
+test "apply sees a whole profile while fit replaces it" with scenarios {
+  with_shop(() => {
+    write_file("readings.csv", csv_of(Printer.greenish.measure()))
+    scenarios.check_concurrent(
+      "fit readings.csv batch.json",
+      "apply batch.json in/asha.bmp -o print",
+    )
   })
 }
