@@ -1,0 +1,45 @@
+#!/bin/sh
+# Takes the built program through a shop's whole day: chart, fit and apply. It starts in an empty folder.
+set -eu
+
+readings="$(dirname "$0")/../examples/readings.csv"
+
+# Runs a command, saves what it prints in the files out and err, and checks its exit code.
+exits_with() {
+  wanted=$1
+  shift
+  code=0
+  "$PROGRAM" "$@" > out 2> err || code=$?
+  [ "$code" = "$wanted" ] || { echo "$*: exit code $code, and not $wanted: $(cat err)"; exit 1; }
+}
+
+exits_with 0 chart sheet.bmp form.csv
+exits_with 2 fit form.csv batch.json
+
+# The same readings, with the patches after the paper numbered backward.
+awk -F, -v OFS=, 'NR > 2 { $1 = 152 - $1 } 1' "$readings" > backward.csv
+exits_with 1 fit backward.csv batch.json
+[ ! -e batch.json ]
+
+exits_with 0 fit "$readings" batch.json
+grep -q '^Accepted' out
+
+cp sheet.bmp original.bmp
+exits_with 0 apply batch.json sheet.bmp --out print
+grep -q 'of 2,160,000 pixels' out
+[ -s print/marked/sheet.bmp ]
+
+# The header and the 60 rows of white margin are unchanged, and the patches aren't.
+cmp -n $((54 + 60 * 3600)) sheet.bmp print/sheet.bmp
+if cmp -s sheet.bmp print/sheet.bmp; then echo "nothing was corrected"; exit 1; fi
+
+# No link lets a result land on its original.
+ln -s . here
+exits_with 2 apply batch.json sheet.bmp --out here
+mkdir linked
+ln -s ../sheet.bmp linked/sheet.bmp
+exits_with 2 apply batch.json sheet.bmp --out linked
+mkdir hard
+ln sheet.bmp hard/sheet.bmp
+exits_with 0 apply batch.json sheet.bmp --out hard
+cmp sheet.bmp original.bmp
