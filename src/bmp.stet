@@ -1,6 +1,5 @@
 // Uncompressed 24-bit BMP files. A picture is edited inside its file's bytes, so its header, and
 // with it the print size, stays as it was.
-must not panic
 
 // Where the pixels are. Each is three bytes: blue, green and red. Rows may run up or down.
 pub data Layout { start: u32, width: Side, height: Side }
@@ -22,6 +21,8 @@ const header_size = file_header_size + info_header_size
 pub fn Layout.stride(self) -> Int { (3 * @width + 3) / 4 * 4 }
 
 pub fn layout_of(file: [u8]) -> Layout {
+  claim never panics
+
   // Every row lies inside the file, after the header.
   claim if succeeds {
     header_size <= result.start and result.start + result.height * result.stride() <= file.size
