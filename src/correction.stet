@@ -35,7 +35,7 @@ pub const fraction_bits = 3
 
 // This keeps every step of the arithmetic within 16 bits, so that a vector holds 16 pixels. It's
 // over 14 times what a perfect printer needs, and about twice what a very bad one does.
-const max_magnitude = 15_000
+pub const max_magnitude = 15_000
 
 // The coefficients of one output channel, in the order of `term_powers`. The cubic's variables are
 // (level - 128) / 128, since centering them keeps the coefficients small.
@@ -75,37 +75,86 @@ pub fn constant_term(cubic: Cubic) -> Int {
 
 fn is_printable(level: Int) -> Bool { -reach_margin <= level <= 255 + reach_margin }
 
-fn needed_level(cubic: Cubic, wanted: Rgb) -> Int {
+// Returns the level to send in one channel, before it's clipped.
+pub fn needed_level(cubic: Cubic, wanted: Rgb) -> Int {
   (evaluate(cubic, wanted) + constant_term(cubic)) >> fraction_bits
 }
 
 // Horner's rule. Each product is rounded, so the grouping is part of the definition.
-fn evaluate(cubic: Cubic, color: Rgb) -> Int {
+pub fn evaluate(cubic: Cubic, color: Rgb) -> Int {
+  claim size(result) <= max_magnitude
+
   [r, rr, rrr, rrg, rrb, rg, rgg, rgb, rb, rbb, g, gg, ggg, ggb, gb, gbb, b, bb, bbb] = cubic
-  [red, green, blue] = color
+  proof sizes_fit(cubic)
 
-  by_rr = Int(rr) + scale(rrr, red) + scale(rrg, green) + scale(rrb, blue)
-  by_rg = Int(rg) + scale(rgg, green) + scale(rgb, blue)
-  by_rb = Int(rb) + scale(rbb, blue)
-  by_gg = Int(gg) + scale(ggg, green) + scale(ggb, blue)
-  by_gb = Int(gb) + scale(gbb, blue)
-  by_bb = Int(bb) + scale(bbb, blue)
+  by_rr = linear(rr, rrr, rrg, rrb, color)
+  by_rg = linear(rg, 0, rgg, rgb, color)
+  by_rb = linear(rb, 0, 0, rbb, color)
+  by_gg = linear(gg, 0, ggg, ggb, color)
+  by_gb = linear(gb, 0, 0, gbb, color)
+  by_bb = linear(bb, 0, 0, bbb, color)
 
-  by_r = Int(r) + scale(by_rr, red) + scale(by_rg, green) + scale(by_rb, blue)
-  by_g = Int(g) + scale(by_gg, green) + scale(by_gb, blue)
-  by_b = Int(b) + scale(by_bb, blue)
+  by_r = linear(r, by_rr, by_rg, by_rb, color)
+  by_g = linear(g, 0, by_gg, by_gb, color)
+  by_b = linear(b, 0, 0, by_bb, color)
 
-  scale(by_r, red) + scale(by_g, green) + scale(by_b, blue)
+  linear(0, by_r, by_g, by_b, color)
+}
+
+pub fn linear(constant: Int, by_red: Int, by_green: Int, by_blue: Int, color: Rgb) -> Int {
+  proved require size(constant) + size(by_red) + size(by_green) + size(by_blue) <= max_magnitude
+  claim size(result) <= size(constant) + size(by_red) + size(by_green) + size(by_blue)
+
+  constant + scale(by_red, color[0]) + scale(by_green, color[1]) + scale(by_blue, color[2])
 }
 
 // Multiplies by (level - 128) / 128, and rounds halves up.
-fn scale(value: Int, level: u8) -> Int {
-  require -(1 << 20) <= value <= 1 << 20
-  claim result.abs() <= value.abs()
+pub fn scale(value: Int, level: u8) -> Int {
+  proved require size(value) <= max_magnitude
+  claim size(result) <= size(value)
 
   (value * (Int(level) - 128) + 64) >> 7
 }
 
-fn magnitude(coefficients: [i16; term_count]) -> Int {
+pub fn magnitude(coefficients: [i16; term_count]) -> Int {
+  claim result == coefficients.sum(coefficient => size(coefficient))
+
   coefficients.sum(coefficient => Int(coefficient).abs())
+}
+
+// The absolute value. It's opaque so that a proof doesn't try both signs of all 19 coefficients.
+pub spec fn size(value: Int) -> Int {
+  opaque
+
+  claim -result <= value <= result
+  claim if value == 0 { result == 0 }
+
+  value.abs()
+}
+
+// Spells out a Cubic's limit, term by term.
+pub proof fn sizes_fit(cubic: Cubic) {
+  claim size(cubic[0])
+      + size(cubic[1])
+      + size(cubic[2])
+      + size(cubic[3])
+      + size(cubic[4])
+      + size(cubic[5])
+      + size(cubic[6])
+      + size(cubic[7])
+      + size(cubic[8])
+      + size(cubic[9])
+      + size(cubic[10])
+      + size(cubic[11])
+      + size(cubic[12])
+      + size(cubic[13])
+      + size(cubic[14])
+      + size(cubic[15])
+      + size(cubic[16])
+      + size(cubic[17])
+      + size(cubic[18])
+    <= max_magnitude
+  prove every n in 0..term_count {
+    cubic[..n + 1].sum(each => size(each)) == cubic[..n].sum(each => size(each)) + size(cubic[n])
+  }
 }

@@ -1,7 +1,10 @@
 // Corrects rows of pixels with SIMD, 16 at a time in 16-bit lanes. A pixel is three bytes, in BMP's
 // order of blue, green and red.
-import ./color { Rgb }
-import ./correction { Correction, Cubic, constant_term, fraction_bits, reach_margin }
+import ./color { Rgb, white }
+import ./correction as plain
+import ./correction {
+  max_magnitude, size, Correction, Cubic, constant_term, fraction_bits, reach_margin,
+}
 
 // Unreachable pixels are painted magenta, which no face or background has.
 pub const mark_color: Rgb = [255, 0, 255]
@@ -12,20 +15,57 @@ const block_bytes = 3 * lanes
 // Corrects `pixels` in place, paints the unreachable ones in `marked`, and returns their number.
 pub fn correct_row(correction: Correction, edit pixels: [u8], edit marked: [u8]) -> Int {
   require pixels.size % 3 == 0, marked.size == pixels.size
+  claim are_done(correction, old pixels, pixels, old marked, marked, pixels.size / 3)
+
+  claim every p in 0..pixels.size / 3 {
+    if pixel_at(old pixels, p) == white { pixel_at(pixels, p) == white }
+  }
+
+  // This also covers the count.
   tested claim same as plain_correct_row
 
   whole = pixels.size - pixels.size % block_bytes
-  var unreachable = correct_blocks(correction, edit pixels[..whole], edit marked[..whole])
+  unreachable = correct_blocks(correction, edit pixels[..whole], edit marked[..whole])
+    + correct_rest(correction, edit pixels[whole..], edit marked[whole..])
 
-  // The last few pixels are padded to a block with white, which is never counted as unreachable.
-  rest = pixels.size - whole
-  if rest > 0 {
-    var last = [u8(255); block_bytes], last_marked = [u8(255); block_bytes]
-    last[..rest].copy_from(pixels[whole..])
-    last_marked[..rest].copy_from(marked[whole..])
-    unreachable += correct_blocks(correction, edit last, edit last_marked)
-    pixels[whole..].copy_from(last[..rest])
-    marked[whole..].copy_from(last_marked[..rest])
+  prove every p in 0..whole / 3 {
+    pixel_at(pixels, p) == pixel_at(pixels[..whole], p)
+      and pixel_at(marked, p) == pixel_at(marked[..whole], p)
+      and pixel_at(old pixels, p) == pixel_at((old pixels)[..whole], p)
+      and pixel_at(old marked, p) == pixel_at((old marked)[..whole], p)
+  }
+
+  prove every p in whole / 3..pixels.size / 3 {
+    q = p - whole / 3
+    pixel_at(pixels, p) == pixel_at(pixels[whole..], q)
+      and pixel_at(marked, p) == pixel_at(marked[whole..], q)
+      and pixel_at(old pixels, p) == pixel_at((old pixels)[whole..], q)
+      and pixel_at(old marked, p) == pixel_at((old marked)[whole..], q)
+  }
+
+  unreachable
+}
+
+// Pads a row's last few pixels to a block with white, which is never counted as unreachable.
+fn correct_rest(correction: Correction, edit pixels: [u8], edit marked: [u8]) -> Int {
+  require pixels.size < block_bytes, marked.size == pixels.size
+  claim are_done(correction, old pixels, pixels, old marked, marked, pixels.size / 3)
+
+  if pixels.is_empty() { return 0 }
+
+  var block = [u8(255); block_bytes], marked_block = [u8(255); block_bytes]
+  block[..pixels.size].copy_from(pixels)
+  marked_block[..marked.size].copy_from(marked)
+  spec wanted = block
+  spec unmarked = marked_block
+  unreachable = correct_blocks(correction, edit block, edit marked_block)
+  pixels.copy_from(block[..pixels.size])
+  marked.copy_from(marked_block[..marked.size])
+  prove every p in 0..pixels.size / 3 {
+    pixel_at(pixels, p) == pixel_at(block, p)
+      and pixel_at(marked, p) == pixel_at(marked_block, p)
+      and pixel_at(old pixels, p) == pixel_at(wanted, p)
+      and pixel_at(old marked, p) == pixel_at(unmarked, p)
   }
 
   unreachable
@@ -49,8 +89,34 @@ pub fn plain_correct_row(correction: Correction, edit pixels: [u8], edit marked:
   unreachable
 }
 
+spec fn pixel_at(row: [u8], pixel: Int) -> Rgb {
+  require 0 <= pixel, 3 * pixel + 3 <= row.size
+
+  [row[3 * pixel + 2], row[3 * pixel + 1], row[3 * pixel]]
+}
+
+// Says that the first `count` pixels have the plain version's colors and marks.
+spec fn are_done(
+  correction: Correction,
+  wanted: [u8],
+  sent: [u8],
+  unmarked: [u8],
+  marked: [u8],
+  count: Int,
+) -> Bool {
+  require 3 * count <= min(min(wanted.size, sent.size), min(unmarked.size, marked.size))
+
+  every p in 0..count {
+    color = pixel_at(wanted, p)
+    pixel_at(sent, p) == correction.apply(color)
+      and pixel_at(marked, p)
+        == if correction.can_reach(color) { pixel_at(unmarked, p) } else { mark_color }
+  }
+}
+
 simd fn correct_blocks(correction: Correction, edit pixels: [u8], edit marked: [u8]) -> Int {
   require pixels.size % block_bytes == 0, marked.size == pixels.size
+  claim are_done(correction, old pixels, pixels, old marked, marked, pixels.size / 3)
 
   [to_red, to_green, to_blue] = correction.cubics
   constants = [
@@ -59,53 +125,128 @@ simd fn correct_blocks(correction: Correction, edit pixels: [u8], edit marked: [
     i16(constant_term(to_blue)),
   ]
 
-  var unreachable = 0, at: Size = 0
-  while at + block_bytes <= pixels.size {
-    var red = [i16(0); lanes], green = [i16(0); lanes], blue = [i16(0); lanes]
-    for k in 0..lanes {
-      blue[k] = centered(pixels[at + 3 * k])
-      green[k] = centered(pixels[at + 3 * k + 1])
-      red[k] = centered(pixels[at + 3 * k + 2])
+  var unreachable = 0
+  for block in 0..pixels.size / block_bytes {
+    invariant are_done(correction, old pixels, pixels, old marked, marked, block * lanes)
+
+    invariant every i in block * block_bytes..pixels.size {
+      pixels[i] == (old pixels)[i] and marked[i] == (old marked)[i]
     }
 
-    var levels = [[i16(0); lanes]; 3]
-    for channel in 0..3 {
-      for k in 0..lanes {
-        value = evaluate(correction.cubics[channel], red[k], green[k], blue[k])
-        levels[channel][k] = (value +% constants[channel]) >> fraction_bits
-      }
-    }
-
-    var misses: u32 = 0
-    for k in 0..lanes {
-      misses |= if is_missed(levels[0][k], levels[1][k], levels[2][k]) { u32(1) << k } else { 0 }
-    }
-
-    for k in 0..lanes {
-      pixels[at + 3 * k] = u8(levels[2][k].clamp(0, 255))
-      pixels[at + 3 * k + 1] = u8(levels[1][k].clamp(0, 255))
-      pixels[at + 3 * k + 2] = u8(levels[0][k].clamp(0, 255))
-    }
+    at = block * block_bytes
+    levels = needed_levels(correction, constants, pixels[at..at + block_bytes])
+    store_clipped(levels, edit pixels[at..at + block_bytes])
 
     // Most blocks have nothing to mark, and then `marked` isn't even read.
-    if misses != 0 {
-      var paint = [u8(0); block_bytes]
-      for k in 0..lanes {
-        mask: u8 = if is_missed(levels[0][k], levels[1][k], levels[2][k]) { 255 } else { 0 }
-        (paint[3 * k], paint[3 * k + 1], paint[3 * k + 2]) = (mask, mask, mask)
-      }
-
-      for i in 0..block_bytes {
-        marked[at + i] = if paint[i] != 0 { mark_block[i] } else { marked[at + i] }
-      }
-
-      unreachable += misses.count_ones()
-    }
-
-    at += block_bytes
+    misses = count_misses(levels)
+    if misses > 0 { paint_misses(levels, edit marked[at..at + block_bytes]) }
+    unreachable += misses
   }
 
   unreachable
+}
+
+type Row = [i16; lanes]
+
+// The red, green and blue that a block needs, before they're clipped.
+type Levels = [Row; 3]
+
+inline fn needed_levels(correction: Correction, constants: [i16; 3], block: [u8]) -> Levels {
+  require block.size == block_bytes
+  proved require every channel in 0..3 {
+    constants[channel] == constant_term(correction.cubics[channel])
+  }
+
+  claim every channel in 0..3 {
+    every k in 0..lanes {
+      result[channel][k] == plain.needed_level(correction.cubics[channel], pixel_at(block, k))
+    }
+  }
+
+  var red = [i16(0); lanes], green = [i16(0); lanes], blue = [i16(0); lanes]
+  for k in 0..lanes {
+    blue[k] = centered(block[3 * k])
+    green[k] = centered(block[3 * k + 1])
+    red[k] = centered(block[3 * k + 2])
+  }
+
+  [
+    channel_levels(correction.cubics[0], constants[0], red, green, blue),
+    channel_levels(correction.cubics[1], constants[1], red, green, blue),
+    channel_levels(correction.cubics[2], constants[2], red, green, blue),
+  ]
+}
+
+inline fn channel_levels(cubic: Cubic, constant: i16, red: Row, green: Row, blue: Row) -> Row {
+  proved require constant == constant_term(cubic)
+  proved require every k in 0..lanes {
+    red[k] % 256 == 0 and green[k] % 256 == 0 and blue[k] % 256 == 0
+  }
+
+  claim every k in 0..lanes {
+    result[k]
+      == plain.needed_level(cubic, [level_of(red[k]), level_of(green[k]), level_of(blue[k])])
+  }
+
+  var levels = [i16(0); lanes]
+  for k in 0..lanes {
+    invariant every j in 0..k {
+      levels[j]
+        == plain.needed_level(cubic, [level_of(red[j]), level_of(green[j]), level_of(blue[j])])
+    }
+
+    levels[k] = (evaluate(cubic, red[k], green[k], blue[k]) +% constant) >> fraction_bits
+  }
+
+  levels
+}
+
+inline fn store_clipped(levels: Levels, edit block: [u8]) {
+  require block.size == block_bytes
+  claim every k in 0..lanes {
+    pixel_at(block, k) == [
+      u8(levels[0][k].clamp(0, 255)),
+      u8(levels[1][k].clamp(0, 255)),
+      u8(levels[2][k].clamp(0, 255)),
+    ]
+  }
+
+  for k in 0..lanes {
+    block[3 * k] = u8(levels[2][k].clamp(0, 255))
+    block[3 * k + 1] = u8(levels[1][k].clamp(0, 255))
+    block[3 * k + 2] = u8(levels[0][k].clamp(0, 255))
+  }
+}
+
+inline fn count_misses(levels: Levels) -> Int {
+  claim 0 <= result <= 32
+  claim if result == 0 {
+    every k in 0..lanes { not is_missed(levels, k) }
+  }
+
+  var misses: u32 = 0
+  for k in 0..lanes {
+    misses |= if is_missed(levels, k) { u32(1) << k } else { 0 }
+  }
+
+  misses.count_ones()
+}
+
+inline fn paint_misses(levels: Levels, edit block: [u8]) {
+  require block.size == block_bytes
+  claim every k in 0..lanes {
+    pixel_at(block, k) == if is_missed(levels, k) { mark_color } else { pixel_at(old block, k) }
+  }
+
+  var paint = [u8(0); block_bytes]
+  for k in 0..lanes {
+    mask: u8 = if is_missed(levels, k) { 255 } else { 0 }
+    (paint[3 * k], paint[3 * k + 1], paint[3 * k + 2]) = (mask, mask, mask)
+  }
+
+  for i in 0..block_bytes {
+    block[i] = if paint[i] != 0 { mark_block[i] } else { block[i] }
+  }
 }
 
 const mark_block = block_of(mark_color)
@@ -116,33 +257,57 @@ fn block_of(color: Rgb) -> [u8; block_bytes] {
   block
 }
 
-inline fn is_missed(red: i16, green: i16, blue: i16) -> Bool {
+inline fn is_missed(levels: Levels, k: Int) -> Bool {
+  require 0 <= k < lanes
+
+  (red, green, blue) = (levels[0][k], levels[1][k], levels[2][k])
   (min(red, min(green, blue)) < -reach_margin) | (max(red, max(green, blue)) > 255 + reach_margin)
 }
 
 // Returns (level - 128) / 128, with 15 bits after the point.
 inline fn centered(level: u8) -> i16 { (i16(level) - 128) * 256 }
 
-// No sum here really wraps, because a Cubic's coefficients are small. The wrapping operators only
-// spare the loop a test after each one.
+spec fn level_of(fraction: i16) -> u8 { u8(Int(fraction) / 256 + 128) }
+
 inline fn evaluate(cubic: Cubic, red: i16, green: i16, blue: i16) -> i16 {
+  proved require red % 256 == 0, green % 256 == 0, blue % 256 == 0
+  claim result == plain.evaluate(cubic, [level_of(red), level_of(green), level_of(blue)])
+
   [r, rr, rrr, rrg, rrb, rg, rgg, rgb, rb, rbb, g, gg, ggg, ggb, gb, gbb, b, bb, bbb] = cubic
+  proof plain.sizes_fit(cubic)
+  color = [red, green, blue]
 
-  by_rr = rr +% times(rrr, red) +% times(rrg, green) +% times(rrb, blue)
-  by_rg = rg +% times(rgg, green) +% times(rgb, blue)
-  by_rb = rb +% times(rbb, blue)
-  by_gg = gg +% times(ggg, green) +% times(ggb, blue)
-  by_gb = gb +% times(gbb, blue)
-  by_bb = bb +% times(bbb, blue)
+  by_rr = linear(rr, rrr, rrg, rrb, color)
+  by_rg = linear(rg, 0, rgg, rgb, color)
+  by_rb = linear(rb, 0, 0, rbb, color)
+  by_gg = linear(gg, 0, ggg, ggb, color)
+  by_gb = linear(gb, 0, 0, gbb, color)
+  by_bb = linear(bb, 0, 0, bbb, color)
 
-  by_r = r +% times(by_rr, red) +% times(by_rg, green) +% times(by_rb, blue)
-  by_g = g +% times(by_gg, green) +% times(by_gb, blue)
-  by_b = b +% times(by_bb, blue)
+  by_r = linear(r, by_rr, by_rg, by_rb, color)
+  by_g = linear(g, 0, by_gg, by_gb, color)
+  by_b = linear(b, 0, 0, by_bb, color)
 
-  times(by_r, red) +% times(by_g, green) +% times(by_b, blue)
+  linear(0, by_r, by_g, by_b, color)
+}
+
+// No sum here really wraps. The wrapping operators only spare the loop a test after each one.
+inline fn linear(constant: i16, by_red: i16, by_green: i16, by_blue: i16, color: [i16; 3]) -> i16 {
+  proved require color[0] % 256 == 0, color[1] % 256 == 0, color[2] % 256 == 0
+  proved require size(constant) + size(by_red) + size(by_green) + size(by_blue) <= max_magnitude
+  claim result == plain.linear(constant, by_red, by_green, by_blue, [
+    level_of(color[0]),
+    level_of(color[1]),
+    level_of(color[2]),
+  ])
+
+  constant +% times(by_red, color[0]) +% times(by_green, color[1]) +% times(by_blue, color[2])
 }
 
 // Written this way, a row of these compiles to one instruction (vpmulhrsw on x86-64).
 inline fn times(value: i16, fraction: i16) -> i16 {
+  proved require size(value) <= max_magnitude, fraction % 256 == 0
+  claim result == plain.scale(value, level_of(fraction))
+
   i16.wrap((i32(value) * i32(fraction) + 0x4000) >> 15)
 }
