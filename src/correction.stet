@@ -154,7 +154,4 @@ pub proof fn sizes_fit(cubic: Cubic) {
       + size(cubic[17])
       + size(cubic[18])
     <= max_magnitude
-  prove every n in 0..term_count {
-    cubic[..n + 1].sum(each => size(each)) == cubic[..n].sum(each => size(each)) + size(cubic[n])
-  }
 }

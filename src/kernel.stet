@@ -3,7 +3,7 @@
 import ./color { Rgb, white }
 import ./correction as plain
 import ./correction {
-  max_magnitude, size, Correction, Cubic, constant_term, fraction_bits, reach_margin,
+  Correction, Cubic, constant_term, fraction_bits, max_magnitude, reach_margin, size,
 }
 
 // Unreachable pixels are painted magenta, which no face or background has.
@@ -28,13 +28,7 @@ pub fn correct_row(correction: Correction, edit pixels: [u8], edit marked: [u8])
   unreachable = correct_blocks(correction, edit pixels[..whole], edit marked[..whole])
     + correct_rest(correction, edit pixels[whole..], edit marked[whole..])
 
-  prove every p in 0..whole / 3 {
-    pixel_at(pixels, p) == pixel_at(pixels[..whole], p)
-      and pixel_at(marked, p) == pixel_at(marked[..whole], p)
-      and pixel_at(old pixels, p) == pixel_at((old pixels)[..whole], p)
-      and pixel_at(old marked, p) == pixel_at((old marked)[..whole], p)
-  }
-
+  // The second call counts its pixels from `whole`.
   prove every p in whole / 3..pixels.size / 3 {
     q = p - whole / 3
     pixel_at(pixels, p) == pixel_at(pixels[whole..], q)
@@ -56,17 +50,9 @@ fn correct_rest(correction: Correction, edit pixels: [u8], edit marked: [u8]) ->
   var block = [u8(255); block_bytes], marked_block = [u8(255); block_bytes]
   block[..pixels.size].copy_from(pixels)
   marked_block[..marked.size].copy_from(marked)
-  spec wanted = block
-  spec unmarked = marked_block
   unreachable = correct_blocks(correction, edit block, edit marked_block)
   pixels.copy_from(block[..pixels.size])
   marked.copy_from(marked_block[..marked.size])
-  prove every p in 0..pixels.size / 3 {
-    pixel_at(pixels, p) == pixel_at(block, p)
-      and pixel_at(marked, p) == pixel_at(marked_block, p)
-      and pixel_at(old pixels, p) == pixel_at(wanted, p)
-      and pixel_at(old marked, p) == pixel_at(unmarked, p)
-  }
 
   unreachable
 }
@@ -190,11 +176,6 @@ inline fn channel_levels(cubic: Cubic, constant: i16, red: Row, green: Row, blue
 
   var levels = [i16(0); lanes]
   for k in 0..lanes {
-    invariant every j in 0..k {
-      levels[j]
-        == plain.needed_level(cubic, [level_of(red[j]), level_of(green[j]), level_of(blue[j])])
-    }
-
     levels[k] = (evaluate(cubic, red[k], green[k], blue[k]) +% constant) >> fraction_bits
   }
 
