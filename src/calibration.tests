@@ -105,3 +105,17 @@ test "each limit on the scores is exact" {
   expect Scores { ..scores, skin: Score { before: 1, after: 1.5 } }.refusal() is none
   expect Scores { ..scores, skin: Score { before: 1, after: 1.51 } }.refusal() == :harms_faces
 }
+
+test "any readings in the allowed range get a verdict, and wild ones are refused" (
+  seed: u16,
+  wild_count: u8,
+) {
+  var rng = random.new(seed), measured = Printer.glossy.measure()
+  for edit each in measured[..min(Int(wild_count), patches.size)] {
+    (a, b) = (300.0 * rng.float() - 150.0, 300.0 * rng.float() - 150.0)
+    each.printed = Lab { lightness: 110.0 * rng.float(), a, b }
+  }
+
+  refusal = refusal_of(measured)
+  if Int(wild_count) >= patches.size / 2 { expect refusal is not none }
+}
