@@ -12,3 +12,17 @@
 4. Grays, and skin from the darkest to the lightest, print closer to the picture than they did without the correction.
 5. Colors that the printer can't reach are marked, and never on the picture that gets printed.
 6. My original pictures and measurements are never overwritten, and a corrected picture keeps its size.
+
+## Other rules
+- Colors are judged relative to the bare paper, so a tinted paper's tint isn't corrected. Errors are ΔE 1976.
+- The CSV needs the columns patch, L, a and b, and each of the 150 patches once, in any order. L* is from 0 to 110, and a* and b* from -150 to 150. Patch 1 has to look like paper: L* of 80 or more, and chroma of 20 or less.
+- A correction is refused if the weighted error doesn't fall by at least 0.01, if it stays above 6, or if the error on grays or on skin rises by more than 0.5. A printer that needs no correction is therefore refused one.
+- A refusal saves nothing, so an earlier profile of that name stays as it was.
+- A reading that's far from the fit counts for less in it. One that's more than 15 ΔE off is named, as is a gray or skin patch that reads outside sRGB. Naming a patch doesn't refuse the correction.
+- A patch that prints more than 2 ΔE outside sRGB isn't fitted.
+- A color is out of reach if some channel would need more than 4 levels past no ink or full ink. Each channel is clipped by itself, which for a very strong color may not give the nearest one that prints.
+- Shadows darker than the printer's black, as in black hair, are clipped and marked. The rest of the picture isn't lightened to make room for them.
+- `apply` always writes the marked copy, even with nothing marked, and replaces earlier results of the same name.
+- `apply` does nothing if a picture is inside the output folder, or if two pictures have the same name, ignoring ASCII case. Otherwise a picture that fails is reported, the rest are corrected, and the exit code is 2.
+- A color profile inside a BMP file is ignored, and copied unchanged.
+- `chart` never replaces a file, and `fit` only replaces a valid profile.
