@@ -1,6 +1,5 @@
 // The two ways to describe a color: sRGB, which pictures hold and the printer is sent, and CIELAB,
 // which a colorimeter reports and errors are measured in.
-import arrays
 
 // The red, green and blue levels of an sRGB color.
 pub type Rgb = [u8; 3]
@@ -28,15 +27,19 @@ const linear_from_xyz: Matrix = [
   [0.0693711, -0.2289914, 1.1596203],
 ]
 
+pub fn map_channels<T: Plain, U: Plain>(channels: [T; 3], f: fn(T) -> U) -> [U; 3] {
+  [f(channels[0]), f(channels[1]), f(channels[2])]
+}
+
 pub fn Lab.of(color: Rgb) -> Lab {
-  linear = arrays.map(color, level => decode_gamma(F64(level) / 255.0))
+  linear = map_channels(color, level => decode_gamma(F64(level) / 255.0))
   Lab.of_xyz(transform(xyz_from_linear, linear))
 }
 
 // Returns the sRGB color, with each channel clipped if this color is outside sRGB.
 pub fn Lab.to_rgb(self) -> Rgb {
   linear = transform(linear_from_xyz, @to_xyz())
-  arrays.map(linear, light => u8((255.0 * encode_gamma(light)).round().to_int_clamped(0, 255)))
+  map_channels(linear, light => u8((255.0 * encode_gamma(light)).round().to_int_clamped(0, 255)))
 }
 
 // Returns ΔE (CIE 1976). A difference of about 2 can just be seen.
@@ -52,7 +55,7 @@ pub fn Lab.relative_to(self, paper: Lab) -> Lab {
 }
 
 fn Lab.of_xyz(xyz: Xyz) -> Lab {
-  [x, y, z] = arrays.map(xyz, compress)
+  [x, y, z] = map_channels(xyz, compress)
   Lab { lightness: 116.0 * y - 16.0, a: 500.0 * (x - y), b: 200.0 * (y - z) }
 }
 
@@ -62,7 +65,7 @@ fn Lab.to_xyz(self) -> Xyz {
 }
 
 fn transform(matrix: Matrix, vector: [F64; 3]) -> [F64; 3] {
-  arrays.map(matrix, row => row[0] * vector[0] + row[1] * vector[1] + row[2] * vector[2])
+  map_channels(matrix, row => row[0] * vector[0] + row[1] * vector[1] + row[2] * vector[2])
 }
 
 fn decode_gamma(signal: F64) -> F64 {

@@ -1,8 +1,7 @@
 // Fits a correction. Each patch shows that to get the color that it printed as, the printer has to
 // be sent the color that it was sent, so the cubics are fitted from the first to the second.
-import arrays
 import math
-import ./color { Lab, Rgb, white }
+import ./color { Lab, Rgb, map_channels, white }
 import ./correction { Correction, Cubic, fraction_bits, term_count, term_powers }
 import ./least_squares { Problem }
 import ./measurements { Measured }
@@ -104,14 +103,16 @@ fn anchors() -> List<Rgb> {
   grid
 }
 
-fn from_white(color: Rgb) -> [F64; 3] { arrays.map(color, level => F64(level) - 255.0) }
+fn from_white(color: Rgb) -> [F64; 3] { map_channels(color, level => F64(level) - 255.0) }
 
 fn terms_from_white(color: Rgb) -> [F64; term_count] {
-  arrays.map(term_powers, powers => term(color, powers) - term(white, powers))
+  var terms = [0.0; term_count]
+  for at, powers in term_powers { terms[at] = term(color, powers) - term(white, powers) }
+  terms
 }
 
 fn term(color: Rgb, powers: [Int; 3]) -> F64 {
-  [red, green, blue] = arrays.map(color, level => (F64(level) - 128.0) / 128.0)
+  [red, green, blue] = map_channels(color, level => (F64(level) - 128.0) / 128.0)
   red.powi(powers[0]) * green.powi(powers[1]) * blue.powi(powers[2])
 }
 
