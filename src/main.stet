@@ -56,6 +56,7 @@ fn write_chart(sheet_file: cli.File, readings: cli.File) -> u8 {
 
 fn fit_profile(readings: cli.File, profile_file: cli.File) -> u8 {
   claim before io.save(_, _) { Profile.accept returned _ }
+  claim never uses files except [files.read, io.save]
 
   if holds_something_else(profile_file) {
     return report(stopped, "{profile_file.text()} isn't a profile, so it won't be replaced")
