@@ -15,7 +15,7 @@ pub table Problem | message: Str {
 
 const file_header_size = 14
 const info_header_size = 40
-const header_size = file_header_size + info_header_size
+pub const header_size = file_header_size + info_header_size
 
 // Rows are padded to a multiple of four bytes.
 pub fn Layout.stride(self) -> Int { (3 * @width + 3) / 4 * 4 }
@@ -23,30 +23,38 @@ pub fn Layout.stride(self) -> Int { (3 * @width + 3) / 4 * 4 }
 pub fn layout_of(file: [u8]) -> Layout {
   claim never panics
 
+  layout_from(file, file.size)
+}
+
+// Like `layout_of`, for a file of which only the first bytes have been read.
+pub fn layout_from(head: [u8], file_size: Size) -> Layout {
+  require head.size >= min(file_size, header_size)
+  claim never panics
+
   // Every row lies inside the file, after the header.
   claim if succeeds {
-    header_size <= result.start and result.start + result.height * result.stride() <= file.size
+    header_size <= result.start and result.start + result.height * result.stride() <= file_size
   }
 
-  if not file.starts_with("BM") { fail Problem.not_bmp }
-  if file.size < header_size { fail Problem.cut_short }
+  if not head.starts_with("BM") { fail Problem.not_bmp }
+  if file_size < header_size { fail Problem.cut_short }
 
   // Later versions of the header only add fields to the end.
-  info_size = Int(file.load_le32(14))
-  bits_per_pixel = file.load_le16(28)
-  compression = file.load_le32(30)
+  info_size = Int(head.load_le32(14))
+  bits_per_pixel = head.load_le16(28)
+  compression = head.load_le32(30)
   if info_size < info_header_size or bits_per_pixel != 24 or compression != 0 {
     fail Problem.unsupported
   }
 
   layout = Layout {
-    start: file.load_le32(10),
-    width: Side.of(Int(i32.wrap(file.load_le32(18)))) else fail Problem.damaged,
-    height: Side.of(Int(i32.wrap(file.load_le32(22))).abs()) else fail Problem.damaged,
+    start: head.load_le32(10),
+    width: Side.of(Int(i32.wrap(head.load_le32(18)))) else fail Problem.damaged,
+    height: Side.of(Int(i32.wrap(head.load_le32(22))).abs()) else fail Problem.damaged,
   }
 
   if layout.start < file_header_size + info_size { fail Problem.damaged }
-  if i128(layout.height) * layout.stride() > file.size - layout.start { fail Problem.cut_short }
+  if i128(layout.height) * layout.stride() > file_size - layout.start { fail Problem.cut_short }
   layout
 }
 

@@ -150,7 +150,8 @@ fn correct_file(profile: Profile, file: cli.File, out: cli.File) {
   io.save("{out.path()}/marked/{name}", corrected.marked)
   io.save("{out.path()}/{name}", corrected.to_print)
 
-  share = "{corrected.unreachable.with_commas()} of {corrected.pixel_count.with_commas()} pixels"
+  counts = corrected.counts
+  share = "{counts.unreachable.with_commas()} of {counts.pixels.with_commas()} pixels"
   Console.print("{printf.replace_control_chars(name)}: corrected, with {share} out of reach")
 }
 

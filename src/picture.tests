@@ -1,3 +1,4 @@
+import random
 import ./color { Rgb, white }
 import ./correction { term_count }
 import ./samples { in_proportion, scaled_ink }
@@ -21,8 +22,10 @@ test "every pixel gets the plain version's color and mark" (
       color = colors[y * width + x]
       if correction.can_reach(color) { color } else { kernel.mark_color }
     }),
-    pixel_count: colors.size,
-    unreachable: colors.count(color => not correction.can_reach(color)),
+    counts: Counts {
+      pixels: colors.size,
+      unreachable: colors.count(color => not correction.can_reach(color)),
+    },
   }
 }
 
@@ -51,4 +54,86 @@ test "a damaged file is refused or corrected, and never panics" (at: u8, byte: u
   if byte is some(value) { file[index] = value } else { file.truncate(index) }
   corrected = correct(scaled_ink(8), file) catch _ { return }
   expect corrected.to_print == file
+}
+
+// The plain version: the whole file, a row at a time and without SIMD.
+fn plain_correct(correction: Correction, file: [u8]) -> Corrected {
+  layout = bmp.layout_of(file)
+  var to_print = copy file, marked = copy file, unreachable = 0
+  for y in 0..layout.height {
+    row = layout.start + y * layout.stride()
+    end = row + 3 * layout.width
+    unreachable += kernel.plain_correct_row(
+      correction,
+      edit to_print[row..end],
+      edit marked[row..end],
+    )
+  }
+
+  Corrected {
+    to_print,
+    marked,
+    counts: Counts { pixels: layout.width * layout.height, unreachable },
+  }
+}
+
+fn correct_in_pieces(correction: Correction, file: [u8], edit pieces: Pieces) -> Corrected {
+  var to_print = List<u8>(), marked = List<u8>(), read_to = 0
+  counts = pieces.correct(
+    correction,
+    bmp.layout_of(file),
+    file.size,
+    (at, edit into) => {
+      expect at == read_to
+      read_to += into.size
+      into.copy_from(file[at..read_to])
+    },
+    (at, to_print_piece, marked_piece) => {
+      expect at == to_print.size
+      to_print.extend(to_print_piece)
+      marked.extend(marked_piece)
+    },
+  )
+
+  Corrected { to_print, marked, counts }
+}
+
+// Everything after the header is noise: a gap, the pixels, their padding and a trailer.
+fn noisy_file(width: u16, height: u16, gap: u8, trailer: u8, seed: u16) -> List<u8> {
+  var rng = random.new(seed), file = bmp.encode(width, height, 300, (_, _) => white)
+  file.grow_by(Int(gap) + trailer, 0)
+  file.store_le32(10, u32(bmp.header_size + Int(gap)))
+  for edit byte in file[bmp.header_size..] { byte = u8(rng.below(256)) }
+  file
+}
+
+test "a picture in pieces matches the plain version" (
+  rows: [[i16; term_count]; 3],
+  width: Width,
+  height: Height,
+  gap: u8,
+  trailer: u8,
+  size: u8,
+  seed: u16,
+) {
+  correction = in_proportion(rows)
+  var pieces = Pieces.new(overhang + Int(size))
+
+  // The second picture finds the first one's bytes in the pieces.
+  for file in [
+    noisy_file(width, height, gap, trailer, seed),
+    noisy_file(height, width, 0, 0, seed),
+  ] {
+    expect correct_in_pieces(correction, file, edit pieces) == plain_correct(correction, file)
+    expect correct(correction, file) == plain_correct(correction, file)
+  }
+}
+
+test "a piece may end anywhere in a header, a pixel or a row's padding" {
+  file = noisy_file(u16(each(1..=4)), 3, 0, u8(each(0..=1)), 1)
+  for size in overhang..=file.size + 1 {
+    var pieces = Pieces.new(size)
+    expect correct_in_pieces(scaled_ink(12), file, edit pieces)
+      == plain_correct(scaled_ink(12), file)
+  }
 }
