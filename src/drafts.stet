@@ -1,0 +1,159 @@
+// The quick way to save pictures. Their results are streamed into hidden drafts, and many drafts
+// then share their syncs. As with `io.save`, a draft only gets its name once its bytes are on the
+// disk, and only counts as saved once that name is too.
+//
+// Nothing here says why a file failed. The caller does that picture again the plain way, which
+// does.
+import io
+import system { OpenFile }
+import unix { FileControl }
+import ./bmp
+import ./correction { Correction }
+import ./picture { Counts, Pieces }
+
+// With fewer pictures than this, each file is synced by itself, so as not to wait for what other
+// programs have written to the disk.
+const worth_syncing_disk = 8
+
+// A picture's two results, written but not yet synced or named.
+pub type Draft { counts: Counts, to_print: OpenFile, marked: OpenFile }
+
+pub type Attempt = drafted(Draft) | refused(bmp.Problem) | gave_up
+
+// Where the results go. It has to stay open for as long as its drafts are.
+pub type Folders { to_print: io.Folder, marked: io.Folder, are_on_one_disk: Bool }
+
+pub fn Folders.open(out: Path) -> Folders {
+  to_print = io.Folder.open_to_edit(out)
+  marked = io.Folder.open_to_edit("{out}/marked")
+  are_on_one_disk = to_print.stat()?.device == marked.stat()?.device
+  Folders { to_print, marked, are_on_one_disk }
+}
+
+// Several cores may call this at once, each with its own `pieces`.
+pub fn Folders.draft(
+  self,
+  correction: Correction,
+  original: Path,
+  name: Str,
+  edit pieces: Pieces,
+) -> Attempt {
+  @try_draft(correction, original, name, edit pieces) catch _ { :gave_up }
+}
+
+fn Folders.try_draft(
+  self,
+  correction: Correction,
+  original: Path,
+  name: Str,
+  edit pieces: Pieces,
+) -> Attempt {
+  // A pipe mustn't even be opened, since it can only be read once.
+  if io.stat(original)?.kind != :file { return :gave_up }
+
+  file = io.open(original)
+  before = file.stat()
+  size = Size.of(before.size) else return :gave_up
+  head = file.read_exact(0, bmp.header_size) else return :gave_up
+  layout = bmp.layout_from(head, size) catch problem {
+    return if file.stat() == before { :refused(problem) } else { :gave_up }
+  }
+
+  marked = create(@marked, name, size) else return :gave_up
+  to_print = create(@to_print, name, size) else {
+    discard(marked)
+    return :gave_up
+  }
+
+  counts = {
+    counts = pieces.correct(
+      correction,
+      layout,
+      size,
+      (at, edit into) => {
+        if file.read_at(at, edit into) != into.size { fail file.error(:changed) }
+      },
+      (at, to_print_piece, marked_piece) => {
+        marked.write_at(at, marked_piece)
+        to_print.write_at(at, to_print_piece)
+      },
+    )
+
+    // If it was rewritten meanwhile, the drafts may mix two versions of the picture.
+    if file.stat() != before { fail file.error(:changed) }
+    counts
+  } catch _ {
+    discard(marked)
+    discard(to_print)
+    return :gave_up
+  }
+
+  :drafted(Draft { counts, to_print, marked })
+}
+
+fn create(folder: io.Folder, name: Str, size: Size) -> OpenFile? {
+  :ok(file) =
+    Disk.draft(folder.handle, system.raw_name_bytes(name), :writable, none) else return none
+
+  // This only makes the writes cheaper. If there's no room, they'll say so.
+  _ = Disk.reserve(file, 0, size)
+  file
+}
+
+// Saves the drafts of one `Folders`, a batch at a time.
+pub type Saver { has_lost_writes: Bool }
+
+pub fn Saver.new() -> Saver { Saver { has_lost_writes: false } }
+
+// Returns each draft's counts if both of its files are now durable under their names, or else none.
+pub fn Saver.save(edit self, folders: Folders, take drafts: List<Draft>) -> List<Counts?> {
+  are_synced = drafts.size >= worth_syncing_disk and @sync_disk(folders)
+
+  var saved = List<Counts?>()
+  for draft in take drafts {
+    // The disk reports a lost write just once, and it may have been to a draft of a later batch.
+    is_whole = not @has_lost_writes and (are_synced or draft.sync())
+    if is_whole and publish(draft.marked) and publish(draft.to_print) {
+      saved.push(draft.counts)
+    } else {
+      discard(draft.marked)
+      discard(draft.to_print)
+      saved.push(none)
+    }
+  }
+
+  if saved.any(counts => counts is not none) and not folders.sync() { saved.fill(none) }
+  saved
+}
+
+fn Saver.sync_disk(edit self, folders: Folders) -> Bool {
+  if @has_lost_writes or not folders.are_on_one_disk { return false }
+
+  match FileControl.sync_filesystem(folders.to_print.handle) {
+    :done => return true
+    :failed(:invalid) => {}  // This disk can only sync a file at a time.
+    else => @has_lost_writes = true
+  }
+
+  false
+}
+
+fn Folders.sync(self) -> Bool {
+  @marked.sync() catch _ { return false }
+  @to_print.sync() catch _ { return false }
+  true
+}
+
+fn Draft.sync(self) -> Bool {
+  @marked.sync() catch _ { return false }
+  @to_print.sync() catch _ { return false }
+  true
+}
+
+fn publish(file: OpenFile) -> Bool {
+  Disk.publish(file, even_if_canceled: false, stays_open: false) is :done
+}
+
+// This leaves a published file alone. A draft that can't be removed goes when its name is next
+// saved.
+fn discard(file: OpenFile) { _ = Disk.unlink(file) }

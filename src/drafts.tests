@@ -1,0 +1,142 @@
+import file_details
+import system { FakeDisk }
+import ./samples { scaled_ink }
+
+with Fs, Disk, FileInfo, FileControl = FakeDisk.new()
+
+const earlier = "an earlier result"
+
+fn original(number: Int) -> List<u8> {
+  bmp.encode(5, 3, 300, (x, y) => [u8(50 * x), u8(number), u8(y)])
+}
+
+fn corrected(number: Int) -> picture.Corrected { picture.correct(scaled_ink(12), original(number)) }
+
+// Makes pictures named 0, 1 and so on, each with earlier results.
+fn set_up(count: Int) -> Folders {
+  io.make_folders("in")
+  io.make_folders("out/marked")
+  for number in 0..count {
+    io.save("in/{number}", original(number))
+    io.save("out/{number}", earlier)
+    io.save("out/marked/{number}", earlier)
+  }
+
+  Folders.open("out")
+}
+
+fn attempt(folders: Folders, name: Str) -> Attempt {
+  var pieces = Pieces.new(64)
+  folders.draft(scaled_ink(12), "in/{name}", name, edit pieces)
+}
+
+fn drafts_of(folders: Folders, from: Int, to: Int) -> List<Draft> {
+  var drafts = List<Draft>()
+  for number in from..to {
+    if take attempt(folders, "{number}") is :drafted(draft) { drafts.push(draft) }
+  }
+
+  expect drafts.size == to - from
+  drafts
+}
+
+// A saved picture has both of its new files. Any other's are each whole, whether old or new.
+fn expect_results(saved: [Counts?]) {
+  for number, counts in saved {
+    wanted = corrected(number)
+    (to_print, marked) = (io.read("out/{number}"), io.read("out/marked/{number}"))
+    expect to_print == wanted.to_print or (counts is none and to_print == earlier.bytes)
+    expect marked == wanted.marked or (counts is none and marked == earlier.bytes)
+    expect counts is none or counts == wanted.counts
+  }
+}
+
+test "saved drafts survive a power cut, and only a large batch syncs the whole disk" {
+  count = each(1, worth_syncing_disk - 1, worth_syncing_disk)
+  folders = set_up(count)
+  var saver = Saver.new()
+  saved = saver.save(folders, drafts_of(folders, 0, count))
+  expect saved.size == count and saved.all(counts => counts is not none)
+  expect FileControl.sync_filesystem.calls.size == Int(count == worth_syncing_disk)
+
+  Disk.restart(each(0..4))
+  expect_results(saved)
+  expect io.list_names("out/marked").size == count
+}
+
+test "a power cut or a failure at any step of a save leaves whole files" {
+  count = each(1, worth_syncing_disk)
+  folders = set_up(count)
+  drafts = drafts_of(folders, 0, count)
+  step = each(0..2 * count + 6)
+  if each(false, true) { Disk.power_loss_after = step } else { Fs.failing_changes = [step] }
+
+  var saver = Saver.new()
+  saved = saver.save(folders, drafts)
+  Fs.failing_changes = []
+  Disk.restart(each(0..3))
+  expect_results(saved)
+}
+
+test "a write that one batch's sync found lost isn't taken as saved in the next" {
+  count = worth_syncing_disk
+  folders = set_up(2 * count)
+  (first, second) = (drafts_of(folders, 0, count), drafts_of(folders, count, 2 * count))
+
+  Fs.failing_syncs = 1
+  var saver = Saver.new()
+  saved = saver.save(folders, first) + saver.save(folders, second)
+  expect FileControl.sync_filesystem.calls.size == 1
+
+  Disk.restart(each(0..4))
+  expect_results(saved)
+}
+
+test "a disk that can't be synced as a whole has each file synced" {
+  folders = set_up(worth_syncing_disk)
+  FileControl.sync_filesystem.answer_next(:failed(:invalid))
+  var saver = Saver.new()
+  saved = saver.save(folders, drafts_of(folders, 0, worth_syncing_disk))
+  expect saved.all(counts => counts is not none)
+
+  Disk.restart(each(0..4))
+  expect_results(saved)
+}
+
+test "marked copies on another disk are synced too" {
+  io.make_folders("out/marked")
+  Disk.mount("out/marked")
+  folders = set_up(worth_syncing_disk)
+  var saver = Saver.new()
+  saved = saver.save(folders, drafts_of(folders, 0, worth_syncing_disk))
+  expect saved.all(counts => counts is not none)
+
+  Disk.restart(each(0..4))
+  expect_results(saved)
+}
+
+test "a bad picture is refused, and what isn't a plain file is left to the caller" {
+  folders = set_up(0)
+  io.save("in/short", original(0)[..60])
+  io.make_folders("in/folder")
+  expect attempt(folders, "short") is :refused(:cut_short)
+  expect attempt(folders, each("missing", "folder")) is :gave_up
+  expect io.list_names("out") == ["marked"] and io.list_names("out/marked").is_empty()
+}
+
+test "a draft that meets a full disk is removed" {
+  folders = set_up(1)
+  Fs.free_bytes = each(0, 70, 150)
+  expect attempt(folders, "0") is :gave_up
+  expect io.list_names("out") == ["0", "marked"] and io.list_names("out/marked") == ["0"]
+}
+
+test "a picture that changes while it's read is given up" {
+  folders = set_up(1)
+  stat = io.stat("in/0") else panic("it was just saved")
+
+  // The first look at the open file finds an older version than the last does.
+  Disk.stat_file.answer_next(:ok(system.Stat { ..stat, inode: stat.inode + 1 }))
+  expect attempt(folders, "0") is :gave_up
+  expect attempt(folders, "0") is :drafted(_)
+}
