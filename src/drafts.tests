@@ -1,4 +1,3 @@
-import file_details
 import system { FakeDisk }
 import ./samples { scaled_ink }
 

@@ -3,10 +3,9 @@ import cli
 import io
 import printf
 import system
-import ./bmp
+import ./batch { Outcome, name_of }
 import ./calibration { Calibration, Refusal, calibrate }
 import ./measurements
-import ./picture
 import ./profile { Profile }
 import ./sheet
 
@@ -114,17 +113,7 @@ fn apply_profile(profile_file: cli.File, pictures: [cli.File], out: cli.File) ->
   io.make_folders("{out.path()}/marked")
 
   // One bad file doesn't hold up the other customers' pictures.
-  var exit_code: u8 = 0
-  for file in pictures {
-    correct_file(profile, file, out) catch e {
-      exit_code = match e {
-        bmp.Problem(problem) => report(stopped, "{file.text()}: {problem.message}")
-        io.Error(error) => report(stopped, "{error}")
-      }
-    }
-  }
-
-  exit_code
+  if batch.correct_all(profile.correction, pictures, out, tell) { 0 } else { stopped }
 }
 
 // Says why not, if writing these pictures to `out` could replace an original or another's result.
@@ -144,20 +133,16 @@ fn clash(pictures: [cli.File], out: cli.File) -> Text? {
   none
 }
 
-fn correct_file(profile: Profile, file: cli.File, out: cli.File) {
-  corrected = picture.correct(profile.correction, io.read(file.path()))
-  name = name_of(file)
-  io.save("{out.path()}/marked/{name}", corrected.marked)
-  io.save("{out.path()}/{name}", corrected.to_print)
-
-  counts = corrected.counts
-  share = "{counts.unreachable.with_commas()} of {counts.pixels.with_commas()} pixels"
-  Console.print("{printf.replace_control_chars(name)}: corrected, with {share} out of reach")
-}
-
-fn name_of(file: cli.File) -> Text {
-  (first, last) = file.setting().path_text().cut_last('/')
-  last else first
+fn tell(file: cli.File, outcome: Outcome) {
+  match outcome {
+    :saved(counts) => {
+      name = printf.replace_control_chars(name_of(file))
+      share = "{counts.unreachable.with_commas()} of {counts.pixels.with_commas()} pixels"
+      Console.print("{name}: corrected, with {share} out of reach")
+    }
+    :refused(problem) => _ = report(stopped, "{file.text()}: {problem.message}")
+    :failed(error) => _ = report(stopped, "{error}")
+  }
 }
 
 fn report(exit_code: u8, message: Str) -> u8 {

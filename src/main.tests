@@ -5,6 +5,7 @@ import ./chart { patches }
 import ./color { Lab, Rgb, white }
 import ./kernel { mark_color }
 import ./measurements { Measured }
+import ./picture
 import ./printers { Printer }
 
 fn with_tool(scene: fn()) { scenarios.run(main, autostart: false, scene) }
@@ -196,5 +197,75 @@ test "apply sees a whole profile while fit replaces it" with scenarios {
       "fit readings.csv batch.json",
       "apply batch.json in/asha.bmp -o print",
     )
+  })
+}
+
+// More pictures than one batch holds, each of its own width. Returns the arguments that name them.
+fn write_crops(count: Int) -> Text {
+  var names = ""
+  for number in 0..count {
+    write_file("in/{number}.bmp", crop(number))
+    names.add(" in/{number}.bmp")
+  }
+
+  names
+}
+
+fn crop(number: Int) -> List<u8> {
+  bmp.encode(u16(3 * number + 3), 1, 300, (x, _) => portrait[x % 3])
+}
+
+fn crop_line(number: Int) -> Text {
+  "{number}.bmp: corrected, with {number + 1} of {3 * number + 3} pixels out of reach\n"
+}
+
+test "apply tells of many pictures in order, and they survive a power cut" with scenarios {
+  correction = profile_of(:glossy).correction
+  with_shop(() => {
+    names = write_crops(70)
+    write_file("in/20.bmp", crop(20)[..60])
+    scenarios.remove_file("in/40.bmp")
+    good = List.filled_by(70, number => number).filter(number => number != 20 and number != 40)
+
+    expect run_command("apply batch.json{names} -o print") == CommandResult {
+      exit_code: 2,
+      stdout: good.map(crop_line).join(""),
+      stderr: "printfix: in/20.bmp: the file is cut short\n"
+        + "printfix: \"in/40.bmp\": no such file or folder\n",
+    }
+
+    scenarios.power_loss()
+    for number in good {
+      wanted = picture.correct(correction, crop(number))
+      expect read_file_bytes("print/{number}.bmp") == wanted.to_print
+      expect read_file_bytes("print/marked/{number}.bmp") == wanted.marked
+    }
+  })
+}
+
+test "apply never calls a picture corrected that a crash or a failing disk lost" with scenarios {
+  correction = profile_of(:glossy).correction
+  with_shop(() => {
+    names = write_crops(10)
+    var result = CommandResult {}
+    simulate(() => { result = run_command("apply batch.json{names} -o print") })
+
+    scenarios.power_loss()
+    for number in 0..10 {
+      is_told = result.stdout.contains(crop_line(number))
+      expect is_told or result.exit_code != 0
+      wanted = picture.correct(correction, crop(number))
+      for (folder, file) in [("print", wanted.to_print), ("print/marked", wanted.marked)] {
+        found = read_file_bytes("{folder}/{number}.bmp")
+        expect found == file or (found is none and not is_told)
+      }
+    }
+  })
+}
+
+test "two runs may write the same results at once" with scenarios {
+  with_shop(() => {
+    command = "apply batch.json in/asha.bmp -o print"
+    scenarios.check_concurrent(command, command)
   })
 }

@@ -1,0 +1,157 @@
+// Corrects and saves many pictures. Each core drafts one picture after another, while the main
+// thread saves the drafts that have piled up, so the cores and the disk are busy at the same time.
+import cli
+import cores
+import io
+import queue
+import ./bmp
+import ./correction { Correction }
+import ./drafts { Attempt, Draft, Folders, Saver }
+import ./picture { Counts, Pieces }
+
+pub type Outcome = saved(Counts) | refused(bmp.Problem) | failed(io.Error)
+
+// Two pieces fit in a core's cache with room to spare.
+const piece_size = 128 << 10
+
+// As many pictures again may wait while a batch is saved, and each holds two open files.
+const max_batch = 64
+
+// Calls `tell` for each picture in order, once it's saved or has failed. Returns whether all were
+// saved.
+pub fn correct_all(
+  correction: Correction,
+  pictures: [cli.File],
+  out: cli.File,
+  tell: concurrent fn(cli.File, Outcome),
+) -> Bool {
+  var progress = correct_quickly(correction, pictures, out, tell)
+
+  // The rest wait until now, so that no draft takes up the room or the open files that they need.
+  while progress.told < pictures.size {
+    progress.outcomes[progress.told] = correct_plainly(correction, pictures[progress.told], out)
+    progress.tell_in_order(pictures, tell)
+  }
+
+  progress.outcomes.all(outcome => outcome is some(:saved(_)))
+}
+
+pub fn name_of(file: cli.File) -> Text {
+  (first, last) = file.setting().path_text().cut_last('/')
+  last else first
+}
+
+// Reads the picture whole. This handles what drafts don't, such as a pipe or any failing file.
+fn correct_plainly(correction: Correction, file: cli.File, out: cli.File) -> Outcome {
+  {
+    corrected = picture.correct(correction, io.read(file.path()))
+    name = name_of(file)
+    io.save("{out.path()}/marked/{name}", corrected.marked)
+    io.save("{out.path()}/{name}", corrected.to_print)
+    Outcome.saved(corrected.counts)
+  } catch e {
+    match e {
+      bmp.Problem(problem) => :refused(problem)
+      io.Error(error) => :failed(error)
+    }
+  }
+}
+
+// `told` pictures have been told of, and the next one has no outcome yet.
+type Progress { outcomes: List<Outcome?>, told: Size = 0 }
+
+fn Progress.new(count: Size) -> Progress { Progress { outcomes: List.filled(count, none) } }
+
+fn Progress.tell_in_order(edit self, pictures: [cli.File], tell: fn(cli.File, Outcome)) {
+  while @told < @outcomes.size and @outcomes[@told] is some(outcome) {
+    tell(pictures[@told], outcome)
+    @told += 1
+  }
+}
+
+// Hands out the pictures' numbers, each to one core.
+locked port Numbers = Counter { next }
+
+type Counter { taken: Size = 0, count: Size }
+
+fn Counter.next(edit self) -> Size? {
+  if @taken >= @count { return none }
+  @taken += 1
+  @taken - 1
+}
+
+data Numbered { number: Size, attempt: Attempt }
+
+locked port Attempts = queue.Queue<Numbered> { handle }
+locked port Drafters = cores.Crew<Bool>
+
+fn attempts(take request: queue.Request<Numbered>) -> queue.Response<Numbered> {
+  Attempts.handle(request)
+}
+
+fn correct_quickly(
+  correction: Correction,
+  pictures: [cli.File],
+  out: cli.File,
+  tell: concurrent fn(cli.File, Outcome),
+) -> Progress {
+  folders = Folders.open(out.path()) catch _ { return Progress.new(pictures.size) }
+  threads = min(cores.count(), pictures.size)
+
+  with Numbers = Counter { count: pictures.size },
+      Attempts = queue.Queue<Numbered>.new(max_batch),
+      Drafters = cores.Crew<Bool>.new() {
+    cores.with_threads(
+      Drafters,
+      () => {
+        var started = 0
+        while started < threads and Drafters.start(true) { started += 1 }
+        if started == 0 {
+          Progress.new(pictures.size)
+        } else {
+          save_drafts(folders, pictures, tell)
+        }
+      },
+      _ => draft_pictures(correction, folders, pictures),
+    )
+  }
+}
+
+fn draft_pictures(correction: Correction, folders: Folders, pictures: [cli.File]) {
+  var pieces = Pieces.new(piece_size)
+  while Numbers.next() is some(number) {
+    file = pictures[number]
+    attempt = folders.draft(correction, file.path(), name_of(file), edit pieces)
+    if not queue.put(attempts, Numbered { number, attempt }) { return }
+  }
+}
+
+// A batch is whatever was drafted while the last was being saved, so a slow disk gets fewer syncs.
+fn save_drafts(folders: Folders, pictures: [cli.File], tell: fn(cli.File, Outcome)) -> Progress {
+  var progress = Progress.new(pictures.size), saver = Saver.new(), received = 0
+  while received < pictures.size {
+    :ok(batch) = take queue.pop_many(attempts, max_batch) else break
+    received += batch.size
+
+    var numbers = List<Size>(), drafts = List<Draft>()
+    for each in take batch {
+      Numbered { number, attempt } = take each
+      match take attempt {
+        :drafted(draft) => {
+          numbers.push(number)
+          drafts.push(draft)
+        }
+        :refused(problem) => progress.outcomes[number] = :refused(problem)
+        :gave_up => {}
+      }
+    }
+
+    for i, saved in saver.save(folders, drafts) {
+      if saved is some(counts) { progress.outcomes[numbers[i]] = :saved(counts) }
+    }
+
+    progress.tell_in_order(pictures, tell)
+  }
+
+  progress
+}
