@@ -1,4 +1,4 @@
-// Corrects rows of pixels with SIMD, 16 at a time in 16-bit lanes. A pixel is three bytes, in BMP's
+// Corrects rows of pixels with SIMD, 32 at a time in 16-bit lanes. A pixel is three bytes, in BMP's
 // order of blue, green and red.
 import ./color { Rgb, white }
 import ./correction as plain
@@ -9,13 +9,33 @@ import ./correction {
 // Unreachable pixels are painted magenta, which no face or background has.
 pub const mark_color: Rgb = [255, 0, 255]
 
-const lanes = 16
+// A row of lanes is one vector with AVX-512, and two with AVX2.
+const lanes = 32
 const block_bytes = 3 * lanes
 
+// A correction with its constant terms worked out, which would take too long to do for every row.
+pub type Kernel { pub readonly correction: Correction, constants: [i16; 3] }
+  claim every channel in 0..3 {
+    @constants[channel] == constant_term(@correction.cubics[channel])
+  }
+
+pub fn Kernel.new(correction: Correction) -> Kernel {
+  claim result.correction == correction
+
+  [to_red, to_green, to_blue] = correction.cubics
+  constants = [
+    i16(constant_term(to_red)),
+    i16(constant_term(to_green)),
+    i16(constant_term(to_blue)),
+  ]
+
+  Kernel { correction, constants }
+}
+
 // Corrects `pixels` in place, paints the unreachable ones in `marked`, and returns their number.
-pub fn correct_row(correction: Correction, edit pixels: [u8], edit marked: [u8]) -> Int {
+pub fn correct_row(kernel: Kernel, edit pixels: [u8], edit marked: [u8]) -> Int {
   require pixels.size % 3 == 0, marked.size == pixels.size
-  claim are_done(correction, old pixels, pixels, old marked, marked, pixels.size / 3)
+  claim are_done(kernel.correction, old pixels, pixels, old marked, marked, pixels.size / 3)
 
   claim every p in 0..pixels.size / 3 {
     if pixel_at(old pixels, p) == white { pixel_at(pixels, p) == white }
@@ -25,8 +45,8 @@ pub fn correct_row(correction: Correction, edit pixels: [u8], edit marked: [u8])
   tested claim same as plain_correct_row
 
   whole = pixels.size - pixels.size % block_bytes
-  unreachable = correct_blocks(correction, edit pixels[..whole], edit marked[..whole])
-    + correct_rest(correction, edit pixels[whole..], edit marked[whole..])
+  unreachable = correct_blocks(kernel, edit pixels[..whole], edit marked[..whole])
+    + correct_rest(kernel, edit pixels[whole..], edit marked[whole..])
 
   // The second call counts its pixels from `whole`.
   prove every p in whole / 3..pixels.size / 3 {
@@ -41,32 +61,32 @@ pub fn correct_row(correction: Correction, edit pixels: [u8], edit marked: [u8])
 }
 
 // Pads a row's last few pixels to a block with white, which is never counted as unreachable.
-fn correct_rest(correction: Correction, edit pixels: [u8], edit marked: [u8]) -> Int {
+fn correct_rest(kernel: Kernel, edit pixels: [u8], edit marked: [u8]) -> Int {
   require pixels.size < block_bytes, marked.size == pixels.size
-  claim are_done(correction, old pixels, pixels, old marked, marked, pixels.size / 3)
+  claim are_done(kernel.correction, old pixels, pixels, old marked, marked, pixels.size / 3)
 
   if pixels.is_empty() { return 0 }
 
   var block = [u8(255); block_bytes], marked_block = [u8(255); block_bytes]
   block[..pixels.size].copy_from(pixels)
   marked_block[..marked.size].copy_from(marked)
-  unreachable = correct_blocks(correction, edit block, edit marked_block)
+  unreachable = correct_blocks(kernel, edit block, edit marked_block)
   pixels.copy_from(block[..pixels.size])
   marked.copy_from(marked_block[..marked.size])
 
   unreachable
 }
 
-pub fn plain_correct_row(correction: Correction, edit pixels: [u8], edit marked: [u8]) -> Int {
+pub fn plain_correct_row(kernel: Kernel, edit pixels: [u8], edit marked: [u8]) -> Int {
   require pixels.size % 3 == 0, marked.size == pixels.size
 
   var unreachable = 0
   for pixel in 0..pixels.size / 3 {
     at = 3 * pixel
     wanted: Rgb = [pixels[at + 2], pixels[at + 1], pixels[at]]
-    [red, green, blue] = correction.apply(wanted)
+    [red, green, blue] = kernel.correction.apply(wanted)
     (pixels[at + 2], pixels[at + 1], pixels[at]) = (red, green, blue)
-    if not correction.can_reach(wanted) {
+    if not kernel.correction.can_reach(wanted) {
       (marked[at + 2], marked[at + 1], marked[at]) = (mark_color[0], mark_color[1], mark_color[2])
       unreachable += 1
     }
@@ -100,27 +120,22 @@ spec fn are_done(
   }
 }
 
-simd fn correct_blocks(correction: Correction, edit pixels: [u8], edit marked: [u8]) -> Int {
+simd fn correct_blocks(kernel: Kernel, edit pixels: [u8], edit marked: [u8]) -> Int {
   require pixels.size % block_bytes == 0, marked.size == pixels.size
-  claim are_done(correction, old pixels, pixels, old marked, marked, pixels.size / 3)
-
-  [to_red, to_green, to_blue] = correction.cubics
-  constants = [
-    i16(constant_term(to_red)),
-    i16(constant_term(to_green)),
-    i16(constant_term(to_blue)),
-  ]
+  claim are_done(kernel.correction, old pixels, pixels, old marked, marked, pixels.size / 3)
 
   var unreachable = 0
   for block in 0..pixels.size / block_bytes {
-    invariant are_done(correction, old pixels, pixels, old marked, marked, block * lanes)
+    invariant are_done(kernel.correction, old pixels, pixels, old marked, marked, block * lanes)
 
     invariant every i in block * block_bytes..pixels.size {
       pixels[i] == (old pixels)[i] and marked[i] == (old marked)[i]
     }
 
     at = block * block_bytes
-    levels = needed_levels(correction, constants, pixels[at..at + block_bytes])
+    if is_white(pixels[at..at + block_bytes]) { continue }
+
+    levels = needed_levels(kernel.correction, kernel.constants, pixels[at..at + block_bytes])
     store_clipped(levels, edit pixels[at..at + block_bytes])
 
     // Most blocks have nothing to mark, and then `marked` isn't even read.
@@ -130,6 +145,25 @@ simd fn correct_blocks(correction: Correction, edit pixels: [u8], edit marked: [
   }
 
   unreachable
+}
+
+// White stays white and is never marked, so a plain background needs no arithmetic.
+inline fn is_white(block: [u8]) -> Bool {
+  require block.size == block_bytes
+  claim if result {
+    every i in 0..block_bytes { block[i] == 255 }
+  }
+
+  var tinted: u32 = 0
+  for k in 0..lanes {
+    tinted |= if (block[k] & block[lanes + k] & block[2 * lanes + k]) != 255 {
+      u32(1) << k
+    } else {
+      0
+    }
+  }
+
+  tinted == 0
 }
 
 type Row = [i16; lanes]
@@ -246,7 +280,11 @@ inline fn is_missed(levels: Levels, k: Int) -> Bool {
 }
 
 // Returns (level - 128) / 128, with 15 bits after the point.
-inline fn centered(level: u8) -> i16 { (i16(level) - 128) * 256 }
+inline fn centered(level: u8) -> i16 {
+  claim result == (Int(level) - 128) * 256
+
+  i16.wrap((u16(level) << 8) ^ 0x8000)
+}
 
 spec fn level_of(fraction: i16) -> u8 { u8(Int(fraction) / 256 + 128) }
 
@@ -282,7 +320,7 @@ inline fn linear(constant: i16, by_red: i16, by_green: i16, by_blue: i16, color:
     level_of(color[2]),
   ])
 
-  constant +% times(by_red, color[0]) +% times(by_green, color[1]) +% times(by_blue, color[2])
+  (constant +% times(by_blue, color[2])) +% (times(by_green, color[1]) +% times(by_red, color[0]))
 }
 
 // Written this way, a row of these compiles to one instruction (vpmulhrsw on x86-64).

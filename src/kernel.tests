@@ -5,8 +5,9 @@ import ./samples { in_proportion, scaled_ink }
 fn expect_same_as_plain(correction: Correction, row: [u8]) {
   var pixels = copy row, marked = row.reversed()
   var plain_pixels = copy row, plain_marked = row.reversed()
-  unreachable = correct_row(correction, edit pixels, edit marked)
-  expect unreachable == plain_correct_row(correction, edit plain_pixels, edit plain_marked)
+  unreachable = correct_row(Kernel.new(correction), edit pixels, edit marked)
+  expect unreachable
+    == plain_correct_row(Kernel.new(correction), edit plain_pixels, edit plain_marked)
   expect pixels == plain_pixels
   expect marked == plain_marked
 }
@@ -38,7 +39,13 @@ test "SIMD matches at the cube's corners, with the whole limit spent on one coef
 test "only unreachable pixels are marked, and the mark stays out of the corrected row" {
   var pixels: List<u8> = [255, 255, 255, 200, 210, 220, 255, 255, 100]
   var marked = copy pixels
-  expect correct_row(scaled_ink(16), edit pixels, edit marked) == 1
+  expect correct_row(Kernel.new(scaled_ink(16)), edit pixels, edit marked) == 1
   expect pixels == [255, 255, 255, 145, 165, 185, 255, 255, 0]
   expect marked == [255, 255, 255, 200, 210, 220, 255, 0, 255]
+}
+
+test "a block that's white but for one byte is still corrected" {
+  var row = List.filled(2 * block_bytes + 3, u8(255))
+  row[each(0..row.size)] = each(0, 254)
+  expect_same_as_plain(scaled_ink(16), row)
 }

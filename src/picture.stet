@@ -1,7 +1,7 @@
 // Corrects a picture, whole or a piece at a time.
 import ./bmp { Layout }
 import ./correction { Correction }
-import ./kernel
+import ./kernel { Kernel, correct_row }
 
 pub data Counts { pixels: Int, unreachable: Int }
 
@@ -15,7 +15,8 @@ pub data Corrected {
 pub fn correct(correction: Correction, take file: List<u8>) -> Corrected {
   layout = bmp.layout_of(file)
   var to_print = copy file
-  unreachable = correct_piece(correction, layout, 0, file.size, edit to_print, edit file)
+  unreachable =
+    correct_piece(Kernel.new(correction), layout, 0, file.size, edit to_print, edit file)
   counts = Counts { pixels: layout.width * layout.height, unreachable }
   Corrected { to_print, marked: file, counts }
 }
@@ -48,6 +49,7 @@ pub fn Pieces.correct<E>(
   read: fn(Int, edit [u8]) fails E,
   write: fn(Int, [u8], [u8]) fails E,
 ) -> Counts {
+  kernel = Kernel.new(correction)
   var unreachable = 0, at = 0, held = 0
   while at < file_size {
     size = min(@size, file_size - at)
@@ -57,7 +59,7 @@ pub fn Pieces.correct<E>(
 
     read(at + held, edit marked[held..])
     to_print[held..].copy_from(marked[held..])
-    unreachable += correct_piece(correction, layout, at, at + size, edit to_print, edit marked)
+    unreachable += correct_piece(kernel, layout, at, at + size, edit to_print, edit marked)
     write(at, to_print[..size], marked[..size])
 
     // The overhang begins the next piece.
@@ -72,7 +74,7 @@ pub fn Pieces.correct<E>(
 // Corrects the pixels whose first byte is in `from..to`, and returns how many are unreachable. Both
 // slices begin at the file's offset `from`.
 fn correct_piece(
-  correction: Correction,
+  kernel: Kernel,
   layout: Layout,
   from: Int,
   to: Int,
@@ -87,11 +89,7 @@ fn correct_piece(
     first = row + max(from - row, 0).round_up(3) - from
     end = row + min(to - row, 3 * layout.width).round_up(3) - from
     if first < end {
-      unreachable += kernel.correct_row(
-        correction,
-        edit to_print[first..end],
-        edit marked[first..end],
-      )
+      unreachable += correct_row(kernel, edit to_print[first..end], edit marked[first..end])
     }
   }
 

@@ -1,9 +1,10 @@
 import random
 import ./color { Rgb, white }
 import ./correction { term_count }
+import ./kernel { mark_color, plain_correct_row }
 import ./samples { in_proportion, scaled_ink }
 
-type Width = u16 where 1 <= it <= 40
+type Width = u16 where 1 <= it <= 80
 type Height = u16 where 1 <= it <= 4
 
 test "every pixel gets the plain version's color and mark" (
@@ -20,7 +21,7 @@ test "every pixel gets the plain version's color and mark" (
     to_print: bmp.encode(width, height, 300, (x, y) => correction.apply(colors[y * width + x])),
     marked: bmp.encode(width, height, 300, (x, y) => {
       color = colors[y * width + x]
-      if correction.can_reach(color) { color } else { kernel.mark_color }
+      if correction.can_reach(color) { color } else { mark_color }
     }),
     counts: Counts {
       pixels: colors.size,
@@ -63,8 +64,8 @@ fn plain_correct(correction: Correction, file: [u8]) -> Corrected {
   for y in 0..layout.height {
     row = layout.start + y * layout.stride()
     end = row + 3 * layout.width
-    unreachable += kernel.plain_correct_row(
-      correction,
+    unreachable += plain_correct_row(
+      Kernel.new(correction),
       edit to_print[row..end],
       edit marked[row..end],
     )
