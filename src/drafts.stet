@@ -74,8 +74,8 @@ fn Folders.try_draft(
         if file.read_at(at, edit into) != into.size { fail file.error(:changed) }
       },
       (at, to_print_piece, marked_piece) => {
-        marked.write_at(at, marked_piece)
-        to_print.write_at(at, to_print_piece)
+        write(marked, at, marked_piece)
+        write(to_print, at, to_print_piece)
       },
     )
 
@@ -91,13 +91,25 @@ fn Folders.try_draft(
   :drafted(Draft { counts, to_print, marked })
 }
 
+// Returns a draft that holds `size` zeros.
 fn create(folder: io.Folder, name: Str, size: Size) -> OpenFile? {
   :ok(file) =
     Disk.draft(folder.handle, system.raw_name_bytes(name), :writable, none) else return none
 
-  // This only makes the writes cheaper. If there's no room, they'll say so.
-  _ = Disk.reserve(file, 0, size)
-  file
+  if Disk.resize(file, size) is :done { return file }
+  discard(file)
+  none
+}
+
+const zero_page = [u8(0); 4096]
+
+// Leaves out the pages of zeros at either end, which the draft has already. Dark clothes that are
+// corrected to full ink make long runs of them.
+fn write(file: OpenFile, at: Int, piece: [u8]) {
+  var from = 0, to = piece.size
+  while piece[from..].starts_with(zero_page) { from += zero_page.size }
+  while piece[from..to].ends_with(zero_page) { to -= zero_page.size }
+  if from < to { file.write_at(at + from, piece[from..to]) }
 }
 
 // Saves the drafts of one `Folders`, a batch at a time.

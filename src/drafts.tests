@@ -139,3 +139,18 @@ test "a picture that changes while it's read is given up" {
   expect attempt(folders, "0") is :gave_up
   expect attempt(folders, "0") is :drafted(_)
 }
+
+test "pages of zeros aren't written, and still read back" {
+  page = zero_page.size
+  var bytes = List.filled(3 * page + each(0, 5), u8(0))
+  for _ in 0..each(0..=2) { bytes[each(0, page - 1, page, bytes.size - 1)] = 1 }
+
+  folders = set_up(0)
+  file = create(folders.to_print, "dark", bytes.size) else panic("there's room for it")
+  write(file, 0, bytes)
+  expect publish(file)
+  expect io.read("out/dark") == bytes
+  if bytes.count(byte => byte != 0) <= 1 {
+    expect Disk.write_at.calls.all(call => call.args.data.size < 2 * page)
+  }
+}
