@@ -255,11 +255,19 @@ inline fn paint_misses(levels: Levels, edit block: [u8]) {
 
   var paint = [u8(0); block_bytes]
   for k in 0..lanes {
+    invariant every j in 0..k {
+      pixel_at(paint, j) == if is_missed(levels, j) { white } else { [0, 0, 0] }
+    }
+
     mask: u8 = if is_missed(levels, k) { 255 } else { 0 }
     (paint[3 * k], paint[3 * k + 1], paint[3 * k + 2]) = (mask, mask, mask)
   }
 
   for i in 0..block_bytes {
+    invariant every j in 0..block_bytes {
+      block[j] == if j < i and paint[j] != 0 { mark_block[j] } else { (old block)[j] }
+    }
+
     block[i] = if paint[i] != 0 { mark_block[i] } else { block[i] }
   }
 }

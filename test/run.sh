@@ -43,3 +43,19 @@ mkdir hard
 ln sheet.bmp hard/sheet.bmp
 exits_with 0 apply batch.json sheet.bmp --out hard
 cmp sheet.bmp original.bmp
+
+# A named pipe is read whole, and its line still comes in its turn.
+mkfifo piped.bmp
+timeout 60 sh -c 'cat original.bmp > piped.bmp' &
+exits_with 0 apply batch.json piped.bmp sheet.bmp --out both
+wait
+[ "$(cut -d: -f1 out | tr '\n' ' ')" = "piped.bmp sheet.bmp " ]
+cmp both/piped.bmp print/sheet.bmp
+cmp both/marked/piped.bmp print/marked/sheet.bmp
+
+# Too few open files for a batch of drafts don't make a picture fail.
+mkdir crowd
+for n in $(seq 12); do ln sheet.bmp "crowd/$n.bmp"; done
+(ulimit -n 24 && exits_with 0 apply batch.json crowd/*.bmp --out few)
+for n in $(seq 12); do cmp "few/$n.bmp" print/sheet.bmp; done
+[ "$(ls -A few/marked | wc -l)" = 12 ]
