@@ -37,7 +37,18 @@ The exit code is 0 for success, 1 if a correction is refused, and 2 for a bad fi
 ## How it works
 Each of red, green and blue gets a cubic polynomial in all three, which passes through white. They're fitted by least squares to 110 patches, with grays and skin tones counting eight times as much as the rest. The other 40 patches are only used to score the result. Each shows what has to be sent to get the color that it printed as, and its error is how far from that the color sent would be, without the correction and with it.
 
-Pixels are corrected 16 at a time in 16-bit fixed point, at about 2 ns each on one core with AVX2. With its files read and saved, a passport photo takes about 10 ms, and a 24-megapixel picture about 0.25 s. Memory is about twice the picture's size.
+Pixels are corrected 32 at a time in 16-bit fixed point, at about 0.5 ns each on one core with AVX-512, and 1 ns with AVX2. Each core streams one picture after another into hidden drafts, 128 KB at a time. Meanwhile the main thread syncs the drafts in batches and gives them their names. A picture that comes through a pipe, or that meets any failure there, is read whole and saved by itself once the rest are done.
+
+So `apply` runs at about the speed of the disk. These times are on four cores, for a busy day of 2,000 passport crops and 20 camera pictures (5.9 GB in, and twice that out):
+
+| | Time | Memory |
+|-|-|-|
+| The day, saved to a RAM disk | 0.9 s | 8 MB |
+| The day, on a disk that slows to 250 MB/s after 5 GB | about 30 s | 8 MB |
+| One 24-megapixel picture | 0.08 s | 3 MB |
+| One passport photo | 10 ms | 3 MB |
+
+A picture that's read whole takes twice its size in memory.
 
 ## What's proved, and what's tested
 Proved, for every input:
@@ -52,4 +63,5 @@ Only tested:
 - On three simulated printers with noisy readings, grays and all ten Monk skin tones print within about 2 ΔE, and colors well out of reach are marked. No real printer has been tried.
 - Good readings are accepted, readings in the wrong order are refused, and a slip in one reading doesn't spoil the fit.
 - The built program's real vector instructions match the plain version on all 16,777,216 colors, for the example's correction.
-- Cutting a picture into rows, keeping its header, counting its marked pixels, and never writing over an original.
+- Cutting a picture into pieces and rows, keeping its header, counting its marked pixels, and never writing over an original.
+- A picture that `apply` calls corrected survives a power cut, a result is never left half written under its name, and the lines come in the order that the pictures were named.
