@@ -43,8 +43,8 @@ So `apply` runs at about the speed of the disk. These times are on four cores, f
 
 | | Time | Memory |
 |-|-|-|
-| The day, saved to a RAM disk | 0.9 s | 8 MB |
-| The day, on a disk that slows to 250 MB/s after 5 GB | about 30 s | 8 MB |
+| The day, saved to a RAM disk | 0.9 to 1.4 s | 8 MB |
+| The day, on a shared disk that often slows to 250 MB/s | 13 to 35 s | 9 MB |
 | One 24-megapixel picture | 0.08 s | 3 MB |
 | One passport photo | 10 ms | 3 MB |
 
