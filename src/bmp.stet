@@ -18,10 +18,37 @@ const info_header_size = 40
 pub const header_size = file_header_size + info_header_size
 
 // Rows are padded to a multiple of four bytes.
-pub fn Layout.stride(self) -> Int { (3 * @width + 3) / 4 * 4 }
+pub fn Layout.stride(self) -> Int {
+  claim result % 4 == 0 and 3 * @width <= result < 3 * @width + 4
+
+  (3 * @width + 3) / 4 * 4
+}
+
+// Every row lies inside the file, after the header.
+pub spec fn Layout.fits(self, file_size: Int) -> Bool {
+  header_size <= @start and @start + @height * @stride() <= file_size
+}
+
+// The header is that of an uncompressed 24-bit picture with this layout, and ends before its rows.
+spec fn Layout.is_given_by(self, head: [u8]) -> Bool {
+  head.size >= 54
+    and head.starts_with("BM")
+    and head.load_le32(10) == @start
+    and 40 <= head.load_le32(14) <= @start - 14
+    and i32.wrap(head.load_le32(18)) == @width
+    and Int(i32.wrap(head.load_le32(22))).abs() == @height
+    and head.load_le16(28) == 24
+    and head.load_le32(30) == 0
+}
 
 pub fn layout_of(file: [u8]) -> Layout {
   claim never panics
+  claim if succeeds { result.is_given_by(file) and result.fits(file.size) }
+
+  // No sound file is refused.
+  claim every layout: Layout {
+    if layout.is_given_by(file) and layout.fits(file.size) { succeeds and result == layout }
+  }
 
   layout_from(file, file.size)
 }
@@ -30,10 +57,9 @@ pub fn layout_of(file: [u8]) -> Layout {
 pub fn layout_from(head: [u8], file_size: Size) -> Layout {
   require head.size >= min(file_size, header_size)
   claim never panics
-
-  // Every row lies inside the file, after the header.
-  claim if succeeds {
-    header_size <= result.start and result.start + result.height * result.stride() <= file_size
+  claim if succeeds { result.is_given_by(head) and result.fits(file_size) }
+  claim every layout: Layout {
+    if layout.is_given_by(head) and layout.fits(file_size) { succeeds and result == layout }
   }
 
   if not head.starts_with("BM") { fail Problem.not_bmp }
@@ -56,6 +82,14 @@ pub fn layout_from(head: [u8], file_size: Size) -> Layout {
   if layout.start < file_header_size + info_size { fail Problem.damaged }
   if i128(layout.height) * layout.stride() > file_size - layout.start { fail Problem.cut_short }
   layout
+}
+
+// A picture that's streamed has the layout that it would have if it were read whole.
+pub proof fn header_is_enough(file: [u8]) {
+  require file.size >= header_size
+
+  claim (layout_from(file[..header_size], file.size) succeeds) == (layout_of(file) succeeds)
+  claim if layout_of(file) returns layout { layout_from(file[..header_size], file.size) == layout }
 }
 
 // Returns a file whose pixel at (x, y), from the top left, has the red, green and blue of `pixel`.
