@@ -41,8 +41,8 @@ pub fn correct_row(kernel: Kernel, edit pixels: [u8], edit marked: [u8]) -> Int 
     if pixel_at(old pixels, p) == white { pixel_at(pixels, p) == white }
   }
 
-  // This also covers the count.
-  tested claim same as plain_correct_row
+  claim result == misses_in(kernel.correction, old pixels, pixels.size / 3)
+  claim same as plain_correct_row
 
   whole = pixels.size - pixels.size % block_bytes
   unreachable = correct_blocks(kernel, edit pixels[..whole], edit marked[..whole])
@@ -57,6 +57,15 @@ pub fn correct_row(kernel: Kernel, edit pixels: [u8], edit marked: [u8]) -> Int 
       and pixel_at(old marked, p) == pixel_at((old marked)[whole..], q)
   }
 
+  proof misses_add_up(kernel.correction, old pixels, (old pixels)[..whole], 0, whole / 3)
+  proof misses_add_up(
+    kernel.correction,
+    old pixels,
+    (old pixels)[whole..],
+    whole / 3,
+    (pixels.size - whole) / 3,
+  )
+
   unreachable
 }
 
@@ -64,12 +73,21 @@ pub fn correct_row(kernel: Kernel, edit pixels: [u8], edit marked: [u8]) -> Int 
 fn correct_rest(kernel: Kernel, edit pixels: [u8], edit marked: [u8]) -> Int {
   require pixels.size < block_bytes, marked.size == pixels.size
   claim are_done(kernel.correction, old pixels, pixels, old marked, marked, pixels.size / 3)
+  proved require pixels.size % 3 == 0
+  claim result == misses_in(kernel.correction, old pixels, pixels.size / 3)
 
   if pixels.is_empty() { return 0 }
 
   var block = [u8(255); block_bytes], marked_block = [u8(255); block_bytes]
   block[..pixels.size].copy_from(pixels)
   marked_block[..marked.size].copy_from(marked)
+  spec padded = block
+  proof misses_add_up(kernel.correction, padded, pixels, 0, pixels.size / 3)
+  prove every p in pixels.size / 3..lanes { pixel_at(padded, p) == white }
+  prove every p in pixels.size / 3..=lanes {
+    misses_in(kernel.correction, padded, p) == misses_in(kernel.correction, pixels, pixels.size / 3)
+  }
+
   unreachable = correct_blocks(kernel, edit block, edit marked_block)
   pixels.copy_from(block[..pixels.size])
   marked.copy_from(marked_block[..marked.size])
@@ -79,9 +97,17 @@ fn correct_rest(kernel: Kernel, edit pixels: [u8], edit marked: [u8]) -> Int {
 
 pub fn plain_correct_row(kernel: Kernel, edit pixels: [u8], edit marked: [u8]) -> Int {
   require pixels.size % 3 == 0, marked.size == pixels.size
+  claim are_done(kernel.correction, old pixels, pixels, old marked, marked, pixels.size / 3)
+  claim result == misses_in(kernel.correction, old pixels, pixels.size / 3)
 
   var unreachable = 0
   for pixel in 0..pixels.size / 3 {
+    invariant are_done(kernel.correction, old pixels, pixels, old marked, marked, pixel)
+    invariant unreachable == misses_in(kernel.correction, old pixels, pixel)
+    invariant every i in 3 * pixel..pixels.size {
+      pixels[i] == (old pixels)[i] and marked[i] == (old marked)[i]
+    }
+
     at = 3 * pixel
     wanted: Rgb = [pixels[at + 2], pixels[at + 1], pixels[at]]
     [red, green, blue] = kernel.correction.apply(wanted)
@@ -120,26 +146,64 @@ spec fn are_done(
   }
 }
 
+// How many of the first `count` pixels are unreachable.
+spec fn misses_in(correction: Correction, row: [u8], count: Int) -> Int {
+  require 3 * count <= row.size
+  claim 0 <= result <= max(count, 0)
+
+  if count <= 0 { return 0 }
+  misses_in(correction, row, count - 1) + Int(not correction.can_reach(pixel_at(row, count - 1)))
+}
+
+// `part` holds `count` of the row's pixels, starting at `first`.
+proof fn misses_add_up(correction: Correction, row: [u8], part: [u8], first: Int, count: Int) {
+  require first >= 0, count >= 0, 3 * count <= part.size, 3 * (first + count) <= row.size
+  require every i in 0..3 * count { part[i] == row[3 * first + i] }
+  claim misses_in(correction, row, first + count)
+    == misses_in(correction, row, first) + misses_in(correction, part, count)
+
+  if count > 0 {
+    misses_add_up(correction, row, part, first, count - 1)
+    prove pixel_at(part, count - 1) == pixel_at(row, first + count - 1)
+  }
+}
+
 simd fn correct_blocks(kernel: Kernel, edit pixels: [u8], edit marked: [u8]) -> Int {
   require pixels.size % block_bytes == 0, marked.size == pixels.size
   claim are_done(kernel.correction, old pixels, pixels, old marked, marked, pixels.size / 3)
+  claim result == misses_in(kernel.correction, old pixels, pixels.size / 3)
 
   var unreachable = 0
   for block in 0..pixels.size / block_bytes {
     invariant are_done(kernel.correction, old pixels, pixels, old marked, marked, block * lanes)
+    invariant unreachable == misses_in(kernel.correction, old pixels, block * lanes)
 
     invariant every i in block * block_bytes..pixels.size {
       pixels[i] == (old pixels)[i] and marked[i] == (old marked)[i]
     }
 
     at = block * block_bytes
-    if is_white(pixels[at..at + block_bytes]) { continue }
+    spec wanted = pixels[at..at + block_bytes]
+    proof misses_add_up(kernel.correction, old pixels, wanted, block * lanes, lanes)
+    if is_white(pixels[at..at + block_bytes]) {
+      prove every k in 0..lanes { pixel_at(wanted, k) == white }
+      prove every k in 0..=lanes { misses_in(kernel.correction, wanted, k) == 0 }
+      continue
+    }
 
     levels = needed_levels(kernel.correction, kernel.constants, pixels[at..at + block_bytes])
     store_clipped(levels, edit pixels[at..at + block_bytes])
 
     // Most blocks have nothing to mark, and then `marked` isn't even read.
     misses = count_misses(levels)
+    prove every k in 0..lanes {
+      is_missed(levels, k) == not kernel.correction.can_reach(pixel_at(wanted, k))
+    }
+
+    prove every k in 0..=lanes {
+      missed_lanes(levels, k) == misses_in(kernel.correction, wanted, k)
+    }
+
     if misses > 0 { paint_misses(levels, edit marked[at..at + block_bytes]) }
     unreachable += misses
   }
@@ -235,16 +299,36 @@ inline fn store_clipped(levels: Levels, edit block: [u8]) {
 
 inline fn count_misses(levels: Levels) -> Int {
   claim 0 <= result <= 32
+  claim result == missed_lanes(levels, lanes)
   claim if result == 0 {
     every k in 0..lanes { not is_missed(levels, k) }
   }
 
   var misses: u32 = 0
   for k in 0..lanes {
+    invariant u64(misses) >> k == 0 and misses.count_ones() == missed_lanes(levels, k)
+
+    proof one_more_bit(misses, k)
+
     misses |= if is_missed(levels, k) { u32(1) << k } else { 0 }
   }
 
   misses.count_ones()
+}
+
+spec fn missed_lanes(levels: Levels, count: Int) -> Int {
+  require count <= lanes
+
+  if count <= 0 {
+    0
+  } else {
+    missed_lanes(levels, count - 1) + Int(is_missed(levels, count - 1))
+  }
+}
+
+proof fn one_more_bit(bits: u32, k: Int) {
+  require 0 <= k < lanes, u64(bits) >> k == 0
+  claim (bits | (u32(1) << k)).count_ones() == bits.count_ones() + 1 by bits
 }
 
 inline fn paint_misses(levels: Levels, edit block: [u8]) {
