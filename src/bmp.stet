@@ -29,6 +29,40 @@ pub spec fn Layout.fits(self, file_size: Int) -> Bool {
   header_size <= @start and @start + @height * @stride() <= file_size
 }
 
+// Where the pixel in column x of the file's row y starts.
+pub spec fn Layout.offset_of(self, x: Int, y: Int) -> Int { @start + y * @stride() + 3 * x }
+
+// Where the pixel that holds this byte starts. It's none for the header, padding or a trailer.
+pub spec fn Layout.pixel_holding(self, at: Int) -> Int? {
+  opaque
+
+  claim if result is some(pixel) {
+    max(at - 2, @start) <= pixel <= at and pixel + 3 <= @offset_of(0, @height)
+  }
+
+  if at < @start or at >= @offset_of(0, @height) { return none }
+  column = (at - @start) % @stride()
+  if column < 3 * @width { at - column % 3 } else { none }
+}
+
+// A row is its pixels, and then padding.
+pub proof fn row_holds_its_pixels(layout: Layout, y: Int) {
+  require 0 <= y < layout.height
+
+  claim every at in layout.offset_of(0, y)..layout.offset_of(0, y + 1) {
+    column = at - layout.offset_of(0, y)
+    if column < 3 * layout.width {
+      layout.pixel_holding(at) is some(pixel) and pixel == at - column % 3
+    } else {
+      layout.pixel_holding(at) is none
+    }
+  }
+
+  prove every at in layout.offset_of(0, y)..layout.offset_of(0, y + 1) {
+    (at - layout.start) % layout.stride() == at - layout.offset_of(0, y)
+  }
+}
+
 // The header is that of an uncompressed 24-bit picture with this layout, and ends before its rows.
 spec fn Layout.is_given_by(self, head: [u8]) -> Bool {
   head.size >= 54

@@ -121,14 +121,14 @@ pub fn plain_correct_row(kernel: Kernel, edit pixels: [u8], edit marked: [u8]) -
   unreachable
 }
 
-spec fn pixel_at(row: [u8], pixel: Int) -> Rgb {
+pub spec fn pixel_at(row: [u8], pixel: Int) -> Rgb {
   require 0 <= pixel, 3 * pixel + 3 <= row.size
 
   [row[3 * pixel + 2], row[3 * pixel + 1], row[3 * pixel]]
 }
 
 // Says that the first `count` pixels have the plain version's colors and marks.
-spec fn are_done(
+pub spec fn are_done(
   correction: Correction,
   wanted: [u8],
   sent: [u8],
@@ -147,7 +147,7 @@ spec fn are_done(
 }
 
 // How many of the first `count` pixels are unreachable.
-spec fn misses_in(correction: Correction, row: [u8], count: Int) -> Int {
+pub spec fn misses_in(correction: Correction, row: [u8], count: Int) -> Int {
   require 3 * count <= row.size
   claim 0 <= result <= max(count, 0)
 

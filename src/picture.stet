@@ -1,7 +1,10 @@
 // Corrects a picture, whole or a piece at a time.
+part proofs/picture
+
 import ./bmp { Layout }
 import ./correction { Correction }
-import ./kernel { Kernel, correct_row }
+import ./kernel { Kernel, are_done, correct_row, misses_in, pixel_at }
+import ./results { Job, color_at, color_in }
 
 pub data Counts { pixels: Int, unreachable: Int }
 
@@ -13,7 +16,21 @@ pub data Corrected {
 }
 
 pub fn correct(correction: Correction, take file: List<u8>) -> Corrected {
+  claim never panics
+  claim succeeds == (bmp.layout_of(old file) succeeds)
+  claim if succeeds {
+    layout = bmp.layout_of(old file)
+    job = Job { correction, layout, file: old file }
+    result.to_print.size == job.file.size
+      and job.has(:to_print, 0, result.to_print)
+      and result.marked.size == job.file.size
+      and job.has(:marked, 0, result.marked)
+      and result.counts.pixels == layout.width * layout.height
+      and result.counts.unreachable == job.misses_before(job.file.size)
+  }
+
   layout = bmp.layout_of(file)
+  prove have_so_far(Job { correction, layout, file }, 0, file, file, 0)
   var to_print = copy file
   unreachable =
     correct_piece(Kernel.new(correction), layout, 0, file.size, edit to_print, edit file)
@@ -81,15 +98,75 @@ fn correct_piece(
   edit to_print: [u8],
   edit marked: [u8],
 ) -> Int {
+  proved require 0 <= from < to, marked.size == to_print.size
+  claim every file: List<u8> {
+    job = Job { correction: kernel.correction, layout, file }
+    if have_so_far(job, from, old to_print, old marked, from) {
+      have_so_far(job, from, to_print, marked, to)
+        and result == job.misses_before(to) - job.misses_before(from)
+    }
+  }
+
   (start, stride) = (Int(layout.start), layout.stride())
 
   var unreachable = 0
   for y in max(from - start, 0) / stride..min((to - start).ceil_div(stride), layout.height) {
+    invariant every file: List<u8> {
+      job = Job { correction: kernel.correction, layout, file }
+      if have_so_far(job, from, old to_print, old marked, from) {
+        have_so_far(job, from, to_print, marked, done_at(layout, from, to, y))
+          and unreachable
+            == job.misses_before(done_at(layout, from, to, y)) - job.misses_before(from)
+      }
+    }
+
     row = start + y * stride
     first = row + max(from - row, 0).round_up(3) - from
     end = row + min(to - row, 3 * layout.width).round_up(3) - from
+    spec done = done_at(layout, from, to, y)
+    spec next = done_at(layout, from, to, y + 1)
+    spec wanted = to_print
+    spec unmarked = marked
+    proof row_is_run(layout, from, to, y, from + first, from + end)
     if first < end {
       unreachable += correct_row(kernel, edit to_print[first..end], edit marked[first..end])
+    }
+
+    prove every file: List<u8> {
+      job = Job { correction: kernel.correction, layout, file }
+      if have_so_far(job, from, wanted, unmarked, done) {
+        have_so_far(job, from, to_print, marked, next)
+          and job.misses_before(next)
+            == job.misses_before(done)
+              + if first < end {
+                misses_in(kernel.correction, wanted[first..end], (end - first) / 3)
+              } else {
+                0
+              }
+      }
+    } by {
+      job = Job { correction: kernel.correction, layout, file }
+      if have_so_far(job, from, wanted, unmarked, done) {
+        if first < end {
+          run_is_done(job, from, done, next, first, end, wanted, to_print, unmarked, marked)
+        } else {
+          gap_is_done(job, from, to_print, marked, done, next)
+        }
+      }
+    }
+  }
+
+  spec done = done_at(layout, from, to, layout.height)
+  prove every file: List<u8> {
+    job = Job { correction: kernel.correction, layout, file }
+    if have_so_far(job, from, to_print, marked, done) {
+      have_so_far(job, from, to_print, marked, to)
+        and job.misses_before(to) == job.misses_before(done)
+    }
+  } by {
+    job = Job { correction: kernel.correction, layout, file }
+    if have_so_far(job, from, to_print, marked, done) {
+      gap_is_done(job, from, to_print, marked, done, to)
     }
   }
 

@@ -1,0 +1,91 @@
+// What a picture's two results have to hold, byte by byte. Only claims use this, and it knows
+// nothing of rows of lanes or of pieces.
+import ./bmp { Layout }
+import ./color { Rgb, white }
+import ./correction { Correction }
+import ./kernel { mark_color }
+
+pub type Version = to_print | marked
+
+// An original file, and how it's to be corrected.
+pub spec data Job { correction: Correction, layout: Layout, file: List<u8> }
+
+pub spec fn color_at(file: [u8], at: Int) -> Rgb {
+  [file.get(at + 2) else 0, file.get(at + 1) else 0, file.get(at) else 0]
+}
+
+pub spec fn color_in(version: Version, correction: Correction, wanted: Rgb) -> Rgb {
+  match version {
+    :to_print => correction.apply(wanted)
+    :marked => if correction.can_reach(wanted) { wanted } else { mark_color }
+  }
+}
+
+// A result's byte at `at`, once the pixels that start before `done` have been corrected.
+pub spec fn Job.byte(self, version: Version, at: Int, done: Int) -> u8 {
+  if @layout.pixel_holding(at) is some(pixel) and pixel < done {
+    color_in(version, @correction, color_at(@file, pixel))[2 - (at - pixel)]
+  } else {
+    @file.get(at) else 0
+  }
+}
+
+// Whether `bytes` are a result's from the offset `from` on, as far as it's `done`.
+pub spec fn Job.has_so_far(self, version: Version, from: Int, bytes: [u8], done: Int) -> Bool {
+  from + bytes.size <= @file.size
+    and every i in 0..bytes.size { bytes[i] == @byte(version, from + i, done) }
+}
+
+// Whether `bytes` are a finished result's from the offset `from` on.
+pub spec fn Job.has(self, version: Version, from: Int, bytes: [u8]) -> Bool {
+  @has_so_far(version, from, bytes, @file.size)
+}
+
+// How many unreachable pixels start before the offset `end`.
+pub spec fn Job.misses_before(self, end: Int) -> Int {
+  claim 0 <= result <= max(end, 0)
+
+  if end <= 0 { 0 } else { @misses_before(end - 1) + Int(@has_miss_at(end - 1)) }
+}
+
+pub spec fn Job.has_miss_at(self, at: Int) -> Bool {
+  @layout.pixel_holding(at) is some(pixel)
+    and pixel == at
+    and not @correction.can_reach(color_at(@file, at))
+}
+
+// The rest says what that means for the owner, by rows and columns.
+
+// Each pixel is corrected exactly once, and pure white takes no ink and no mark.
+pub proof fn every_pixel_is_corrected(job: Job, to_print: [u8], marked: [u8], x: Int, y: Int) {
+  require job.layout.fits(job.file.size), 0 <= x < job.layout.width, 0 <= y < job.layout.height
+  require to_print.size == job.file.size, job.has(:to_print, 0, to_print)
+  require marked.size == job.file.size, job.has(:marked, 0, marked)
+
+  spec at = job.layout.offset_of(x, y)
+  spec wanted = color_at(job.file, at)
+  claim color_at(to_print, at) == job.correction.apply(wanted)
+  claim color_at(marked, at) == if job.correction.can_reach(wanted) { wanted } else { mark_color }
+  claim if wanted == white {
+    color_at(to_print, at) == white and color_at(marked, at) == white
+  }
+
+  bmp.row_holds_its_pixels(job.layout, y)
+  prove every i in at..at + 3 { job.layout.pixel_holding(i) is some(pixel) and pixel == at }
+}
+
+// The header, each row's padding and whatever follows the rows are copied unchanged.
+pub proof fn only_pixels_change(job: Job, version: Version, bytes: [u8], y: Int) {
+  require job.layout.fits(job.file.size), 0 <= y < job.layout.height
+  require bytes.size == job.file.size, job.has(version, 0, bytes)
+
+  spec layout = job.layout
+  claim every at in 0..layout.start { bytes[at] == job.file[at] }
+  claim every at in layout.offset_of(layout.width, y)..layout.offset_of(0, y + 1) {
+    bytes[at] == job.file[at]
+  }
+
+  claim every at in layout.offset_of(0, layout.height)..bytes.size { bytes[at] == job.file[at] }
+
+  bmp.row_holds_its_pixels(layout, y)
+}
