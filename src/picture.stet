@@ -66,18 +66,58 @@ pub fn Pieces.correct<E>(
   read: fn(Int, edit [u8]) fails E,
   write: fn(Int, [u8], [u8]) fails E,
 ) -> Counts {
+  // Reads stay inside the file, so any `read` that gives its true bytes meets `was_read`.
+  claim before read_piece(_, offset, into) { 0 <= offset and offset + into.size <= file_size }
+
+  // Whatever is written is final, even if a later piece fails.
+  claim before write_piece(_, offset, to_print_piece, marked_piece) {
+    every file: List<u8> {
+      job = Job { correction, layout, file }
+      if file.size == file_size and was_read(file) {
+        job.has(:to_print, offset, to_print_piece) and job.has(:marked, offset, marked_piece)
+      }
+    }
+  }
+
+  claim if succeeds {
+    is_written_to(file_size) and result.pixels == layout.width * layout.height
+  }
+
+  claim every file: List<u8> {
+    if succeeds and file.size == file_size and was_read(file) {
+      result.unreachable == Job { correction, layout, file }.misses_before(file_size)
+    }
+  }
+
   kernel = Kernel.new(correction)
   var unreachable = 0, at = 0, held = 0
   while at < file_size {
+    invariant 0 <= at <= file_size
+      and held == if at == 0 { 0 } else { min(overhang, file_size - at) }
+    invariant is_written_to(at)
+    invariant every file: List<u8> {
+      job = Job { correction, layout, file }
+      if file.size == file_size and was_read(file) {
+        have_so_far(job, at, @to_print[..held], @marked[..held], at)
+          and unreachable == job.misses_before(at)
+      }
+    }
+
     size = min(@size, file_size - at)
     filled = min(@size + overhang, file_size - at)
     edit to_print = @to_print[..filled]
     edit marked = @marked[..filled]
 
-    read(at + held, edit marked[held..])
+    read_piece(read, at + held, edit marked[held..])
     to_print[held..].copy_from(marked[held..])
+    prove every file: List<u8> {
+      if file.size == file_size and was_read(file) {
+        have_so_far(Job { correction, layout, file }, at, to_print, marked, at)
+      }
+    }
+
     unreachable += correct_piece(kernel, layout, at, at + size, edit to_print, edit marked)
-    write(at, to_print[..size], marked[..size])
+    write_piece(write, at, to_print[..size], marked[..size])
 
     // The overhang begins the next piece.
     (at, held) = (at + size, filled - size)
@@ -86,6 +126,27 @@ pub fn Pieces.correct<E>(
   }
 
   Counts { pixels: layout.width * layout.height, unreachable }
+}
+
+// A claim can't name a callback's calls, so `Pieces.correct` makes them through these two.
+fn read_piece<E>(read: fn(Int, edit [u8]) fails E, at: Int, edit into: [u8]) { read(at, edit into) }
+
+fn write_piece<E>(write: fn(Int, [u8], [u8]) fails E, at: Int, to_print: [u8], marked: [u8]) {
+  write(at, to_print, marked)
+}
+
+// Every read so far gave what `file` has there.
+spec fn was_read(file: [u8]) -> Bool {
+  every read_piece(_, at, into) returned _ { appears_at(file, into, at) }
+}
+
+// Each byte before the offset `end` has been written, in both results.
+spec fn is_written_to(end: Int) -> Bool {
+  every i in 0..end {
+    any write_piece(_, at, to_print, marked) returned _ {
+      at <= i < at + to_print.size and marked.size == to_print.size
+    }
+  }
 }
 
 // Corrects the pixels whose first byte is in `from..to`, and returns how many are unreachable. Both
