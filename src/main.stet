@@ -1,5 +1,6 @@
 // printfix: reads the command line and the files, and says what happened.
 import cli
+import file_details
 import io
 import printf
 import system
@@ -118,6 +119,12 @@ fn apply_profile(profile_file: cli.File, pictures: [cli.File], out: cli.File) ->
 
 // Says why not, if writing these pictures to `out` could replace an original or another's result.
 fn clash(pictures: [cli.File], out: cli.File) -> Text? {
+  // Otherwise the marked copies could land on the originals, or on the pictures to print.
+  marked: Path = "{out.path()}/marked"
+  if is_link(marked) or io.is_same_file(marked, out.path()) {
+    return "{out.text()}/marked has to be a folder of its own, and not a link"
+  }
+
   var names = Set<Text>()
   for file in pictures {
     if io.is_within(file.path(), out.path()) {
@@ -132,6 +139,8 @@ fn clash(pictures: [cli.File], out: cli.File) -> Text? {
 
   none
 }
+
+fn is_link(path: Path) -> Bool { file_details.metadata(path, follow: false)?.kind == :link }
 
 fn tell(file: cli.File, outcome: Outcome) {
   match outcome {

@@ -1,4 +1,5 @@
 // These tests run the real main on a simulated machine.
+import unix { FileControl }
 import server/scenarios { CommandResult, read_file, read_file_bytes, run_command, write_file }
 import ./bmp
 import ./chart { patches }
@@ -171,6 +172,68 @@ test "apply won't let one customer's picture replace another's" with scenarios {
     expect run_command("apply batch.json in/asha.bmp more/Asha.bmp -o print")
       == stopped_with("two of the pictures are named Asha.bmp")
     expect read_file_bytes("print/asha.bmp") is none
+  })
+}
+
+fn make_link(target: Path, folder: Path, name: Str) {
+  write_file("{folder.display()}/notes.txt", "makes the folder")
+  scenarios.main_host().edit_disk((edit disk) => {
+    with Disk, FileControl = edit disk {
+      :ok(opened) = Disk.open(:path(folder), :manage, :default) else panic("it was just made")
+      expect FileControl.symlink_in(target, opened, name) is :done
+    }
+  })
+}
+
+fn files_on_disk() -> Map<Text, List<u8>> {
+  scenarios.main_host().edit_disk(disk => copy disk.files)
+}
+
+test "no link lets a marked copy land on an original, or on a picture to print" with scenarios {
+  with_shop(() => {
+    (target, picture): (Path, Str) = each(
+      ("../in", "print/marked/asha.bmp"),
+      ("../in", "in/asha.bmp"),
+      ("../more", "in/asha.bmp ."),
+      (".", "in/asha.bmp"),
+      ("../print", "in/asha.bmp"),
+    )
+
+    make_link(target, "print", "marked")
+    before = files_on_disk()
+    expect run_command("apply batch.json {picture} -o print")
+      == stopped_with("print/marked has to be a folder of its own, and not a link")
+    expect files_on_disk() == before
+  })
+}
+
+test "a link at a result's name is never followed" with scenarios {
+  with_shop(() => {
+    write_file("print/marked/ravi.bmp", "a marked copy")
+    write_file("print/ravi.bmp", "a picture to print")
+    (target, folder): (Path, Path) = each(
+      ("../ravi.bmp", "print/marked"),
+      ("../asha.bmp", "print/marked"),
+      ("../../in/ravi.bmp", "print/marked"),
+      ("marked/ravi.bmp", "print"),
+      ("marked/asha.bmp", "print"),
+      ("../in/ravi.bmp", "print"),
+    )
+
+    make_link(target, folder, "asha.bmp")
+    before = files_on_disk()
+    result = run_command("apply batch.json in/asha.bmp -o print")
+    expect result.exit_code == 2 and result.stdout == ""
+    expect before.all((path, bytes) => read_file_bytes(path) == bytes)
+  })
+}
+
+test "apply won't write over an original on a disk that ignores case" with scenarios {
+  with_shop(() => {
+    scenarios.main_host().edit_disk((edit disk) => { disk.ignores_case = true })
+    expect run_command("apply batch.json in/asha.bmp -o IN")
+      == stopped_with("in/asha.bmp is inside IN, so choose another folder for the results")
+    expect read_file_bytes("in/asha.bmp") == file_of(portrait)
   })
 }
 

@@ -44,6 +44,18 @@ ln sheet.bmp hard/sheet.bmp
 exits_with 0 apply batch.json sheet.bmp --out hard
 cmp sheet.bmp original.bmp
 
+# Nor does a link in place of the folder for marked copies, even if the picture is named through it.
+mkdir shoot astray same
+cp sheet.bmp shoot/
+ln -s ../shoot astray/marked
+exits_with 2 apply batch.json astray/marked/sheet.bmp --out astray
+exits_with 2 apply batch.json shoot/sheet.bmp astray/marked --out astray
+exits_with 2 apply batch.json shoot/sheet.bmp . --out astray
+cmp shoot/sheet.bmp original.bmp
+ln -s . same/marked
+exits_with 2 apply batch.json sheet.bmp --out same
+[ "$(ls -A same)" = marked ]
+
 # A named pipe is read whole, and its line still comes in its turn.
 mkfifo piped.bmp
 timeout 60 sh -c 'cat original.bmp > piped.bmp' &
