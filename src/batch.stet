@@ -6,7 +6,7 @@ import io
 import queue
 import ./bmp
 import ./correction { Correction }
-import ./drafts { Attempt, Draft, Folders, Saver }
+import ./drafts { Attempt, Draft, Folders, Saver, marked_folder }
 import ./picture { Counts, Pieces }
 
 pub type Outcome = saved(Counts) | refused(bmp.Problem) | failed(io.Error)
@@ -25,6 +25,20 @@ pub fn correct_all(
   out: cli.File,
   tell: concurrent fn(cli.File, Outcome),
 ) -> Bool {
+  claim never uses files except [
+    files.read,
+    correct_plainly,
+    Folders.open,
+    draft_pictures,
+    Saver.save,
+  ]
+  claim before correct_plainly(used, file, folder) {
+    used == correction and pictures.has(file) and folder == out
+  }
+
+  claim before Folders.open(folder) { folder == out.path() }
+  claim before draft_pictures(used, _, drafted) { used == correction and drafted == pictures }
+
   var progress = correct_quickly(correction, pictures, out, tell)
 
   // The rest wait until now, so that no draft takes up the room or the open files that they need.
@@ -41,13 +55,37 @@ pub fn name_of(file: cli.File) -> Text {
   last else first
 }
 
+fn to_print_path(file: cli.File, out: cli.File) -> Path { "{out.path()}/{name_of(file)}" }
+
+fn marked_path(file: cli.File, out: cli.File) -> Path {
+  "{marked_folder(out.path())}/{name_of(file)}"
+}
+
 // Reads the picture whole. This handles what drafts don't, such as a pipe or any failing file.
 fn correct_plainly(correction: Correction, file: cli.File, out: cli.File) -> Outcome {
+  claim never uses files except [files.read, io.save]
+  claim before picture.correct(used, original) {
+    used == correction and io.read(file.path()) returned original
+  }
+
+  // Each of the two results is saved under its own name, and nothing else is.
+  claim before io.save(path, bytes, _) {
+    any picture.correct(_, _) returned corrected {
+      (path == to_print_path(file, out) and bytes == corrected.to_print)
+        or (path == marked_path(file, out) and bytes == corrected.marked)
+    }
+  }
+
+  claim if result is :saved(counts) {
+    io.save(to_print_path(file, out)) returned _
+      and io.save(marked_path(file, out)) returned _
+      and any picture.correct(_, _) returned corrected { counts == corrected.counts }
+  }
+
   {
     corrected = picture.correct(correction, io.read(file.path()))
-    name = name_of(file)
-    io.save("{out.path()}/marked/{name}", corrected.marked)
-    io.save("{out.path()}/{name}", corrected.to_print)
+    io.save(marked_path(file, out), corrected.marked)
+    io.save(to_print_path(file, out), corrected.to_print)
     Outcome.saved(corrected.counts)
   } catch e {
     match e {
@@ -118,6 +156,12 @@ fn correct_quickly(
 }
 
 fn draft_pictures(correction: Correction, folders: Folders, pictures: [cli.File]) {
+  claim never uses files except [Folders.draft]
+  claim before Folders.draft(_, used, original, name, _) {
+    used == correction
+      and any file in pictures { original == file.path() and name == name_of(file) }
+  }
+
   var pieces = Pieces.new(piece_size)
   while Numbers.next() is some(number) {
     file = pictures[number]

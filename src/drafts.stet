@@ -10,6 +10,7 @@ import unix { FileControl }
 import ./bmp
 import ./correction { Correction }
 import ./picture { Counts, Pieces }
+import ./results { Job }
 
 // With fewer pictures than this, each file is synced by itself, so as not to wait for what other
 // programs have written to the disk.
@@ -20,14 +21,25 @@ pub type Draft { counts: Counts, to_print: OpenFile, marked: OpenFile }
 
 pub type Attempt = drafted(Draft) | refused(bmp.Problem) | gave_up
 
+pub fn marked_folder(out: Path) -> Path { "{out}/marked" }
+
 // Where the results go. It has to stay open for as long as its drafts are.
 pub type Folders { to_print: io.Folder, marked: io.Folder, are_on_one_disk: Bool }
 
 pub fn Folders.open(out: Path) -> Folders {
+  claim never uses files except [files.read, io.Folder.open_to_edit]
+  claim if succeeds {
+    was_opened(out, result.to_print) and was_opened(marked_folder(out), result.marked)
+  }
+
   to_print = io.Folder.open_to_edit(out)
-  marked = io.Folder.open_to_edit("{out}/marked")
+  marked = io.Folder.open_to_edit(marked_folder(out))
   are_on_one_disk = to_print.stat()?.device == marked.stat()?.device
   Folders { to_print, marked, are_on_one_disk }
+}
+
+spec fn was_opened(path: Path, folder: io.Folder) -> Bool {
+  any io.Folder.open_to_edit(named) returned opened { named == path and identical(opened, folder) }
 }
 
 // Several cores may call this at once, each with its own `pieces`.
@@ -38,7 +50,45 @@ pub fn Folders.draft(
   name: Str,
   edit pieces: Pieces,
 ) -> Attempt {
+  claim never uses files except [files.read, create, write, Disk.unlink]
+  claim before create(folder, named, _) {
+    named == name and (identical(folder, @to_print) or identical(folder, @marked))
+  }
+
+  claim before Pieces.correct(_, used, layout, size, _, _) {
+    used == correction and bmp.layout_from(file_size: size) returned layout
+  }
+
+  // Each draft only gets the bytes of its own result, for the original as it was read.
+  claim before write(_, _, _) { reads_came_from(original) }
+  claim before write(file, at, piece) {
+    any bmp.layout_from(_, size) returned layout {
+      every contents: List<u8> {
+        job = Job { correction, layout, file: contents }
+        if contents.size == size and picture.was_read(contents) {
+          (is_draft_in(@to_print, file) and job.has(:to_print, at, piece))
+            or (is_draft_in(@marked, file) and job.has(:marked, at, piece))
+        }
+      }
+    }
+  }
+
+  claim if result is :drafted(draft) {
+    is_draft_in(@to_print, draft.to_print)
+      and is_draft_in(@marked, draft.marked)
+      and Pieces.correct returned draft.counts
+  }
+
   @try_draft(correction, original, name, edit pieces) catch _ { :gave_up }
+}
+
+// Each piece that's been read was read in full from this file, at its own offset.
+spec fn reads_came_from(original: Path) -> Bool {
+  every picture.read_piece(_, at, into) returned _ {
+    any io.File.read_at(file, offset, got) returned count {
+      file.name == original.display() and offset == at and got == into and count == into.size
+    }
+  }
 }
 
 fn Folders.try_draft(
@@ -74,6 +124,10 @@ fn Folders.try_draft(
         if file.read_at(at, edit into) != into.size { fail file.error(:changed) }
       },
       (at, to_print_piece, marked_piece) => {
+        claim if succeeds {
+          was_written(marked, at, marked_piece) and was_written(to_print, at, to_print_piece)
+        }
+
         write(marked, at, marked_piece)
         write(to_print, at, to_print_piece)
       },
@@ -93,6 +147,11 @@ fn Folders.try_draft(
 
 // Returns a draft that holds `size` zeros.
 fn create(folder: io.Folder, name: Str, size: Size) -> OpenFile? {
+  claim never uses files except [Disk.draft, Disk.resize, Disk.unlink]
+  claim before Disk.draft(handle, bytes, _, _) {
+    identical(handle, folder.handle) and bytes == system.raw_name_bytes(name)
+  }
+
   :ok(file) =
     Disk.draft(folder.handle, system.raw_name_bytes(name), :writable, none) else return none
 
@@ -101,11 +160,38 @@ fn create(folder: io.Folder, name: Str, size: Size) -> OpenFile? {
   none
 }
 
+spec fn is_draft_in(folder: io.Folder, file: OpenFile) -> Bool {
+  any create(inside, _, _) returned some(made) {
+    identical(inside, folder) and identical(made, file)
+  }
+}
+
+spec fn was_written(file: OpenFile, at: Int, piece: [u8]) -> Bool {
+  any write(to, offset, bytes) returned _ {
+    identical(to, file) and offset == at and bytes == piece
+  }
+}
+
 const zero_page = [u8(0); 4096]
 
 // Leaves out the pages of zeros at either end, which the draft has already. Dark clothes that are
 // corrected to full ink make long runs of them.
 fn write(file: OpenFile, at: Int, piece: [u8]) {
+  claim never uses files except [OpenFile.write_at]
+  claim before OpenFile.write_at(written, offset, part) {
+    identical(written, file) and appears_at(piece, part, offset - at)
+  }
+
+  // Only zeros are left out.
+  claim if succeeds {
+    every i in 0..piece.size {
+      piece[i] == 0
+        or any OpenFile.write_at(_, offset, part) returned _ {
+          offset <= at + i < offset + part.size
+        }
+    }
+  }
+
   var from = 0, to = piece.size
   while piece[from..].starts_with(zero_page) { from += zero_page.size }
   while piece[from..to].ends_with(zero_page) { to -= zero_page.size }
@@ -119,6 +205,14 @@ pub fn Saver.new() -> Saver { Saver { has_lost_writes: false } }
 
 // Returns each draft's counts if both of its files are now durable under their names, or else none.
 pub fn Saver.save(edit self, folders: Folders, take drafts: List<Draft>) -> List<Counts?> {
+  claim never uses files except [
+    FileControl.sync_filesystem,
+    OpenFile.sync,
+    io.Folder.sync,
+    Disk.publish,
+    Disk.unlink,
+  ]
+
   are_synced = drafts.size >= worth_syncing_disk and @sync_disk(folders)
 
   var saved = List<Counts?>()

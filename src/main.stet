@@ -6,6 +6,7 @@ import printf
 import system
 import ./batch { Outcome, name_of }
 import ./calibration { Calibration, Refusal, calibrate }
+import ./drafts { marked_folder }
 import ./measurements
 import ./profile { Profile }
 import ./sheet
@@ -105,13 +106,25 @@ fn report_refusal(refusal: Refusal) -> u8 {
 }
 
 fn apply_profile(profile_file: cli.File, pictures: [cli.File], out: cli.File) -> u8 {
+  claim never uses files except [files.read, io.make_folders, batch.correct_all]
+  claim before io.make_folders(folder, _) {
+    folder == marked_folder(out.path()) and clash(pictures, out) returned none
+  }
+
+  claim before batch.correct_all(correction, corrected, folder, _) {
+    corrected == pictures
+      and folder == out
+      and clash(pictures, out) returned none
+      and any Profile.decode(_) returned decoded { correction == decoded.correction }
+  }
+
   contents = io.read(profile_file.path())
   profile = Profile.decode(contents) catch e {
     return report(stopped, "{profile_file.text()} isn't a usable profile: {e}")
   }
 
   if clash(pictures, out) is some(message) { return report(stopped, message) }
-  io.make_folders("{out.path()}/marked")
+  io.make_folders(marked_folder(out.path()))
 
   // One bad file doesn't hold up the other customers' pictures.
   if batch.correct_all(profile.correction, pictures, out, tell) { 0 } else { stopped }
@@ -119,26 +132,44 @@ fn apply_profile(profile_file: cli.File, pictures: [cli.File], out: cli.File) ->
 
 // Says why not, if writing these pictures to `out` could replace an original or another's result.
 fn clash(pictures: [cli.File], out: cli.File) -> Text? {
+  claim if succeeds and result is none {
+    is_link(marked_folder(out.path())) returned false
+      and every file in pictures { io.is_within(file.path(), out.path()) returned false }
+  }
+
+  claim if succeeds and result is none {
+    every j in 0..pictures.size {
+      every i in 0..j { name_key(pictures[i]) != name_key(pictures[j]) }
+    }
+  }
+
   // Otherwise the marked copies could land on the originals, or on the pictures to print.
-  marked: Path = "{out.path()}/marked"
+  marked = marked_folder(out.path())
   if is_link(marked) or io.is_same_file(marked, out.path()) {
     return "{out.text()}/marked has to be a folder of its own, and not a link"
   }
 
   var names = Set<Text>()
-  for file in pictures {
+  for at, file in pictures {
+    invariant every i in 0..at { names.has(name_key(pictures[i])) }
+    invariant every j in 0..at {
+      every i in 0..j { name_key(pictures[i]) != name_key(pictures[j]) }
+    }
+
     if io.is_within(file.path(), out.path()) {
       return "{file.text()} is inside {out.text()}, so choose another folder for the results"
     }
 
-    // Many disks ignore case.
-    name = name_of(file).lower_ascii()
+    name = name_key(file)
     if names.has(name) { return "two of the pictures are named {name_of(file)}" }
     names.add(name)
   }
 
   none
 }
+
+// Many disks ignore case.
+fn name_key(file: cli.File) -> Text { name_of(file).lower_ascii() }
 
 fn is_link(path: Path) -> Bool { file_details.metadata(path, follow: false)?.kind == :link }
 

@@ -144,6 +144,33 @@ test "apply writes each picture corrected, and a marked copy" with scenarios {
   })
 }
 
+fn files_on_disk() -> Map<Text, List<u8>> {
+  scenarios.main_host().edit_disk(disk => copy disk.files)
+}
+
+// A plain file is saved by drafts, and a device is read whole.
+test "either way of saving changes two files, and nothing else on the disk" with scenarios {
+  correction = profile_of(:glossy).correction
+  with_shop(() => {
+    name = each("asha.bmp", "ASHA", ".asha.bmp", "आशा.bmp", "marked.bmp", "a\\b.bmp")
+    original = "{each("in", "/dev")}/{name}"
+    write_file(original, file_of(portrait))
+    for folder in ["print", "print/marked"] {
+      write_file("{folder}/ravi.bmp", "another customer's")
+      if each(false, true) { write_file("{folder}/{name}", "an earlier result") }
+    }
+
+    [_, face, shirt] = portrait
+    var wanted = files_on_disk()
+    wanted["print/{name}"] = file_of([white, correction.apply(face), correction.apply(shirt)])
+    wanted["print/marked/{name}"] = file_of([white, face, mark_color])
+
+    expect run_command("apply batch.json '{original}' -o print")
+      == CommandResult { stdout: "{name}: {portrait_line}" }
+    expect files_on_disk() == wanted
+  })
+}
+
 test "apply reports a bad picture, and goes on to the rest" with scenarios {
   with_shop(() => {
     write_file("in/a.jpg", "JFIF")
@@ -183,10 +210,6 @@ fn make_link(target: Path, folder: Path, name: Str) {
       expect FileControl.symlink_in(target, opened, name) is :done
     }
   })
-}
-
-fn files_on_disk() -> Map<Text, List<u8>> {
-  scenarios.main_host().edit_disk(disk => copy disk.files)
 }
 
 test "no link lets a marked copy land on an original, or on a picture to print" with scenarios {
@@ -310,6 +333,7 @@ test "apply never calls a picture corrected that a crash or a failing disk lost"
   correction = profile_of(:glossy).correction
   with_shop(() => {
     names = write_crops(10)
+    before = files_on_disk()
     var result = CommandResult {}
     simulate(() => { result = run_command("apply batch.json{names} -o print") })
 
@@ -322,6 +346,15 @@ test "apply never calls a picture corrected that a crash or a failing disk lost"
         found = read_file_bytes("{folder}/{number}.bmp")
         expect found == file or (found is none and not is_told)
       }
+    }
+
+    // Nothing else has changed, though a crash may leave hidden drafts.
+    after = files_on_disk()
+    expect before.all((path, bytes) => after.get(path) == bytes)
+    for path, _ in after {
+      name = path.trim_prefix("print/").trim_prefix("marked/")
+      is_result = name.starts_with(".") or before.has("in/{name}")
+      expect before.has(path) or (path.starts_with("print/") and is_result)
     }
   })
 }

@@ -136,7 +136,7 @@ fn write_piece<E>(write: fn(Int, [u8], [u8]) fails E, at: Int, to_print: [u8], m
 }
 
 // Every read so far gave what `file` has there.
-spec fn was_read(file: [u8]) -> Bool {
+pub spec fn was_read(file: [u8]) -> Bool {
   every read_piece(_, at, into) returned _ { appears_at(file, into, at) }
 }
 
