@@ -45,6 +45,8 @@ fn run(command: Command) -> u8 {
 
 // Neither file is ever replaced, since the form may have been filled in by now.
 fn write_chart(sheet_file: cli.File, readings: cli.File) -> u8 {
+  claim never uses files except [files.read, io.save_new]
+
   for file in [sheet_file, readings] {
     if io.exists(file.path()) { fail io.error(file.path(), :exists) }
   }
@@ -56,7 +58,16 @@ fn write_chart(sheet_file: cli.File, readings: cli.File) -> u8 {
 }
 
 fn fit_profile(readings: cli.File, profile_file: cli.File) -> u8 {
-  claim before io.save(_, _) { Profile.accept returned _ }
+  claim before io.save(_, bytes) {
+    any Profile.accept(judged) returned accepted {
+      calibrate returned judged and bytes == accepted.encode().bytes
+    }
+  }
+
+  claim before io.save(path, _) {
+    path == profile_file.path() and holds_something_else(profile_file) returned false
+  }
+
   claim never uses files except [files.read, io.save]
 
   if holds_something_else(profile_file) {
