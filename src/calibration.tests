@@ -95,6 +95,19 @@ test "a score is the weighted mean of the errors" {
   expect mean_error(measured, wanted => wanted) == 88.89
 }
 
+test "the weighted score counts grays and skin eight times" (printer: Printer, seed: u16) {
+  scores = calibrate(printer.measure(seed)).scores
+
+  // 6 grays, 10 skin tones and 24 other colors are left out, and each score is rounded by half a
+  // unit.
+  for (grays, skin, other, overall) in [
+    (scores.grays.before, scores.skin.before, scores.other.before, scores.overall.before),
+    (scores.grays.after, scores.skin.after, scores.other.after, scores.overall.after),
+  ] {
+    expect (grays * (8 * 6) + skin * (8 * 10) + other * 24 - overall * 152).abs() <= 1.52
+  }
+}
+
 test "each limit on the scores is exact" {
   good = Score { before: 9, after: 6 }
   scores = Scores { grays: good, skin: good, other: Score { before: 1, after: 9 }, overall: good }

@@ -63,6 +63,27 @@ test "the extra weight makes skin and grays print better" {
     < colors.sum(wanted => error_in_print(printer, unweighted, wanted))
 }
 
+// Gives every patch the same weight, and repeats each gray and each skin tone instead.
+fn repeated(measured: [Measured], grays_times: Size, skin_times: Size) -> List<Measured> {
+  measured.flat_map(each => {
+    times = match each.patch.kind {
+      :gray => grays_times
+      :skin => skin_times
+      :other => 1
+    }
+
+    List.filled(times, Measured { ..each, patch: Patch { ..each.patch, kind: :other } })
+  })
+}
+
+test "a gray or a skin tone counts as much as eight other patches, and not seven or nine" {
+  measured = each(Printer.all).measure()
+  expect fitted(measured) == fitted(repeated(measured, 8, 8))
+  for (grays_times, skin_times) in [(7, 8), (9, 8), (8, 7), (8, 9)] {
+    expect fitted(measured) != fitted(repeated(measured, grays_times, skin_times))
+  }
+}
+
 test "black hair gets full ink, and grays never get lighter as they darken" {
   printer = each(Printer.all)
   correction = fitted(printer.measure())
