@@ -4,6 +4,7 @@ import ./color { Rgb }
 import ./correction { Correction }
 import ./fit { error_of, fit, is_suspect }
 import ./measurements { Measured }
+import ./ramp
 
 // Errors are compared as they're printed, to two places.
 pub type DeltaE = Decimal(2)
@@ -17,6 +18,7 @@ pub type Calibration {
   pub readonly correction: Correction,
   pub readonly scores: Scores,
   pub readonly suspects: List<Int>,  // The numbers of the patches to measure again.
+  pub readonly is_paper_wrong: Bool,
 }
 
 pub table Refusal | reason: Str {
@@ -24,6 +26,7 @@ pub table Refusal | reason: Str {
   no_better       | "it doesn't reduce the error on the left-out patches"
   harms_faces     | "it makes grays or skin print worse"
   still_far       | "the error is still large, so the readings may be in the wrong order"
+  wrong_paper     | "patch 1, the bare paper, disagrees with the lightest grays, so measure it again"
 }
 
 // Noise in the readings alone can move a score by about this much.
@@ -33,7 +36,7 @@ const noise: DeltaE = 0.5
 // A real printer comes out at about 1 to 3.
 const max_error_after: DeltaE = 6
 
-// `measured` has every patch of the chart.
+// `measured` has every patch of the chart, in order.
 pub fn calibrate(measured: [Measured]) -> Calibration {
   claim if succeeds { fit(fitted(measured)) == result.correction }
   claim if succeeds {
@@ -49,8 +52,19 @@ pub fn calibrate(measured: [Measured]) -> Calibration {
     overall: score(correction, judges),
   }
 
-  suspects = measured.filter(each => is_suspect(each, correction)).map(each => each.patch.number)
-  Calibration { correction, scores, suspects }
+  ends = ramp.suspects(measured)
+  suspects = measured
+    .filter(each => is_suspect(each, correction) or ends.has(each.patch.number))
+    .map(each => each.patch.number)
+  Calibration { correction, scores, suspects, is_paper_wrong: ramp.is_paper_wrong(measured) }
+}
+
+// Returns none if this correction may be used. The scores can't show a slip in the paper's reading,
+// since the left-out patches are taken relative to it too.
+pub fn Calibration.refusal(self) -> Refusal? {
+  claim (result is none) == (@scores.refusal() is none and not @is_paper_wrong)
+
+  @scores.refusal() else if @is_paper_wrong { :wrong_paper } else { none }
 }
 
 // Returns none if a correction with these scores may be used.

@@ -1,11 +1,11 @@
 import random
-import ./chart { patches }
+import ./chart { gray_steps, patches }
 import ./color { Lab }
 import ./printers { Printer }
 
 fn refusal_of(measured: [Measured]) -> Refusal? {
   calibration = calibrate(measured) catch refusal { return refusal }
-  calibration.scores.refusal()
+  calibration.refusal()
 }
 
 // Gives each patch the reading of the patch that `source` names by its index.
@@ -18,7 +18,7 @@ fn rearranged(measured: [Measured], source: fn(Int) -> Int) -> List<Measured> {
 
 test "a real printer's correction is accepted" (printer: Printer, seed: u16) {
   calibration = calibrate(printer.measure(seed))
-  expect calibration.scores.refusal() is none
+  expect calibration.refusal() is none
   expect calibration.scores.overall.after * 3 < calibration.scores.overall.before
   expect calibration.suspects == []
 }
@@ -78,6 +78,60 @@ test "a mistyped reading is named, and doesn't spoil the fit" {
   calibration = calibrate(measured)
   expect calibration.suspects == [number]
   expect score(calibration.correction, left_out(printer.measure())).after < 1.5
+}
+
+fn shifted(reading: Lab, slip: Lab) -> Lab {
+  Lab {
+    lightness: reading.lightness + slip.lightness,
+    a: reading.a + slip.a,
+    b: reading.b + slip.b,
+  }
+}
+
+// The readings as `fit` gets them, if the paper's is typed this far off.
+fn with_paper_off_by(printer: Printer, slip: Lab) -> List<Measured> {
+  var measured = printer.measure()
+  paper = shifted(measured[0].printed, slip)
+  measured[0].printed = paper
+  for edit each in measured { each.printed = each.printed.relative_to(paper) }
+  measured
+}
+
+fn along_each_axis(size: F64) -> Lab {
+  signed = each(size, -size)
+  each(
+    Lab { lightness: signed, a: 0.0, b: 0.0 },
+    Lab { lightness: 0.0, a: signed, b: 0.0 },
+    Lab { lightness: 0.0, a: 0.0, b: signed },
+  )
+}
+
+test "a small slip in the paper's reading is named" {
+  measured = with_paper_off_by(each(Printer.all), along_each_axis(each(5.0, 6.0, 7.0)))
+  expect calibrate(measured).suspects.has(1)
+}
+
+test "a large slip in the paper's reading is named and refused" {
+  measured = with_paper_off_by(each(Printer.all), along_each_axis(each(8.0, 10.0, 19.0)))
+  expect calibrate(measured).suspects.has(1)
+  expect refusal_of(measured) is not none
+}
+
+test "a printer that lays no ink for the lightest gray isn't refused" {
+  printer = each(Printer.all)
+  var measured = printer.measure()
+  for step in 1..gray_steps {
+    measured[step].printed = printer.print(patches[step - 1].sent)
+  }
+
+  expect not ramp.is_paper_wrong(measured)
+}
+
+test "a slip in black is named, though the fit bends to meet it" {
+  var measured = each(Printer.all).measure()
+  slip = along_each_axis(each(8.0, 9.0, 18.0))
+  measured[23].printed = shifted(measured[23].printed, slip)
+  expect calibrate(measured).suspects.has(24)
 }
 
 test "two patches whose readings were swapped are both named" {

@@ -14,7 +14,7 @@ pub data Patch { number: Int, sent: Rgb, kind: Kind, is_left_out: Bool }
 // Patch 1 is white, so it's bare paper.
 pub const patches: List<Patch> = all_patches()
 
-const gray_steps = 24
+pub const gray_steps = 24
 
 // Fourteen lightnesses from L* 16 to 93, each as a reddish, a middle and a yellowish hue.
 const skin_tones: [u32] = [

@@ -81,6 +81,18 @@ test "fit names a mistyped patch" with scenarios {
   })
 }
 
+test "fit refuses a slip in the paper's reading, which would tint every picture" with scenarios {
+  with_tool(() => {
+    var measured = Printer.glossy.measure()
+    measured[0].printed.a = 9.0
+    write_file("readings.csv", csv_of(measured))
+    result = run_command("fit readings.csv batch.json")
+    expect result.exit_code == 1 and result.stdout.contains("with the rest: 1, 70, 143\n")
+    expect result.stderr.ends_with("{Refusal.wrong_paper.reason}\n")
+    expect read_file("batch.json") is none
+  })
+}
+
 test "a refused correction leaves the old profile alone" with scenarios {
   (measured, refusal) = each(
     (patches.map(patch => Measured { patch, printed: Lab.of(patch.sent) }), Refusal.no_better),

@@ -11,12 +11,12 @@ pub type Profile { pub readonly correction: Correction, pub readonly scores: Sco
 Profile is Json { is_saved = true }
 
 pub fn Profile.accept(calibration: Calibration) -> Profile {
-  claim succeeds == (calibration.scores.refusal() is none)
+  claim succeeds == (calibration.refusal() is none)
   claim if succeeds {
     result.correction == calibration.correction and result.scores == calibration.scores
   }
 
-  if calibration.scores.refusal() is some(refusal) { fail refusal }
+  if calibration.refusal() is some(refusal) { fail refusal }
   Profile { correction: calibration.correction, scores: calibration.scores }
 }
 
