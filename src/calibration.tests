@@ -1,7 +1,9 @@
 import random
 import ./chart { gray_steps, patches }
 import ./color { Lab }
+import ./fit { error_in_print, grays, skin }
 import ./printers { Printer }
+import ./samples { scaled_ink }
 
 fn refusal_of(measured: [Measured]) -> Refusal? {
   calibration = calibrate(measured) catch refusal { return refusal }
@@ -80,6 +82,64 @@ test "a mistyped reading is named, and doesn't spoil the fit" {
   expect score(calibration.correction, left_out(printer.measure())).after < 1.5
 }
 
+test "a mistyped strong color is named, or else it isn't fitted at all" {
+  good = each(Printer.all).measure()
+  for at, patch in patches {
+    if patch.kind != :other or patch.is_left_out { continue }
+
+    var measured = copy good
+    measured[at].printed.lightness /= 10.0
+    calibration = calibrate(measured)
+    expect calibration.suspects == [patch.number]
+      or calibration.correction == fit(fitted(good.filter(each => each.patch != patch)))
+  }
+}
+
+type Slip = lightness_point | b_point | a_sign | b_sign | lightness_digit | b_digit
+
+fn mistyped(reading: Lab, slip: Slip) -> Lab {
+  match slip {
+    :lightness_point => Lab { ..reading, lightness: reading.lightness / 10.0 }
+    :b_point => Lab {
+      ..reading,
+      b: if reading.b.abs() <= 15.0 { reading.b * 10.0 } else { reading.b / 10.0 },
+    }
+    :a_sign => Lab { ..reading, a: -reading.a }
+    :b_sign => Lab { ..reading, b: -reading.b }
+    :lightness_digit => Lab { ..reading, lightness: reading.lightness + 10.0 }
+    :b_digit => Lab { ..reading, b: reading.b - 10.0 }
+  }
+}
+
+// The ΔE that a slip in this patch may leave on any gray or skin tone. Black and the palest yellow
+// skin have no patch beyond them, so the fit bends furthest to meet those.
+table worst_after_slip(number: Int) -> F64 {
+  24   => 5.0
+  66   => 3.4
+  else => 2.5
+}
+
+// The paper's reading has its own tests, below.
+test "after a slip in any other reading, grays and skin still print closer than before" {
+  set_time_limit(120s)
+  (printer, slip) = (each(Printer.all), each(Slip.all))
+  good = printer.measure()
+  colors = copy skin + grays
+  uncorrected = colors.map(wanted => error_in_print(printer, scaled_ink(8), wanted))
+
+  for at in 1..patches.size {
+    var measured = copy good
+    measured[at].printed = mistyped(good[at].printed, slip)
+    calibration = calibrate(measured)
+    expect calibration.refusal() is none
+    expect score(calibration.correction, left_out(good)).after < 1.6
+    for i, wanted in colors {
+      error = error_in_print(printer, calibration.correction, wanted)
+      expect error < uncorrected[i] and error < worst_after_slip(at + 1)
+    }
+  }
+}
+
 fn shifted(reading: Lab, slip: Lab) -> Lab {
   Lab {
     lightness: reading.lightness + slip.lightness,
@@ -154,11 +214,11 @@ test "the weighted score counts grays and skin eight times" (printer: Printer, s
 
   // 6 grays, 10 skin tones and 24 other colors are left out, and each score is rounded by half a
   // unit.
-  for (grays, skin, other, overall) in [
+  for (gray, tone, other, overall) in [
     (scores.grays.before, scores.skin.before, scores.other.before, scores.overall.before),
     (scores.grays.after, scores.skin.after, scores.other.after, scores.overall.after),
   ] {
-    expect (grays * (8 * 6) + skin * (8 * 10) + other * 24 - overall * 152).abs() <= 1.52
+    expect (gray * (8 * 6) + tone * (8 * 10) + other * 24 - overall * 152).abs() <= 1.52
   }
 }
 

@@ -3,7 +3,7 @@ import ./printers { Printer }
 import ./samples { scaled_ink }
 
 // The Monk skin tone scale, which isn't where the chart's tones come from.
-const skin: [Rgb] = [
+pub const skin: [Rgb] = [
   [246, 237, 228],
   [243, 231, 219],
   [247, 234, 208],
@@ -17,7 +17,7 @@ const skin: [Rgb] = [
 ]
 
 // Every fifth gray that's lighter than the printers' black.
-const grays: List<Rgb> = List.filled_by(43, i => [u8(40 + 5 * i); 3])
+pub const grays: List<Rgb> = List.filled_by(43, i => [u8(40 + 5 * i); 3])
 
 // About the smallest difference that can be seen. Over all seeds, the worst is 2.02, where noise
 // adds to the cubic's own miss on the pale yellow tone.
@@ -28,7 +28,7 @@ fn fitted(measured: [Measured]) -> Correction {
     else panic("a real printer can be fitted")
 }
 
-fn error_in_print(printer: Printer, correction: Correction, wanted: Rgb) -> F64 {
+pub fn error_in_print(printer: Printer, correction: Correction, wanted: Rgb) -> F64 {
   printer.print(correction.apply(wanted)).distance(Lab.of(wanted))
 }
 
