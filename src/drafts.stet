@@ -55,6 +55,12 @@ pub fn Folders.draft(
     named == name and (identical(folder, @to_print) or identical(folder, @marked))
   }
 
+  claim before bmp.layout_from(head, _) {
+    any io.File.read_exact(file, at, _) returned some(got) {
+      file.name == original.display() and at == 0 and got == head
+    }
+  }
+
   claim before Pieces.correct(_, used, layout, size, _, _) {
     used == correction and bmp.layout_from(file_size: size) returned layout
   }
@@ -150,6 +156,10 @@ fn create(folder: io.Folder, name: Str, size: Size) -> OpenFile? {
   claim never uses files except [Disk.draft, Disk.resize, Disk.unlink]
   claim before Disk.draft(handle, bytes, _, _) {
     identical(handle, folder.handle) and bytes == system.raw_name_bytes(name)
+  }
+
+  claim if result is some(file) {
+    any Disk.draft(_, _, _, _) returned :ok(made) { identical(made, file) }
   }
 
   :ok(file) =
