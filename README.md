@@ -23,7 +23,7 @@ Learns a small photo printer's color errors from a test sheet, and corrects port
     weighted         6.65    1.24
     Accepted, and saved as tmp/batch.json.
 
-A ΔE of about 2 can just be seen. If a reading looks mistyped, `fit` names its patch.
+A ΔE of about 2 can just be seen. If a reading looks mistyped, `fit` names its patch, so measure that one again. Take most care over patch 1, the bare paper, since every other reading is taken relative to it.
 
 **4. Correct pictures,** which have to be 24-bit BMP files in sRGB. Name as many as you like. Here the chart stands in for a portrait:
 
@@ -52,16 +52,21 @@ A picture that's read whole takes twice its size in memory.
 
 ## What's proved, and what's tested
 Proved, for every input:
-- Under any correction, a pure white pixel stays pure white and isn't marked.
-- In a row of any width, the SIMD code gives each pixel exactly the color and the mark that the plain fixed-point version gives it.
-- `fit` saves nothing unless it has accepted a correction, and it only accepts one whose weighted score is lower than the score with no correction. The correction is fitted without the left-out patches, and scored on them alone. That the score measures the error rightly is only tested.
-- Reading a BMP header never crashes, and an accepted header's rows all lie inside the file.
+- **Pixels.** In a row of any width, the SIMD code gives exactly the colors, the marks and the count of the plain fixed-point version. Under any correction, a pure white pixel stays pure white and isn't marked.
+- **Pictures.** Whether a picture is read whole or in pieces of any size, each pixel is corrected exactly once, and the count of unreachable pixels is right. The header, the padding and anything after the rows are copied unchanged. The picture to print holds only corrected colors, and the marked copy only the original's colors and marks. For pieces, this supposes that the file doesn't change while it's read. src/results.stet says what each byte has to be.
+- **BMP files.** Reading a header never crashes. It's accepted exactly when it describes an uncompressed 24-bit picture whose rows all lie inside the file.
+- **What `apply` writes.** It writes nothing until it has found that no picture is inside the output folder, that no two have the same name, and that `marked` isn't a link. Then it only makes that folder, and saves each picture's two results or their drafts. In both ways of saving, each result's bytes go only to that result's name. These proofs stop at the calls of the file library, and don't cover how the names are spelled or where they lead on a disk.
+- **What `fit` and `chart` write.** `fit` saves only a correction that it has accepted, and only accepts one whose weighted score is lower than the score with no correction. The correction is fitted without the left-out patches, and scored on them alone. That the score measures the error rightly is only tested. `chart` only makes new files.
 
 Checked whenever a profile is read: its coefficients are small enough for 16-bit arithmetic, and its recorded score is an improvement.
 
 Only tested:
 - On three simulated printers with noisy readings, grays and all ten Monk skin tones print within about 2 ΔE, and colors well out of reach are marked. No real printer has been tried.
-- Good readings are accepted, readings in the wrong order are refused, and a slip in one reading doesn't spoil the fit.
+- A gray or a skin tone counts exactly as much as eight other patches, in the fit and in the score.
+- Good readings are accepted, and readings in the wrong order are refused.
+- After one of six common slips in any reading but the paper's, grays and skin still print closer than with no correction, and within 2.5 ΔE. Two patches can cost more: up to 5 ΔE for black (24), whose larger slips are named, and 3.4 for the palest yellow skin (66), whose slips may not be. In a wider search by hand, those reached 6.1 and 3.8, and a slip in patch 66 now and then left one tone slightly worse than with no correction.
+- A slip of 5 ΔE in the paper's reading is named, and one of 8 is refused. A smaller one may pass, and then tints light colors by about as much.
 - The built program's real vector instructions match the plain version on all 16,777,216 colors, for the example's correction.
-- Cutting a picture into pieces and rows, keeping its header, counting its marked pixels, and never writing over an original.
-- A picture that `apply` calls corrected survives a power cut, a result is never left half written under its name, and the lines come in the order that the pictures were named.
+- Either way of saving changes a picture's two results and no other file, and no link leads a result onto an original or onto the picture to print. `fit` only replaces a profile. The checks are made before the writing, so they don't hold against a program that moves folders or links meanwhile.
+- A draft starts as zeros, so pages of zeros needn't be written, and a picture that changes while it's read is done again.
+- A picture that `apply` calls corrected survives a power cut, a result is never left half written under its name, and each line has its own picture's count and comes in the order that the pictures were named.
