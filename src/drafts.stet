@@ -50,7 +50,7 @@ pub fn Folders.draft(
   name: Str,
   edit pieces: Pieces,
 ) -> Attempt {
-  claim never uses files except [files.read, create, write, Disk.unlink]
+  claim never uses files except [files.read, create, fill, Disk.unlink]
   claim before create(folder, named, _) {
     named == name and (identical(folder, @to_print) or identical(folder, @marked))
   }
@@ -61,40 +61,21 @@ pub fn Folders.draft(
     }
   }
 
-  claim before Pieces.correct(_, used, layout, size, _, _) {
-    used == correction and bmp.layout_from(file_size: size) returned layout
-  }
-
-  // Each draft only gets the bytes of its own result, for the original as it was read.
-  claim before write(_, _, _) { reads_came_from(original) }
-  claim before write(file, at, piece) {
-    any bmp.layout_from(_, size) returned layout {
-      every contents: List<u8> {
-        job = Job { correction, layout, file: contents }
-        if contents.size == size and picture.was_read(contents) {
-          (is_draft_in(@to_print, file) and job.has(:to_print, at, piece))
-            or (is_draft_in(@marked, file) and job.has(:marked, at, piece))
-        }
-      }
-    }
+  claim before fill(to_print, marked, file, used, layout, size, _) {
+    is_draft_in(@to_print, to_print)
+      and is_draft_in(@marked, marked)
+      and file.name == original.display()
+      and used == correction
+      and bmp.layout_from(file_size: size) returned layout
   }
 
   claim if result is :drafted(draft) {
     is_draft_in(@to_print, draft.to_print)
       and is_draft_in(@marked, draft.marked)
-      and Pieces.correct returned draft.counts
+      and fill returned draft.counts
   }
 
   @try_draft(correction, original, name, edit pieces) catch _ { :gave_up }
-}
-
-// Each piece that's been read was read in full from this file, at its own offset.
-spec fn reads_came_from(original: Path) -> Bool {
-  every picture.read_piece(_, at, into) returned _ {
-    any io.File.read_at(file, offset, got) returned count {
-      file.name == original.display() and offset == at and got == into and count == into.size
-    }
-  }
 }
 
 fn Folders.try_draft(
@@ -122,22 +103,7 @@ fn Folders.try_draft(
   }
 
   counts = {
-    counts = pieces.correct(
-      correction,
-      layout,
-      size,
-      (at, edit into) => {
-        if file.read_at(at, edit into) != into.size { fail file.error(:changed) }
-      },
-      (at, to_print_piece, marked_piece) => {
-        claim if succeeds {
-          was_written(marked, at, marked_piece) and was_written(to_print, at, to_print_piece)
-        }
-
-        write(marked, at, marked_piece)
-        write(to_print, at, to_print_piece)
-      },
-    )
+    counts = fill(to_print, marked, file, correction, layout, size, edit pieces)
 
     // If it was rewritten meanwhile, the drafts may mix two versions of the picture.
     if file.stat() != before { fail file.error(:changed) }
@@ -173,6 +139,60 @@ fn create(folder: io.Folder, name: Str, size: Size) -> OpenFile? {
 spec fn is_draft_in(folder: io.Folder, file: OpenFile) -> Bool {
   any create(inside, _, _) returned some(made) {
     identical(inside, folder) and identical(made, file)
+  }
+}
+
+// Streams the original's two results into their drafts.
+fn fill(
+  to_print: OpenFile,
+  marked: OpenFile,
+  original: io.File,
+  correction: Correction,
+  layout: bmp.Layout,
+  size: Size,
+  edit pieces: Pieces,
+) -> Counts {
+  claim never uses files except [files.read, write]
+  claim if succeeds {
+    Pieces.correct(correction: correction, layout: layout, file_size: size) returned result
+  }
+
+  // Each draft only gets the bytes of its own result, for the original as it was read.
+  claim before write(_, _, _) { reads_came_from(original) }
+  claim before write(file, at, piece) {
+    every contents: List<u8> {
+      job = Job { correction, layout, file: contents }
+      if contents.size == size and picture.was_read(contents) {
+        (identical(file, to_print) and job.has(:to_print, at, piece))
+          or (identical(file, marked) and job.has(:marked, at, piece))
+      }
+    }
+  }
+
+  pieces.correct(
+    correction,
+    layout,
+    size,
+    (at, edit into) => {
+      if original.read_at(at, edit into) != into.size { fail original.error(:changed) }
+    },
+    (at, to_print_piece, marked_piece) => {
+      claim if succeeds {
+        was_written(marked, at, marked_piece) and was_written(to_print, at, to_print_piece)
+      }
+
+      write(marked, at, marked_piece)
+      write(to_print, at, to_print_piece)
+    },
+  )
+}
+
+// Each piece that's been read was read in full from this file, at its own offset.
+spec fn reads_came_from(original: io.File) -> Bool {
+  every picture.read_piece(_, at, into) returned _ {
+    any io.File.read_at(file, offset, got) returned count {
+      file.name == original.name and offset == at and got == into and count == into.size
+    }
   }
 }
 
