@@ -57,10 +57,6 @@ pub proof fn row_holds_its_pixels(layout: Layout, y: Int) {
       layout.pixel_holding(at) is none
     }
   }
-
-  prove every at in layout.offset_of(0, y)..layout.offset_of(0, y + 1) {
-    (at - layout.start) % layout.stride() == at - layout.offset_of(0, y)
-  }
 }
 
 // The header is that of an uncompressed 24-bit picture with this layout, and ends before its rows.

@@ -81,8 +81,9 @@ fn correct_rest(kernel: Kernel, edit pixels: [u8], edit marked: [u8]) -> Int {
   var block = [u8(255); block_bytes], marked_block = [u8(255); block_bytes]
   block[..pixels.size].copy_from(pixels)
   marked_block[..marked.size].copy_from(marked)
+
+  // The white padding adds nothing to the count.
   spec padded = block
-  proof misses_add_up(kernel.correction, padded, pixels, 0, pixels.size / 3)
   prove every p in pixels.size / 3..lanes { pixel_at(padded, p) == white }
   prove every p in pixels.size / 3..=lanes {
     misses_in(kernel.correction, padded, p) == misses_in(kernel.correction, pixels, pixels.size / 3)
@@ -102,7 +103,6 @@ pub fn plain_correct_row(kernel: Kernel, edit pixels: [u8], edit marked: [u8]) -
 
   var unreachable = 0
   for pixel in 0..pixels.size / 3 {
-    invariant are_done(kernel.correction, old pixels, pixels, old marked, marked, pixel)
     invariant unreachable == misses_in(kernel.correction, old pixels, pixel)
     invariant every i in 3 * pixel..pixels.size {
       pixels[i] == (old pixels)[i] and marked[i] == (old marked)[i]
@@ -162,10 +162,7 @@ proof fn misses_add_up(correction: Correction, row: [u8], part: [u8], first: Int
   claim misses_in(correction, row, first + count)
     == misses_in(correction, row, first) + misses_in(correction, part, count)
 
-  if count > 0 {
-    misses_add_up(correction, row, part, first, count - 1)
-    prove pixel_at(part, count - 1) == pixel_at(row, first + count - 1)
-  }
+  if count > 0 { misses_add_up(correction, row, part, first, count - 1) }
 }
 
 simd fn correct_blocks(kernel: Kernel, edit pixels: [u8], edit marked: [u8]) -> Int {

@@ -161,12 +161,7 @@ fn clash(pictures: [cli.File], out: cli.File) -> Text? {
   }
 
   var names = Set<Text>()
-  for at, file in pictures {
-    invariant every i in 0..at { names.has(name_key(pictures[i])) }
-    invariant every j in 0..at {
-      every i in 0..j { name_key(pictures[i]) != name_key(pictures[j]) }
-    }
-
+  for file in pictures {
     if io.is_within(file.path(), out.path()) {
       return "{file.text()} is inside {out.text()}, so choose another folder for the results"
     }

@@ -184,6 +184,8 @@ fn correct_piece(
     row = start + y * stride
     first = row + max(from - row, 0).round_up(3) - from
     end = row + min(to - row, 3 * layout.width).round_up(3) - from
+
+    // This row takes the piece from `done` to `next`, by a run of pixels or by a gap that has none.
     spec done = done_at(layout, from, to, y)
     spec next = done_at(layout, from, to, y + 1)
     spec wanted = to_print
@@ -217,17 +219,13 @@ fn correct_piece(
     }
   }
 
+  // No pixel starts after the last row.
   spec done = done_at(layout, from, to, layout.height)
   prove every file: List<u8> {
     job = Job { correction: kernel.correction, layout, file }
     if have_so_far(job, from, to_print, marked, done) {
       have_so_far(job, from, to_print, marked, to)
         and job.misses_before(to) == job.misses_before(done)
-    }
-  } by {
-    job = Job { correction: kernel.correction, layout, file }
-    if have_so_far(job, from, to_print, marked, done) {
-      gap_is_done(job, from, to_print, marked, done, to)
     }
   }
 

@@ -70,7 +70,6 @@ pub proof fn every_pixel_is_corrected(job: Job, to_print: [u8], marked: [u8], x:
     color_at(to_print, at) == white and color_at(marked, at) == white
   }
 
-  bmp.row_holds_its_pixels(job.layout, y)
   prove every i in at..at + 3 { job.layout.pixel_holding(i) is some(pixel) and pixel == at }
 }
 
@@ -86,6 +85,4 @@ pub proof fn only_pixels_change(job: Job, version: Version, bytes: [u8], y: Int)
   }
 
   claim every at in layout.offset_of(0, layout.height)..bytes.size { bytes[at] == job.file[at] }
-
-  bmp.row_holds_its_pixels(layout, y)
 }

@@ -37,10 +37,7 @@ proof fn row_is_run(layout: Layout, from: Int, to: Int, y: Int, first: Int, end:
   prove layout.offset_of(0, y + 1) == layout.offset_of(0, y) + layout.stride()
 
   bmp.row_holds_its_pixels(layout, y)
-  if y + 1 < layout.height {
-    prove layout.offset_of(0, y + 2) == layout.offset_of(0, y + 1) + layout.stride()
-    bmp.row_holds_its_pixels(layout, y + 1)
-  }
+  if y + 1 < layout.height { bmp.row_holds_its_pixels(layout, y + 1) }
 }
 
 // Where no pixel starts, there's nothing to do.
@@ -52,8 +49,6 @@ proof fn gap_is_done(job: Job, from: Int, to_print: [u8], marked: [u8], done: In
 
   claim have_so_far(job, from, to_print, marked, next)
   claim job.misses_before(next) == job.misses_before(done)
-
-  prove every at in done..=next { job.misses_before(at) == job.misses_before(done) }
 }
 
 proof fn run_is_done(
@@ -94,21 +89,13 @@ proof fn run_is_done(
     wanted[i] == job.file[from + i] and unmarked[i] == job.file[from + i]
   }
 
-  prove every p in 0..count {
-    pixel_at(wanted[first..end], p) == color_at(job.file, from + first + 3 * p)
-      and pixel_at(unmarked[first..end], p) == color_at(job.file, from + first + 3 * p)
-  }
-
   prove every i in first..end {
     sent[i] == job.byte(:to_print, from + i, next)
       and marked[i] == job.byte(:marked, from + i, next)
   } by {
     p = (i - first) / 3
     color = color_at(job.file, from + first + 3 * p)
-    prove job.layout.pixel_holding(from + i) is some(pixel) and pixel == from + first + 3 * p
     prove pixel_at(wanted[first..end], p) == color and pixel_at(unmarked[first..end], p) == color
-    prove pixel_at(sent[first..end], p) == color_in(:to_print, job.correction, color)
-    prove pixel_at(marked[first..end], p) == color_in(:marked, job.correction, color)
   }
 
   run_is_counted(job, done, next, from + first, wanted[first..end])
