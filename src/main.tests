@@ -197,6 +197,16 @@ test "apply reports a bad picture, and goes on to the rest" with scenarios {
   })
 }
 
+test "a stray slash after one picture's name doesn't hold up the rest" with scenarios {
+  with_shop(() => {
+    expect run_command("apply batch.json in/asha.bmp/ in/ravi.bmp -o print") == CommandResult {
+      exit_code: 2,
+      stdout: "ravi.bmp: {portrait_line}",
+      stderr: "printfix: \"in/asha.bmp/\": it isn't a folder\n",
+    }
+  })
+}
+
 test "apply won't write over an original" with scenarios {
   with_shop(() => {
     out = each("in", "./in/", ".", "more/../in")

@@ -65,6 +65,10 @@ wait
 cmp both/piped.bmp print/sheet.bmp
 cmp both/marked/piped.bmp print/marked/sheet.bmp
 
+# So is a pipe that has no name on the disk, as a shell's <(...) gives.
+cat original.bmp | exits_with 0 apply batch.json /dev/fd/3 sheet.bmp --out unnamed 3<&0
+cmp unnamed/3 print/sheet.bmp
+
 # Too few open files for a batch of drafts don't make a picture fail.
 mkdir crowd
 for n in $(seq 12); do ln sheet.bmp "crowd/$n.bmp"; done
