@@ -273,6 +273,49 @@ test "a link at a result's name is never followed" with scenarios {
   })
 }
 
+test "whatever is wrong with one picture, only that one fails" with scenarios {
+  with_shop(() => {
+    write_file("in/cut.bmp", file_of(portrait)[..60])
+    write_file("locked/mira.bmp", file_of(portrait))
+    make_link("loop.bmp", "in", "loop.bmp")
+    scenarios.main_host().edit_disk((edit disk) => { disk.denied = ["locked/mira.bmp"] })
+
+    bad = each(
+      "in/cut.bmp",
+      "in/missing.bmp",
+      "missing/mira.bmp",
+      "more",
+      "more/",
+      "more/.",
+      "in/loop.bmp",
+      "in/loop.bmp/mira.bmp",
+      "in/cut.bmp/mira.bmp",
+      "locked/mira.bmp",
+      "in/{"a".repeat(300)}",
+      "missing/../in/cut.bmp",
+    )
+
+    var pictures: List<Text> = ["in/asha.bmp", "in/ravi.bmp"]
+    pictures.insert(each(0..=2), bad)
+    before = files_on_disk()
+    result = run_command("apply batch.json {pictures.join(" ")} -o print")
+    expect result.exit_code == 2 and result.stderr.lines().size == 1 and result.stderr.contains(bad)
+    expect result.stdout == "asha.bmp: {portrait_line}ravi.bmp: {portrait_line}"
+    expect files_on_disk().size == before.size + 4
+  })
+}
+
+test "a picture that couldn't be checked isn't corrected, even if it can be read later"
+    with scenarios {
+  with_shop(() => {
+    // This path leads nowhere until apply makes print/marked, and then into the output folder.
+    write_file("print/mira.bmp", file_of(portrait))
+    before = files_on_disk()
+    expect run_command("apply batch.json print/marked/../mira.bmp -o print").exit_code == 2
+    expect files_on_disk() == before
+  })
+}
+
 test "apply won't write over an original on a disk that ignores case" with scenarios {
   with_shop(() => {
     scenarios.main_host().edit_disk((edit disk) => { disk.ignores_case = true })
