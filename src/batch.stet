@@ -9,6 +9,9 @@ import ./correction { Correction }
 import ./drafts { Attempt, Draft, Folders, Saver, marked_folder }
 import ./picture { Counts, Pieces }
 
+// A picture, and the error if it couldn't be checked that its results are safe to write.
+pub data Input { file: cli.File, error: io.Error? }
+
 pub type Outcome = saved(Counts) | refused(bmp.Problem) | failed(io.Error)
 
 // Two pieces fit in a core's cache with room to spare.
@@ -21,7 +24,7 @@ const max_batch = 64
 // saved.
 pub fn correct_all(
   correction: Correction,
-  pictures: [cli.File],
+  pictures: [Input],
   out: cli.File,
   tell: concurrent fn(cli.File, Outcome),
 ) -> Bool {
@@ -33,7 +36,9 @@ pub fn correct_all(
     Saver.save,
   ]
   claim before correct_plainly(used, file, folder) {
-    used == correction and pictures.has(file) and folder == out
+    used == correction
+      and folder == out
+      and any input in pictures { input.error is none and file == input.file }
   }
 
   claim before Folders.open(folder) { folder == out.path() }
@@ -43,7 +48,12 @@ pub fn correct_all(
 
   // The rest wait until now, so that no draft takes up the room or the open files that they need.
   while progress.told < pictures.size {
-    progress.outcomes[progress.told] = correct_plainly(correction, pictures[progress.told], out)
+    Input { file, error } = pictures[progress.told]
+    progress.outcomes[progress.told] = match error {
+      some(cause) => :failed(cause)
+      none => correct_plainly(correction, file, out)
+    }
+
     progress.tell_in_order(pictures, tell)
   }
 
@@ -100,9 +110,9 @@ type Progress { outcomes: List<Outcome?>, told: Size = 0 }
 
 fn Progress.new(count: Size) -> Progress { Progress { outcomes: List.filled(count, none) } }
 
-fn Progress.tell_in_order(edit self, pictures: [cli.File], tell: fn(cli.File, Outcome)) {
+fn Progress.tell_in_order(edit self, pictures: [Input], tell: fn(cli.File, Outcome)) {
   while @told < @outcomes.size and @outcomes[@told] is some(outcome) {
-    tell(pictures[@told], outcome)
+    tell(pictures[@told].file, outcome)
     @told += 1
   }
 }
@@ -129,7 +139,7 @@ fn attempts(take request: queue.Request<Numbered>) -> queue.Response<Numbered> {
 
 fn correct_quickly(
   correction: Correction,
-  pictures: [cli.File],
+  pictures: [Input],
   out: cli.File,
   tell: concurrent fn(cli.File, Outcome),
 ) -> Progress {
@@ -155,23 +165,28 @@ fn correct_quickly(
   }
 }
 
-fn draft_pictures(correction: Correction, folders: Folders, pictures: [cli.File]) {
+fn draft_pictures(correction: Correction, folders: Folders, pictures: [Input]) {
   claim never uses files except [Folders.draft]
   claim before Folders.draft(_, used, original, name, _) {
-    used == correction
-      and any file in pictures { original == file.path() and name == name_of(file) }
+    used == correction and any input in pictures {
+      input.error is none and original == input.file.path() and name == name_of(input.file)
+    }
   }
 
   var pieces = Pieces.new(piece_size)
   while Numbers.next() is some(number) {
-    file = pictures[number]
-    attempt = folders.draft(correction, file.path(), name_of(file), edit pieces)
+    Input { file, error } = pictures[number]
+    attempt: Attempt = match error {
+      some(_) => :gave_up
+      none => folders.draft(correction, file.path(), name_of(file), edit pieces)
+    }
+
     if not queue.put(attempts, Numbered { number, attempt }) { return }
   }
 }
 
 // A batch is whatever was drafted while the last was being saved, so a slow disk gets fewer syncs.
-fn save_drafts(folders: Folders, pictures: [cli.File], tell: fn(cli.File, Outcome)) -> Progress {
+fn save_drafts(folders: Folders, pictures: [Input], tell: fn(cli.File, Outcome)) -> Progress {
   var progress = Progress.new(pictures.size), saver = Saver.new(), received = 0
   while received < pictures.size {
     :ok(batch) = take queue.pop_many(attempts, max_batch) else break

@@ -4,7 +4,7 @@ import file_details
 import io
 import printf
 import system
-import ./batch { Outcome, name_of }
+import ./batch { Input, Outcome, name_of }
 import ./calibration { Calibration, Refusal, calibrate }
 import ./drafts { marked_folder }
 import ./measurements
@@ -119,11 +119,13 @@ fn report_refusal(refusal: Refusal) -> u8 {
 fn apply_profile(profile_file: cli.File, pictures: [cli.File], out: cli.File) -> u8 {
   claim never uses files except [files.read, io.make_folders, batch.correct_all]
   claim before io.make_folders(folder, _) {
-    folder == marked_folder(out.path()) and clash(pictures, out) returned none
+    folder == marked_folder(out.path())
+      and clash(pictures, out) returned none
+      and inspect(pictures, out) returned _
   }
 
-  claim before batch.correct_all(correction, corrected, folder, _) {
-    corrected == pictures
+  claim before batch.correct_all(correction, inputs, folder, _) {
+    inspect(pictures, out) returned inputs
       and folder == out
       and clash(pictures, out) returned none
       and any Profile.decode(_) returned decoded { correction == decoded.correction }
@@ -135,19 +137,16 @@ fn apply_profile(profile_file: cli.File, pictures: [cli.File], out: cli.File) ->
   }
 
   if clash(pictures, out) is some(message) { return report(stopped, message) }
+  inputs = inspect(pictures, out) catch Danger(danger) { return report(stopped, danger.message) }
   io.make_folders(marked_folder(out.path()))
 
   // One bad file doesn't hold up the other customers' pictures.
-  if batch.correct_all(profile.correction, pictures, out, tell) { 0 } else { stopped }
+  if batch.correct_all(profile.correction, inputs, out, tell) { 0 } else { stopped }
 }
 
-// Says why not, if writing these pictures to `out` could replace an original or another's result.
+// Says why not, if two results could land on one file, or the marked copies outside `out`.
 fn clash(pictures: [cli.File], out: cli.File) -> Text? {
-  claim if succeeds and result is none {
-    is_link(marked_folder(out.path())) returned false
-      and every file in pictures { io.is_within(file.path(), out.path()) returned false }
-  }
-
+  claim if succeeds and result is none { is_link(marked_folder(out.path())) returned false }
   claim if succeeds and result is none {
     every j in 0..pictures.size {
       every i in 0..j { name_key(pictures[i]) != name_key(pictures[j]) }
@@ -162,10 +161,6 @@ fn clash(pictures: [cli.File], out: cli.File) -> Text? {
 
   var names = Set<Text>()
   for file in pictures {
-    if io.is_within(file.path(), out.path()) {
-      return "{file.text()} is inside {out.text()}, so choose another folder for the results"
-    }
-
     name = name_key(file)
     if names.has(name) { return "two of the pictures are named {name_of(file)}" }
     names.add(name)
@@ -174,10 +169,52 @@ fn clash(pictures: [cli.File], out: cli.File) -> Text? {
   none
 }
 
+// The output folder is one where a result could replace an original.
+type Danger { message: Text }
+
+// Fails if any picture is in danger. One that can't be checked gets an error, and fails by itself.
+fn inspect(pictures: [cli.File], out: cli.File) -> List<Input> {
+  claim if succeeds {
+    result.size == pictures.size and every i in 0..pictures.size {
+      result[i].file == pictures[i]
+        and (result[i].error is not none or check_safe(pictures[i], out) returned _)
+    }
+  }
+
+  var inputs = List<Input>()
+  for file in pictures {
+    error: io.Error? = {
+      check_safe(file, out)
+      none
+    } catch io.Error(error) {
+      error
+    }
+
+    inputs.push(Input { file, error })
+  }
+
+  inputs
+}
+
+fn check_safe(file: cli.File, out: cli.File) {
+  claim if succeeds {
+    is_pipe(file.path()) returned true or io.is_within(file.path(), out.path()) returned false
+  }
+
+  // A pipe is never replaced, and one from the shell is in no folder at all.
+  if not is_pipe(file.path()) and io.is_within(file.path(), out.path()) {
+    fail Danger {
+      message: "{file.text()} is inside {out.text()}, so choose another folder for the results",
+    }
+  }
+}
+
 // Many disks ignore case.
 fn name_key(file: cli.File) -> Text { name_of(file).lower_ascii() }
 
 fn is_link(path: Path) -> Bool { file_details.metadata(path, follow: false)?.kind == :link }
+
+fn is_pipe(path: Path) -> Bool { io.stat(path)?.kind == :pipe }
 
 fn tell(file: cli.File, outcome: Outcome) {
   match outcome {
