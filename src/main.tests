@@ -216,6 +216,17 @@ test "apply won't write over an original" with scenarios {
   })
 }
 
+test "apply won't write over another day's original that has the same name" with scenarios {
+  with_shop(() => {
+    write_file("yesterday/ravi.bmp", file_of([white, white, [96, 65, 52]]))
+    before = files_on_disk()
+    expect run_command("apply batch.json in/asha.bmp in/ravi.bmp -o yesterday") == stopped_with(
+      "yesterday/ravi.bmp isn't an earlier result, so move it or choose another folder"
+    )
+    expect files_on_disk() == before
+  })
+}
+
 test "apply won't let one customer's picture replace another's" with scenarios {
   with_shop(() => {
     expect run_command("apply batch.json in/asha.bmp more/Asha.bmp -o print")
