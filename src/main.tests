@@ -227,6 +227,23 @@ test "apply won't write over another day's original that has the same name" with
   })
 }
 
+test "wherever its results go, apply changes no file that it didn't write" with scenarios {
+  with_shop(() => {
+    // The picture may have the name of a portrait, of the readings or of the profile.
+    name = each("0001.bmp", "readings.csv", "batch.json")
+    write_file("readings.csv", "an hour's work")
+    for day, folder in ["monday", "tuesday"] { write_file("{folder}/{name}", crop(day)) }
+
+    mine = files_on_disk()
+    for _ in 0..2 {
+      out = each(".", "monday", "tuesday", "print")
+      result = run_command("apply batch.json monday/{name} -o {out}")
+      expect mine.all((path, bytes) => read_file_bytes(path) == bytes)
+      expect result.exit_code == if out == "print" { 0 } else { 2 }
+    }
+  })
+}
+
 test "apply won't let one customer's picture replace another's" with scenarios {
   with_shop(() => {
     expect run_command("apply batch.json in/asha.bmp more/Asha.bmp -o print")
