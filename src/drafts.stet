@@ -245,11 +245,19 @@ pub fn Saver.save(edit self, folders: Folders, take drafts: List<Draft>) -> List
 
   are_synced = drafts.size >= worth_syncing_disk and @sync_disk(folders)
 
-  var saved = List<Counts?>()
-  for draft in take drafts {
-    // The disk reports a lost write just once, and it may have been to a draft of a later batch.
+  // The disk reports a lost write just once, and it may have been to a draft of a later batch.
+  var has_marked = List<Bool>()
+  for draft in drafts {
     is_whole = not @has_lost_writes and (are_synced or draft.sync())
-    if is_whole and publish(draft.marked) and publish(draft.to_print) {
+    has_marked.push(is_whole and publish(draft.marked))
+  }
+
+  // A result is known by its marked copy, so no power cut may leave it without one.
+  if has_marked.has(true) and not sync_names(folders.marked) { has_marked.fill(false) }
+
+  var saved = List<Counts?>()
+  for i, draft in take drafts {
+    if has_marked[i] and publish(draft.to_print) {
       saved.push(draft.counts)
     } else {
       discard(draft.marked)
@@ -258,7 +266,10 @@ pub fn Saver.save(edit self, folders: Folders, take drafts: List<Draft>) -> List
     }
   }
 
-  if saved.any(counts => counts is not none) and not folders.sync() { saved.fill(none) }
+  if saved.any(counts => counts is not none) and not sync_names(folders.to_print) {
+    saved.fill(none)
+  }
+
   saved
 }
 
@@ -274,9 +285,8 @@ fn Saver.sync_disk(edit self, folders: Folders) -> Bool {
   false
 }
 
-fn Folders.sync(self) -> Bool {
-  @marked.sync() catch _ { return false }
-  @to_print.sync() catch _ { return false }
+fn sync_names(folder: io.Folder) -> Bool {
+  folder.sync() catch _ { return false }
   true
 }
 

@@ -77,6 +77,27 @@ test "a power cut or a failure at any step of a save leaves whole files" {
   expect_results(saved)
 }
 
+test "no power cut or failure leaves a picture to print without its marked copy" {
+  count = each(1, worth_syncing_disk)
+  folders = set_up(count)
+  for number in 0..count {
+    io.remove("out/{number}")
+    io.remove("out/marked/{number}")
+  }
+
+  drafts = drafts_of(folders, 0, count)
+  step = each(0..2 * count + 6)
+  if each(false, true) { Disk.power_loss_after = step } else { Fs.failing_changes = [step] }
+
+  var saver = Saver.new()
+  _ = saver.save(folders, drafts)
+  Fs.failing_changes = []
+  Disk.restart(each(0..9))
+  for number in 0..count {
+    if io.exists("out/{number}") { expect io.exists("out/marked/{number}") }
+  }
+}
+
 test "a write that one batch's sync found lost isn't taken as saved in the next" {
   count = worth_syncing_disk
   folders = set_up(2 * count)
