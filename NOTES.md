@@ -3,6 +3,7 @@
 ## Open questions about the spec
 - **How are the patches measured?** The spec doesn't say. The program takes CIELAB under D50, which is what a colorimeter reports. It doesn't read a scan of the sheet.
 - **Which picture format?** The spec names none. The program reads and writes uncompressed 24-bit BMP, which loses nothing and keeps the print size. Pixels are taken to be sRGB.
+- **How should `apply` know its own results?** It takes a file in the output folder for an earlier result if `marked` has one of the same name, and refuses to replace any other. So an original is still replaced if it's kept inside `marked`, or put where a result used to be. The alternative is to replace nothing without an option that asks for it.
 - **Is any reduction of the error enough?** Patches that were typed in the wrong order give a useless correction that still reduces the error. So the program also refuses one that leaves a large error, or that makes skin or grays visibly worse.
 - **How far may the paper's reading be from the lightest grays?** A slip in patch 1 tints every picture, and the left-out patches can't show it. So the program refuses a reading that's more than 5 ΔE from where the next four grays point. That limit comes from simulated printers. A real one with a sharper bend in its highlights would be refused.
 
@@ -24,8 +25,8 @@
 - A patch that prints more than 2 ΔE outside sRGB isn't fitted.
 - A color is out of reach if some channel would need more than 4 levels past no ink or full ink. Each channel is clipped by itself, which for a very strong color may not give the nearest one that prints.
 - Shadows darker than the printer's black, as in black hair, are clipped and marked. The rest of the picture isn't lightened to make room for them.
-- `apply` always writes the marked copy, even with nothing marked, and replaces earlier results of the same name.
-- `apply` does nothing if a picture other than a pipe is inside the output folder, if that folder's `marked` is a link, or if two pictures have the same name, ignoring ASCII case. Otherwise a picture that fails is reported, the rest are corrected, and the exit code is 2.
+- `apply` always writes the marked copy, even with nothing marked, and replaces earlier results of the same name. A file in the output folder counts as one only if `marked` has a file of its name. Any file in `marked` counts as one.
+- `apply` does nothing if a picture other than a pipe is inside the output folder, if a result would replace a file that isn't an earlier result, if that folder's `marked` is a link, or if two pictures have the same name, ignoring ASCII case. Otherwise a picture that fails is reported, the rest are corrected, and the exit code is 2.
 - `apply` never follows or replaces a link at a result's name. That picture fails.
 - `apply` works on several pictures at once, but prints their lines in the order they were named, each once both of its files are on the disk. A pipe, a missing file or one that met a failure is done last, so the lines after it wait until then.
 - For a batch of 8 or more pictures, `apply` syncs the whole disk, and so also waits for what other programs have written to it.

@@ -65,9 +65,9 @@ pub fn name_of(file: cli.File) -> Text {
   last else first
 }
 
-fn to_print_path(file: cli.File, out: cli.File) -> Path { "{out.path()}/{name_of(file)}" }
+pub fn to_print_path(file: cli.File, out: cli.File) -> Path { "{out.path()}/{name_of(file)}" }
 
-fn marked_path(file: cli.File, out: cli.File) -> Path {
+pub fn marked_path(file: cli.File, out: cli.File) -> Path {
   "{marked_folder(out.path())}/{name_of(file)}"
 }
 

@@ -4,7 +4,7 @@ import file_details
 import io
 import printf
 import system
-import ./batch { Input, Outcome, name_of }
+import ./batch { Input, Outcome, marked_path, name_of, to_print_path }
 import ./calibration { Calibration, Refusal, calibrate }
 import ./drafts { marked_folder }
 import ./measurements
@@ -201,11 +201,26 @@ fn check_safe(file: cli.File, out: cli.File) {
     is_pipe(file.path()) returned true or io.is_within(file.path(), out.path()) returned false
   }
 
+  claim if succeeds {
+    is_plain_file(to_print_path(file, out)) returned false
+      or is_plain_file(marked_path(file, out)) returned true
+  }
+
   // A pipe is never replaced, and one from the shell is in no folder at all.
   if not is_pipe(file.path()) and io.is_within(file.path(), out.path()) {
     fail Danger {
       message: "{file.text()} is inside {out.text()}, so choose another folder for the results",
     }
+  }
+
+  // These may have no name for a result to take, as with `in/`.
+  stat = io.stat(file.path()) else fail io.error(file.path(), :missing)
+  if stat.kind == :folder { fail io.error(file.path(), :is_folder) }
+
+  // Every result has a marked copy, which is saved first. Any other file is the owner's own.
+  if is_plain_file(to_print_path(file, out)) and not is_plain_file(marked_path(file, out)) {
+    taken = "{out.text()}/{name_of(file)}"
+    fail Danger { message: "{taken} isn't an earlier result, so move it or choose another folder" }
   }
 }
 
@@ -213,6 +228,8 @@ fn check_safe(file: cli.File, out: cli.File) {
 fn name_key(file: cli.File) -> Text { name_of(file).lower_ascii() }
 
 fn is_link(path: Path) -> Bool { file_details.metadata(path, follow: false)?.kind == :link }
+
+fn is_plain_file(path: Path) -> Bool { file_details.metadata(path, follow: false)?.kind == :file }
 
 fn is_pipe(path: Path) -> Bool { io.stat(path)?.kind == :pipe }
 

@@ -169,7 +169,10 @@ test "either way of saving changes two files, and nothing else on the disk" with
     write_file(original, file_of(portrait))
     for folder in ["print", "print/marked"] {
       write_file("{folder}/ravi.bmp", "another customer's")
-      if each(false, true) { write_file("{folder}/{name}", "an earlier result") }
+    }
+
+    for folder in ["print/marked", "print"][..each(0..=2)] {
+      write_file("{folder}/{name}", "an earlier result")
     }
 
     [_, face, shirt] = portrait

@@ -41,10 +41,20 @@ ln -s ../sheet.bmp linked/sheet.bmp
 exits_with 2 apply batch.json sheet.bmp --out linked
 mkdir hard
 ln sheet.bmp hard/sheet.bmp
+exits_with 2 apply batch.json sheet.bmp --out hard
+mkdir hard/marked
+ln sheet.bmp hard/marked/sheet.bmp
 exits_with 0 apply batch.json sheet.bmp --out hard
 cmp sheet.bmp original.bmp
 
-# Nor does a link in place of the folder for marked copies, even if the picture is named through it.
+# Another day's original of the same name isn't taken for an earlier result.
+mkdir yesterday
+cp sheet.bmp yesterday/
+exits_with 2 apply batch.json sheet.bmp --out yesterday
+cmp yesterday/sheet.bmp original.bmp
+
+# No result lands on an original through a link in place of the folder for marked copies, even
+# if the picture is named through it.
 mkdir shoot astray same
 cp sheet.bmp shoot/
 ln -s ../shoot astray/marked
