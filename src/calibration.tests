@@ -111,6 +111,14 @@ fn mistyped(reading: Lab, slip: Slip) -> Lab {
   }
 }
 
+test "a slip in the palest yellow skin patch doesn't tint pale faces" {
+  printer = each(Printer.all)
+  var measured = printer.measure()
+  measured[65].printed = mistyped(measured[65].printed, each(Slip.all))
+  correction = calibrate(measured).correction
+  for wanted in skin[..4] { expect error_in_print(printer, correction, wanted) < 2.5 }
+}
+
 // The ΔE that a slip in this patch may leave on any gray or skin tone. Black and the palest yellow
 // skin have no patch beyond them, so the fit bends furthest to meet those.
 table worst_after_slip(number: Int) -> F64 {
