@@ -119,14 +119,6 @@ test "a slip in the palest yellow skin patch doesn't tint pale faces" {
   for wanted in skin[..4] { expect error_in_print(printer, correction, wanted) < 2.5 }
 }
 
-// The ΔE that a slip in this patch may leave on any gray or skin tone. Black and the palest yellow
-// skin have no patch beyond them, so the fit bends furthest to meet those.
-table worst_after_slip(number: Int) -> F64 {
-  24   => 5.0
-  66   => 3.4
-  else => 2.5
-}
-
 // The paper's reading has its own tests, below.
 test "after a slip in any other reading, grays and skin still print closer than before" {
   set_time_limit(120s)
@@ -143,7 +135,7 @@ test "after a slip in any other reading, grays and skin still print closer than 
     expect score(calibration.correction, left_out(good)).after < 1.6
     for i, wanted in colors {
       error = error_in_print(printer, calibration.correction, wanted)
-      expect error < uncorrected[i] and error < worst_after_slip(at + 1)
+      expect error < uncorrected[i] and error < 2.5
     }
   }
 }
