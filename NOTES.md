@@ -20,7 +20,7 @@
 - The CSV needs the columns patch, L, a and b, and each of the 150 patches once, in any order. L* is from 0 to 110, and a* and b* from -150 to 150. Patch 1 has to look like paper: L* of 80 or more, and chroma of 20 or less.
 - A correction is refused if the weighted error doesn't fall by at least 0.01, if it stays above 6, or if the error on grays or on skin rises by more than 0.5. A printer that needs no correction is therefore refused one.
 - A refusal saves nothing, so an earlier profile of that name stays as it was.
-- A reading that's far from the fit counts for less in it. A patch is named if, to print its reading, the correction would send a color more than 15 ΔE from the patch's own. So is a gray or skin patch that reads outside sRGB. Naming a patch doesn't refuse the correction.
+- A reading that's far from the fit counts for less in it, and sooner if it's a gray or a skin tone. A patch is named if, to print its reading, the correction would send a color more than 15 ΔE from the patch's own. So is a gray or skin patch that reads outside sRGB. Naming a patch doesn't refuse the correction, but a left-out one still counts in the score.
 - The paper is named if it's more than 2.5 ΔE from where the next four grays point, and black if it's more than 4.5. Past 5 ΔE for the paper, the correction is refused.
 - A patch that prints more than 2 ΔE outside sRGB isn't fitted.
 - A color is out of reach if some channel would need more than 4 levels past no ink or full ink. Each channel is clipped by itself, which for a very strong color may not give the nearest one that prints.

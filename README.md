@@ -17,10 +17,10 @@ Learns a small photo printer's color errors from a test sheet, and corrects port
     $ tmp/printfix fit examples/readings.csv tmp/batch.json
     Mean error (ΔE) on the left-out patches
                    before   after
-    grays            5.00    1.35
-    skin             4.98    0.72
-    other colors    15.52    2.74
-    weighted         6.65    1.24
+    grays            5.00    1.73
+    skin             4.98    0.92
+    other colors    15.52    2.71
+    weighted         6.65    1.46
     Accepted, and saved as tmp/batch.json.
 
 A ΔE of about 2 can just be seen. If a reading looks mistyped, `fit` names its patch, so measure that one again. Take most care over patch 1, the bare paper, since every other reading is taken relative to it.
@@ -64,7 +64,7 @@ Only tested:
 - On three simulated printers with noisy readings, grays and all ten Monk skin tones print within about 2 ΔE, and colors well out of reach are marked. No real printer has been tried.
 - A gray or a skin tone counts exactly as much as eight other patches, in the fit and in the score.
 - Good readings are accepted, and readings in the wrong order are refused.
-- After one of six common slips in any reading but the paper's, grays and skin still print closer than with no correction, and within 2.5 ΔE. Two patches can cost more: up to 5 ΔE for black (24), whose larger slips are named, and 3.4 for the palest yellow skin (66), whose slips may not be. In a wider search by hand, those reached 6.1 and 3.8, and a slip in patch 66 now and then left one tone slightly worse than with no correction.
+- After one of six common slips in any reading but the paper's, grays and skin still print closer than with no correction, and within 2.5 ΔE.
 - A slip of 5 ΔE in the paper's reading is named, and one of 8 is refused. A smaller one may pass, and then tints light colors by about as much.
 - The built program's real vector instructions match the plain version on all 16,777,216 colors, for the example's correction.
 - Either way of saving changes a picture's two results and no other file, and no link leads a result onto an original or onto the picture to print. `fit` only replaces a profile. The checks are made before the writing, so they don't hold against a program that moves folders or links meanwhile.

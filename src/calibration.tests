@@ -131,7 +131,12 @@ test "after a slip in any other reading, grays and skin still print closer than 
     var measured = copy good
     measured[at].printed = mistyped(good[at].printed, slip)
     calibration = calibrate(measured)
-    expect calibration.refusal() is none
+
+    // A slip in a left-out patch counts in the score, and can take it past the limit by itself.
+    if calibration.refusal() is some(refusal) {
+      expect refusal == :still_far and patches[at].is_left_out and calibration.suspects == [at + 1]
+    }
+
     expect score(calibration.correction, left_out(good)).after < 1.6
     for i, wanted in colors {
       error = error_in_print(printer, calibration.correction, wanted)

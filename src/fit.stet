@@ -1,6 +1,7 @@
 // Fits a correction. Each patch shows that to get the color that it printed as, the printer has to
 // be sent the color that it was sent, so the cubics are fitted from the first to the second.
 import math
+import ./chart { Kind }
 import ./color { Lab, Rgb, map_channels, white }
 import ./correction { Correction, Cubic, fraction_bits, term_count, term_powers }
 import ./least_squares { Problem }
@@ -8,7 +9,7 @@ import ./measurements { Measured }
 
 // A patch as the fit sees it. Everything is a difference from white, so that the fit passes through
 // white exactly.
-data Example { wanted: [F64; 3], terms: [F64; term_count], sent: [F64; 3], weight: F64 }
+data Example { wanted: [F64; 3], terms: [F64; term_count], sent: [F64; 3], kind: Kind, weight: F64 }
 
 type Coefficients = [F64; term_count]
 
@@ -22,20 +23,29 @@ const anchor_levels: [u8] = [0, 64, 128, 191, 255]
 const anchor_weights: [F64] = [1.0, 0.1, 0.01, 0.001, 0.001, 0.001]
 
 // An example that's this many levels from one round's fit has a quarter of its weight in the next.
-const doubtful_miss = 25.0
+// Grays and skin are fitted closely, and weigh enough to bend the fit, so they get less room.
+table doubtful_miss(kind: Kind) -> F64 {
+  :gray or :skin => 10.0
+  :other         => 25.0
+}
 
 // In ΔE, a good reading is seldom 10 away from the fit.
 const suspect_error = 15.0
 
 // Returns none if no correction fits, as when the patches all read alike.
-pub fn fit(measured: [Measured]) -> Correction? {
-  examples = measured.filter(each => is_in_srgb(each.printed)).map(each => Example {
+pub fn fit(measured: [Measured]) -> Correction? { fit_examples(examples_of(measured)) }
+
+fn examples_of(measured: [Measured]) -> List<Example> {
+  measured.filter(each => is_in_srgb(each.printed)).map(each => Example {
     wanted: from_white(each.printed.to_rgb()),
     terms: terms_from_white(each.printed.to_rgb()),
     sent: from_white(each.patch.sent),
+    kind: each.patch.kind,
     weight: F64(each.patch.kind.weight),
   })
+}
 
+fn fit_examples(examples: [Example]) -> Correction? {
   var cubics = [[0.0; term_count]; 3], trusted = copy examples
   for anchor_weight in anchor_weights {
     for channel in 0..3 {
@@ -89,7 +99,7 @@ fn trust(example: Example, cubics: [Coefficients; 3]) -> F64 {
     squared_miss += (math.dot(cubic, example.terms) - example.sent[channel]).powi(2)
   }
 
-  (1.0 + squared_miss / doubtful_miss.powi(2)).powi(-2)
+  (1.0 + squared_miss / doubtful_miss(example.kind).powi(2)).powi(-2)
 }
 
 fn anchors() -> List<Rgb> {

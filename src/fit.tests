@@ -64,23 +64,23 @@ test "the extra weight makes skin and grays print better" {
 }
 
 // Gives every patch the same weight, and repeats each gray and each skin tone instead.
-fn repeated(measured: [Measured], grays_times: Size, skin_times: Size) -> List<Measured> {
-  measured.flat_map(each => {
-    times = match each.patch.kind {
+fn fit_repeated(measured: [Measured], grays_times: Size, skin_times: Size) -> Correction? {
+  fit_examples(examples_of(measured).flat_map(each => {
+    times = match each.kind {
       :gray => grays_times
       :skin => skin_times
       :other => 1
     }
 
-    List.filled(times, Measured { ..each, patch: Patch { ..each.patch, kind: :other } })
-  })
+    List.filled(times, Example { ..each, weight: 1.0 })
+  }))
 }
 
 test "a gray or a skin tone counts as much as eight other patches, and not seven or nine" {
-  measured = each(Printer.all).measure()
-  expect fitted(measured) == fitted(repeated(measured, 8, 8))
+  measured = each(Printer.all).measure().filter(each => not each.patch.is_left_out)
+  expect fit_repeated(measured, 8, 8) == fitted(measured)
   for (grays_times, skin_times) in [(7, 8), (9, 8), (8, 7), (8, 9)] {
-    expect fitted(measured) != fitted(repeated(measured, grays_times, skin_times))
+    expect fit_repeated(measured, grays_times, skin_times) != fitted(measured)
   }
 }
 

@@ -59,10 +59,10 @@ test "fit shows the scores, and saves an accepted correction" with scenarios {
       stdout: """
         Mean error (ΔE) on the left-out patches
                        before   after
-        grays           10.41    1.29
-        skin             7.89    1.12
-        other colors    30.75    1.69
-        weighted        12.30    1.26
+        grays           10.41    0.97
+        skin             7.89    0.85
+        other colors    30.75    1.64
+        weighted        12.30    1.01
         Accepted, and saved as batch.json.
 
         """,
@@ -87,7 +87,7 @@ test "fit refuses a slip in the paper's reading, which would tint every picture"
     measured[0].printed.a = 9.0
     write_file("readings.csv", csv_of(measured))
     result = run_command("fit readings.csv batch.json")
-    expect result.exit_code == 1 and result.stdout.contains("with the rest: 1, 70, 143\n")
+    expect result.exit_code == 1 and result.stdout.contains("with the rest: 1, 70\n")
     expect result.stderr.ends_with("{Refusal.wrong_paper.reason}\n")
     expect read_file("batch.json") is none
   })
