@@ -100,6 +100,12 @@ test "colors well out of the printer's reach are marked" {
   }
 }
 
+test "a bright green that prints 40 ΔE off is marked" {
+  green: Rgb = [0, 255, 90]
+  expect Printer.absorbent.shortfall(green) > 40.0
+  expect not fitted(Printer.absorbent.measure()).can_reach(green)
+}
+
 test "skin, grays and near whites aren't marked" (printer: Printer, seed: u16) {
   correction = fitted(printer.measure(seed))
   near_whites: List<Rgb> = [[254, 254, 254], [255, 253, 250], [250, 252, 255]]
