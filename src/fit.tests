@@ -1,5 +1,5 @@
 import ./chart { Patch, patches }
-import ./printers { Printer }
+import ./printers { Paper, Printer }
 import ./samples { scaled_ink }
 
 // The Monk skin tone scale, which isn't where the chart's tones come from.
@@ -96,13 +96,29 @@ test "colors well out of the printer's reach are marked" {
   printer = each(Printer.all)
   correction = fitted(printer.measure())
   for wanted in anchors() {
-    if correction.can_reach(wanted) { expect printer.shortfall(wanted) < 5.0 }
+    if correction.can_reach(wanted) { expect printer.paper().shortfall(wanted) < 5.0 }
+  }
+}
+
+// In tenths. The three printers' gains run from -0.15 to 0.55.
+type Gain = Int where -3 <= it <= 7
+
+test "on any paper, a color that's far out of reach is marked" (gains: [Gain; 3], seed: u16) {
+  paper = Paper { gains: map_channels(gains, gain => F64(gain) / 10.0) }
+  correction = fitted(paper.measure(seed))
+
+  // Apart from the corners of sRGB, the fit is held at none of these colors.
+  for at in 0..18 * 18 * 18 {
+    wanted: Rgb = [u8(at % 18 * 15), u8(at / 18 % 18 * 15), u8(at / 18 / 18 * 15)]
+    expect not correction.can_reach(wanted)
+      or paper.print(correction.apply(wanted)).distance(Lab.of(wanted)) < 10.0
+      or paper.shortfall(wanted) < 10.0
   }
 }
 
 test "a bright green that prints 40 ΔE off is marked" {
   green: Rgb = [0, 255, 90]
-  expect Printer.absorbent.shortfall(green) > 40.0
+  expect Printer.absorbent.paper().shortfall(green) > 40.0
   expect not fitted(Printer.absorbent.measure()).can_reach(green)
 }
 

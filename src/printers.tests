@@ -12,6 +12,15 @@ pub table Printer | cyan_gain: F64 | magenta_gain: F64 | yellow_gain: F64 {
   greenish        | 0.25           | -0.15             | 0.3
 }
 
+// Any batch of paper, by how much the dots of cyan, magenta and yellow spread on it.
+pub data Paper { gains: [F64; 3] }
+
+pub fn Printer.paper(self) -> Paper { Paper { gains: [@cyan_gain, @magenta_gain, @yellow_gain] } }
+
+pub fn Printer.print(self, sent: Rgb) -> Lab { @paper().print(sent) }
+
+pub fn Printer.measure(self, seed: u16 = 0) -> List<Measured> { @paper().measure(seed) }
+
 // The paper, and each mix of solid inks. Cyan is bit 0, magenta bit 1 and yellow bit 2.
 const solids: [(F64, F64, F64); 8] = [
   (100.0, 0.0, 0.0),
@@ -24,14 +33,13 @@ const solids: [(F64, F64, F64); 8] = [
   (10.0, 1.0, -2.0),
 ]
 
-pub fn Printer.print(self, sent: Rgb) -> Lab {
-  gains = [@cyan_gain, @magenta_gain, @yellow_gain]
+pub fn Paper.print(self, sent: Rgb) -> Lab {
   var x = 0.0, y = 0.0, z = 0.0
   for inks, (lightness, a, b) in solids {
     var area = 1.0
     for channel, level in sent {
       dots = 1.0 - F64(level) / 255.0
-      covered = dots + gains[channel] * dots * (1.0 - dots)
+      covered = dots + @gains[channel] * dots * (1.0 - dots)
       area *= if ((inks >> channel) & 1) == 1 { covered } else { 1.0 - covered }
     }
 
@@ -47,7 +55,7 @@ pub fn Printer.print(self, sent: Rgb) -> Lab {
 }
 
 // Prints the chart, and reads it with a colorimeter that's off by up to 0.4 on each axis.
-pub fn Printer.measure(self, seed: u16 = 0) -> List<Measured> {
+pub fn Paper.measure(self, seed: u16 = 0) -> List<Measured> {
   var rng = random.new(seed), measured = List<Measured>()
   for patch in patches {
     exact = @print(patch.sent)
@@ -65,7 +73,7 @@ pub fn Printer.measure(self, seed: u16 = 0) -> List<Measured> {
 
 // Returns how far the nearest color that the printer can make is from `wanted`, by a search that
 // takes ever smaller steps.
-pub fn Printer.shortfall(self, wanted: Rgb) -> F64 {
+pub fn Paper.shortfall(self, wanted: Rgb) -> F64 {
   target = Lab.of(wanted)
   var best = wanted, error = @print(wanted).distance(target), step = 32
   while step > 0 {
