@@ -22,8 +22,8 @@
 - A refusal saves nothing, so an earlier profile of that name stays as it was.
 - A reading that's far from the fit counts for less in it, and sooner if it's a gray or a skin tone. A patch is named if, to print its reading, the correction would send a color more than 15 ΔE from the patch's own. So is a gray or skin patch that reads outside sRGB. Naming a patch doesn't refuse the correction, but a left-out one still counts in the score.
 - The paper is named if it's more than 2.5 ΔE from where the next four grays point, and black if it's more than 4.5. Past 5 ΔE for the paper, the correction is refused.
-- A patch that prints more than 2 ΔE outside sRGB isn't fitted.
-- A color is out of reach if some channel would need more than 4 levels past no ink or full ink. Each channel is clipped by itself, which for a very strong color may not give the nearest one that prints.
+- A patch that prints more than 2 ΔE outside sRGB isn't fitted, but still shows how far the printer reaches.
+- A color is out of reach if some channel would need more than 4 levels past no ink or full ink. Each channel is clipped by itself, so a very strong color may print further off than it would with no correction.
 - Shadows darker than the printer's black, as in black hair, are clipped and marked. The rest of the picture isn't lightened to make room for them.
 - `apply` always writes the marked copy, even with nothing marked, and replaces earlier results of the same name. A file in the output folder counts as one only if `marked` has a file of its name. Any file in `marked` counts as one.
 - `apply` does nothing if a picture other than a pipe is inside the output folder, if a result would replace a file that isn't an earlier result, if that folder's `marked` is a link, or if two pictures have the same name, ignoring ASCII case. Otherwise a picture that fails is reported, the rest are corrected, and the exit code is 2.

@@ -17,10 +17,10 @@ Learns a small photo printer's color errors from a test sheet, and corrects port
     $ tmp/printfix fit examples/readings.csv tmp/batch.json
     Mean error (ΔE) on the left-out patches
                    before   after
-    grays            5.00    1.73
-    skin             4.98    0.92
-    other colors    15.52    2.71
-    weighted         6.65    1.46
+    grays            5.00    1.72
+    skin             4.98    1.02
+    other colors    15.52    3.17
+    weighted         6.65    1.58
     Accepted, and saved as tmp/batch.json.
 
 A ΔE of about 2 can just be seen. If a reading looks mistyped, `fit` names its patch, so measure that one again. Take most care over patch 1, the bare paper, since every other reading is taken relative to it.
@@ -28,14 +28,14 @@ A ΔE of about 2 can just be seen. If a reading looks mistyped, `fit` names its 
 **4. Correct pictures,** which have to be 24-bit BMP files in sRGB. Name as many as you like. Here the chart stands in for a portrait:
 
     $ tmp/printfix apply tmp/batch.json tmp/sheet.bmp --out tmp/print
-    sheet.bmp: corrected, with 698,131 of 2,160,000 pixels out of reach
+    sheet.bmp: corrected, with 706,731 of 2,160,000 pixels out of reach
 
 Print tmp/print/sheet.bmp. It will look off on a screen, since it leans against the printer's errors. tmp/print/marked/sheet.bmp is only to look at: it's the original, with the colors that the printer can't reach painted magenta. Keep nothing of your own in that folder. `apply` replaces its earlier results, which it knows by their marked copies, and stops if any other file is in the way.
 
 The exit code is 0 for success, 1 if a correction is refused, and 2 for a bad file or command line.
 
 ## How it works
-Each of red, green and blue gets a cubic polynomial in all three, which passes through white. They're fitted by least squares to 110 patches, with grays and skin tones counting eight times as much as the rest. The other 40 patches are only used to score the result. Each shows what has to be sent to get the color that it printed as, and its error is how far from that the color sent would be, without the correction and with it.
+Each of red, green and blue gets a cubic polynomial in all three, which passes through white. They're fitted by least squares to 110 patches, with grays and skin tones counting eight times as much as the rest. Where a cubic would take a color for printable that lies well outside all of those readings, it's bent until it doesn't. The other 40 patches are only used to score the result. Each shows what has to be sent to get the color that it printed as, and its error is how far from that the color sent would be, without the correction and with it.
 
 Pixels are corrected 32 at a time in 16-bit fixed point, at about 0.5 ns each on one core with AVX-512, and 1 ns with AVX2. Each core streams one picture after another into hidden drafts, 128 KB at a time. Meanwhile the main thread syncs the drafts in batches and gives them their names. A picture that comes through a pipe, or that meets any failure there, is read whole and saved by itself once the rest are done.
 
@@ -61,7 +61,8 @@ Proved, for every input:
 Checked whenever a profile is read: its coefficients are small enough for 16-bit arithmetic, and its recorded score is an improvement.
 
 Only tested:
-- On three simulated printers with noisy readings, grays and all ten Monk skin tones print within about 2 ΔE, and colors well out of reach are marked. No real printer has been tried.
+- On three simulated printers with noisy readings, grays and all ten Monk skin tones print within 2 ΔE, and aren't marked. No real printer has been tried.
+- On generated papers, each of 5,832 colors across sRGB is marked if it's 10 ΔE out of reach. Nearer the edge, the marks can err either way. The proofs only say that they follow the correction.
 - A gray or a skin tone counts exactly as much as eight other patches, in the fit and in the score.
 - Good readings are accepted, and readings in the wrong order are refused.
 - After one of six common slips in any reading but the paper's, grays and skin still print closer than with no correction, and within 2.5 ΔE.

@@ -82,7 +82,7 @@ test "a mistyped reading is named, and doesn't spoil the fit" {
   expect score(calibration.correction, left_out(printer.measure())).after < 1.5
 }
 
-test "a mistyped strong color is named, or else it isn't fitted at all" {
+test "a mistyped strong color is named, or else it only counts toward the gamut" {
   good = each(Printer.all).measure()
   for at, patch in patches {
     if patch.kind != :other or patch.is_left_out { continue }
@@ -90,8 +90,10 @@ test "a mistyped strong color is named, or else it isn't fitted at all" {
     var measured = copy good
     measured[at].printed.lightness /= 10.0
     calibration = calibrate(measured)
-    expect calibration.suspects == [patch.number]
-      or calibration.correction == fit(fitted(good.filter(each => each.patch != patch)))
+
+    // If the cubics aren't fitted to this patch, it makes no difference what was sent for it.
+    measured[at].patch.sent = [128, 128, 128]
+    expect calibration.suspects == [patch.number] or calibration.correction == fit(fitted(measured))
   }
 }
 

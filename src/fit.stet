@@ -4,6 +4,7 @@ import math
 import ./chart { Kind }
 import ./color { Lab, Rgb, map_channels, white }
 import ./correction { Correction, Cubic, fraction_bits, term_count, term_powers }
+import ./gamut { Gamut }
 import ./least_squares { Problem }
 import ./measurements { Measured }
 
@@ -16,16 +17,27 @@ type Coefficients = [F64; term_count]
 // No patch prints in the corners of sRGB that are out of the printer's reach, and there a cubic is
 // free to swing back into the printable range, which would hide those colors from the marking. So
 // a grid of anchors over all of sRGB holds it near the best straight-line correction.
-const anchor_levels: [u8] = [0, 64, 128, 191, 255]
+const anchors: List<Rgb> = grid_of([0, 64, 128, 191, 255])
 
 // The anchors' weight in each round of fitting. The first rounds are too stiff to bend toward a
 // mistyped reading, so it stands out and loses its weight before the cubics are let go.
 const anchor_weights: [F64] = [1.0, 0.1, 0.01, 0.001, 0.001, 0.001]
 
+// The anchors are light, so as not to cost accuracy, and a cubic can still swing back between them.
+// So the fit is then tried on a finer grid, at the colors that are this many ΔE outside the gamut.
+const probes: List<Rgb> = grid_of(List.filled_by(13, step => u8(255 * step / 12)))
+const gamut_margin = 4.0
+
+// Such a color has to need this many levels past no ink or full ink, so that the colors between
+// the probes are marked too. Each round pulls those that don't toward twice that.
+const clearance = 15.0
+const pull_weight = 0.02
+const max_pull_rounds = 10
+
 // An example that's this many levels from one round's fit has a quarter of its weight in the next.
 // Grays and skin are fitted closely, and weigh enough to bend the fit, so they get less room.
 table doubtful_miss(kind: Kind) -> F64 {
-  :gray or :skin => 10.0
+  :gray or :skin => 11.0
   :other         => 25.0
 }
 
@@ -33,7 +45,9 @@ table doubtful_miss(kind: Kind) -> F64 {
 const suspect_error = 15.0
 
 // Returns none if no correction fits, as when the patches all read alike.
-pub fn fit(measured: [Measured]) -> Correction? { fit_examples(examples_of(measured)) }
+pub fn fit(measured: [Measured]) -> Correction? {
+  fit_examples(examples_of(measured), Gamut.around(measured.map(each => each.printed)))
+}
 
 fn examples_of(measured: [Measured]) -> List<Example> {
   measured.filter(each => is_in_srgb(each.printed)).map(each => Example {
@@ -45,17 +59,18 @@ fn examples_of(measured: [Measured]) -> List<Example> {
   })
 }
 
-fn fit_examples(examples: [Example]) -> Correction? {
-  var cubics = [[0.0; term_count]; 3], trusted = copy examples
+fn fit_examples(examples: [Example], gamut: Gamut) -> Correction? {
+  var problems = [Problem.new<term_count>(); 3], trusted = copy examples
   for anchor_weight in anchor_weights {
     for channel in 0..3 {
-      cubics[channel] = try fit_channel(trusted, channel, anchor_weight)
+      problems[channel] = try problem_for(trusted, channel, anchor_weight)
     }
 
+    cubics = try solve_each(problems)
     trusted = examples.map(each => Example { ..each, weight: each.weight * trust(each, cubics) })
   }
 
-  [red, green, blue] = cubics
+  [red, green, blue] = try solve_within(gamut, problems)
   Correction {
     cubics: [try to_fixed_point(red), try to_fixed_point(green), try to_fixed_point(blue)],
   }
@@ -77,7 +92,7 @@ pub fn error_of(measured: Measured, choose: fn(Rgb) -> Rgb) -> F64 {
 // Some inks go beyond sRGB. No picture asks for those colors, so their patches teach nothing.
 fn is_in_srgb(printed: Lab) -> Bool { Lab.of(printed.to_rgb()).distance(printed) <= 2.0 }
 
-fn fit_channel(examples: [Example], channel: Int, anchor_weight: F64) -> Coefficients? {
+fn problem_for(examples: [Example], channel: Int, anchor_weight: F64) -> Problem<term_count>? {
   var line = Problem.new<3>(), cubic = Problem.new<term_count>()
   for example in examples {
     line.add(example.wanted, example.sent[channel], example.weight)
@@ -85,11 +100,42 @@ fn fit_channel(examples: [Example], channel: Int, anchor_weight: F64) -> Coeffic
   }
 
   slopes = try line.solve()
-  for anchor in anchors() {
+  for anchor in anchors {
     cubic.add(terms_from_white(anchor), math.dot(slopes, from_white(anchor)), anchor_weight)
   }
 
-  cubic.solve()
+  cubic
+}
+
+fn solve_each(problems: [Problem<term_count>; 3]) -> [Coefficients; 3]? {
+  [try problems[0].solve(), try problems[1].solve(), try problems[2].solve()]
+}
+
+// Returns cubics that don't take the colors outside the gamut for printable.
+fn solve_within(gamut: Gamut, take problems: [Problem<term_count>; 3]) -> [Coefficients; 3]? {
+  outside =
+    probes.filter(color => gamut.excludes(Lab.of(color), gamut_margin)).map(terms_from_white)
+
+  var cubics = try solve_each(problems)
+  for _ in 0..max_pull_rounds {
+    var is_clear = true
+    for terms in outside {
+      // The channel that's furthest from half ink takes the least bending. The cubics count from
+      // white, so half ink is -127.5.
+      offsets = map_channels(cubics, cubic => math.dot(cubic, terms) + 127.5)
+      channel = offsets.find_max_by(offset => offset.abs()) else panic("there are three")
+      if offsets[channel].abs() > 127.5 + clearance { continue }
+
+      is_clear = false
+      target = if offsets[channel] > 0.0 { 2.0 * clearance } else { -255.0 - 2.0 * clearance }
+      problems[channel].add(terms, target, pull_weight)
+    }
+
+    if is_clear { break }
+    cubics = try solve_each(problems)
+  }
+
+  cubics
 }
 
 // Returns the share of its weight that an example keeps, by Geman and McClure's rule.
@@ -102,11 +148,11 @@ fn trust(example: Example, cubics: [Coefficients; 3]) -> F64 {
   (1.0 + squared_miss / doubtful_miss(example.kind).powi(2)).powi(-2)
 }
 
-fn anchors() -> List<Rgb> {
+fn grid_of(levels: [u8]) -> List<Rgb> {
   var grid = List<Rgb>()
-  for red in anchor_levels {
-    for green in anchor_levels {
-      for blue in anchor_levels { grid.push([red, green, blue]) }
+  for red in levels {
+    for green in levels {
+      for blue in levels { grid.push([red, green, blue]) }
     }
   }
 

@@ -19,9 +19,8 @@ pub const skin: [Rgb] = [
 // Every fifth gray that's lighter than the printers' black.
 pub const grays: List<Rgb> = List.filled_by(43, i => [u8(40 + 5 * i); 3])
 
-// About the smallest difference that can be seen. Over all seeds, the worst is 2.02, where noise
-// adds to the cubic's own miss on the pale yellow tone.
-const worst_error = 2.05
+// About the smallest difference that can be seen. Over all seeds, the worst is 1.77.
+const worst_error = 2.0
 
 fn fitted(measured: [Measured]) -> Correction {
   fit(measured.filter(each => not each.patch.is_left_out))
@@ -46,26 +45,32 @@ test "skin and grays print faithfully, and closer than before" (printer: Printer
   }
 }
 
-test "the noisiest sheet that a sweep of every seed found" {
+test "a sheet whose noise adds to the cubic's own miss on the pale yellow tone" {
   pale_yellow: Rgb = [247, 234, 208]
   expect error_in_print(:absorbent, fitted(Printer.absorbent.measure(8330)), pale_yellow)
     < worst_error
 }
 
 test "the extra weight makes skin and grays print better" {
-  printer = each(Printer.all)
-  weighted = fitted(printer.measure())
-  unweighted = fitted(printer.measure()
-    .map(each => Measured { ..each, patch: Patch { ..each.patch, kind: :other } }))
+  (printer, colors) = (each(Printer.all), each(copy skin, grays))
 
-  colors = each(copy skin, grays)
-  expect colors.sum(wanted => error_in_print(printer, weighted, wanted))
-    < colors.sum(wanted => error_in_print(printer, unweighted, wanted))
+  // On any one sheet, the noise may outweigh the gain.
+  var with_weight = 0.0, without = 0.0
+  for seed in 0..20 {
+    measured = printer.measure(u16(seed))
+    weighted = fitted(measured)
+    unweighted =
+      fitted(measured.map(each => Measured { ..each, patch: Patch { ..each.patch, kind: :other } }))
+    with_weight += colors.sum(wanted => error_in_print(printer, weighted, wanted))
+    without += colors.sum(wanted => error_in_print(printer, unweighted, wanted))
+  }
+
+  expect with_weight < without
 }
 
 // Gives every patch the same weight, and repeats each gray and each skin tone instead.
 fn fit_repeated(measured: [Measured], grays_times: Size, skin_times: Size) -> Correction? {
-  fit_examples(examples_of(measured).flat_map(each => {
+  examples = examples_of(measured).flat_map(each => {
     times = match each.kind {
       :gray => grays_times
       :skin => skin_times
@@ -73,7 +78,9 @@ fn fit_repeated(measured: [Measured], grays_times: Size, skin_times: Size) -> Co
     }
 
     List.filled(times, Example { ..each, weight: 1.0 })
-  }))
+  })
+
+  fit_examples(examples, Gamut.around(measured.map(each => each.printed)))
 }
 
 test "a gray or a skin tone counts as much as eight other patches, and not seven or nine" {
@@ -95,7 +102,7 @@ test "black hair gets full ink, and grays never get lighter as they darken" {
 test "colors well out of the printer's reach are marked" {
   printer = each(Printer.all)
   correction = fitted(printer.measure())
-  for wanted in anchors() {
+  for wanted in anchors {
     if correction.can_reach(wanted) { expect printer.paper().shortfall(wanted) < 5.0 }
   }
 }
@@ -107,7 +114,7 @@ test "on any paper, a color that's far out of reach is marked" (gains: [Gain; 3]
   paper = Paper { gains: map_channels(gains, gain => F64(gain) / 10.0) }
   correction = fitted(paper.measure(seed))
 
-  // Apart from the corners of sRGB, the fit is held at none of these colors.
+  // Nearly all of these colors lie between the anchors, and between the probes.
   for at in 0..18 * 18 * 18 {
     wanted: Rgb = [u8(at % 18 * 15), u8(at / 18 % 18 * 15), u8(at / 18 / 18 * 15)]
     expect not correction.can_reach(wanted)
@@ -126,6 +133,10 @@ test "skin, grays and near whites aren't marked" (printer: Printer, seed: u16) {
   correction = fitted(printer.measure(seed))
   near_whites: List<Rgb> = [[254, 254, 254], [255, 253, 250], [250, 252, 255]]
   for wanted in copy skin + grays + near_whites { expect correction.can_reach(wanted) }
+}
+
+test "the darkest skin isn't marked, even on the sheet whose noise takes it nearest" {
+  expect fitted(Printer.greenish.measure(23730)).can_reach([41, 36, 32])
 }
 
 test "readings that are all alike can't be fitted" {

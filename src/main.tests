@@ -59,10 +59,10 @@ test "fit shows the scores, and saves an accepted correction" with scenarios {
       stdout: """
         Mean error (ΔE) on the left-out patches
                        before   after
-        grays           10.41    0.97
-        skin             7.89    0.85
-        other colors    30.75    1.64
-        weighted        12.30    1.01
+        grays           10.41    1.00
+        skin             7.89    0.91
+        other colors    30.75    1.62
+        weighted        12.30    1.05
         Accepted, and saved as batch.json.
 
         """,
