@@ -5,7 +5,8 @@
 - **Which picture format?** The spec names none. The program reads and writes uncompressed 24-bit BMP, which loses nothing and keeps the print size. Pixels are taken to be sRGB.
 - **How should `apply` know its own results?** It takes a file in the output folder for an earlier result if `marked` has one of the same name, and refuses to replace any other. So an original is still replaced if it's kept inside `marked`, or put where a result used to be. The alternative is to replace nothing without an option that asks for it.
 - **Is any reduction of the error enough?** Patches that were typed in the wrong order give a useless correction that still reduces the error. So the program also refuses one that leaves a large error, or that makes skin or grays visibly worse.
-- **How far may the paper's reading be from the lightest grays?** A slip in patch 1 tints every picture, and the left-out patches can't show it. So the program refuses a reading that's more than 5 ΔE from where the next four grays point. That limit comes from simulated printers. A real one with a sharper bend in its highlights would be refused.
+- **How far may the paper's reading be from the lightest grays?** A slip in patch 1 tints every picture, and the left-out patches can't show it. So the program refuses a reading that's more than 5 ΔE from where the next four grays point. That limit comes from simulated printers. A real one with a sharper bend in its highlights would be refused. A slip below the limit bends rule 4: it can leave light tones 5 ΔE off if the paper is named, and 3 if it isn't. The alternative is to refuse whenever the paper is named.
+- **Should readings that are all wrong in the same way be refused?** If the a* and b* columns are swapped, the left-out patches agree with the rest, so the correction is accepted, and skin prints up to 25 ΔE off. The alternative is a limit on how wrong a real printer can be before it's corrected.
 
 ## Rules that must always hold
 1. Pure white stays exactly white, so the background takes no ink.

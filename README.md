@@ -64,9 +64,9 @@ Only tested:
 - On three simulated printers with noisy readings, grays and all ten Monk skin tones print within 2 ΔE, and aren't marked. No real printer has been tried.
 - On generated papers, each of 5,832 colors across sRGB is marked if it's 10 ΔE out of reach. Nearer the edge, the marks can err either way. The proofs only say that they follow the correction.
 - A gray or a skin tone counts exactly as much as eight other patches, in the fit and in the score.
-- Good readings are accepted, and readings in the wrong order are refused.
+- Good readings are accepted. A whole sheet that's shuffled, read by columns or one patch late is refused. A few readings out of order may be accepted, and so may a sheet whose a\* and b\* columns are swapped.
 - After one of six common slips in any reading but the paper's, grays and skin still print closer than with no correction, and within 2.5 ΔE.
-- A slip of 5 ΔE in the paper's reading is named, and one of 8 is refused. A smaller one may pass, and then tints light colors by about as much.
+- A slip of 5 ΔE in the paper's reading is named, and one of 8 is refused. A smaller one may pass, and then tints light colors by about as much, which can leave some further off than with no correction.
 - The built program's real vector instructions match the plain version on all 16,777,216 colors, for the example's correction.
 - Either way of saving changes a picture's two results and no other file, and no link leads a result onto an original or onto the picture to print. `fit` only replaces a profile. The checks are made before the writing, so they don't hold against a program that moves folders or links meanwhile.
 - A draft starts as zeros, so pages of zeros needn't be written, and a picture that changes while it's read is done again.
