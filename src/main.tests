@@ -336,6 +336,15 @@ test "whatever is wrong with one picture, only that one fails" with scenarios {
   })
 }
 
+test "paths that lead to no picture don't count as having the same name" with scenarios {
+  with_shop(() => {
+    bad = each("in/ more/", "in/. more/.", "in/ravi.bmp/ more/Asha.bmp/", "missing/asha.bmp in/")
+    result = run_command("apply batch.json {bad} in/asha.bmp -o print")
+    expect result.exit_code == 2 and result.stderr.lines().size == 2
+    expect result.stdout == "asha.bmp: {portrait_line}"
+  })
+}
+
 test "a picture that couldn't be checked isn't corrected, even if it can be read later"
     with scenarios {
   with_shop(() => {
