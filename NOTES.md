@@ -27,9 +27,9 @@
 - A color is out of reach if some channel would need more than 4 levels past no ink or full ink. Each channel is clipped by itself, so a very strong color may print further off than it would with no correction.
 - Shadows darker than the printer's black, as in black hair, are clipped and marked. The rest of the picture isn't lightened to make room for them.
 - `apply` always writes the marked copy, even with nothing marked, and replaces earlier results of the same name. A file in the output folder counts as one only if `marked` has a file of its name. Any file in `marked` counts as one.
-- `apply` does nothing if a picture other than a pipe is inside the output folder, if a result would replace a file that isn't an earlier result, if that folder's `marked` is a link, or if two pictures have the same name, ignoring ASCII case. Otherwise a picture that fails is reported, the rest are corrected, and the exit code is 2.
+- `apply` does nothing if a picture other than a pipe is inside the output folder, if a result would replace a file that isn't an earlier result, if that folder's `marked` is a link, or if two pictures that exist have the same name, ignoring ASCII case. Otherwise a picture that fails is reported, the rest are corrected, and the exit code is 2.
 - `apply` never follows or replaces a link at a result's name. That picture fails.
-- `apply` works on several pictures at once, but prints their lines in the order they were named, each once both of its files are on the disk. A pipe, a missing file or one that met a failure is done last, so the lines after it wait until then.
+- `apply` works on several pictures at once, but prints their lines in the order they were named, each once both of its files are on the disk. A pipe, a missing file or one that met a failure is dealt with last, so the lines after it wait until then.
 - For a batch of 8 or more pictures, `apply` syncs the whole disk, and so also waits for what other programs have written to it.
 - If `apply` is killed, it may leave hidden drafts in the output folder. Each is removed when that picture is next corrected.
 - A color profile inside a BMP file is ignored, and copied unchanged.

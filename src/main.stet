@@ -119,15 +119,15 @@ fn report_refusal(refusal: Refusal) -> u8 {
 fn apply_profile(profile_file: cli.File, pictures: [cli.File], out: cli.File) -> u8 {
   claim never uses files except [files.read, io.make_folders, batch.correct_all]
   claim before io.make_folders(folder, _) {
-    folder == marked_folder(out.path())
-      and clash(pictures, out) returned none
-      and inspect(pictures, out) returned _
+    folder == marked_folder(out.path()) and any inspect(named, into) returned inputs {
+      named == pictures and into == out and clash(inputs, out) returned none
+    }
   }
 
   claim before batch.correct_all(correction, inputs, folder, _) {
     inspect(pictures, out) returned inputs
       and folder == out
-      and clash(pictures, out) returned none
+      and clash(inputs, out) returned none
       and any Profile.decode(_) returned decoded { correction == decoded.correction }
   }
 
@@ -136,8 +136,8 @@ fn apply_profile(profile_file: cli.File, pictures: [cli.File], out: cli.File) ->
     return report(stopped, "{profile_file.text()} isn't a usable profile: {e}")
   }
 
-  if clash(pictures, out) is some(message) { return report(stopped, message) }
   inputs = inspect(pictures, out) catch Danger(danger) { return report(stopped, danger.message) }
+  if clash(inputs, out) is some(message) { return report(stopped, message) }
   io.make_folders(marked_folder(out.path()))
 
   // One bad file doesn't hold up the other customers' pictures.
@@ -145,11 +145,15 @@ fn apply_profile(profile_file: cli.File, pictures: [cli.File], out: cli.File) ->
 }
 
 // Says why not, if two results could land on one file, or the marked copies outside `out`.
-fn clash(pictures: [cli.File], out: cli.File) -> Text? {
+fn clash(inputs: [Input], out: cli.File) -> Text? {
   claim if succeeds and result is none { is_link(marked_folder(out.path())) returned false }
   claim if succeeds and result is none {
-    every j in 0..pictures.size {
-      every i in 0..j { name_key(pictures[i]) != name_key(pictures[j]) }
+    every j in 0..inputs.size {
+      every i in 0..j {
+        if inputs[i].error is none and inputs[j].error is none {
+          name_key(inputs[i].file) != name_key(inputs[j].file)
+        }
+      }
     }
   }
 
@@ -160,7 +164,9 @@ fn clash(pictures: [cli.File], out: cli.File) -> Text? {
   }
 
   var names = Set<Text>()
-  for file in pictures {
+  for Input { file, error } in inputs {
+    if error is not none { continue }
+
     name = name_key(file)
     if names.has(name) { return "two of the pictures are named {name_of(file)}" }
     names.add(name)
