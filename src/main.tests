@@ -230,6 +230,16 @@ test "apply won't write over another day's original that has the same name" with
   })
 }
 
+test "apply won't write over an original that was put where a result used to be" with scenarios {
+  with_shop(() => {
+    expect run_command("apply batch.json in/ravi.bmp -o print").exit_code == 0
+    write_file(each("print/ravi.bmp", "print/marked/ravi.bmp"), crop(1))
+    before = files_on_disk()
+    expect run_command("apply batch.json in/ravi.bmp -o print").exit_code == 2
+    expect files_on_disk() == before
+  })
+}
+
 test "wherever its results go, apply changes no file that it didn't write" with scenarios {
   with_shop(() => {
     // The picture may have the name of a portrait, of the readings or of the profile.
