@@ -1,4 +1,5 @@
 // These tests run the real main on a simulated machine.
+import sim
 import unix { FileControl }
 import server/scenarios { CommandResult, read_file, read_file_bytes, run_command, write_file }
 import ./bmp
@@ -13,6 +14,27 @@ fn with_tool(scene: fn()) { scenarios.run(main, autostart: false, scene) }
 
 fn stopped_with(message: Str) -> CommandResult {
   CommandResult { exit_code: 2, stderr: "printfix: {message}\n" }
+}
+
+const max_operations = 100
+
+// Has someone else save a file, before each of the command's file operations in turn. Returns none
+// if the command got to that name first.
+fn run_while_taking(name: Str, command: Str) -> CommandResult? {
+  operation = each(1..=max_operations)
+  (result, was_taken) = sim.pause_at_file_operation(
+    operation,
+    1m,
+    () => run_command(command),
+    _ => {
+      is_free = read_file_bytes(name) is none
+      if is_free { write_file(name, "an hour's work") }
+      is_free
+    },
+  )
+
+  if operation == max_operations { expect was_taken is none }  // So none was left out.
+  if was_taken == true { result } else { none }
 }
 
 test "chart writes the sheet and the form" with scenarios {
@@ -237,6 +259,41 @@ test "apply won't write over an original that was put where a result used to be"
     before = files_on_disk()
     expect run_command("apply batch.json in/ravi.bmp -o print").exit_code == 2
     expect files_on_disk() == before
+  })
+}
+
+test "if any result's name is taken, apply names that file and writes nothing" with scenarios {
+  with_shop(() => {
+    names = ["print/asha.bmp", "print/marked/asha.bmp", "print/ravi.bmp", "print/marked/ravi.bmp"]
+    var taken = List<Text>()
+    for name in names {
+      if each(false, true) { taken.push(name) }
+    }
+
+    contents = each(crop(1), concat(["an hour's work"]), [])
+    for name in taken { write_file(name, contents) }
+    ravi = each("in/ravi.bmp", "/dev/ravi.bmp")
+    write_file(ravi, file_of(portrait))
+
+    before = files_on_disk()
+    result = run_command("apply batch.json in/asha.bmp {ravi} -o print")
+    if taken.first() is some(name) {
+      expect result.exit_code == 2 and result.stdout == ""
+      expect files_on_disk() == before
+      expect result.stderr.starts_with("printfix: {name} ") and result.stderr.contains("--replace")
+    } else {
+      expect result.exit_code == 0
+    }
+  })
+}
+
+test "apply keeps a file that takes a result's name while it runs" with scenarios {
+  with_shop(() => {
+    original = each("in/asha.bmp", "/dev/asha.bmp")
+    write_file(original, file_of(portrait))
+    name = each("print/asha.bmp", "print/marked/asha.bmp")
+    result = run_while_taking(name, "apply batch.json {original} -o print") else return
+    expect read_file(name) == "an hour's work" and result.exit_code == 2
   })
 }
 
