@@ -3,7 +3,6 @@
 ## Open questions about the spec
 - **How are the patches measured?** The spec doesn't say. The program takes CIELAB under D50, which is what a colorimeter reports. It doesn't read a scan of the sheet.
 - **Which picture format?** The spec names none. The program reads and writes uncompressed 24-bit BMP, which loses nothing and keeps the print size. Pixels are taken to be sRGB.
-- **How should `apply` know its own results?** It takes a file in the output folder for an earlier result if `marked` has one of the same name, and refuses to replace any other. So an original is still replaced if it's kept inside `marked`, or put where a result used to be. The alternative is to replace nothing without an option that asks for it.
 - **Is any reduction of the error enough?** Patches that were typed in the wrong order give a useless correction that still reduces the error. So the program also refuses one that leaves a large error, or that makes skin or grays visibly worse.
 - **How far may the paper's reading be from the lightest grays?** A slip in patch 1 tints every picture, and the left-out patches can't show it. So the program refuses a reading that's more than 5 ΔE from where the next four grays point. That limit comes from simulated printers. A real one with a sharper bend in its highlights would be refused. A slip below the limit bends rule 4: it can leave light tones 5 ΔE off if the paper is named, and 3 if it isn't. The alternative is to refuse whenever the paper is named.
 - **Should readings that are all wrong in the same way be refused?** If the a* and b* columns are swapped, the left-out patches agree with the rest, so the correction is accepted, and skin prints up to 25 ΔE off. The alternative is a limit on how wrong a real printer can be before it's corrected.
@@ -14,7 +13,8 @@
 3. The SIMD code gives exactly the pixels and marks of the plain fixed-point version.
 4. Grays, and skin from the darkest to the lightest, print closer to the picture than they did without the correction.
 5. Colors that the printer can't reach are marked, and never on the picture that gets printed.
-6. My original pictures and measurements are never overwritten, and a corrected picture keeps its size.
+6. My original pictures and measurements are never overwritten, and a corrected picture keeps its size. The one exception is a file that `--replace` takes for an earlier result.
+7. Without `--replace`, `apply` changes no picture, profile or readings that were there before it ran.
 
 ## Other rules
 - Colors are judged relative to the bare paper, so a tinted paper's tint isn't corrected. Errors are ΔE 1976.
@@ -26,9 +26,11 @@
 - A patch that prints more than 2 ΔE outside sRGB isn't fitted, but still shows how far the printer reaches.
 - A color is out of reach if some channel would need more than 4 levels past no ink or full ink. Each channel is clipped by itself, so a very strong color may print further off than it would with no correction.
 - Shadows darker than the printer's black, as in black hair, are clipped and marked. The rest of the picture isn't lightened to make room for them.
-- `apply` always writes the marked copy, even with nothing marked, and replaces earlier results of the same name. A file in the output folder counts as one only if `marked` has a file of its name. Any file in `marked` counts as one.
+- `apply` always writes the marked copy, even with nothing marked.
+- Without `--replace`, a picture's earlier results don't stop the run if it's missing, can't be opened or isn't a usable BMP file. That picture fails alone. A pipe can't be looked at first, so its earlier results do stop the run.
+- Without `--replace`, a file that takes a result's name during the run is kept, and that picture fails, unless the file holds that very result.
 - `apply` does nothing if a picture other than a pipe is inside the output folder, if a result would replace a file that isn't an earlier result, if that folder's `marked` is a link, or if two pictures that exist have the same name, ignoring ASCII case. Otherwise a picture that fails is reported, the rest are corrected, and the exit code is 2.
-- `apply` never follows or replaces a link at a result's name. That picture fails.
+- `apply` never follows or replaces a link at a result's name. That picture fails. A file at its other result's name counts as it would with no link.
 - `apply` works on several pictures at once, but prints their lines in the order they were named, each once both of its files are on the disk. A pipe, a missing file or one that met a failure is dealt with last, so the lines after it wait until then.
 - For a batch of 8 or more pictures, `apply` syncs the whole disk, and so also waits for what other programs have written to it.
 - If `apply` is killed, it may leave hidden drafts in the output folder. Each is removed when that picture is next corrected.

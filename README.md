@@ -30,7 +30,9 @@ A ΔE of about 2 can just be seen. If a reading looks mistyped, `fit` names its 
     $ tmp/printfix apply tmp/batch.json tmp/sheet.bmp --out tmp/print
     sheet.bmp: corrected, with 706,731 of 2,160,000 pixels out of reach
 
-Print tmp/print/sheet.bmp. It will look off on a screen, since it leans against the printer's errors. tmp/print/marked/sheet.bmp is only to look at: it's the original, with the colors that the printer can't reach painted magenta. Keep nothing of your own in that folder. `apply` replaces its earlier results, which it knows by their marked copies, and stops if any other file is in the way.
+Print tmp/print/sheet.bmp. It will look off on a screen, since it leans against the printer's errors. tmp/print/marked/sheet.bmp is only to look at: it's the original, with the colors that the printer can't reach painted magenta.
+
+`apply` replaces nothing by default. If a file already has a result's name, it names that file and stops before it writes anything. To redo pictures, or to finish a run that was cut short, add `--replace`. That goes by names alone: it takes any file in marked for an earlier result, and so too the file of the same name in the output folder, **even if it's an original that you put there**. It still stops if any other file is in the way.
 
 The exit code is 0 for success, 1 if a correction is refused, and 2 for a bad file or command line.
 
@@ -55,7 +57,7 @@ Proved, for every input:
 - **Pixels.** In a row of any width, the SIMD code gives exactly the colors, the marks and the count of the plain fixed-point version. Under any correction, a pure white pixel stays pure white and isn't marked.
 - **Pictures.** Whether a picture is read whole or in pieces of any size, each pixel is corrected exactly once, and the count of unreachable pixels is right. The header, the padding and anything after the rows are copied unchanged. The picture to print holds only corrected colors, and the marked copy only the original's colors and marks. For pieces, this supposes that the file doesn't change while it's read. src/results.stet says what each byte has to be.
 - **BMP files.** Reading a header never crashes. It's accepted exactly when it describes an uncompressed 24-bit picture whose rows all lie inside the file.
-- **What `apply` writes.** It writes nothing until it has found that no two of the pictures that it will correct have the same name, and that `marked` isn't a link. Then it only makes that folder, and saves each picture's two results or their drafts. It only does so for a picture that it found to be a pipe, or outside the output folder, and whose result would replace no file that lacks a marked copy. In both ways of saving, each result's bytes go only to that result's name. These proofs stop at the calls of the file library, and don't cover how the names are spelled or where they lead on a disk.
+- **What `apply` writes.** It writes nothing until it has found that no two of the pictures that it will correct have the same name, and that `marked` isn't a link. Then it only makes that folder, and saves each picture's two results or their drafts. It only does so for a picture that it found to be a pipe, or outside the output folder, and whose result would replace no file that lacks a marked copy. Without `--replace`, it has also found no file at either result's name, or else that the picture is a bad one, and it saves in a way that fails if the name is taken, unless it finds no plain file there, or one with the very same bytes. In both ways of saving, each result's bytes go only to that result's name. These proofs stop at the calls of the file library, and don't cover how the names are spelled or where they lead on a disk.
 - **What `fit` and `chart` write.** `fit` saves only a correction that it has accepted, and only accepts one whose weighted score is lower than the score with no correction. The correction is fitted without the left-out patches, and scored on them alone. That the score measures the error rightly is only tested. `chart` only makes new files.
 
 Checked whenever a profile is read: its coefficients are small enough for 16-bit arithmetic, and its recorded score is an improvement.
@@ -68,6 +70,7 @@ Only tested:
 - After one of six common slips in any reading but the paper's, grays and skin still print closer than with no correction, and within 2.5 ΔE.
 - A slip of 5 ΔE in the paper's reading is named, and one of 8 is refused. A smaller one may pass, and then tints light colors by about as much, which can leave some further off than with no correction.
 - The built program's real vector instructions match the plain version on all 16,777,216 colors, for the example's correction.
+- Without `--replace`, a taken name stops the whole run, and a file that takes a result's name during the run is kept.
 - Either way of saving changes a picture's two results and no other file, and no link leads a result onto an original or onto the picture to print. `fit` only replaces a profile. The checks are made before the writing, so they don't hold against a program that moves folders or links meanwhile.
 - A draft starts as zeros, so pages of zeros needn't be written, and a picture that changes while it's read is done again.
 - A picture that `apply` calls corrected survives a power cut, a result is never left half written under its name or without its marked copy, and each line has its own picture's count and comes in the order that the pictures were named.

@@ -2,6 +2,7 @@
 // thread saves the drafts that have piled up, so the cores and the disk are busy at the same time.
 import cli
 import cores
+import file_details
 import io
 import queue
 import ./bmp
@@ -26,6 +27,7 @@ pub fn correct_all(
   correction: Correction,
   pictures: [Input],
   out: cli.File,
+  may_replace: Bool,
   tell: concurrent fn(cli.File, Outcome),
 ) -> Bool {
   claim never uses files except [
@@ -35,23 +37,24 @@ pub fn correct_all(
     draft_pictures,
     Saver.save,
   ]
-  claim before correct_plainly(used, file, folder) {
+  claim before correct_plainly(used, file, folder, replacing) {
     used == correction
       and folder == out
+      and replacing == may_replace
       and any input in pictures { input.error is none and file == input.file }
   }
 
-  claim before Folders.open(folder) { folder == out.path() }
+  claim before Folders.open(folder, replacing) { folder == out.path() and replacing == may_replace }
   claim before draft_pictures(used, _, drafted) { used == correction and drafted == pictures }
 
-  var progress = correct_quickly(correction, pictures, out, tell)
+  var progress = correct_quickly(correction, pictures, out, may_replace, tell)
 
   // The rest wait until now, so that no draft takes up the room or the open files that they need.
   while progress.told < pictures.size {
     Input { file, error } = pictures[progress.told]
     progress.outcomes[progress.told] = match error {
       some(cause) => :failed(cause)
-      none => correct_plainly(correction, file, out)
+      none => correct_plainly(correction, file, out, may_replace)
     }
 
     progress.tell_in_order(pictures, tell)
@@ -71,37 +74,68 @@ pub fn marked_path(file: cli.File, out: cli.File) -> Path {
   "{marked_folder(out.path())}/{name_of(file)}"
 }
 
+pub fn is_plain_file(path: Path) -> Bool {
+  file_details.metadata(path, follow: false)?.kind == :file
+}
+
 // Reads the picture whole. This handles what drafts don't, such as a pipe or any failing file.
-fn correct_plainly(correction: Correction, file: cli.File, out: cli.File) -> Outcome {
-  claim never uses files except [files.read, io.save]
+fn correct_plainly(
+  correction: Correction,
+  file: cli.File,
+  out: cli.File,
+  may_replace: Bool,
+) -> Outcome {
+  claim never uses files except [files.read, save_result]
   claim before picture.correct(used, original) {
     used == correction and io.read(file.path()) returned original
   }
 
   // Each of the two results is saved under its own name, and nothing else is.
-  claim before io.save(path, bytes, _) {
-    any picture.correct(_, _) returned corrected {
+  claim before save_result(path, bytes, replacing) {
+    replacing == may_replace and any picture.correct(_, _) returned corrected {
       (path == to_print_path(file, out) and bytes == corrected.to_print)
         or (path == marked_path(file, out) and bytes == corrected.marked)
     }
   }
 
   claim if result is :saved(counts) {
-    io.save(to_print_path(file, out)) returned _
-      and io.save(marked_path(file, out)) returned _
+    save_result(to_print_path(file, out)) returned _
+      and save_result(marked_path(file, out)) returned _
       and any picture.correct(_, _) returned corrected { counts == corrected.counts }
   }
 
   {
     corrected = picture.correct(correction, io.read(file.path()))
-    io.save(marked_path(file, out), corrected.marked)
-    io.save(to_print_path(file, out), corrected.to_print)
+    save_result(marked_path(file, out), corrected.marked, may_replace)
+    save_result(to_print_path(file, out), corrected.to_print, may_replace)
     Outcome.saved(corrected.counts)
   } catch e {
     match e {
       bmp.Problem(problem) => :refused(problem)
       io.Error(error) => :failed(error)
     }
+  }
+}
+
+fn save_result(path: Path, bytes: [u8], may_replace: Bool) {
+  claim never uses files except [files.read, io.save, io.save_new]
+  claim before io.save_new(to, saved, _) { to == path and saved == bytes }
+  claim before io.save(to, saved, _) {
+    to == path
+      and saved == bytes
+      and (may_replace or is_plain_file(path) returned false or io.read(path) returned bytes)
+  }
+
+  claim if succeeds { io.save_new(path) returned _ or io.save(path) returned _ }
+
+  if may_replace { return io.save(path, bytes) }
+
+  io.save_new(path, bytes) catch error {
+    if error.reason != :exists or (is_plain_file(path) and io.read(path) != bytes) { fail error }
+
+    // Either this very result got its name as a draft before its batch failed, or else it's a link
+    // or a folder, which `save` refuses.
+    io.save(path, bytes)
   }
 }
 
@@ -141,9 +175,10 @@ fn correct_quickly(
   correction: Correction,
   pictures: [Input],
   out: cli.File,
+  may_replace: Bool,
   tell: concurrent fn(cli.File, Outcome),
 ) -> Progress {
-  folders = Folders.open(out.path()) catch _ { return Progress.new(pictures.size) }
+  folders = Folders.open(out.path(), may_replace) catch _ { return Progress.new(pictures.size) }
   threads = min(cores.count(), pictures.size)
 
   with Numbers = Counter { count: pictures.size },

@@ -24,18 +24,25 @@ pub type Attempt = drafted(Draft) | refused(bmp.Problem) | gave_up
 pub fn marked_folder(out: Path) -> Path { "{out}/marked" }
 
 // Where the results go. It has to stay open for as long as its drafts are.
-pub type Folders { to_print: io.Folder, marked: io.Folder, are_on_one_disk: Bool }
+pub type Folders {
+  to_print: io.Folder,
+  marked: io.Folder,
+  are_on_one_disk: Bool,
+  may_replace: Bool,
+}
 
-pub fn Folders.open(out: Path) -> Folders {
+pub fn Folders.open(out: Path, may_replace: Bool) -> Folders {
   claim never uses files except [files.read, io.Folder.open_to_edit]
   claim if succeeds {
     was_opened(out, result.to_print) and was_opened(marked_folder(out), result.marked)
   }
 
+  claim if succeeds { result.may_replace == may_replace }
+
   to_print = io.Folder.open_to_edit(out)
   marked = io.Folder.open_to_edit(marked_folder(out))
   are_on_one_disk = to_print.stat()?.device == marked.stat()?.device
-  Folders { to_print, marked, are_on_one_disk }
+  Folders { to_print, marked, are_on_one_disk, may_replace }
 }
 
 spec fn was_opened(path: Path, folder: io.Folder) -> Bool {
@@ -51,8 +58,10 @@ pub fn Folders.draft(
   edit pieces: Pieces,
 ) -> Attempt {
   claim never uses files except [files.read, create, fill, Disk.unlink]
-  claim before create(folder, named, _) {
-    named == name and (identical(folder, @to_print) or identical(folder, @marked))
+  claim before create(folder, named, _, replacing) {
+    named == name
+      and replacing == @may_replace
+      and (identical(folder, @to_print) or identical(folder, @marked))
   }
 
   claim before bmp.layout_from(head, _) {
@@ -96,8 +105,8 @@ fn Folders.try_draft(
     return if file.stat() == before { :refused(problem) } else { :gave_up }
   }
 
-  marked = create(@marked, name, size) else return :gave_up
-  to_print = create(@to_print, name, size) else {
+  marked = create(@marked, name, size, @may_replace) else return :gave_up
+  to_print = create(@to_print, name, size, @may_replace) else {
     discard(marked)
     return :gave_up
   }
@@ -118,18 +127,20 @@ fn Folders.try_draft(
 }
 
 // Returns a draft that holds `size` zeros.
-fn create(folder: io.Folder, name: Str, size: Size) -> OpenFile? {
+fn create(folder: io.Folder, name: Str, size: Size, may_replace: Bool) -> OpenFile? {
   claim never uses files except [Disk.draft, Disk.resize, Disk.unlink]
   claim before Disk.draft(handle, bytes, _, _) {
     identical(handle, folder.handle) and bytes == system.raw_name_bytes(name)
   }
 
+  claim before Disk.draft(_, _, allowed, _) { may_replace or allowed == :nothing }
   claim if result is some(file) {
     any Disk.draft(_, _, _, _) returned :ok(made) { identical(made, file) }
   }
 
+  overwrite: system.Overwrite = if may_replace { :writable } else { :nothing }
   :ok(file) =
-    Disk.draft(folder.handle, system.raw_name_bytes(name), :writable, none) else return none
+    Disk.draft(folder.handle, system.raw_name_bytes(name), overwrite, none) else return none
 
   if Disk.resize(file, size) is :done { return file }
   discard(file)
@@ -137,7 +148,7 @@ fn create(folder: io.Folder, name: Str, size: Size) -> OpenFile? {
 }
 
 spec fn is_draft_in(folder: io.Folder, file: OpenFile) -> Bool {
-  any create(inside, _, _) returned some(made) {
+  any create(inside, _, _, _) returned some(made) {
     identical(inside, folder) and identical(made, file)
   }
 }

@@ -21,7 +21,7 @@ fn set_up(count: Int) -> Folders {
     io.save("out/marked/{number}", earlier)
   }
 
-  Folders.open("out")
+  Folders.open("out", may_replace: true)
 }
 
 fn attempt(folders: Folders, name: Str) -> Attempt {
@@ -167,7 +167,8 @@ test "pages of zeros aren't written, and still read back" {
   for _ in 0..each(0..=2) { bytes[each(0, page - 1, page, bytes.size - 1)] = 1 }
 
   folders = set_up(0)
-  file = create(folders.to_print, "dark", bytes.size) else panic("there's room for it")
+  file = create(folders.to_print, "dark", bytes.size, may_replace: false)
+    else panic("there's room for it")
   write(file, 0, bytes)
   expect publish(file)
   expect io.read("out/dark") == bytes

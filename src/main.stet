@@ -4,7 +4,8 @@ import file_details
 import io
 import printf
 import system
-import ./batch { Input, Outcome, marked_path, name_of, to_print_path }
+import ./batch { Input, Outcome, is_plain_file, marked_path, name_of, to_print_path }
+import ./bmp
 import ./calibration { Calibration, Refusal, calibrate }
 import ./drafts { marked_folder }
 import ./measurements
@@ -18,13 +19,14 @@ type Command =
   | apply(profile: cli.File, pictures: Pictures, Apply)  // correct BMP portraits
 
 data Apply {
-  out: cli.File,  // where the corrected pictures go, with marked copies in FOLDER/marked
+  out: cli.File,      // where the corrected pictures go, with marked copies in FOLDER/marked
+  may_replace: Bool,  // replace earlier results, which are known by their names alone
 }
 
 type Pictures = List<cli.File> where it.size > 0
 
 Command is cli.Cli
-Apply is cli.Cli { out as "-o --out FOLDER" }
+Apply is cli.Cli { out as "-o --out FOLDER", may_replace as "--replace" }
 
 // Exit codes
 const refused: u8 = 1
@@ -39,7 +41,8 @@ fn run(command: Command) -> u8 {
   match command {
     :chart(sheet_file, readings) => write_chart(sheet_file, readings)
     :fit(readings, profile_file) => fit_profile(readings, profile_file)
-    :apply(profile_file, pictures, options) => apply_profile(profile_file, pictures, options.out)
+    :apply(profile_file, pictures, options) =>
+      apply_profile(profile_file, pictures, options.out, options.may_replace)
   }
 }
 
@@ -116,17 +119,26 @@ fn report_refusal(refusal: Refusal) -> u8 {
   report(refused, "the correction is refused, and nothing was saved: {refusal.reason}")
 }
 
-fn apply_profile(profile_file: cli.File, pictures: [cli.File], out: cli.File) -> u8 {
+fn apply_profile(
+  profile_file: cli.File,
+  pictures: [cli.File],
+  out: cli.File,
+  may_replace: Bool,
+) -> u8 {
   claim never uses files except [files.read, io.make_folders, batch.correct_all]
   claim before io.make_folders(folder, _) {
-    folder == marked_folder(out.path()) and any inspect(named, into) returned inputs {
-      named == pictures and into == out and clash(inputs, out) returned none
+    folder == marked_folder(out.path()) and any inspect(named, into, replacing) returned inputs {
+      named == pictures
+        and into == out
+        and replacing == may_replace
+        and clash(inputs, out) returned none
     }
   }
 
-  claim before batch.correct_all(correction, inputs, folder, _) {
-    inspect(pictures, out) returned inputs
+  claim before batch.correct_all(correction, inputs, folder, replacing, _) {
+    inspect(pictures, out, may_replace) returned inputs
       and folder == out
+      and replacing == may_replace
       and clash(inputs, out) returned none
       and any Profile.decode(_) returned decoded { correction == decoded.correction }
   }
@@ -136,12 +148,15 @@ fn apply_profile(profile_file: cli.File, pictures: [cli.File], out: cli.File) ->
     return report(stopped, "{profile_file.text()} isn't a usable profile: {e}")
   }
 
-  inputs = inspect(pictures, out) catch Danger(danger) { return report(stopped, danger.message) }
+  inputs = inspect(pictures, out, may_replace) catch Danger(danger) {
+    return report(stopped, danger.message)
+  }
+
   if clash(inputs, out) is some(message) { return report(stopped, message) }
   io.make_folders(marked_folder(out.path()))
 
   // One bad file doesn't hold up the other customers' pictures.
-  if batch.correct_all(profile.correction, inputs, out, tell) { 0 } else { stopped }
+  if batch.correct_all(profile.correction, inputs, out, may_replace, tell) { 0 } else { stopped }
 }
 
 // Says why not, if two results could land on one file, or the marked copies outside `out`.
@@ -179,18 +194,18 @@ fn clash(inputs: [Input], out: cli.File) -> Text? {
 type Danger { message: Text }
 
 // Fails if any picture is in danger. One that can't be checked gets an error, and fails by itself.
-fn inspect(pictures: [cli.File], out: cli.File) -> List<Input> {
+fn inspect(pictures: [cli.File], out: cli.File, may_replace: Bool) -> List<Input> {
   claim if succeeds {
     result.size == pictures.size and every i in 0..pictures.size {
       result[i].file == pictures[i]
-        and (result[i].error is not none or check_safe(pictures[i], out) returned _)
+        and (result[i].error is not none or check_safe(pictures[i], out, may_replace) returned _)
     }
   }
 
   var inputs = List<Input>()
   for file in pictures {
     error: io.Error? = {
-      check_safe(file, out)
+      check_safe(file, out, may_replace)
       none
     } catch io.Error(error) {
       error
@@ -202,7 +217,7 @@ fn inspect(pictures: [cli.File], out: cli.File) -> List<Input> {
   inputs
 }
 
-fn check_safe(file: cli.File, out: cli.File) {
+fn check_safe(file: cli.File, out: cli.File, may_replace: Bool) {
   claim if succeeds {
     is_pipe(file.path()) returned true or io.is_within(file.path(), out.path()) returned false
   }
@@ -210,6 +225,12 @@ fn check_safe(file: cli.File, out: cli.File) {
   claim if succeeds {
     is_plain_file(to_print_path(file, out)) returned false
       or is_plain_file(marked_path(file, out)) returned true
+  }
+
+  claim if succeeds and not may_replace {
+    (is_plain_file(to_print_path(file, out)) returned false
+        and is_plain_file(marked_path(file, out)) returned false)
+      or is_bad_picture(file.path()) returned true
   }
 
   // A pipe is never replaced, and one from the shell is in no folder at all.
@@ -223,19 +244,38 @@ fn check_safe(file: cli.File, out: cli.File) {
   stat = io.stat(file.path()) else fail io.error(file.path(), :missing)
   if stat.kind == :folder { fail io.error(file.path(), :is_folder) }
 
+  has_to_print = is_plain_file(to_print_path(file, out))
+  has_marked = is_plain_file(marked_path(file, out))
+  taken = "{out.text()}/{if has_to_print { "" } else { "marked/" }}{name_of(file)}"
+
   // Every result has a marked copy, which is saved first. Any other file is the owner's own.
-  if is_plain_file(to_print_path(file, out)) and not is_plain_file(marked_path(file, out)) {
-    taken = "{out.text()}/{name_of(file)}"
-    fail Danger { message: "{taken} isn't an earlier result, so move it or choose another folder" }
+  if has_to_print and not has_marked {
+    hint = if may_replace { "" } else { " (even --replace won't replace it)" }
+    fail Danger {
+      message: "{taken} isn't an earlier result, so move it or choose another folder{hint}",
+    }
   }
+
+  if has_marked and not may_replace and not is_bad_picture(file.path()) {
+    fail Danger { message: "{taken} already exists, so choose another folder or use --replace" }
+  }
+}
+
+// Returns true if its header shows that the picture will fail by itself.
+fn is_bad_picture(path: Path) -> Bool {
+  // A pipe can only be read once.
+  if io.stat(path)?.kind != :file { return false }
+
+  file = io.open(path)
+  head = file.read_exact(0, bmp.header_size) else return true
+  _ = bmp.layout_from(head, file.size()) catch bmp.Problem(_) { return true }
+  false
 }
 
 // Many disks ignore case.
 fn name_key(file: cli.File) -> Text { name_of(file).lower_ascii() }
 
 fn is_link(path: Path) -> Bool { file_details.metadata(path, follow: false)?.kind == :link }
-
-fn is_plain_file(path: Path) -> Bool { file_details.metadata(path, follow: false)?.kind == :file }
 
 fn is_pipe(path: Path) -> Bool { io.stat(path)?.kind == :pipe }
 

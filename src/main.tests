@@ -1,5 +1,6 @@
 // These tests run the real main on a simulated machine.
 import sim
+import tasks
 import unix { FileControl }
 import server/scenarios { CommandResult, read_file, read_file_bytes, run_command, write_file }
 import ./bmp
@@ -162,6 +163,8 @@ fn with_shop(scene: fn()) {
   })
 }
 
+fn either_mode() -> Str { each("", "--replace") }
+
 test "apply writes each picture corrected, and a marked copy" with scenarios {
   with_shop(() => {
     expect run_command("apply batch.json in/asha.bmp in/ravi.bmp --out print")
@@ -193,7 +196,8 @@ test "either way of saving changes two files, and nothing else on the disk" with
       write_file("{folder}/ravi.bmp", "another customer's")
     }
 
-    for folder in ["print/marked", "print"][..each(0..=2)] {
+    (earlier, option) = each((0, ""), (0, "--replace"), (1, "--replace"), (2, "--replace"))
+    for folder in ["print/marked", "print"][..earlier] {
       write_file("{folder}/{name}", "an earlier result")
     }
 
@@ -202,7 +206,7 @@ test "either way of saving changes two files, and nothing else on the disk" with
     wanted["print/{name}"] = file_of([white, correction.apply(face), correction.apply(shirt)])
     wanted["print/marked/{name}"] = file_of([white, face, mark_color])
 
-    expect run_command("apply batch.json '{original}' -o print")
+    expect run_command("apply batch.json '{original}' -o print {option}")
       == CommandResult { stdout: "{name}: {portrait_line}" }
     expect files_on_disk() == wanted
   })
@@ -235,7 +239,7 @@ test "a stray slash after one picture's name doesn't hold up the rest" with scen
 test "apply won't write over an original" with scenarios {
   with_shop(() => {
     out = each("in", "./in/", ".", "more/../in")
-    expect run_command("apply batch.json in/asha.bmp -o {out}")
+    expect run_command("apply batch.json in/asha.bmp -o {out} {either_mode()}")
       == stopped_with("in/asha.bmp is inside {out}, so choose another folder for the results")
     expect read_file_bytes("in/asha.bmp") == file_of(portrait)
   })
@@ -245,9 +249,11 @@ test "apply won't write over another day's original that has the same name" with
   with_shop(() => {
     write_file("yesterday/ravi.bmp", file_of([white, white, [96, 65, 52]]))
     before = files_on_disk()
-    expect run_command("apply batch.json in/asha.bmp in/ravi.bmp -o yesterday") == stopped_with(
-      "yesterday/ravi.bmp isn't an earlier result, so move it or choose another folder"
-    )
+    (option, hint) = each(("", " (even --replace won't replace it)"), ("--replace", ""))
+    expect run_command("apply batch.json in/asha.bmp in/ravi.bmp -o yesterday {option}")
+      == stopped_with(
+        "yesterday/ravi.bmp isn't an earlier result, so move it or choose another folder{hint}"
+      )
     expect files_on_disk() == before
   })
 }
@@ -257,7 +263,8 @@ test "apply won't write over an original that was put where a result used to be"
     expect run_command("apply batch.json in/ravi.bmp -o print").exit_code == 0
     write_file(each("print/ravi.bmp", "print/marked/ravi.bmp"), crop(1))
     before = files_on_disk()
-    expect run_command("apply batch.json in/ravi.bmp -o print").exit_code == 2
+    expect run_command("apply batch.json in/ravi.bmp -o print")
+      == stopped_with("print/ravi.bmp already exists, so choose another folder or use --replace")
     expect files_on_disk() == before
   })
 }
@@ -305,9 +312,9 @@ test "wherever its results go, apply changes no file that it didn't write" with 
     for day, folder in ["monday", "tuesday"] { write_file("{folder}/{name}", crop(day)) }
 
     mine = files_on_disk()
-    for _ in 0..2 {
+    for option in [either_mode(), "--replace"] {
       out = each(".", "monday", "tuesday", "print")
-      result = run_command("apply batch.json monday/{name} -o {out}")
+      result = run_command("apply batch.json monday/{name} -o {out} {option}")
       expect mine.all((path, bytes) => read_file_bytes(path) == bytes)
       expect result.exit_code == if out == "print" { 0 } else { 2 }
     }
@@ -316,7 +323,7 @@ test "wherever its results go, apply changes no file that it didn't write" with 
 
 test "apply won't let one customer's picture replace another's" with scenarios {
   with_shop(() => {
-    expect run_command("apply batch.json in/asha.bmp more/Asha.bmp -o print")
+    expect run_command("apply batch.json in/asha.bmp more/Asha.bmp -o print {either_mode()}")
       == stopped_with("two of the pictures are named Asha.bmp")
     expect read_file_bytes("print/asha.bmp") is none
   })
@@ -344,7 +351,7 @@ test "no link lets a marked copy land on an original, or on a picture to print" 
 
     make_link(target, "print", "marked")
     before = files_on_disk()
-    expect run_command("apply batch.json {picture} -o print")
+    expect run_command("apply batch.json {picture} -o print {either_mode()}")
       == stopped_with("print/marked has to be a folder of its own, and not a link")
     expect files_on_disk() == before
   })
@@ -365,7 +372,7 @@ test "a link at a result's name is never followed" with scenarios {
 
     make_link(target, folder, "asha.bmp")
     before = files_on_disk()
-    result = run_command("apply batch.json in/asha.bmp -o print")
+    result = run_command("apply batch.json in/asha.bmp -o print {either_mode()}")
     expect result.exit_code == 2 and result.stdout == ""
     expect before.all((path, bytes) => read_file_bytes(path) == bytes)
   })
@@ -396,10 +403,29 @@ test "whatever is wrong with one picture, only that one fails" with scenarios {
     var pictures: List<Text> = ["in/asha.bmp", "in/ravi.bmp"]
     pictures.insert(each(0..=2), bad)
     before = files_on_disk()
-    result = run_command("apply batch.json {pictures.join(" ")} -o print")
+    result = run_command("apply batch.json {pictures.join(" ")} -o print {either_mode()}")
     expect result.exit_code == 2 and result.stderr.lines().size == 1 and result.stderr.contains(bad)
     expect result.stdout == "asha.bmp: {portrait_line}ravi.bmp: {portrait_line}"
     expect files_on_disk().size == before.size + 4
+  })
+}
+
+test "a picture that fails alone doesn't hold up the rest, even if its results' names are taken"
+    with scenarios {
+  with_shop(() => {
+    write_file("cut/mira.bmp", file_of(portrait)[..60])
+    write_file("jpeg/mira.bmp", "JFIF")
+    write_file("locked/mira.bmp", file_of(portrait))
+    scenarios.main_host().edit_disk((edit disk) => { disk.denied = ["locked/mira.bmp"] })
+    for folder in ["print", "print/marked"] { write_file("{folder}/mira.bmp", "an earlier result") }
+
+    bad = "{each("cut", "jpeg", "locked", "missing")}/mira.bmp"
+    before = files_on_disk()
+    result = run_command("apply batch.json {bad} in/asha.bmp -o print {either_mode()}")
+    expect result.exit_code == 2 and result.stderr.lines().size == 1 and result.stderr.contains(bad)
+    expect result.stdout == "asha.bmp: {portrait_line}"
+    after = files_on_disk()
+    expect before.all((path, bytes) => after.get(path) == bytes)
   })
 }
 
@@ -418,7 +444,9 @@ test "a picture that couldn't be checked isn't corrected, even if it can be read
     // This path leads nowhere until apply makes print/marked, and then into the output folder.
     write_file("print/mira.bmp", file_of(portrait))
     before = files_on_disk()
-    expect run_command("apply batch.json print/marked/../mira.bmp -o print").exit_code == 2
+    expect run_command(
+      "apply batch.json print/marked/../mira.bmp -o print {either_mode()}"
+    ).exit_code == 2
     expect files_on_disk() == before
   })
 }
@@ -426,7 +454,7 @@ test "a picture that couldn't be checked isn't corrected, even if it can be read
 test "apply won't write over an original on a disk that ignores case" with scenarios {
   with_shop(() => {
     scenarios.main_host().edit_disk((edit disk) => { disk.ignores_case = true })
-    expect run_command("apply batch.json in/asha.bmp -o IN")
+    expect run_command("apply batch.json in/asha.bmp -o IN {either_mode()}")
       == stopped_with("in/asha.bmp is inside IN, so choose another folder for the results")
     expect read_file_bytes("in/asha.bmp") == file_of(portrait)
   })
@@ -507,7 +535,10 @@ test "apply never calls a picture corrected that a crash or a failing disk lost"
     names = write_crops(10)
     before = files_on_disk()
     var result = CommandResult {}
-    simulate(() => { result = run_command("apply batch.json{names} -o print") })
+    option = either_mode()
+    simulate(() => {
+      result = run_command("apply batch.json{names} -o print {option}")
+    })
 
     scenarios.power_loss()
     for number in 0..10 {
@@ -531,9 +562,41 @@ test "apply never calls a picture corrected that a crash or a failing disk lost"
   })
 }
 
+test "a picture whose draft meets one failure is still saved" with scenarios {
+  with_shop(() => {
+    change = each(0..=20)
+    scenarios.main_host().edit_disk((edit disk) => { disk.failing_changes = [change] })
+    result = run_command("apply batch.json in/asha.bmp -o print {either_mode()}")
+
+    // Only the making of the folders isn't tried again.
+    expect result == CommandResult { stdout: "asha.bmp: {portrait_line}" }
+      or result.stderr.starts_with("printfix: \"print/marked\": ")
+  })
+}
+
+test "of two runs that want the same names at once, only one gets them" with scenarios {
+  with_shop(() => {
+    write_file("other/asha.bmp", crop(1))
+    originals = ["in/asha.bmp", "other/asha.bmp"]
+    var codes = List<Int>()
+    simulate(only: [], () => {
+      codes =
+        tasks.map(originals, path => run_command("apply batch.json {path} -o print").exit_code)
+    })
+
+    expect codes.sorted() == [0, 2]
+    wanted = picture.correct(
+      profile_of(:glossy).correction,
+      if codes[0] == 0 { file_of(portrait) } else { crop(1) },
+    )
+    expect read_file_bytes("print/asha.bmp") == wanted.to_print
+    expect read_file_bytes("print/marked/asha.bmp") == wanted.marked
+  })
+}
+
 test "two runs may write the same results at once" with scenarios {
   with_shop(() => {
-    command = "apply batch.json in/asha.bmp -o print"
+    command = "apply batch.json in/asha.bmp -o print --replace"
     scenarios.check_concurrent(command, command)
   })
 }

@@ -13,6 +13,11 @@ exits_with() {
   [ "$code" = "$wanted" ] || { echo "$*: exit code $code, and not $wanted: $(cat err)"; exit 1; }
 }
 
+apply_fails() {
+  exits_with 2 apply "$@"
+  exits_with 2 apply "$@" --replace
+}
+
 exits_with 0 chart sheet.bmp form.csv
 exits_with 2 fit form.csv batch.json
 
@@ -33,24 +38,35 @@ grep -q 'of 2,160,000 pixels' out
 cmp -n $((54 + 60 * 3600)) sheet.bmp print/sheet.bmp
 if cmp -s sheet.bmp print/sheet.bmp; then echo "nothing was corrected"; exit 1; fi
 
+# An original that's put where a result used to be is only replaced if that's asked for.
+mkdir -p used/marked
+echo "an original" > used/sheet.bmp
+echo "an old marked copy" > used/marked/sheet.bmp
+exits_with 2 apply batch.json sheet.bmp --out used
+grep -q 'used/sheet.bmp .*--replace' err
+[ "$(cat used/sheet.bmp)" = "an original" ]
+exits_with 0 apply batch.json sheet.bmp --out used --replace
+[ "$(cat out)" = "sheet.bmp: corrected, with 706,731 of 2,160,000 pixels out of reach" ]
+cmp used/sheet.bmp print/sheet.bmp
+
 # No link lets a result land on its original.
 ln -s . here
-exits_with 2 apply batch.json sheet.bmp --out here
+apply_fails batch.json sheet.bmp --out here
 mkdir linked
 ln -s ../sheet.bmp linked/sheet.bmp
-exits_with 2 apply batch.json sheet.bmp --out linked
+apply_fails batch.json sheet.bmp --out linked
 mkdir hard
 ln sheet.bmp hard/sheet.bmp
-exits_with 2 apply batch.json sheet.bmp --out hard
+apply_fails batch.json sheet.bmp --out hard
 mkdir hard/marked
 ln sheet.bmp hard/marked/sheet.bmp
-exits_with 0 apply batch.json sheet.bmp --out hard
+exits_with 0 apply batch.json sheet.bmp --out hard --replace
 cmp sheet.bmp original.bmp
 
 # Another day's original of the same name isn't taken for an earlier result.
 mkdir yesterday
 cp sheet.bmp yesterday/
-exits_with 2 apply batch.json sheet.bmp --out yesterday
+apply_fails batch.json sheet.bmp --out yesterday
 cmp yesterday/sheet.bmp original.bmp
 
 # No result lands on an original through a link in place of the folder for marked copies, even
@@ -58,12 +74,12 @@ cmp yesterday/sheet.bmp original.bmp
 mkdir shoot astray same
 cp sheet.bmp shoot/
 ln -s ../shoot astray/marked
-exits_with 2 apply batch.json astray/marked/sheet.bmp --out astray
-exits_with 2 apply batch.json shoot/sheet.bmp astray/marked --out astray
-exits_with 2 apply batch.json shoot/sheet.bmp . --out astray
+apply_fails batch.json astray/marked/sheet.bmp --out astray
+apply_fails batch.json shoot/sheet.bmp astray/marked --out astray
+apply_fails batch.json shoot/sheet.bmp . --out astray
 cmp shoot/sheet.bmp original.bmp
 ln -s . same/marked
-exits_with 2 apply batch.json sheet.bmp --out same
+apply_fails batch.json sheet.bmp --out same
 [ "$(ls -A same)" = marked ]
 
 # A named pipe is read whole, and its line still comes in its turn.
