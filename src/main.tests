@@ -104,6 +104,29 @@ test "fit names a mistyped patch" with scenarios {
   })
 }
 
+const example_file: [u8] = embed "../examples/readings.csv"
+
+fn example() -> Text { example_file.utf8_lossy() }
+
+test "fit refuses the example with its a* and b* swapped" with scenarios {
+  with_tool(() => {
+    write_file("r.csv", example().replace("patch,L,a,b", "patch,L,b,a"))
+    result = run_command("fit r.csv p.json")
+    expect result.exit_code == 1 and result.stderr.contains("columns")
+    expect result.stdout == """
+      Mean error (ΔE) on the left-out patches
+                     before   after
+      grays            4.92    1.42
+      skin             9.68    0.89
+      other colors    81.26   10.32
+      weighted        19.48    2.54
+      Measure these patches again, since they disagree with the rest: 135, 136, 143, 144
+
+      """
+    expect read_file("p.json") is none
+  })
+}
+
 test "fit refuses a slip in the paper's reading, which would tint every picture" with scenarios {
   with_tool(() => {
     var measured = Printer.glossy.measure()
