@@ -2,7 +2,7 @@ import random
 import ./chart { gray_steps, patches }
 import ./color { Lab }
 import ./fit { error_in_print, grays, skin }
-import ./printers { Printer }
+import ./printers { Gain, Paper, Printer }
 import ./samples { scaled_ink }
 
 fn refusal_of(measured: [Measured]) -> Refusal? {
@@ -67,6 +67,24 @@ test "readings in a random order are refused" (printer: Printer, seed: u16) {
 test "readings taken by columns, or one patch late, are refused" (printer: Printer) {
   expect refusal_of(rearranged(printer.measure(), at => at % 15 * 10 + at / 15)) is not none
   expect refusal_of(rearranged(printer.measure(), at => min(at + 1, 149))) is not none
+}
+
+test "on any paper, only the right way round for a* and b* is accepted" (
+  gains: [Gain; 3],
+  seed: u16,
+) {
+  good = Paper.of(gains).measure(seed)
+  for mistakes in 0..8 {
+    var measured = copy good
+    for edit each in measured {
+      edit reading = each.printed
+      if (mistakes & 1) != 0 { reading.a = -reading.a }
+      if (mistakes & 2) != 0 { reading.b = -reading.b }
+      if (mistakes & 4) != 0 { (reading.a, reading.b) = (reading.b, reading.a) }
+    }
+
+    expect (refusal_of(measured) is none) == (mistakes == 0)
+  }
 }
 
 test "a mistyped reading is named, and doesn't spoil the fit" {

@@ -1,5 +1,5 @@
 import ./chart { Patch, patches }
-import ./printers { Paper, Printer }
+import ./printers { Gain, Paper, Printer }
 import ./samples { scaled_ink }
 
 // The Monk skin tone scale, which isn't where the chart's tones come from.
@@ -107,11 +107,8 @@ test "colors well out of the printer's reach are marked" {
   }
 }
 
-// In tenths. The three printers' gains run from -0.15 to 0.55.
-type Gain = Int where -3 <= it <= 7
-
 test "on any paper, a color that's far out of reach is marked" (gains: [Gain; 3], seed: u16) {
-  paper = Paper { gains: map_channels(gains, gain => F64(gain) / 10.0) }
+  paper = Paper.of(gains)
   correction = fitted(paper.measure(seed))
 
   // Nearly all of these colors lie between the anchors, and between the probes.

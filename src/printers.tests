@@ -2,7 +2,7 @@
 // share no formula with the correction, so a test can print a color on one and see how it looks.
 import random
 import ./chart { patches }
-import ./color { Lab, Rgb }
+import ./color { Lab, Rgb, map_channels }
 import ./measurements { Measured }
 
 // Each column is how much that ink's dots spread on the batch of paper.
@@ -14,6 +14,13 @@ pub table Printer | cyan_gain: F64 | magenta_gain: F64 | yellow_gain: F64 {
 
 // Any batch of paper, by how much the dots of cyan, magenta and yellow spread on it.
 pub data Paper { gains: [F64; 3] }
+
+// In tenths. The three printers' gains run from -0.15 to 0.55.
+pub type Gain = Int where -3 <= it <= 7
+
+pub fn Paper.of(gains: [Gain; 3]) -> Paper {
+  Paper { gains: map_channels(gains, gain => F64(gain) / 10.0) }
+}
 
 pub fn Printer.paper(self) -> Paper { Paper { gains: [@cyan_gain, @magenta_gain, @yellow_gain] } }
 
