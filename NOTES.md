@@ -5,7 +5,6 @@
 - **Which picture format?** The spec names none. The program reads and writes uncompressed 24-bit BMP, which loses nothing and keeps the print size. Pixels are taken to be sRGB.
 - **Is any reduction of the error enough?** Patches that were typed in the wrong order give a useless correction that still reduces the error. So the program also refuses one that leaves a large error, or that makes skin or grays visibly worse.
 - **How far may the paper's reading be from the lightest grays?** A slip in patch 1 tints every picture, and the left-out patches can't show it. So the program refuses a reading that's more than 5 ΔE from where the next four grays point. That limit comes from simulated printers. A real one with a sharper bend in its highlights would be refused. A slip below the limit bends rule 4: it can leave light tones 5 ΔE off if the paper is named, and 3 if it isn't. The alternative is to refuse whenever the paper is named.
-- **Should readings that are all wrong in the same way be refused?** If the a* and b* columns are swapped, the left-out patches agree with the rest, so the correction is accepted, and skin prints up to 25 ΔE off. The alternative is a limit on how wrong a real printer can be before it's corrected.
 
 ## Rules that must always hold
 1. Pure white stays exactly white, so the background takes no ink.
@@ -15,11 +14,13 @@
 5. Colors that the printer can't reach are marked, and never on the picture that gets printed.
 6. My original pictures and measurements are never overwritten, and a corrected picture keeps its size. The one exception is a file that `--replace` takes for an earlier result.
 7. Without `--replace`, `apply` changes no picture, profile or readings that were there before it ran.
+8. No profile is saved from swapped or negated columns.
 
 ## Other rules
 - Colors are judged relative to the bare paper, so a tinted paper's tint isn't corrected. Errors are ΔE 1976.
 - The CSV needs the columns patch, L, a and b, and each of the 150 patches once, in any order. L* is from 0 to 110, and a* and b* from -150 to 150. Patch 1 has to look like paper: L* of 80 or more, and chroma of 20 or less.
 - A correction is refused if the weighted error doesn't fall by at least 0.01, if it stays above 6, or if the error on grays or on skin rises by more than 0.5. A printer that needs no correction is therefore refused one.
+- It's also refused if any of the seven other ways to swap and negate a* and b* gives a strictly lower mean ΔE between all 150 readings, relative to the paper, and their patches' own colors. The readings are never repaired.
 - A refusal saves nothing, so an earlier profile of that name stays as it was.
 - A reading that's far from the fit counts for less in it, and sooner if it's a gray or a skin tone. A patch is named if, to print its reading, the correction would send a color more than 15 ΔE from the patch's own. So is a gray or skin patch that reads outside sRGB. Naming a patch doesn't refuse the correction, but a left-out one still counts in the score.
 - The paper is named if it's more than 2.5 ΔE from where the next four grays point, and black if it's more than 4.5. Past 5 ΔE for the paper, the correction is refused.

@@ -25,6 +25,8 @@ Learns a small photo printer's color errors from a test sheet, and corrects port
 
 A ΔE of about 2 can just be seen. If a reading looks mistyped, `fit` names its patch, so measure that one again. Take most care over patch 1, the bare paper, since every other reading is taken relative to it.
 
+`fit` refuses readings whose a\* and b\* columns look swapped or negated. **Readings on another scale, such as Hunter Lab, can still pass,** so check that the colorimeter is set to CIELAB.
+
 **4. Correct pictures,** which have to be 24-bit BMP files in sRGB. Name as many as you like. Here the chart stands in for a portrait:
 
     $ tmp/printfix apply tmp/batch.json tmp/sheet.bmp --out tmp/print
@@ -66,7 +68,7 @@ Only tested:
 - On three simulated printers with noisy readings, grays and all ten Monk skin tones print within 2 ΔE, and aren't marked. No real printer has been tried.
 - On generated papers, each of 5,832 colors across sRGB is marked if it's 10 ΔE out of reach. Nearer the edge, the marks can err either way. The proofs only say that they follow the correction.
 - A gray or a skin tone counts exactly as much as eight other patches, in the fit and in the score.
-- Good readings are accepted. A whole sheet that's shuffled, read by columns or one patch late is refused. A few readings out of order may be accepted, and so may a sheet whose a\* and b\* columns are swapped.
+- Good readings are accepted. A whole sheet that's shuffled, read by columns or one patch late is refused, and so is one whose a\* and b\* are swapped or negated in any way. A few readings out of order may be accepted.
 - After one of six common slips in any reading but the paper's, grays and skin still print closer than with no correction, and within 2.5 ΔE.
 - A slip of 5 ΔE in the paper's reading is named, and one of 8 is refused. A smaller one may pass, and then tints light colors by about as much, which can leave some further off than with no correction.
 - The built program's real vector instructions match the plain version on all 16,777,216 colors, for the example's correction.

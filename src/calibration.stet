@@ -1,6 +1,7 @@
 // Fits a correction to some of the chart, and judges it on the rest.
 import ./chart { Kind }
 import ./color { Rgb }
+import ./columns
 import ./correction { Correction }
 import ./fit { error_of, fit, is_suspect }
 import ./measurements { Measured }
@@ -18,6 +19,7 @@ pub type Calibration {
   pub readonly correction: Correction,
   pub readonly scores: Scores,
   pub readonly suspects: List<Int>,  // The numbers of the patches to measure again.
+  pub readonly has_mixed_columns: Bool,
   pub readonly is_paper_wrong: Bool,
 }
 
@@ -26,6 +28,7 @@ pub table Refusal | reason: Str {
   no_better       | "it doesn't reduce the error on the left-out patches"
   harms_faces     | "it makes grays or skin print worse"
   still_far       | "the error is still large, so the readings may be in the wrong order"
+  mixed_columns   | "the a* and b* columns look swapped or negated, so check them"
   wrong_paper     | "patch 1, the bare paper, disagrees with the lightest grays, so measure it again"
 }
 
@@ -43,6 +46,8 @@ pub fn calibrate(measured: [Measured]) -> Calibration {
     result.scores.overall == score(result.correction, left_out(measured))
   }
 
+  claim if succeeds { result.has_mixed_columns == columns.are_mixed_up(measured) }
+
   correction = fit(fitted(measured)) else fail Refusal.no_fit
   judges = left_out(measured)
   scores = Scores {
@@ -56,15 +61,25 @@ pub fn calibrate(measured: [Measured]) -> Calibration {
   suspects = measured
     .filter(each => is_suspect(each, correction) or ends.has(each.patch.number))
     .map(each => each.patch.number)
-  Calibration { correction, scores, suspects, is_paper_wrong: ramp.is_paper_wrong(measured) }
+  Calibration {
+    correction,
+    scores,
+    suspects,
+    has_mixed_columns: columns.are_mixed_up(measured),
+    is_paper_wrong: ramp.is_paper_wrong(measured),
+  }
 }
 
-// Returns none if this correction may be used. The scores can't show a slip in the paper's reading,
-// since the left-out patches are taken relative to it too.
+// Returns none if this correction may be used. The scores can't show mixed-up columns or a slip in
+// the paper's reading, since those change the left-out patches too.
 pub fn Calibration.refusal(self) -> Refusal? {
-  claim (result is none) == (@scores.refusal() is none and not @is_paper_wrong)
+  claim (result is none)
+    == (@scores.refusal() is none and not @has_mixed_columns and not @is_paper_wrong)
 
-  @scores.refusal() else if @is_paper_wrong { :wrong_paper } else { none }
+  if @scores.refusal() is some(refusal) { return refusal }
+  if @has_mixed_columns { return :mixed_columns }
+  if @is_paper_wrong { return :wrong_paper }
+  none
 }
 
 // Returns none if a correction with these scores may be used.

@@ -84,6 +84,7 @@ test "on any paper, only the right way round for a* and b* is accepted" (
     }
 
     expect (refusal_of(measured) is none) == (mistakes == 0)
+    expect columns.are_mixed_up(measured) == (mistakes != 0)
   }
 }
 
