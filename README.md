@@ -69,7 +69,7 @@ Only tested:
 - On generated papers, each of 5,832 colors across sRGB is marked if it's 10 ΔE out of reach. Nearer the edge, the marks can err either way. The proofs only say that they follow the correction.
 - A gray or a skin tone counts exactly as much as eight other patches, in the fit and in the score.
 - Good readings are accepted. A whole sheet that's shuffled, read by columns or one patch late is refused, and so is one whose a\* and b\* are swapped or negated in any way. A few readings out of order may be accepted.
-- After one of six common slips in any reading but the paper's, grays and skin still print closer than with no correction, and within 2.5 ΔE.
+- After one of six common slips in any reading but the paper's, grays and skin still print closer than with no correction, and within 2.5 ΔE. Of those 2,682 sheets, all are accepted but one, where a slip in a left-out patch takes the score just past its limit.
 - A slip of 5 ΔE in the paper's reading is named, and one of 8 is refused. A smaller one may pass, and then tints light colors by about as much, which can leave some further off than with no correction.
 - The built program's real vector instructions match the plain version on all 16,777,216 colors, for the example's correction.
 - Without `--replace`, a taken name stops the whole run, and a file that takes a result's name during the run is kept.

@@ -153,10 +153,9 @@ test "after a slip in any other reading, grays and skin still print closer than 
     measured[at].printed = mistyped(good[at].printed, slip)
     calibration = calibrate(measured)
 
-    // A slip in a left-out patch counts in the score, and can take it past the limit by itself.
-    if calibration.refusal() is some(refusal) {
-      expect refusal == :still_far and patches[at].is_left_out and calibration.suspects == [at + 1]
-    }
+    // All are accepted but one. Patch 3 is left out, so its slip counts, and the score is 6.03.
+    is_past_limit = printer == :absorbent and slip == :lightness_point and patches[at].number == 3
+    expect calibration.refusal() == if is_past_limit { :still_far } else { none }
 
     expect score(calibration.correction, left_out(good)).after < 1.6
     for i, wanted in colors {
