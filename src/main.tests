@@ -139,6 +139,31 @@ test "fit refuses a slip in the paper's reading, which would tint every picture"
   })
 }
 
+fn example_with_doubted_paper() -> Text {
+  example().replace("\n1,95.0,0.9,-3.7", "\n1,95.0,0.9,0.0")
+}
+
+const doubted_paper_scores = """
+  Mean error (ΔE) on the left-out patches
+                 before   after
+  grays            5.66    2.03
+  skin             6.61    1.24
+  other colors    15.55    3.37
+  weighted         7.72    1.83
+  Measure these patches again, since they disagree with the rest: 1
+
+  """
+
+test "fit refuses the example with the paper's b* typed as 0" with scenarios {
+  with_tool(() => {
+    write_file("r.csv", example_with_doubted_paper())
+    result = run_command("fit r.csv p.json")
+    expect result.exit_code == 1 and result.stdout == doubted_paper_scores
+    expect result.stderr.contains("measure it again") and result.stderr.contains("--trust-paper")
+    expect read_file("p.json") is none
+  })
+}
+
 test "a refused correction leaves the old profile alone" with scenarios {
   (measured, refusal) = each(
     (patches.map(patch => Measured { patch, printed: Lab.of(patch.sent) }), Refusal.no_better),
