@@ -202,6 +202,12 @@ test "a large slip in the paper's reading is named and refused" {
   expect refusal_of(measured) is not none
 }
 
+test "whatever the size of the slip, a sheet whose paper is named is refused" {
+  measured = with_paper_off_by(each(Printer.all), along_each_axis(F64(each(0..=16)) / 2.0))
+  calibration = calibrate(measured)
+  if calibration.suspects.has(1) { expect calibration.refusal() is not none }
+}
+
 test "a printer that lays no ink for the lightest gray isn't refused" {
   printer = each(Printer.all)
   var measured = printer.measure()

@@ -12,6 +12,7 @@ Profile is Json { is_saved = true }
 
 pub fn Profile.accept(calibration: Calibration) -> Profile {
   claim succeeds == (calibration.refusal() is none)
+  claim if succeeds { not calibration.suspects.has(1) }
   claim if succeeds {
     result.correction == calibration.correction and result.scores == calibration.scores
   }
