@@ -4,7 +4,6 @@
 - **How are the patches measured?** The spec doesn't say. The program takes CIELAB under D50, which is what a colorimeter reports. It doesn't read a scan of the sheet.
 - **Which picture format?** The spec names none. The program reads and writes uncompressed 24-bit BMP, which loses nothing and keeps the print size. Pixels are taken to be sRGB.
 - **Is any reduction of the error enough?** Patches that were typed in the wrong order give a useless correction that still reduces the error. So the program also refuses one that leaves a large error, or that makes skin or grays visibly worse.
-- **How far may the paper's reading be from the lightest grays?** A slip in patch 1 tints every picture, and the left-out patches can't show it. So the program refuses a reading that's more than 5 ΔE from where the next four grays point. That limit comes from simulated printers. A real one with a sharper bend in its highlights would be refused. A slip below the limit bends rule 4: it can leave light tones 5 ΔE off if the paper is named, and 3 if it isn't. The alternative is to refuse whenever the paper is named.
 
 ## Rules that must always hold
 1. Pure white stays exactly white, so the background takes no ink.
@@ -14,7 +13,7 @@
 5. Colors that the printer can't reach are marked, and never on the picture that gets printed.
 6. My original pictures and measurements are never overwritten, and a corrected picture keeps its size. The one exception is a file that `--replace` takes for an earlier result.
 7. Without `--replace`, `apply` changes no picture, profile or readings that were there before it ran.
-8. No profile is saved from swapped or negated columns.
+8. No profile is saved from swapped or negated columns, or from a named paper that I haven't vouched for.
 
 ## Other rules
 - Colors are judged relative to the bare paper, so a tinted paper's tint isn't corrected. Errors are ΔE 1976.
@@ -22,8 +21,9 @@
 - A correction is refused if the weighted error doesn't fall by at least 0.01, if it stays above 6, or if the error on grays or on skin rises by more than 0.5. A printer that needs no correction is therefore refused one.
 - It's also refused if any of the seven other ways to swap and negate a* and b* gives a strictly lower mean ΔE between all 150 readings, relative to the paper, and their patches' own colors. The readings are never repaired.
 - A refusal saves nothing, so an earlier profile of that name stays as it was.
-- A reading that's far from the fit counts for less in it, and sooner if it's a gray or a skin tone. A patch is named if, to print its reading, the correction would send a color more than 15 ΔE from the patch's own. So is a gray or skin patch that reads outside sRGB. Naming a patch doesn't refuse the correction, but a left-out one still counts in the score.
-- The paper is named if it's more than 2.5 ΔE from where the next four grays point, and black if it's more than 4.5. Past 5 ΔE for the paper, the correction is refused.
+- A reading that's far from the fit counts for less in it, and sooner if it's a gray or a skin tone. A patch is named if, to print its reading, the correction would send a color more than 15 ΔE from the patch's own. So is a gray or skin patch that reads outside sRGB. Naming a patch other than the paper doesn't refuse the correction, but a left-out one still counts in the score.
+- The paper is named if it's more than 2.5 ΔE from where the next four grays point, and black if it's more than 4.5. A named paper refuses the correction. `--trust-paper` lifts that one refusal, at any distance.
+- Where several reasons to refuse apply, the fit's or the scores' is given first, then the columns', then the paper's.
 - A patch that prints more than 2 ΔE outside sRGB isn't fitted, but still shows how far the printer reaches.
 - A color is out of reach if some channel would need more than 4 levels past no ink or full ink. Each channel is clipped by itself, so a very strong color may print further off than it would with no correction.
 - Shadows darker than the printer's black, as in black hair, are clipped and marked. The rest of the picture isn't lightened to make room for them.

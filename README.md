@@ -23,7 +23,7 @@ Learns a small photo printer's color errors from a test sheet, and corrects port
     weighted         6.65    1.58
     Accepted, and saved as tmp/batch.json.
 
-A ΔE of about 2 can just be seen. If a reading looks mistyped, `fit` names its patch, so measure that one again. Take most care over patch 1, the bare paper, since every other reading is taken relative to it.
+A ΔE of about 2 can just be seen. If a reading looks mistyped, `fit` names its patch, so measure that one again. Take most care over patch 1, the bare paper, since every other reading is taken relative to it. If `fit` names patch 1, it refuses the correction. Measure it again, and if it reads the same, as it may on a printer that lays no ink for the lightest gray, add `--trust-paper`.
 
 `fit` refuses readings whose a\* and b\* columns look swapped or negated. **Readings on another scale, such as Hunter Lab, can still pass,** so check that the colorimeter is set to CIELAB.
 
@@ -60,7 +60,7 @@ Proved, for every input:
 - **Pictures.** Whether a picture is read whole or in pieces of any size, each pixel is corrected exactly once, and the count of unreachable pixels is right. The header, the padding and anything after the rows are copied unchanged. The picture to print holds only corrected colors, and the marked copy only the original's colors and marks. For pieces, this supposes that the file doesn't change while it's read. src/results.stet says what each byte has to be.
 - **BMP files.** Reading a header never crashes. It's accepted exactly when it describes an uncompressed 24-bit picture whose rows all lie inside the file.
 - **What `apply` writes.** It writes nothing until it has found that no two of the pictures that it will correct have the same name, and that `marked` isn't a link. Then it only makes that folder, and saves each picture's two results or their drafts. It only does so for a picture that it found to be a pipe, or outside the output folder, and whose result would replace no file that lacks a marked copy. Without `--replace`, it has also found no file at either result's name, or else that the picture is a bad one, and it saves in a way that fails if the name is taken, unless it finds no plain file there, or one with the very same bytes. In both ways of saving, each result's bytes go only to that result's name. These proofs stop at the calls of the file library, and don't cover how the names are spelled or where they lead on a disk.
-- **What `fit` and `chart` write.** `fit` saves only a correction that it has accepted, and only accepts one whose weighted score is lower than the score with no correction. The correction is fitted without the left-out patches, and scored on them alone. That the score measures the error rightly is only tested. `chart` only makes new files.
+- **What `fit` and `chart` write.** `fit` saves only a correction that it has accepted, and only accepts one whose weighted score is lower than the score with no correction. It accepts none whose columns it found mixed up, nor, without `--trust-paper`, one whose paper it named. Finding those is only tested. The correction is fitted without the left-out patches, and scored on them alone. That the score measures the error rightly is only tested. `chart` only makes new files.
 
 Checked whenever a profile is read: its coefficients are small enough for 16-bit arithmetic, and its recorded score is an improvement.
 
@@ -70,7 +70,7 @@ Only tested:
 - A gray or a skin tone counts exactly as much as eight other patches, in the fit and in the score.
 - Good readings are accepted. A whole sheet that's shuffled, read by columns or one patch late is refused, and so is one whose a\* and b\* are swapped or negated in any way. A few readings out of order may be accepted.
 - After one of six common slips in any reading but the paper's, grays and skin still print closer than with no correction, and within 2.5 ΔE. Of those 2,682 sheets, all are accepted but one, where a slip in a left-out patch takes the score just past its limit.
-- A slip of 5 ΔE in the paper's reading is named, and one of 8 is refused. A smaller one may pass, and then tints light colors by about as much, which can leave some further off than with no correction.
+- A slip of 5 ΔE in the paper's reading is named and refused. A smaller one may pass, and then tints light colors by about as much, which can leave some further off than with no correction.
 - The built program's real vector instructions match the plain version on all 16,777,216 colors, for the example's correction.
 - Without `--replace`, a taken name stops the whole run, and a file that takes a result's name during the run is kept.
 - Either way of saving changes a picture's two results and no other file, and no link leads a result onto an original or onto the picture to print. `fit` only replaces a profile. The checks are made before the writing, so they don't hold against a program that moves folders or links meanwhile.

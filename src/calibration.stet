@@ -20,7 +20,6 @@ pub type Calibration {
   pub readonly scores: Scores,
   pub readonly suspects: List<Int>,  // The numbers of the patches to measure again.
   pub readonly has_mixed_columns: Bool,
-  pub readonly is_paper_wrong: Bool,
 }
 
 pub table Refusal | reason: Str {
@@ -29,7 +28,7 @@ pub table Refusal | reason: Str {
   harms_faces     | "it makes grays or skin print worse"
   still_far       | "the error is still large, so the readings may be in the wrong order"
   mixed_columns   | "the a* and b* columns look swapped or negated, so check them"
-  wrong_paper     | "patch 1, the bare paper, disagrees with the lightest grays, so measure it again"
+  wrong_paper     | "patch 1, the bare paper, disagrees with the lightest grays, so measure it again, and use --trust-paper if it reads the same"
 }
 
 // Noise in the readings alone can move a score by about this much.
@@ -61,24 +60,20 @@ pub fn calibrate(measured: [Measured]) -> Calibration {
   suspects = measured
     .filter(each => is_suspect(each, correction) or ends.has(each.patch.number))
     .map(each => each.patch.number)
-  Calibration {
-    correction,
-    scores,
-    suspects,
-    has_mixed_columns: columns.are_mixed_up(measured),
-    is_paper_wrong: ramp.is_paper_wrong(measured),
-  }
+  Calibration { correction, scores, suspects, has_mixed_columns: columns.are_mixed_up(measured) }
 }
 
 // Returns none if this correction may be used. The scores can't show mixed-up columns or a slip in
 // the paper's reading, since those change the left-out patches too.
-pub fn Calibration.refusal(self) -> Refusal? {
+pub fn Calibration.refusal(self, trusts_paper: Bool = false) -> Refusal? {
   claim (result is none)
-    == (@scores.refusal() is none and not @has_mixed_columns and not @is_paper_wrong)
+    == (@scores.refusal() is none
+      and not @has_mixed_columns
+      and (trusts_paper or not @suspects.has(1)))
 
   if @scores.refusal() is some(refusal) { return refusal }
   if @has_mixed_columns { return :mixed_columns }
-  if @is_paper_wrong { return :wrong_paper }
+  if @suspects.has(1) and not trusts_paper { return :wrong_paper }
   none
 }
 

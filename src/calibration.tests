@@ -208,14 +208,39 @@ test "whatever the size of the slip, a sheet whose paper is named is refused" {
   if calibration.suspects.has(1) { expect calibration.refusal() is not none }
 }
 
-test "a printer that lays no ink for the lightest gray isn't refused" {
+test "a printer that lays no ink for the lightest gray is accepted if its paper is trusted" {
   printer = each(Printer.all)
   var measured = printer.measure()
   for step in 1..gray_steps {
     measured[step].printed = printer.print(patches[step - 1].sent)
   }
 
-  expect not ramp.is_paper_wrong(measured)
+  expect calibrate(measured).refusal(trusts_paper: true) is none
+}
+
+test "the paper is named and refused past 2.5 ΔE" {
+  (miss, refusal): (F64, Refusal?) = each((2.49, none), (2.51, :wrong_paper))
+  var measured = Printer.glossy.measure()
+  for step in 0..=4 {
+    measured[step].printed = Lab { lightness: 100.0 - 3.0 * F64(step), a: 0.0, b: 0.0 }
+  }
+
+  measured[0].printed.b = miss
+  expect calibrate(measured).suspects.has(1) == (refusal is not none)
+  expect refusal_of(measured) == refusal
+}
+
+test "the scores' reasons come first, then the columns', and trust lifts only the paper's" {
+  good = calibrate(Printer.glossy.measure())
+  paper = Calibration { ..good, suspects: [1] }
+  and_columns = Calibration { ..paper, has_mixed_columns: true }
+  far = Scores { ..good.scores, overall: Score { before: 9, after: 7 } }
+  and_scores = Calibration { ..and_columns, scores: far }
+
+  trusts_paper = each(false, true)
+  expect paper.refusal(trusts_paper) == if trusts_paper { none } else { :wrong_paper }
+  expect and_columns.refusal(trusts_paper) == :mixed_columns
+  expect and_scores.refusal(trusts_paper) == :still_far
 }
 
 test "a slip in black is named, though the fit bends to meet it" {

@@ -15,8 +15,12 @@ import ./sheet
 // Learns a photo printer's color errors from a test sheet, and corrects portraits for it.
 type Command =
   | chart(sheet: cli.File, readings: cli.File)  // write a BMP to print, and a CSV to fill in
-  | fit(readings: cli.File, profile: cli.File)  // learn a correction from the filled-in CSV
+  | fit(readings: cli.File, profile: cli.File, Fit)  // learn a correction from the filled-in CSV
   | apply(profile: cli.File, pictures: Pictures, Apply)  // correct BMP portraits
+
+data Fit {
+  trusts_paper: Bool,  // accept patch 1 as it reads, once you have measured it again
+}
 
 data Apply {
   out: cli.File,      // where the corrected pictures go, with marked copies in FOLDER/marked
@@ -26,6 +30,7 @@ data Apply {
 type Pictures = List<cli.File> where it.size > 0
 
 Command is cli.Cli
+Fit is cli.Cli { trusts_paper as "--trust-paper" }
 Apply is cli.Cli { out as "-o --out FOLDER", may_replace as "--replace" }
 
 // Exit codes
@@ -40,7 +45,8 @@ fn main() -> u8 {
 fn run(command: Command) -> u8 {
   match command {
     :chart(sheet_file, readings) => write_chart(sheet_file, readings)
-    :fit(readings, profile_file) => fit_profile(readings, profile_file)
+    :fit(readings, profile_file, options) =>
+      fit_profile(readings, profile_file, options.trusts_paper)
     :apply(profile_file, pictures, options) =>
       apply_profile(profile_file, pictures, options.out, options.may_replace)
   }
@@ -60,10 +66,10 @@ fn write_chart(sheet_file: cli.File, readings: cli.File) -> u8 {
   0
 }
 
-fn fit_profile(readings: cli.File, profile_file: cli.File) -> u8 {
+fn fit_profile(readings: cli.File, profile_file: cli.File, trusts_paper: Bool) -> u8 {
   claim before io.save(_, bytes) {
-    any Profile.accept(judged) returned accepted {
-      calibrate returned judged and bytes == accepted.encode().bytes
+    any Profile.accept(judged, trusting) returned accepted {
+      calibrate returned judged and trusting == trusts_paper and bytes == accepted.encode().bytes
     }
   }
 
@@ -83,7 +89,10 @@ fn fit_profile(readings: cli.File, profile_file: cli.File) -> u8 {
 
   calibration = calibrate(measured) catch refusal { return report_refusal(refusal) }
   print_scores(calibration)
-  profile = Profile.accept(calibration) catch refusal { return report_refusal(refusal) }
+  profile = Profile.accept(calibration, trusts_paper) catch refusal {
+    return report_refusal(refusal)
+  }
+
   io.save(profile_file.path(), profile.encode())
   Console.print("Accepted, and saved as {profile_file.text()}.")
   0

@@ -111,7 +111,7 @@ fn example() -> Text { example_file.utf8_lossy() }
 test "fit refuses the example with its a* and b* swapped" with scenarios {
   with_tool(() => {
     write_file("r.csv", example().replace("patch,L,a,b", "patch,L,b,a"))
-    result = run_command("fit r.csv p.json")
+    result = run_command("fit r.csv p.json {each("", "--trust-paper")}")
     expect result.exit_code == 1 and result.stderr.contains("columns")
     expect result.stdout == """
       Mean error (ΔE) on the left-out patches
@@ -136,6 +136,10 @@ test "fit refuses a slip in the paper's reading, which would tint every picture"
     expect result.exit_code == 1 and result.stdout.contains("with the rest: 1, 70\n")
     expect result.stderr.ends_with("{Refusal.wrong_paper.reason}\n")
     expect read_file("batch.json") is none
+
+    // No distance is too far to be vouched for.
+    expect run_command("fit readings.csv batch.json --trust-paper")
+      == CommandResult { stdout: "{result.stdout}Accepted, and saved as batch.json.\n" }
   })
 }
 
@@ -164,6 +168,15 @@ test "fit refuses the example with the paper's b* typed as 0" with scenarios {
   })
 }
 
+test "--trust-paper accepts that sheet, and still names the paper" with scenarios {
+  with_tool(() => {
+    write_file("r.csv", example_with_doubted_paper())
+    expect run_command("fit r.csv p.json --trust-paper")
+      == CommandResult { stdout: "{doubted_paper_scores}Accepted, and saved as p.json.\n" }
+    expect read_file("p.json") is not none
+  })
+}
+
 test "a refused correction leaves the old profile alone" with scenarios {
   (measured, refusal) = each(
     (patches.map(patch => Measured { patch, printed: Lab.of(patch.sent) }), Refusal.no_better),
@@ -173,7 +186,7 @@ test "a refused correction leaves the old profile alone" with scenarios {
   with_tool(() => {
     write_file("readings.csv", csv_of(measured))
     write_file("batch.json", profile_of(:glossy).encode())
-    result = run_command("fit readings.csv batch.json")
+    result = run_command("fit readings.csv batch.json {each("", "--trust-paper")}")
     expect result.exit_code == 1
     expect result.stderr
       == "printfix: the correction is refused, and nothing was saved: {refusal.reason}\n"

@@ -10,14 +10,15 @@ pub type Profile { pub readonly correction: Correction, pub readonly scores: Sco
 
 Profile is Json { is_saved = true }
 
-pub fn Profile.accept(calibration: Calibration) -> Profile {
-  claim succeeds == (calibration.refusal() is none)
-  claim if succeeds { not calibration.suspects.has(1) }
+pub fn Profile.accept(calibration: Calibration, trusts_paper: Bool = false) -> Profile {
+  claim succeeds == (calibration.refusal(trusts_paper) is none)
+  claim if succeeds { not calibration.has_mixed_columns }
+  claim if succeeds { trusts_paper or not calibration.suspects.has(1) }
   claim if succeeds {
     result.correction == calibration.correction and result.scores == calibration.scores
   }
 
-  if calibration.refusal() is some(refusal) { fail refusal }
+  if calibration.refusal(trusts_paper) is some(refusal) { fail refusal }
   Profile { correction: calibration.correction, scores: calibration.scores }
 }
 

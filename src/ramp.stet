@@ -12,14 +12,8 @@ table End | suspect_miss: F64 {
   black   | 4.5
 }
 
-// A slip in the paper's reading tints every picture. This leaves room for a printer that lays no
-// ink for the lightest gray, which puts the paper about 4 ΔE off however often it's measured.
-const max_paper_miss = 5.0
-
-// `measured` has every patch of the chart, in order.
-pub fn is_paper_wrong(measured: [Measured]) -> Bool { End.paper.miss(measured) > max_paper_miss }
-
-// Returns the numbers of the end patches that look mismeasured or mistyped.
+// Returns the numbers of the end patches that look mismeasured or mistyped. `measured` has every
+// patch of the chart, in order.
 pub fn suspects(measured: [Measured]) -> List<Int> {
   End.all
     .filter(end => end.miss(measured) > end.suspect_miss)
