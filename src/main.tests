@@ -60,6 +60,15 @@ test "chart replaces nothing" with scenarios {
   })
 }
 
+test "a chart that failed can be tried again" with scenarios {
+  with_tool(() => {
+    expect run_command("chart y.bmp nodir/y.csv")
+      == stopped_with("\"nodir/y.csv\": no such file or folder")
+    expect run_command("chart y.bmp y.csv")
+      == CommandResult { stdout: "Print y.bmp, and enter each patch's L*a*b* in y.csv.\n" }
+  })
+}
+
 fn csv_of(measured: [Measured]) -> Text {
   var text = "patch,L,a,b\n"
   for each in measured {
