@@ -17,11 +17,9 @@ fn stopped_with(message: Str) -> CommandResult {
   CommandResult { exit_code: 2, stderr: "printfix: {message}\n" }
 }
 
-const max_operations = 100
-
 // Has someone else save a file, before each of the command's file operations in turn. Returns none
 // if the command got to that name first.
-fn run_while_taking(name: Str, command: Str) -> CommandResult? {
+fn run_while_taking(name: Str, command: Str, max_operations: Int) -> CommandResult? {
   operation = each(1..=max_operations)
   (result, was_taken) = sim.pause_at_file_operation(
     operation,
@@ -66,6 +64,46 @@ test "a chart that failed can be tried again" with scenarios {
       == stopped_with("\"nodir/y.csv\": no such file or folder")
     expect run_command("chart y.bmp y.csv")
       == CommandResult { stdout: "Print y.bmp, and enter each patch's L*a*b* in y.csv.\n" }
+  })
+}
+
+test "whichever name is bad, chart leaves the disk as it was" with scenarios {
+  with_tool(() => {
+    write_file("mine/notes", "an hour's work")
+    scenarios.main_host().edit_disk((edit disk) => { disk.denied = ["locked"] })
+    bad = each("nodir/y", "mine/notes/y", "y/", "locked", "z", "./z", "mine/../z", "z/y")
+    before = files_on_disk()
+    expect run_command(each("chart z {bad}", "chart {bad} z")).exit_code == 2
+    expect files_on_disk() == before
+  })
+}
+
+test "wherever the disk fails, chart leaves both files or neither" with scenarios {
+  with_tool(() => {
+    change = each(0..=12)
+    scenarios.main_host().edit_disk((edit disk) => { disk.failing_changes = [change] })
+    exit_code = run_command("chart y.bmp y.csv").exit_code
+    expect (exit_code, files_on_disk().size) is (0, 2) | (2, 0)
+    if change == 12 { expect exit_code == 0 }  // So none was left out.
+  })
+}
+
+test "a disk that fills up leaves neither of chart's files" with scenarios {
+  room = sheet.bmp_file().size + each(-1, 0, 1)
+  with_tool(() => {
+    scenarios.main_host().edit_disk((edit disk) => { disk.free_bytes = room })
+    expect run_command("chart y.bmp y.csv").exit_code == 2
+    expect files_on_disk().size == 0
+  })
+}
+
+test "chart keeps a file that takes one of its names while it runs, and leaves no other"
+    with scenarios {
+  with_tool(() => {
+    name = each("y.bmp", "y.csv")
+    result = run_while_taking(name, "chart y.bmp y.csv", max_operations: 30) else return
+    expect result.exit_code == 2 and read_file(name) == "an hour's work"
+    expect files_on_disk().size == 1
   })
 }
 
@@ -369,7 +407,8 @@ test "apply keeps a file that takes a result's name while it runs" with scenario
     original = each("in/asha.bmp", "/dev/asha.bmp")
     write_file(original, file_of(portrait))
     name = each("print/asha.bmp", "print/marked/asha.bmp")
-    result = run_while_taking(name, "apply batch.json {original} -o print") else return
+    result = run_while_taking(name, "apply batch.json {original} -o print", max_operations: 100)
+      else return
     expect read_file(name) == "an hour's work" and result.exit_code == 2
   })
 }
