@@ -37,3 +37,4 @@
 - If `apply` is killed, it may leave hidden drafts in the output folder. Each is removed when that picture is next corrected.
 - A color profile inside a BMP file is ignored, and copied unchanged.
 - `chart` never replaces a file, and `fit` only replaces a valid profile.
+- A failed `chart` exits with 2, even if it only failed to print its line. It removes the files that it made, if they still hold what it wrote, and says so if the disk refuses.

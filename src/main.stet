@@ -52,18 +52,58 @@ fn run(command: Command) -> u8 {
   }
 }
 
-// Neither file is ever replaced, since the form may have been filled in by now.
-fn write_chart(sheet_file: cli.File, readings: cli.File) -> u8 {
-  claim never uses files except [files.read, io.save_new]
+data NewFile { path: Path, bytes: List<u8> }
 
-  for file in [sheet_file, readings] {
-    if io.exists(file.path()) { fail io.error(file.path(), :exists) }
+// Neither file is ever replaced, since the form may have been filled in by now. A failure leaves
+// neither, so that nothing blocks the next try.
+fn write_chart(sheet_file: cli.File, readings: cli.File) -> u8 {
+  claim never uses files except [files.read, io.save_new, take_back]
+  claim before take_back(file) {
+    io.exists(file.path) returned false and io.save_new(file.path, file.bytes) called
   }
 
-  io.save_new(sheet_file.path(), sheet.bmp_file())
-  io.save_new(readings.path(), measurements.blank_form())
-  Console.print("Print {sheet_file.text()}, and enter each patch's L*a*b* in {readings.text()}.")
+  new_files = [
+    NewFile { path: sheet_file.path(), bytes: sheet.bmp_file() },
+    NewFile { path: readings.path(), bytes: measurements.blank_form().into_bytes() },
+  ]
+
+  for file in new_files {
+    if io.exists(file.path) { fail io.error(file.path, :exists) }
+  }
+
+  var made = 0
+  {
+    for file in new_files {
+      io.save_new(file.path, file.bytes) catch error {
+        // The disk may have failed only after the file got its name.
+        if error.reason == :other { take_back(file) }
+        fail error
+      }
+
+      made += 1
+    }
+
+    io.write_stdout(
+      "Print {sheet_file.text()}, and enter each patch's L*a*b* in {readings.text()}.\n"
+    )
+  } catch error {
+    for file in new_files[..made] { take_back(file) }
+    fail error
+  }
+
   0
+}
+
+// Removes a file that was just saved, unless it has become someone else's.
+fn take_back(file: NewFile) {
+  claim never uses files except [files.read, io.remove]
+  claim before io.remove(path, _) { path == file.path and io.read(file.path) returned file.bytes }
+
+  {
+    if is_plain_file(file.path) and io.read(file.path) == file.bytes { io.remove(file.path) }
+  } catch error {
+    _ = report(stopped, "a new file may be left behind: {error}")
+  }
 }
 
 fn fit_profile(readings: cli.File, profile_file: cli.File, trusts_paper: Bool) -> u8 {

@@ -107,6 +107,34 @@ test "chart keeps a file that takes one of its names while it runs, and leaves n
   })
 }
 
+test "a failed chart keeps a file that has taken its sheet's place" with scenarios {
+  with_tool(() => {
+    operation = each(1..=20)
+    _ = sim.pause_at_file_operation(
+      operation,
+      1m,
+      () => run_command("chart y.bmp y.csv"),
+      _ => {
+        if read_file("y.csv") is none {
+          for name in ["y.bmp", "y.csv"] { write_file(name, "an hour's work") }
+        }
+      },
+    )
+
+    expect files_on_disk().size == 2
+    if operation == 20 { expect read_file("y.csv") == measurements.blank_form() }
+  })
+}
+
+test "chart says so if the disk refuses the removal too" with scenarios {
+  with_tool(() => {
+    change = each(4..=9)
+    scenarios.main_host().edit_disk((edit disk) => { disk.failing_changes = [change, 0, 0, 0, 0] })
+    result = run_command("chart y.bmp y.csv")
+    expect result.exit_code == 2 and result.stderr.contains("may be left behind: \"y.bmp\"")
+  })
+}
+
 fn csv_of(measured: [Measured]) -> Text {
   var text = "patch,L,a,b\n"
   for each in measured {

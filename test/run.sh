@@ -18,6 +18,13 @@ apply_fails() {
   exits_with 2 apply "$@" --replace
 }
 
+# A chart that fails leaves nothing, even if all that failed was its last line.
+exits_with 2 chart sheet.bmp nodir/form.csv
+exits_with 2 chart sheet.bmp sheet.bmp
+code=0
+"$PROGRAM" chart sheet.bmp form.csv >&- 2> err || code=$?
+[ "$code" = 2 ]
+
 exits_with 0 chart sheet.bmp form.csv
 exits_with 2 fit form.csv batch.json
 
