@@ -14,6 +14,7 @@
 6. My original pictures and measurements are never overwritten, and a corrected picture keeps its size. The one exception is a file that `--replace` takes for an earlier result.
 7. Without `--replace`, `apply` changes no picture, profile or readings that were there before it ran.
 8. No profile is saved from swapped or negated columns, or from a named paper that I haven't vouched for.
+9. Every left-out patch counts in the score, named or not.
 
 ## Other rules
 - Colors are judged relative to the bare paper, so a tinted paper's tint isn't corrected. Errors are ΔE 1976.
@@ -21,7 +22,7 @@
 - A correction is refused if the weighted error doesn't fall by at least 0.01, if it stays above 6, or if the error on grays or on skin rises by more than 0.5. A printer that needs no correction is therefore refused one.
 - It's also refused if any of the seven other ways to swap and negate a* and b* gives a strictly lower mean ΔE between all 150 readings, relative to the paper, and their patches' own colors. The readings are never repaired.
 - A refusal saves nothing, so an earlier profile of that name stays as it was.
-- A reading that's far from the fit counts for less in it, and sooner if it's a gray or a skin tone. A patch is named if, to print its reading, the correction would send a color more than 15 ΔE from the patch's own. So is a gray or skin patch that reads outside sRGB. Naming a patch other than the paper doesn't refuse the correction, but a left-out one still counts in the score.
+- A reading that's far from the fit counts for less in it, and sooner if it's a gray or a skin tone. A patch is named if, to print its reading, the correction would send a color more than 15 ΔE from the patch's own. So is a gray or skin patch that reads outside sRGB. Naming a patch other than the paper doesn't refuse the correction, but a left-out one still counts in the score, and can take it past the limit by itself.
 - The paper is named if it's more than 2.5 ΔE from where the next four grays point, and black if it's more than 4.5. A named paper refuses the correction. `--trust-paper` lifts that one refusal, at any distance.
 - Where several reasons to refuse apply, the fit's or the scores' is given first, then the columns', then the paper's.
 - A patch that prints more than 2 ΔE outside sRGB isn't fitted, but still shows how far the printer reaches.

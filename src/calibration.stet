@@ -43,6 +43,9 @@ pub fn calibrate(measured: [Measured]) -> Calibration {
   claim if succeeds { fit(fitted(measured)) == result.correction }
   claim if succeeds {
     result.scores.overall == score(result.correction, left_out(measured))
+      and result.scores.grays == score(result.correction, of_kind(left_out(measured), :gray))
+      and result.scores.skin == score(result.correction, of_kind(left_out(measured), :skin))
+      and result.scores.other == score(result.correction, of_kind(left_out(measured), :other))
   }
 
   claim if succeeds { result.has_mixed_columns == columns.are_mixed_up(measured) }
@@ -100,17 +103,23 @@ fn fitted(measured: [Measured]) -> List<Measured> {
 
 fn left_out(measured: [Measured]) -> List<Measured> {
   claim every each in result { each.patch.is_left_out }
+  claim identical(result[..], measured.filter(each => each.patch.is_left_out)[..])
 
   measured.filter(each => each.patch.is_left_out)
 }
 
 fn of_kind(measured: [Measured], kind: Kind) -> List<Measured> {
+  claim identical(result[..], measured.filter(each => each.patch.kind == kind)[..])
+
   measured.filter(each => each.patch.kind == kind)
 }
 
 // Without a correction, the wanted color itself is sent. With one, this tries the same integer
 // arithmetic that pictures get.
 fn score(correction: Correction, measured: [Measured]) -> Score {
+  claim before mean_error(counted, _) { identical(counted, measured) }
+  claim mean_error returned result.before and mean_error returned result.after
+
   Score {
     before: mean_error(measured, wanted => wanted),
     after: mean_error(measured, wanted => correction.apply(wanted)),
@@ -118,6 +127,14 @@ fn score(correction: Correction, measured: [Measured]) -> Score {
 }
 
 fn mean_error(measured: [Measured], choose: fn(Rgb) -> Rgb) -> DeltaE {
+  // Every patch counts by its weight, however wrong it looks.
+  claim {
+    errors = measured.sum(each => F64(each.patch.kind.weight) * error_of(each, choose))
+    weights = measured.sum(each => each.patch.kind.weight)
+    (100.0 * (errors / F64(weights))).round().to_int() is some(units)
+      and result == DeltaE.units(units)
+  }
+
   total = measured.sum(each => F64(each.patch.kind.weight) * error_of(each, choose))
   mean = total / F64(measured.sum(each => each.patch.kind.weight))
   DeltaE.units((100.0 * mean).round().to_int() else panic("the chart leaves out some of each kind"))

@@ -265,6 +265,56 @@ test "a score is the weighted mean of the errors" {
   expect mean_error(measured, wanted => wanted) == 88.89
 }
 
+// Returns what these patches should score, from the words of README.md.
+fn plain_score(judges: [Measured], send: fn(Rgb) -> Rgb) -> Text {
+  var errors = List<F64>()
+  for Measured { patch, printed } in judges {
+    error = Lab.of(send(printed.to_rgb())).distance(Lab.of(patch.sent))
+    errors.grow_by(if patch.kind == :other { 1 } else { 8 }, error)
+  }
+
+  (errors.sum() / F64(errors.size)).to_fixed(2)
+}
+
+fn expect_all_to_count(measured: [Measured]) {
+  Calibration { correction, scores, .. } = calibrate(measured)
+  judges = measured.filter(each => each.patch.is_left_out)
+  expect judges.size == 40
+  for (got, from, to) in [
+    (scores.grays, 0, 6),
+    (scores.skin, 6, 16),
+    (scores.other, 16, 40),
+    (scores.overall, 0, 40),
+  ] {
+    expect "{got.before}" == plain_score(judges[from..to], wanted => wanted)
+    expect "{got.after}" == plain_score(judges[from..to], wanted => correction.apply(wanted))
+  }
+}
+
+test "each left-out patch counts in the scores, whatever slip it has" {
+  (good, slip) = (Printer.glossy.measure(), each(Slip.all))
+  for at, patch in patches {
+    if not patch.is_left_out { continue }
+
+    var measured = copy good
+    measured[at].printed = mistyped(good[at].printed, slip)
+    expect_all_to_count(measured)
+  }
+}
+
+test "all 40 left-out patches count, however many have slips" (
+  printer: Printer,
+  slips: [Slip?; 40],
+) {
+  var measured = printer.measure()
+  for i, patch in patches.filter(each => each.is_left_out) {
+    edit reading = measured[patch.number - 1].printed
+    if slips[i] is some(slip) { reading = mistyped(reading, slip) }
+  }
+
+  expect_all_to_count(measured)
+}
+
 test "the weighted score counts grays and skin eight times" (printer: Printer, seed: u16) {
   scores = calibrate(printer.measure(seed)).scores
 

@@ -183,6 +183,25 @@ const example_file: [u8] = embed "../examples/readings.csv"
 
 fn example() -> Text { example_file.utf8_lossy() }
 
+test "a left-out patch that fit names still counts in the scores" with scenarios {
+  with_tool(() => {
+    write_file("r.csv", example().replace("\n7,71.0,", "\n7,7.1,"))
+    expect run_command("fit r.csv p.json") == CommandResult {
+      stdout: """
+        Mean error (ΔE) on the left-out patches
+                       before   after
+        grays           15.77   14.20
+        skin             4.98    1.02
+        other colors    15.52    3.17
+        weighted        10.05    5.52
+        Measure these patches again, since they disagree with the rest: 7
+        Accepted, and saved as p.json.
+
+        """,
+    }
+  })
+}
+
 test "fit refuses the example with its a* and b* swapped" with scenarios {
   with_tool(() => {
     write_file("r.csv", example().replace("patch,L,a,b", "patch,L,b,a"))
