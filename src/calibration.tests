@@ -1,7 +1,7 @@
 import random
 import ./chart { gray_steps, patches }
 import ./color { Lab }
-import ./fit { error_in_print, grays, skin }
+import ./fit { error_in_print, expect_marks_from, grays, skin }
 import ./printers { Gain, Paper, Printer }
 import ./samples { scaled_ink }
 
@@ -162,6 +162,27 @@ test "after a slip in any other reading, grays and skin still print closer than 
       error = error_in_print(printer, calibration.correction, wanted)
       expect error < uncorrected[i] and error < 2.5
     }
+  }
+}
+
+test "a slip in a strong color widens the hull only so far, and marks no skin or gray" {
+  set_time_limit(120s)
+  (paper, seed, limit): (Paper, u16, F64) = each(
+    (Printer.glossy.paper(), 0, 11.0),
+    (Printer.absorbent.paper(), 0, 11.0),
+    (Printer.greenish.paper(), 0, 11.0),
+    (Paper.of([-1, 7, 7]), 540, 32.0),  // The worst that was found among all the generated papers.
+  )
+
+  (good, slip) = (paper.measure(seed), each(Slip.all))
+  for at, patch in patches {
+    if patch.kind != :other or patch.is_left_out { continue }
+
+    var measured = copy good
+    measured[at].printed = mistyped(good[at].printed, slip)
+    correction = calibrate(measured).correction
+    expect_marks_from(limit, paper, correction)
+    for wanted in copy skin + grays { expect correction.can_reach(wanted) }
   }
 }
 

@@ -107,17 +107,20 @@ test "colors well out of the printer's reach are marked" {
   }
 }
 
-test "on any paper, a color that's far out of reach is marked" (gains: [Gain; 3], seed: u16) {
-  paper = Paper.of(gains)
-  correction = fitted(paper.measure(seed))
-
+// Expects a mark on each color that's at least `limit` ΔE out of reach.
+pub fn expect_marks_from(limit: F64, paper: Paper, correction: Correction) {
   // Nearly all of these colors lie between the anchors, and between the probes.
   for at in 0..18 * 18 * 18 {
     wanted: Rgb = [u8(at % 18 * 15), u8(at / 18 % 18 * 15), u8(at / 18 / 18 * 15)]
     expect not correction.can_reach(wanted)
-      or paper.print(correction.apply(wanted)).distance(Lab.of(wanted)) < 10.0
-      or paper.shortfall(wanted) < 10.0
+      or paper.print(correction.apply(wanted)).distance(Lab.of(wanted)) < limit
+      or paper.shortfall(wanted) < limit
   }
+}
+
+test "on any paper, a color that's far out of reach is marked" (gains: [Gain; 3], seed: u16) {
+  paper = Paper.of(gains)
+  expect_marks_from(10.0, paper, fitted(paper.measure(seed)))
 }
 
 test "a bright green that prints 40 ΔE off is marked" {
