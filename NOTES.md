@@ -1,9 +1,7 @@
 # Notes
 
 ## Open questions about the spec
-- **How are the patches measured?** The spec doesn't say. The program takes CIELAB under D50, which is what a colorimeter reports. It doesn't read a scan of the sheet.
-- **Which picture format?** The spec names none. The program reads and writes uncompressed 24-bit BMP, which loses nothing and keeps the print size. Pixels are taken to be sRGB.
-- **Is any reduction of the error enough?** Patches that were typed in the wrong order give a useless correction that still reduces the error. So the program also refuses one that leaves a large error, or that makes skin or grays visibly worse.
+- **Should a strong color that reads far outside sRGB be named?** Some inks do go past sRGB, so such a reading is believed, and widens the hull. If it's a slip, that bends rule 5, by as much as README.md says. The alternative is to name it and leave it out of the hull, which would change some fitted corrections.
 
 ## Rules that must always hold
 1. Pure white stays exactly white, so the background takes no ink.
@@ -35,7 +33,7 @@
 - `apply` never follows or replaces a link at a result's name. That picture fails. A file at its other result's name counts as it would with no link.
 - `apply` works on several pictures at once, but prints their lines in the order they were named, each once both of its files are on the disk. A pipe, a missing file or one that met a failure is dealt with last, so the lines after it wait until then.
 - For a batch of 8 or more pictures, `apply` syncs the whole disk, and so also waits for what other programs have written to it.
-- If `apply` is killed, it may leave hidden drafts in the output folder. Each is removed when that picture is next corrected.
+- If `apply` is killed, or its output pipe is closed, it may leave hidden drafts in the output folder. Each is removed when that picture is next corrected.
 - A color profile inside a BMP file is ignored, and copied unchanged.
 - `chart` never replaces a file, and `fit` only replaces a valid profile.
 - A failed `chart` exits with 2, even if it only failed to print its line. It removes the files that it made, if they still hold what it wrote, and says so if the disk refuses.
