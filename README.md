@@ -60,7 +60,7 @@ Proved, for every input:
 - **Pictures.** Whether a picture is read whole or in pieces of any size, each pixel is corrected exactly once, and the count of unreachable pixels is right. The header, the padding and anything after the rows are copied unchanged. The picture to print holds only corrected colors, and the marked copy only the original's colors and marks. For pieces, this supposes that the file doesn't change while it's read. src/results.stet says what each byte has to be.
 - **BMP files.** Reading a header never crashes. It's accepted exactly when it describes an uncompressed 24-bit picture whose rows all lie inside the file.
 - **What `apply` writes.** It writes nothing until it has found that no two of the pictures that it will correct have the same name, and that `marked` isn't a link. Then it only makes that folder, and saves each picture's two results or their drafts. It only does so for a picture that it found to be a pipe, or outside the output folder, and whose result would replace no file that lacks a marked copy. Without `--replace`, it has also found no file at either result's name, or else that the picture is a bad one, and it saves in a way that fails if the name is taken, unless it finds no plain file there, or one with the very same bytes. In both ways of saving, each result's bytes go only to that result's name. These proofs stop at the calls of the file library, and don't cover how the names are spelled or where they lead on a disk.
-- **What `fit` and `chart` write.** `fit` saves only a correction that it has accepted, and only accepts one whose weighted score is lower than the score with no correction. It accepts none whose columns it found mixed up, nor, without `--trust-paper`, one whose paper it named. Finding those is only tested. The correction is fitted without the left-out patches, and scored on them alone. Every one of them counts, named or not, in the weighted score and in its own kind's. Reading them from the CSV, and measuring each one's error, are only tested. `chart` only makes new files. It only removes one whose name it found free, that it then tried to save, and that it finds to hold just those bytes.
+- **What `fit` and `chart` write.** `fit` saves only a correction that it has accepted, and only accepts one whose weighted score is lower than the score with no correction. It accepts none whose columns it found mixed up, nor, without `--trust-paper`, one whose paper it named. Finding those is only tested. The correction is fitted without the left-out patches, and scored on them alone. Every one of them counts, named or not, in the weighted score and in its own kind's. Reading them from the CSV, and measuring each one's error, are only tested. `chart` only makes new files. It only removes one whose name it found free, that it tried to save, and that it finds to hold just those bytes.
 
 Checked whenever a profile is read: its coefficients are small enough for 16-bit arithmetic, and its recorded score is an improvement.
 
