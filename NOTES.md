@@ -1,18 +1,20 @@
 # Notes
 
 ## Open questions about the spec
-- **Should a strong color that reads far outside sRGB be named?** Some inks do go past sRGB, so such a reading is believed, and widens the hull. If it's a slip, that bends rule 5, by as much as README.md says. The alternative is to name it and leave it out of the hull, which would change some fitted corrections.
+None.
 
 ## Rules that must always hold
 1. Pure white stays exactly white, so the background takes no ink.
 2. A correction is accepted only if it reduces the error on patches that were left out of the fitting.
-3. The SIMD code gives exactly the pixels and marks of the plain fixed-point version.
-4. Grays, and skin from the darkest to the lightest, print closer to the picture than they did without the correction.
-5. Colors that the printer can't reach are marked, and never on the picture that gets printed.
+3. The SIMD code gives exactly the pixels, marks and counts of the plain fixed-point version, whether or not shadows are lifted.
+4. Grays, and skin from the darkest to the lightest, print closer to the picture than they did without the correction. Only a lifted pixel is excused.
+5. Colors that the printer can't reach after any lift are marked, and so are lifted pixels. No mark goes on the picture that gets printed.
 6. My original pictures and measurements are never overwritten, and a corrected picture keeps its size. The one exception is a file that `--replace` takes for an earlier result.
 7. Without `--replace`, `apply` changes no picture, profile or readings that were there before it ran.
 8. No profile is saved from swapped or negated columns, or from a named paper that I haven't vouched for.
 9. Every left-out patch counts in the score, named or not.
+10. A pixel with any channel at the knee or above comes out in both results exactly as it does with no lift.
+11. The lift never darkens a pixel, never takes one past the knee, and never puts two grays in the opposite order.
 
 ## Other rules
 - Colors are judged relative to the bare paper, so a tinted paper's tint isn't corrected. Errors are ΔE 1976.
@@ -25,7 +27,11 @@
 - Where several reasons to refuse apply, the fit's or the scores' is given first, then the columns', then the paper's.
 - A patch that prints more than 2 ΔE outside sRGB isn't fitted, but still shows how far the printer reaches.
 - A color is out of reach if some channel would need more than 4 levels past no ink or full ink. Each channel is clipped by itself, so a very strong color may print further off than it would with no correction.
-- Shadows darker than the printer's black, as in black hair, are clipped and marked. The rest of the picture isn't lightened to make room for them.
+- Shadows darker than the printer's black, as in black hair, are clipped and marked, unless `--keep-shadows` or `--shadows-to N` lifts them before they're corrected.
+- The floor is one more than the lightest gray from 0 to 47 for which the correction, before clipping, gives any channel a level below 0. It's 0 if there's none.
+- The knee is N, or else twice the floor. An N that isn't a whole number from twice the floor to 96 stops the run, with both limits in the message. It's checked after the profile and before the pictures. If it's given twice, only the last counts.
+- A pixel whose brightest channel M is below the knee gets floor × (knee − M) ÷ knee, rounded down, added to each channel. It counts as lifted if that's 1 or more, even if it's still out of reach.
+- The `Shadows:` line is printed once the output folders exist, so a run that can't make them doesn't print it.
 - `apply` always writes the marked copy, even with nothing marked.
 - Without `--replace`, a picture's earlier results don't stop the run if it's missing, can't be opened or isn't a usable BMP file. That picture fails alone. A pipe can't be looked at first, so its earlier results do stop the run.
 - Without `--replace`, a file that takes a result's name during the run is kept, and that picture fails, unless the file holds that very result.
