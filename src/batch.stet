@@ -6,9 +6,9 @@ import file_details
 import io
 import queue
 import ./bmp
-import ./correction { Correction }
 import ./drafts { Attempt, Draft, Folders, Saver, marked_folder }
 import ./picture { Counts, Pieces }
+import ./recipe { Recipe }
 
 // A picture, and the error if it couldn't be checked that its results are safe to write.
 pub data Input { file: cli.File, error: io.Error? }
@@ -24,7 +24,7 @@ const max_batch = 64
 // Calls `tell` for each picture in order, once it's saved or has failed. Returns whether all were
 // saved.
 pub fn correct_all(
-  correction: Correction,
+  recipe: Recipe,
   pictures: [Input],
   out: cli.File,
   may_replace: Bool,
@@ -38,23 +38,23 @@ pub fn correct_all(
     Saver.save,
   ]
   claim before correct_plainly(used, file, folder, replacing) {
-    used == correction
+    used == recipe
       and folder == out
       and replacing == may_replace
       and any input in pictures { input.error is none and file == input.file }
   }
 
   claim before Folders.open(folder, replacing) { folder == out.path() and replacing == may_replace }
-  claim before draft_pictures(used, _, drafted) { used == correction and drafted == pictures }
+  claim before draft_pictures(used, _, drafted) { used == recipe and drafted == pictures }
 
-  var progress = correct_quickly(correction, pictures, out, may_replace, tell)
+  var progress = correct_quickly(recipe, pictures, out, may_replace, tell)
 
   // The rest wait until now, so that no draft takes up the room or the open files that they need.
   while progress.told < pictures.size {
     Input { file, error } = pictures[progress.told]
     progress.outcomes[progress.told] = match error {
       some(cause) => :failed(cause)
-      none => correct_plainly(correction, file, out, may_replace)
+      none => correct_plainly(recipe, file, out, may_replace)
     }
 
     progress.tell_in_order(pictures, tell)
@@ -79,15 +79,10 @@ pub fn is_plain_file(path: Path) -> Bool {
 }
 
 // Reads the picture whole. This handles what drafts don't, such as a pipe or any failing file.
-fn correct_plainly(
-  correction: Correction,
-  file: cli.File,
-  out: cli.File,
-  may_replace: Bool,
-) -> Outcome {
+fn correct_plainly(recipe: Recipe, file: cli.File, out: cli.File, may_replace: Bool) -> Outcome {
   claim never uses files except [files.read, save_result]
   claim before picture.correct(used, original) {
-    used == correction and io.read(file.path()) returned original
+    used == recipe and io.read(file.path()) returned original
   }
 
   // Each of the two results is saved under its own name, and nothing else is.
@@ -105,7 +100,7 @@ fn correct_plainly(
   }
 
   {
-    corrected = picture.correct(correction, io.read(file.path()))
+    corrected = picture.correct(recipe, io.read(file.path()))
     save_result(marked_path(file, out), corrected.marked, may_replace)
     save_result(to_print_path(file, out), corrected.to_print, may_replace)
     Outcome.saved(corrected.counts)
@@ -172,7 +167,7 @@ fn attempts(take request: queue.Request<Numbered>) -> queue.Response<Numbered> {
 }
 
 fn correct_quickly(
-  correction: Correction,
+  recipe: Recipe,
   pictures: [Input],
   out: cli.File,
   may_replace: Bool,
@@ -195,15 +190,15 @@ fn correct_quickly(
           save_drafts(folders, pictures, tell)
         }
       },
-      _ => draft_pictures(correction, folders, pictures),
+      _ => draft_pictures(recipe, folders, pictures),
     )
   }
 }
 
-fn draft_pictures(correction: Correction, folders: Folders, pictures: [Input]) {
+fn draft_pictures(recipe: Recipe, folders: Folders, pictures: [Input]) {
   claim never uses files except [Folders.draft]
   claim before Folders.draft(_, used, original, name, _) {
-    used == correction and any input in pictures {
+    used == recipe and any input in pictures {
       input.error is none and original == input.file.path() and name == name_of(input.file)
     }
   }
@@ -213,7 +208,7 @@ fn draft_pictures(correction: Correction, folders: Folders, pictures: [Input]) {
     Input { file, error } = pictures[number]
     attempt: Attempt = match error {
       some(_) => :gave_up
-      none => folders.draft(correction, file.path(), name_of(file), edit pieces)
+      none => folders.draft(recipe, file.path(), name_of(file), edit pieces)
     }
 
     if not queue.put(attempts, Numbered { number, attempt }) { return }

@@ -8,8 +8,8 @@ import io
 import system { OpenFile }
 import unix { FileControl }
 import ./bmp
-import ./correction { Correction }
 import ./picture { Counts, Pieces }
+import ./recipe { Recipe }
 import ./results { Job }
 
 // With fewer pictures than this, each file is synced by itself, so as not to wait for what other
@@ -52,7 +52,7 @@ spec fn was_opened(path: Path, folder: io.Folder) -> Bool {
 // Several cores may call this at once, each with its own `pieces`.
 pub fn Folders.draft(
   self,
-  correction: Correction,
+  recipe: Recipe,
   original: Path,
   name: Str,
   edit pieces: Pieces,
@@ -74,7 +74,7 @@ pub fn Folders.draft(
     is_draft_in(@to_print, to_print)
       and is_draft_in(@marked, marked)
       and file.name == original.display()
-      and used == correction
+      and used == recipe
       and bmp.layout_from(file_size: size) returned layout
   }
 
@@ -84,12 +84,12 @@ pub fn Folders.draft(
       and fill returned draft.counts
   }
 
-  @try_draft(correction, original, name, edit pieces) catch _ { :gave_up }
+  @try_draft(recipe, original, name, edit pieces) catch _ { :gave_up }
 }
 
 fn Folders.try_draft(
   self,
-  correction: Correction,
+  recipe: Recipe,
   original: Path,
   name: Str,
   edit pieces: Pieces,
@@ -112,7 +112,7 @@ fn Folders.try_draft(
   }
 
   counts = {
-    counts = fill(to_print, marked, file, correction, layout, size, edit pieces)
+    counts = fill(to_print, marked, file, recipe, layout, size, edit pieces)
 
     // If it was rewritten meanwhile, the drafts may mix two versions of the picture.
     if file.stat() != before { fail file.error(:changed) }
@@ -158,21 +158,21 @@ fn fill(
   to_print: OpenFile,
   marked: OpenFile,
   original: io.File,
-  correction: Correction,
+  recipe: Recipe,
   layout: bmp.Layout,
   size: Size,
   edit pieces: Pieces,
 ) -> Counts {
   claim never uses files except [files.read, write]
   claim if succeeds {
-    Pieces.correct(correction: correction, layout: layout, file_size: size) returned result
+    Pieces.correct(recipe: recipe, layout: layout, file_size: size) returned result
   }
 
   // Each draft only gets the bytes of its own result, for the original as it was read.
   claim before write(_, _, _) { reads_came_from(original) }
   claim before write(file, at, piece) {
     every contents: List<u8> {
-      job = Job { correction, layout, file: contents }
+      job = Job { recipe, layout, file: contents }
       if contents.size == size and picture.was_read(contents) {
         (identical(file, to_print) and job.has(:to_print, at, piece))
           or (identical(file, marked) and job.has(:marked, at, piece))
@@ -181,7 +181,7 @@ fn fill(
   }
 
   pieces.correct(
-    correction,
+    recipe,
     layout,
     size,
     (at, edit into) => {

@@ -9,7 +9,9 @@ fn original(number: Int) -> List<u8> {
   bmp.encode(5, 3, 300, (x, y) => [u8(50 * x), u8(number), u8(y)])
 }
 
-fn corrected(number: Int) -> picture.Corrected { picture.correct(scaled_ink(12), original(number)) }
+fn more_ink() -> Recipe { Recipe { correction: scaled_ink(12) } }
+
+fn corrected(number: Int) -> picture.Corrected { picture.correct(more_ink(), original(number)) }
 
 // Makes pictures named 0, 1 and so on, each with earlier results.
 fn set_up(count: Int) -> Folders {
@@ -26,7 +28,7 @@ fn set_up(count: Int) -> Folders {
 
 fn attempt(folders: Folders, name: Str) -> Attempt {
   var pieces = Pieces.new(64)
-  folders.draft(scaled_ink(12), "in/{name}", name, edit pieces)
+  folders.draft(more_ink(), "in/{name}", name, edit pieces)
 }
 
 fn drafts_of(folders: Folders, from: Int, to: Int) -> List<Draft> {

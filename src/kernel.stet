@@ -5,43 +5,41 @@ import ./correction as plain
 import ./correction {
   Correction, Cubic, constant_term, fraction_bits, max_magnitude, reach_margin, size,
 }
-
-// Unreachable pixels are painted magenta, which no face or background has.
-pub const mark_color: Rgb = [255, 0, 255]
+import ./recipe { Recipe, mark_color }
 
 // A row of lanes is one vector with AVX-512, and two with AVX2.
 const lanes = 32
 const block_bytes = 3 * lanes
 
-// A correction with its constant terms worked out, which would take too long to do for every row.
-pub type Kernel { pub readonly correction: Correction, constants: [i16; 3] }
+// A recipe with its constant terms worked out, which would take too long to do for every row.
+pub type Kernel { pub readonly recipe: Recipe, constants: [i16; 3] }
   claim every channel in 0..3 {
-    @constants[channel] == constant_term(@correction.cubics[channel])
+    @constants[channel] == constant_term(@recipe.correction.cubics[channel])
   }
 
-pub fn Kernel.new(correction: Correction) -> Kernel {
-  claim result.correction == correction
+pub fn Kernel.new(recipe: Recipe) -> Kernel {
+  claim result.recipe == recipe
 
-  [to_red, to_green, to_blue] = correction.cubics
+  [to_red, to_green, to_blue] = recipe.correction.cubics
   constants = [
     i16(constant_term(to_red)),
     i16(constant_term(to_green)),
     i16(constant_term(to_blue)),
   ]
 
-  Kernel { correction, constants }
+  Kernel { recipe, constants }
 }
 
 // Corrects `pixels` in place, paints the unreachable ones in `marked`, and returns their number.
 pub fn correct_row(kernel: Kernel, edit pixels: [u8], edit marked: [u8]) -> Int {
   require pixels.size % 3 == 0, marked.size == pixels.size
-  claim are_done(kernel.correction, old pixels, pixels, old marked, marked, pixels.size / 3)
+  claim are_done(kernel.recipe, old pixels, pixels, old marked, marked, pixels.size / 3)
 
   claim every p in 0..pixels.size / 3 {
     if pixel_at(old pixels, p) == white { pixel_at(pixels, p) == white }
   }
 
-  claim result == misses_in(kernel.correction, old pixels, pixels.size / 3)
+  claim result == misses_in(kernel.recipe, old pixels, pixels.size / 3)
   claim same as plain_correct_row
 
   whole = pixels.size - pixels.size % block_bytes
@@ -57,9 +55,9 @@ pub fn correct_row(kernel: Kernel, edit pixels: [u8], edit marked: [u8]) -> Int 
       and pixel_at(old marked, p) == pixel_at((old marked)[whole..], q)
   }
 
-  proof misses_add_up(kernel.correction, old pixels, (old pixels)[..whole], 0, whole / 3)
+  proof misses_add_up(kernel.recipe, old pixels, (old pixels)[..whole], 0, whole / 3)
   proof misses_add_up(
-    kernel.correction,
+    kernel.recipe,
     old pixels,
     (old pixels)[whole..],
     whole / 3,
@@ -72,9 +70,9 @@ pub fn correct_row(kernel: Kernel, edit pixels: [u8], edit marked: [u8]) -> Int 
 // Pads a row's last few pixels to a block with white, which is never counted as unreachable.
 fn correct_rest(kernel: Kernel, edit pixels: [u8], edit marked: [u8]) -> Int {
   require pixels.size < block_bytes, marked.size == pixels.size
-  claim are_done(kernel.correction, old pixels, pixels, old marked, marked, pixels.size / 3)
+  claim are_done(kernel.recipe, old pixels, pixels, old marked, marked, pixels.size / 3)
   proved require pixels.size % 3 == 0
-  claim result == misses_in(kernel.correction, old pixels, pixels.size / 3)
+  claim result == misses_in(kernel.recipe, old pixels, pixels.size / 3)
 
   if pixels.is_empty() { return 0 }
 
@@ -86,7 +84,7 @@ fn correct_rest(kernel: Kernel, edit pixels: [u8], edit marked: [u8]) -> Int {
   spec padded = block
   prove every p in pixels.size / 3..lanes { pixel_at(padded, p) == white }
   prove every p in pixels.size / 3..=lanes {
-    misses_in(kernel.correction, padded, p) == misses_in(kernel.correction, pixels, pixels.size / 3)
+    misses_in(kernel.recipe, padded, p) == misses_in(kernel.recipe, pixels, pixels.size / 3)
   }
 
   unreachable = correct_blocks(kernel, edit block, edit marked_block)
@@ -98,21 +96,21 @@ fn correct_rest(kernel: Kernel, edit pixels: [u8], edit marked: [u8]) -> Int {
 
 pub fn plain_correct_row(kernel: Kernel, edit pixels: [u8], edit marked: [u8]) -> Int {
   require pixels.size % 3 == 0, marked.size == pixels.size
-  claim are_done(kernel.correction, old pixels, pixels, old marked, marked, pixels.size / 3)
-  claim result == misses_in(kernel.correction, old pixels, pixels.size / 3)
+  claim are_done(kernel.recipe, old pixels, pixels, old marked, marked, pixels.size / 3)
+  claim result == misses_in(kernel.recipe, old pixels, pixels.size / 3)
 
   var unreachable = 0
   for pixel in 0..pixels.size / 3 {
-    invariant unreachable == misses_in(kernel.correction, old pixels, pixel)
+    invariant unreachable == misses_in(kernel.recipe, old pixels, pixel)
     invariant every i in 3 * pixel..pixels.size {
       pixels[i] == (old pixels)[i] and marked[i] == (old marked)[i]
     }
 
     at = 3 * pixel
     wanted: Rgb = [pixels[at + 2], pixels[at + 1], pixels[at]]
-    [red, green, blue] = kernel.correction.apply(wanted)
+    [red, green, blue] = kernel.recipe.apply(wanted)
     (pixels[at + 2], pixels[at + 1], pixels[at]) = (red, green, blue)
-    if not kernel.correction.can_reach(wanted) {
+    if not kernel.recipe.can_reach(wanted) {
       (marked[at + 2], marked[at + 1], marked[at]) = (mark_color[0], mark_color[1], mark_color[2])
       unreachable += 1
     }
@@ -129,7 +127,7 @@ pub spec fn pixel_at(row: [u8], pixel: Int) -> Rgb {
 
 // Says that the first `count` pixels have the plain version's colors and marks.
 pub spec fn are_done(
-  correction: Correction,
+  recipe: Recipe,
   wanted: [u8],
   sent: [u8],
   unmarked: [u8],
@@ -140,40 +138,40 @@ pub spec fn are_done(
 
   every p in 0..count {
     color = pixel_at(wanted, p)
-    pixel_at(sent, p) == correction.apply(color)
+    pixel_at(sent, p) == recipe.apply(color)
       and pixel_at(marked, p)
-        == if correction.can_reach(color) { pixel_at(unmarked, p) } else { mark_color }
+        == if recipe.can_reach(color) { pixel_at(unmarked, p) } else { mark_color }
   }
 }
 
 // How many of the first `count` pixels are unreachable.
-pub spec fn misses_in(correction: Correction, row: [u8], count: Int) -> Int {
+pub spec fn misses_in(recipe: Recipe, row: [u8], count: Int) -> Int {
   require 3 * count <= row.size
   claim 0 <= result <= max(count, 0)
 
   if count <= 0 { return 0 }
-  misses_in(correction, row, count - 1) + Int(not correction.can_reach(pixel_at(row, count - 1)))
+  misses_in(recipe, row, count - 1) + Int(not recipe.can_reach(pixel_at(row, count - 1)))
 }
 
 // `part` holds `count` of the row's pixels, starting at `first`.
-proof fn misses_add_up(correction: Correction, row: [u8], part: [u8], first: Int, count: Int) {
+proof fn misses_add_up(recipe: Recipe, row: [u8], part: [u8], first: Int, count: Int) {
   require first >= 0, count >= 0, 3 * count <= part.size, 3 * (first + count) <= row.size
   require every i in 0..3 * count { part[i] == row[3 * first + i] }
-  claim misses_in(correction, row, first + count)
-    == misses_in(correction, row, first) + misses_in(correction, part, count)
+  claim misses_in(recipe, row, first + count)
+    == misses_in(recipe, row, first) + misses_in(recipe, part, count)
 
-  if count > 0 { misses_add_up(correction, row, part, first, count - 1) }
+  if count > 0 { misses_add_up(recipe, row, part, first, count - 1) }
 }
 
 simd fn correct_blocks(kernel: Kernel, edit pixels: [u8], edit marked: [u8]) -> Int {
   require pixels.size % block_bytes == 0, marked.size == pixels.size
-  claim are_done(kernel.correction, old pixels, pixels, old marked, marked, pixels.size / 3)
-  claim result == misses_in(kernel.correction, old pixels, pixels.size / 3)
+  claim are_done(kernel.recipe, old pixels, pixels, old marked, marked, pixels.size / 3)
+  claim result == misses_in(kernel.recipe, old pixels, pixels.size / 3)
 
   var unreachable = 0
   for block in 0..pixels.size / block_bytes {
-    invariant are_done(kernel.correction, old pixels, pixels, old marked, marked, block * lanes)
-    invariant unreachable == misses_in(kernel.correction, old pixels, block * lanes)
+    invariant are_done(kernel.recipe, old pixels, pixels, old marked, marked, block * lanes)
+    invariant unreachable == misses_in(kernel.recipe, old pixels, block * lanes)
 
     invariant every i in block * block_bytes..pixels.size {
       pixels[i] == (old pixels)[i] and marked[i] == (old marked)[i]
@@ -181,24 +179,24 @@ simd fn correct_blocks(kernel: Kernel, edit pixels: [u8], edit marked: [u8]) -> 
 
     at = block * block_bytes
     spec wanted = pixels[at..at + block_bytes]
-    proof misses_add_up(kernel.correction, old pixels, wanted, block * lanes, lanes)
+    proof misses_add_up(kernel.recipe, old pixels, wanted, block * lanes, lanes)
     if is_white(pixels[at..at + block_bytes]) {
       prove every k in 0..lanes { pixel_at(wanted, k) == white }
-      prove every k in 0..=lanes { misses_in(kernel.correction, wanted, k) == 0 }
+      prove every k in 0..=lanes { misses_in(kernel.recipe, wanted, k) == 0 }
       continue
     }
 
-    levels = needed_levels(kernel.correction, kernel.constants, pixels[at..at + block_bytes])
+    levels = needed_levels(kernel.recipe.correction, kernel.constants, pixels[at..at + block_bytes])
     store_clipped(levels, edit pixels[at..at + block_bytes])
 
     // Most blocks have nothing to mark, and then `marked` isn't even read.
     misses = count_misses(levels)
     prove every k in 0..lanes {
-      is_missed(levels, k) == not kernel.correction.can_reach(pixel_at(wanted, k))
+      is_missed(levels, k) == not kernel.recipe.can_reach(pixel_at(wanted, k))
     }
 
     prove every k in 0..=lanes {
-      missed_lanes(levels, k) == misses_in(kernel.correction, wanted, k)
+      missed_lanes(levels, k) == misses_in(kernel.recipe, wanted, k)
     }
 
     if misses > 0 { paint_misses(levels, edit marked[at..at + block_bytes]) }

@@ -3,11 +3,11 @@ import ./correction { term_count }
 import ./samples { in_proportion, scaled_ink }
 
 fn expect_same_as_plain(correction: Correction, row: [u8]) {
+  kernel = Kernel.new(Recipe { correction })
   var pixels = copy row, marked = row.reversed()
   var plain_pixels = copy row, plain_marked = row.reversed()
-  unreachable = correct_row(Kernel.new(correction), edit pixels, edit marked)
-  expect unreachable
-    == plain_correct_row(Kernel.new(correction), edit plain_pixels, edit plain_marked)
+  unreachable = correct_row(kernel, edit pixels, edit marked)
+  expect unreachable == plain_correct_row(kernel, edit plain_pixels, edit plain_marked)
   expect pixels == plain_pixels
   expect marked == plain_marked
 }
@@ -39,7 +39,8 @@ test "SIMD matches at the cube's corners, with the whole limit spent on one coef
 test "only unreachable pixels are marked, and the mark stays out of the corrected row" {
   var pixels: List<u8> = [255, 255, 255, 200, 210, 220, 255, 255, 100]
   var marked = copy pixels
-  expect correct_row(Kernel.new(scaled_ink(16)), edit pixels, edit marked) == 1
+  expect correct_row(Kernel.new(Recipe { correction: scaled_ink(16) }), edit pixels, edit marked)
+    == 1
   expect pixels == [255, 255, 255, 145, 165, 185, 255, 255, 0]
   expect marked == [255, 255, 255, 200, 210, 220, 255, 0, 255]
 }

@@ -10,6 +10,7 @@ import ./calibration { Calibration, Refusal, calibrate }
 import ./drafts { marked_folder }
 import ./measurements
 import ./profile { Profile }
+import ./recipe { Recipe }
 import ./sheet
 
 // Learns a photo printer's color errors from a test sheet, and corrects portraits for it.
@@ -184,12 +185,12 @@ fn apply_profile(
     }
   }
 
-  claim before batch.correct_all(correction, inputs, folder, replacing, _) {
+  claim before batch.correct_all(recipe, inputs, folder, replacing, _) {
     inspect(pictures, out, may_replace) returned inputs
       and folder == out
       and replacing == may_replace
       and clash(inputs, out) returned none
-      and any Profile.decode(_) returned decoded { correction == decoded.correction }
+      and any Profile.decode(_) returned decoded { recipe.correction == decoded.correction }
   }
 
   contents = io.read(profile_file.path())
@@ -197,6 +198,7 @@ fn apply_profile(
     return report(stopped, "{profile_file.text()} isn't a usable profile: {e}")
   }
 
+  recipe = Recipe { correction: profile.correction }
   inputs = inspect(pictures, out, may_replace) catch Danger(danger) {
     return report(stopped, danger.message)
   }
@@ -205,7 +207,7 @@ fn apply_profile(
   io.make_folders(marked_folder(out.path()))
 
   // One bad file doesn't hold up the other customers' pictures.
-  if batch.correct_all(profile.correction, inputs, out, may_replace, tell) { 0 } else { stopped }
+  if batch.correct_all(recipe, inputs, out, may_replace, tell) { 0 } else { stopped }
 }
 
 // Says why not, if two results could land on one file, or the marked copies outside `out`.

@@ -6,10 +6,10 @@ import server/scenarios { CommandResult, read_file, read_file_bytes, run_command
 import ./bmp
 import ./chart { patches }
 import ./color { Lab, Rgb, white }
-import ./kernel { mark_color }
 import ./measurements { Measured }
 import ./picture
 import ./printers { Printer }
+import ./recipe { mark_color }
 
 fn with_tool(scene: fn()) { scenarios.run(main, autostart: false, scene) }
 
@@ -678,7 +678,7 @@ test "apply tells of many pictures in order, and they survive a power cut" with 
 
     scenarios.power_loss()
     for number in good {
-      wanted = picture.correct(correction, crop(number))
+      wanted = picture.correct(Recipe { correction }, crop(number))
       expect read_file_bytes("print/{number}.bmp") == wanted.to_print
       expect read_file_bytes("print/marked/{number}.bmp") == wanted.marked
     }
@@ -700,7 +700,7 @@ test "apply never calls a picture corrected that a crash or a failing disk lost"
     for number in 0..10 {
       is_told = result.stdout.contains(crop_line(number))
       expect is_told or result.exit_code != 0
-      wanted = picture.correct(correction, crop(number))
+      wanted = picture.correct(Recipe { correction }, crop(number))
       for (folder, file) in [("print", wanted.to_print), ("print/marked", wanted.marked)] {
         found = read_file_bytes("{folder}/{number}.bmp")
         expect found == file or (found is none and not is_told)
@@ -742,7 +742,7 @@ test "of two runs that want the same names at once, only one gets them" with sce
 
     expect codes.sorted() == [0, 2]
     wanted = picture.correct(
-      profile_of(:glossy).correction,
+      Recipe { correction: profile_of(:glossy).correction },
       if codes[0] == 0 { file_of(portrait) } else { crop(1) },
     )
     expect read_file_bytes("print/asha.bmp") == wanted.to_print

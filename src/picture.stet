@@ -2,8 +2,8 @@
 part proofs/picture
 
 import ./bmp { Layout }
-import ./correction { Correction }
 import ./kernel { Kernel, are_done, correct_row, misses_in, pixel_at }
+import ./recipe { Recipe }
 import ./results { Job, color_at, color_in }
 
 pub data Counts { pixels: Int, unreachable: Int }
@@ -15,12 +15,12 @@ pub data Corrected {
   counts: Counts,
 }
 
-pub fn correct(correction: Correction, take file: List<u8>) -> Corrected {
+pub fn correct(recipe: Recipe, take file: List<u8>) -> Corrected {
   claim never panics
   claim succeeds == (bmp.layout_of(old file) succeeds)
   claim if succeeds {
     layout = bmp.layout_of(old file)
-    job = Job { correction, layout, file: old file }
+    job = Job { recipe, layout, file: old file }
     result.to_print.size == job.file.size
       and job.has(:to_print, 0, result.to_print)
       and result.marked.size == job.file.size
@@ -30,10 +30,9 @@ pub fn correct(correction: Correction, take file: List<u8>) -> Corrected {
   }
 
   layout = bmp.layout_of(file)
-  prove have_so_far(Job { correction, layout, file }, 0, file, file, 0)
+  prove have_so_far(Job { recipe, layout, file }, 0, file, file, 0)
   var to_print = copy file
-  unreachable =
-    correct_piece(Kernel.new(correction), layout, 0, file.size, edit to_print, edit file)
+  unreachable = correct_piece(Kernel.new(recipe), layout, 0, file.size, edit to_print, edit file)
   counts = Counts { pixels: layout.width * layout.height, unreachable }
   Corrected { to_print, marked: file, counts }
 }
@@ -60,7 +59,7 @@ pub fn Pieces.new(size: PieceSize) -> Pieces {
 // in the original, and is asked for each byte once, in order.
 pub fn Pieces.correct<E>(
   edit self,
-  correction: Correction,
+  recipe: Recipe,
   layout: Layout,
   file_size: Size,
   read: fn(Int, edit [u8]) fails E,
@@ -72,7 +71,7 @@ pub fn Pieces.correct<E>(
   // Whatever is written is final, even if a later piece fails.
   claim before write_piece(_, offset, to_print_piece, marked_piece) {
     every file: List<u8> {
-      job = Job { correction, layout, file }
+      job = Job { recipe, layout, file }
       if file.size == file_size and was_read(file) {
         job.has(:to_print, offset, to_print_piece) and job.has(:marked, offset, marked_piece)
       }
@@ -85,18 +84,18 @@ pub fn Pieces.correct<E>(
 
   claim every file: List<u8> {
     if succeeds and file.size == file_size and was_read(file) {
-      result.unreachable == Job { correction, layout, file }.misses_before(file_size)
+      result.unreachable == Job { recipe, layout, file }.misses_before(file_size)
     }
   }
 
-  kernel = Kernel.new(correction)
+  kernel = Kernel.new(recipe)
   var unreachable = 0, at = 0, held = 0
   while at < file_size {
     invariant 0 <= at <= file_size
       and held == if at == 0 { 0 } else { min(overhang, file_size - at) }
     invariant is_written_to(at)
     invariant every file: List<u8> {
-      job = Job { correction, layout, file }
+      job = Job { recipe, layout, file }
       if file.size == file_size and was_read(file) {
         have_so_far(job, at, @to_print[..held], @marked[..held], at)
           and unreachable == job.misses_before(at)
@@ -112,7 +111,7 @@ pub fn Pieces.correct<E>(
     to_print[held..].copy_from(marked[held..])
     prove every file: List<u8> {
       if file.size == file_size and was_read(file) {
-        have_so_far(Job { correction, layout, file }, at, to_print, marked, at)
+        have_so_far(Job { recipe, layout, file }, at, to_print, marked, at)
       }
     }
 
@@ -161,7 +160,7 @@ fn correct_piece(
 ) -> Int {
   proved require 0 <= from < to, marked.size == to_print.size
   claim every file: List<u8> {
-    job = Job { correction: kernel.correction, layout, file }
+    job = Job { recipe: kernel.recipe, layout, file }
     if have_so_far(job, from, old to_print, old marked, from) {
       have_so_far(job, from, to_print, marked, to)
         and result == job.misses_before(to) - job.misses_before(from)
@@ -173,7 +172,7 @@ fn correct_piece(
   var unreachable = 0
   for y in max(from - start, 0) / stride..min((to - start).ceil_div(stride), layout.height) {
     invariant every file: List<u8> {
-      job = Job { correction: kernel.correction, layout, file }
+      job = Job { recipe: kernel.recipe, layout, file }
       if have_so_far(job, from, old to_print, old marked, from) {
         have_so_far(job, from, to_print, marked, done_at(layout, from, to, y))
           and unreachable
@@ -196,19 +195,19 @@ fn correct_piece(
     }
 
     prove every file: List<u8> {
-      job = Job { correction: kernel.correction, layout, file }
+      job = Job { recipe: kernel.recipe, layout, file }
       if have_so_far(job, from, wanted, unmarked, done) {
         have_so_far(job, from, to_print, marked, next)
           and job.misses_before(next)
             == job.misses_before(done)
               + if first < end {
-                misses_in(kernel.correction, wanted[first..end], (end - first) / 3)
+                misses_in(kernel.recipe, wanted[first..end], (end - first) / 3)
               } else {
                 0
               }
       }
     } by {
-      job = Job { correction: kernel.correction, layout, file }
+      job = Job { recipe: kernel.recipe, layout, file }
       if have_so_far(job, from, wanted, unmarked, done) {
         if first < end {
           run_is_done(job, from, done, next, first, end, wanted, to_print, unmarked, marked)
@@ -222,7 +221,7 @@ fn correct_piece(
   // No pixel starts after the last row.
   spec done = done_at(layout, from, to, layout.height)
   prove every file: List<u8> {
-    job = Job { correction: kernel.correction, layout, file }
+    job = Job { recipe: kernel.recipe, layout, file }
     if have_so_far(job, from, to_print, marked, done) {
       have_so_far(job, from, to_print, marked, to)
         and job.misses_before(to) == job.misses_before(done)

@@ -1,7 +1,8 @@
 import random
 import ./color { Rgb, white }
 import ./correction { term_count }
-import ./kernel { mark_color, plain_correct_row }
+import ./kernel { plain_correct_row }
+import ./recipe { mark_color }
 import ./samples { in_proportion, scaled_ink }
 
 type Width = u16 where 1 <= it <= 80
@@ -13,19 +14,19 @@ test "every pixel gets the plain version's color and mark" (
   height: Height,
   palette: [Rgb; 7],
 ) {
-  correction = in_proportion(rows)
+  recipe = Recipe { correction: in_proportion(rows) }
   colors = List.filled_by(Int(width) * height, at => palette[at % 7])
   original = bmp.encode(width, height, 300, (x, y) => colors[y * width + x])
 
-  expect correct(correction, original) == Corrected {
-    to_print: bmp.encode(width, height, 300, (x, y) => correction.apply(colors[y * width + x])),
+  expect correct(recipe, original) == Corrected {
+    to_print: bmp.encode(width, height, 300, (x, y) => recipe.apply(colors[y * width + x])),
     marked: bmp.encode(width, height, 300, (x, y) => {
       color = colors[y * width + x]
-      if correction.can_reach(color) { color } else { mark_color }
+      if recipe.can_reach(color) { color } else { mark_color }
     }),
     counts: Counts {
       pixels: colors.size,
-      unreachable: colors.count(color => not correction.can_reach(color)),
+      unreachable: colors.count(color => not recipe.can_reach(color)),
     },
   }
 }
@@ -35,7 +36,7 @@ test "a white picture comes out byte for byte the same" (
   width: Width,
 ) {
   original = bmp.encode(width, 2, 600, (_, _) => white)
-  corrected = correct(in_proportion(rows), original)
+  corrected = correct(Recipe { correction: in_proportion(rows) }, original)
   expect corrected.to_print == original and corrected.marked == original
 }
 
@@ -46,26 +47,26 @@ test "the header, the padding and what follows the pixels are left alone" {
   // This correction turns black into white, and it would do the same to zero padding.
   var expected = bmp.encode(3, 2, 300, (_, _) => white)
   expected.extend("a color profile")
-  expect correct(scaled_ink(0), original).to_print == expected
+  expect correct(Recipe { correction: scaled_ink(0) }, original).to_print == expected
 }
 
 test "a damaged file is refused or corrected, and never panics" (at: u8, byte: u8?) {
   var file = bmp.encode(3, 2, 300, (_, _) => [9, 9, 9])
   index = Int(at) % file.size
   if byte is some(value) { file[index] = value } else { file.truncate(index) }
-  corrected = correct(scaled_ink(8), file) catch _ { return }
+  corrected = correct(Recipe { correction: scaled_ink(8) }, file) catch _ { return }
   expect corrected.to_print == file
 }
 
 // The plain version: the whole file, a row at a time and without SIMD.
-fn plain_correct(correction: Correction, file: [u8]) -> Corrected {
+fn plain_correct(recipe: Recipe, file: [u8]) -> Corrected {
   layout = bmp.layout_of(file)
   var to_print = copy file, marked = copy file, unreachable = 0
   for y in 0..layout.height {
     row = layout.start + y * layout.stride()
     end = row + 3 * layout.width
     unreachable += plain_correct_row(
-      Kernel.new(correction),
+      Kernel.new(recipe),
       edit to_print[row..end],
       edit marked[row..end],
     )
@@ -78,10 +79,10 @@ fn plain_correct(correction: Correction, file: [u8]) -> Corrected {
   }
 }
 
-fn correct_in_pieces(correction: Correction, file: [u8], edit pieces: Pieces) -> Corrected {
+fn correct_in_pieces(recipe: Recipe, file: [u8], edit pieces: Pieces) -> Corrected {
   var to_print = List<u8>(), marked = List<u8>(), read_to = 0
   counts = pieces.correct(
-    correction,
+    recipe,
     bmp.layout_of(file),
     file.size,
     (at, edit into) => {
@@ -117,7 +118,7 @@ test "a picture in pieces matches the plain version" (
   size: u8,
   seed: u16,
 ) {
-  correction = in_proportion(rows)
+  recipe = Recipe { correction: in_proportion(rows) }
   var pieces = Pieces.new(overhang + Int(size))
 
   // The second picture finds the first one's bytes in the pieces.
@@ -125,16 +126,16 @@ test "a picture in pieces matches the plain version" (
     noisy_file(width, height, gap, trailer, seed),
     noisy_file(height, width, 0, 0, seed),
   ] {
-    expect correct_in_pieces(correction, file, edit pieces) == plain_correct(correction, file)
-    expect correct(correction, file) == plain_correct(correction, file)
+    expect correct_in_pieces(recipe, file, edit pieces) == plain_correct(recipe, file)
+    expect correct(recipe, file) == plain_correct(recipe, file)
   }
 }
 
 test "a piece may end anywhere in a header, a pixel or a row's padding" {
   file = noisy_file(u16(each(1..=4)), 3, 0, u8(each(0..=1)), 1)
+  recipe = Recipe { correction: scaled_ink(12) }
   for size in overhang..=file.size + 1 {
     var pieces = Pieces.new(size)
-    expect correct_in_pieces(scaled_ink(12), file, edit pieces)
-      == plain_correct(scaled_ink(12), file)
+    expect correct_in_pieces(recipe, file, edit pieces) == plain_correct(recipe, file)
   }
 }

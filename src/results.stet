@@ -2,29 +2,28 @@
 // nothing of rows of lanes or of pieces.
 import ./bmp { Layout }
 import ./color { Rgb, white }
-import ./correction { Correction }
-import ./kernel { mark_color }
+import ./recipe { Recipe, mark_color }
 
 pub type Version = to_print | marked
 
 // An original file, and how it's to be corrected.
-pub spec data Job { correction: Correction, layout: Layout, file: List<u8> }
+pub spec data Job { recipe: Recipe, layout: Layout, file: List<u8> }
 
 pub spec fn color_at(file: [u8], at: Int) -> Rgb {
   [file.get(at + 2) else 0, file.get(at + 1) else 0, file.get(at) else 0]
 }
 
-pub spec fn color_in(version: Version, correction: Correction, wanted: Rgb) -> Rgb {
+pub spec fn color_in(version: Version, recipe: Recipe, wanted: Rgb) -> Rgb {
   match version {
-    :to_print => correction.apply(wanted)
-    :marked => if correction.can_reach(wanted) { wanted } else { mark_color }
+    :to_print => recipe.apply(wanted)
+    :marked => if recipe.can_reach(wanted) { wanted } else { mark_color }
   }
 }
 
 // A result's byte at `at`, once the pixels that start before `done` have been corrected.
 pub spec fn Job.byte(self, version: Version, at: Int, done: Int) -> u8 {
   if @layout.pixel_holding(at) is some(pixel) and pixel < done {
-    color_in(version, @correction, color_at(@file, pixel))[2 - (at - pixel)]
+    color_in(version, @recipe, color_at(@file, pixel))[2 - (at - pixel)]
   } else {
     @file.get(at) else 0
   }
@@ -51,7 +50,7 @@ pub spec fn Job.misses_before(self, end: Int) -> Int {
 pub spec fn Job.has_miss_at(self, at: Int) -> Bool {
   @layout.pixel_holding(at) is some(pixel)
     and pixel == at
-    and not @correction.can_reach(color_at(@file, at))
+    and not @recipe.can_reach(color_at(@file, at))
 }
 
 // The rest says what that means for the owner, by rows and columns.
@@ -64,8 +63,8 @@ pub proof fn every_pixel_is_corrected(job: Job, to_print: [u8], marked: [u8], x:
 
   spec at = job.layout.offset_of(x, y)
   spec wanted = color_at(job.file, at)
-  claim color_at(to_print, at) == job.correction.apply(wanted)
-  claim color_at(marked, at) == if job.correction.can_reach(wanted) { wanted } else { mark_color }
+  claim color_at(to_print, at) == job.recipe.apply(wanted)
+  claim color_at(marked, at) == if job.recipe.can_reach(wanted) { wanted } else { mark_color }
   claim if wanted == white {
     color_at(to_print, at) == white and color_at(marked, at) == white
   }

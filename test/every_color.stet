@@ -6,9 +6,9 @@ import io
 import /src/bmp
 import /src/calibration
 import /src/color { Rgb }
-import /src/kernel { mark_color }
 import /src/measurements
 import /src/profile { Profile }
+import /src/recipe { mark_color }
 
 const readings: [u8] = embed "../examples/readings.csv"
 

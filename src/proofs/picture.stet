@@ -68,7 +68,7 @@ proof fn run_is_done(
   require is_run(job.layout, done, next, from + first, from + end)
   require have_so_far(job, from, wanted, unmarked, done)
   require are_done(
-    job.correction,
+    job.recipe,
     wanted[first..end],
     sent[first..end],
     unmarked[first..end],
@@ -81,7 +81,7 @@ proof fn run_is_done(
 
   claim have_so_far(job, from, sent, marked, next)
   claim job.misses_before(next)
-    == job.misses_before(done) + misses_in(job.correction, wanted[first..end], (end - first) / 3)
+    == job.misses_before(done) + misses_in(job.recipe, wanted[first..end], (end - first) / 3)
 
   count = (end - first) / 3
   prove end == first + 3 * count and done <= from + first and from + end - 3 < next
@@ -105,11 +105,11 @@ proof fn run_is_counted(job: Job, done: Int, next: Int, first: Int, run: [u8]) {
   require done >= 0, run.size > 0, is_run(job.layout, done, next, first, first + run.size)
   require every p in 0..run.size / 3 { pixel_at(run, p) == color_at(job.file, first + 3 * p) }
   claim job.misses_before(next)
-    == job.misses_before(done) + misses_in(job.correction, run, run.size / 3)
+    == job.misses_before(done) + misses_in(job.recipe, run, run.size / 3)
 
   prove every at in done..=next {
     job.misses_before(at)
       == job.misses_before(done)
-        + misses_in(job.correction, run, (min(max(at - first, 0), run.size) + 2) / 3)
+        + misses_in(job.recipe, run, (min(max(at - first, 0), run.size) + 2) / 3)
   }
 }
