@@ -5,14 +5,16 @@ import ./correction as plain
 import ./correction {
   Correction, Cubic, constant_term, fraction_bits, max_magnitude, reach_margin, size,
 }
-import ./recipe { Recipe, mark_color }
+import ./recipe { Recipe, lifted_color, mark_color }
+import ./shadows { Lift, brightest_of }
 
 // A row of lanes is one vector with AVX-512, and two with AVX2.
 const lanes = 32
 const block_bytes = 3 * lanes
 
-// A recipe with its constant terms worked out, which would take too long to do for every row.
-pub type Kernel { pub readonly recipe: Recipe, constants: [i16; 3] }
+// A recipe with its constants worked out, which would take too long to do for every row.
+pub type Kernel { pub readonly recipe: Recipe, constants: [i16; 3], slope: u16 }
+  claim @slope == slope_of(@recipe.lift)
   claim every channel in 0..3 {
     @constants[channel] == constant_term(@recipe.correction.cubics[channel])
   }
@@ -27,10 +29,16 @@ pub fn Kernel.new(recipe: Recipe) -> Kernel {
     i16(constant_term(to_blue)),
   ]
 
-  Kernel { recipe, constants }
+  Kernel { recipe, constants, slope: slope_of(recipe.lift) }
 }
 
-// Corrects `pixels` in place, paints the unreachable ones in `marked`, and returns their number.
+// Returns floor / knee, with 16 bits after the point. It's rounded up, which makes `lift_amount`
+// exact.
+fn slope_of(lift: Lift) -> u16 {
+  if lift.knee == 0 { 0 } else { u16((lift.floor << 16).ceil_div(lift.knee)) }
+}
+
+// Lifts and corrects `pixels` in place, paints their marks in `marked`, and counts the unreachable.
 pub fn correct_row(kernel: Kernel, edit pixels: [u8], edit marked: [u8]) -> Int {
   require pixels.size % 3 == 0, marked.size == pixels.size
   claim are_done(kernel.recipe, old pixels, pixels, old marked, marked, pixels.size / 3)
@@ -110,6 +118,11 @@ pub fn plain_correct_row(kernel: Kernel, edit pixels: [u8], edit marked: [u8]) -
     wanted: Rgb = [pixels[at + 2], pixels[at + 1], pixels[at]]
     [red, green, blue] = kernel.recipe.apply(wanted)
     (pixels[at + 2], pixels[at + 1], pixels[at]) = (red, green, blue)
+    if kernel.recipe.lift.raises(wanted) {
+      (marked[at + 2], marked[at + 1], marked[at]) =
+        (lifted_color[0], lifted_color[1], lifted_color[2])
+    }
+
     if not kernel.recipe.can_reach(wanted) {
       (marked[at + 2], marked[at + 1], marked[at]) = (mark_color[0], mark_color[1], mark_color[2])
       unreachable += 1
@@ -139,8 +152,7 @@ pub spec fn are_done(
   every p in 0..count {
     color = pixel_at(wanted, p)
     pixel_at(sent, p) == recipe.apply(color)
-      and pixel_at(marked, p)
-        == if recipe.can_reach(color) { pixel_at(unmarked, p) } else { mark_color }
+      and pixel_at(marked, p) == recipe.marked(color, pixel_at(unmarked, p))
   }
 }
 
@@ -186,6 +198,10 @@ simd fn correct_blocks(kernel: Kernel, edit pixels: [u8], edit marked: [u8]) -> 
       continue
     }
 
+    if kernel.recipe.lift.floor > 0 {
+      lift_block(kernel, edit pixels[at..at + block_bytes], edit marked[at..at + block_bytes])
+    }
+
     levels = needed_levels(kernel.recipe.correction, kernel.constants, pixels[at..at + block_bytes])
     store_clipped(levels, edit pixels[at..at + block_bytes])
 
@@ -223,6 +239,69 @@ inline fn is_white(block: [u8]) -> Bool {
   }
 
   tinted == 0
+}
+
+// Lifts a block's dark pixels in place, and paints them in `marked`.
+inline fn lift_block(kernel: Kernel, edit block: [u8], edit marked: [u8]) {
+  require block.size == block_bytes, marked.size == block_bytes
+  claim every k in 0..lanes {
+    color = pixel_at(old block, k)
+    pixel_at(block, k) == kernel.recipe.lift.apply(color)
+      and pixel_at(marked, k)
+        == if kernel.recipe.lift.raises(color) { lifted_color } else { pixel_at(old marked, k) }
+  }
+
+  amounts = lift_amounts(kernel, block)
+  if count_raised(amounts) > 0 { raise(amounts, edit block, edit marked) }
+}
+
+// What's added to each of a block's pixels.
+type Amounts = [u8; lanes]
+
+inline fn lift_amounts(kernel: Kernel, block: [u8]) -> Amounts {
+  require block.size == block_bytes
+  claim every k in 0..lanes {
+    result[k] == kernel.recipe.lift.amount(brightest_of(pixel_at(block, k)))
+  }
+
+  var amounts = [u8(0); lanes]
+  for k in 0..lanes {
+    amounts[k] = lift_amount(kernel, max(block[3 * k], max(block[3 * k + 1], block[3 * k + 2])))
+  }
+
+  amounts
+}
+
+// Vectors can't divide, so this takes the high half of a product.
+inline fn lift_amount(kernel: Kernel, brightest: u8) -> u8 {
+  claim result == kernel.recipe.lift.amount(brightest)
+
+  depth = u8(kernel.recipe.lift.knee).saturating_sub(brightest)
+  u8((u32(depth) * u32(kernel.slope)) >> 16)
+}
+
+inline fn count_raised(amounts: Amounts) -> Int {
+  var raised: u32 = 0
+  for k in 0..lanes {
+    raised |= if amounts[k] != 0 { u32(1) << k } else { 0 }
+  }
+
+  raised.count_ones()
+}
+
+inline fn raise(amounts: Amounts, edit block: [u8], edit marked: [u8]) {
+  require block.size == block_bytes, marked.size == block_bytes
+
+  var added = [u8(0); block_bytes]
+  for k in 0..lanes {
+    (added[3 * k], added[3 * k + 1], added[3 * k + 2]) = (amounts[k], amounts[k], amounts[k])
+  }
+
+  // No sum wraps, since none passes the knee.
+  for i in 0..block_bytes { block[i] = block[i] +% added[i] }
+  for i in 0..block_bytes {
+    marked[i] = if added[i] != 0 { lifted_block[i] } else { marked[i] }
+  }
 }
 
 type Row = [i16; lanes]
@@ -352,6 +431,7 @@ inline fn paint_misses(levels: Levels, edit block: [u8]) {
 }
 
 const mark_block = block_of(mark_color)
+const lifted_block = block_of(lifted_color)
 
 fn block_of(color: Rgb) -> [u8; block_bytes] {
   var block = [u8(0); block_bytes]

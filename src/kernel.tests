@@ -1,9 +1,10 @@
 import random
 import ./correction { term_count }
-import ./samples { in_proportion, scaled_ink }
+import ./samples { example_correction, in_proportion, lift_of, scaled_ink }
+import ./shadows { Floor, Knee, no_lift }
 
-fn expect_same_as_plain(correction: Correction, row: [u8]) {
-  kernel = Kernel.new(Recipe { correction })
+fn expect_same_as_plain(correction: Correction, row: [u8], lift: Lift = no_lift) {
+  kernel = Kernel.new(Recipe { correction, lift })
   var pixels = copy row, marked = row.reversed()
   var plain_pixels = copy row, plain_marked = row.reversed()
   unreachable = correct_row(kernel, edit pixels, edit marked)
@@ -49,4 +50,36 @@ test "a block that's white but for one byte is still corrected" {
   var row = List.filled(2 * block_bytes + 3, u8(255))
   row[each(0..row.size)] = each(0, 254)
   expect_same_as_plain(scaled_ink(16), row)
+}
+
+test "SIMD matches the plain version with any lift" (
+  rows: [[i16; term_count]; 3],
+  floor: Floor,
+  knee: Knee,
+  width: u8,
+  seed: u16,
+) {
+  // Plain noise has few dark pixels, and a generated correction reaches few of them.
+  for darkening in 0..4 {
+    row = noise(width, seed).map(level => level >> darkening)
+    for correction in [in_proportion(rows), example_correction()] {
+      expect_same_as_plain(correction, row, lift_of(floor, knee))
+    }
+  }
+}
+
+test "a single dark pixel is lifted wherever it is in a white row" {
+  var row = List.filled(2 * block_bytes + 3, u8(255))
+  at = 3 * each(0..=2 * lanes)
+  row[at..at + 3].fill(10)
+  expect_same_as_plain(example_correction(), row, lift_of(23, 46))
+}
+
+test "a lifted pixel is marked green, or magenta if it's still out of reach" {
+  var pixels: List<u8> = [0, 0, 0, 0, 0, 40, 55, 55, 55]
+  var marked = copy pixels
+  kernel = Kernel.new(Recipe { correction: scaled_ink(9), lift: lift_of(28, 56) })
+  expect correct_row(kernel, edit pixels, edit marked) == 1
+  expect pixels == [0, 0, 0, 0, 0, 22, 30, 30, 30]
+  expect marked == [0, 255, 0, 255, 0, 255, 55, 55, 55]
 }

@@ -1,23 +1,32 @@
-// All that `apply` does to a pixel, in plain arithmetic.
+// All that `apply` does to a pixel, in plain arithmetic: it's lifted, and then corrected.
 must not panic
 
 import ./color { Rgb, white }
 import ./correction { Correction }
+import ./shadows { Lift, no_lift }
 
-// Unreachable pixels are painted magenta, which no face or background has.
+// Unreachable pixels are painted magenta, and any other lifted ones green. No face or background
+// has either color.
 pub const mark_color: Rgb = [255, 0, 255]
+pub const lifted_color: Rgb = [0, 255, 0]
 
-pub data Recipe { correction: Correction }
+pub data Recipe { correction: Correction, lift: Lift = no_lift }
 
 // Returns the color to send to the printer.
 pub fn Recipe.apply(self, wanted: Rgb) -> Rgb {
   claim if wanted == white { result == white }
 
-  @correction.apply(wanted)
+  @correction.apply(@lift.apply(wanted))
 }
 
 pub fn Recipe.can_reach(self, wanted: Rgb) -> Bool {
   claim if wanted == white { result }
 
-  @correction.can_reach(wanted)
+  @correction.can_reach(@lift.apply(wanted))
+}
+
+// What the marked copy shows for `wanted`, where it held `unmarked`.
+pub spec fn Recipe.marked(self, wanted: Rgb, unmarked: Rgb) -> Rgb {
+  if not @can_reach(wanted) { return mark_color }
+  if @lift.raises(wanted) { lifted_color } else { unmarked }
 }

@@ -2,7 +2,7 @@
 // nothing of rows of lanes or of pieces.
 import ./bmp { Layout }
 import ./color { Rgb, white }
-import ./recipe { Recipe, mark_color }
+import ./recipe { Recipe }
 
 pub type Version = to_print | marked
 
@@ -16,7 +16,7 @@ pub spec fn color_at(file: [u8], at: Int) -> Rgb {
 pub spec fn color_in(version: Version, recipe: Recipe, wanted: Rgb) -> Rgb {
   match version {
     :to_print => recipe.apply(wanted)
-    :marked => if recipe.can_reach(wanted) { wanted } else { mark_color }
+    :marked => recipe.marked(wanted, wanted)
   }
 }
 
@@ -64,7 +64,7 @@ pub proof fn every_pixel_is_corrected(job: Job, to_print: [u8], marked: [u8], x:
   spec at = job.layout.offset_of(x, y)
   spec wanted = color_at(job.file, at)
   claim color_at(to_print, at) == job.recipe.apply(wanted)
-  claim color_at(marked, at) == if job.recipe.can_reach(wanted) { wanted } else { mark_color }
+  claim color_at(marked, at) == job.recipe.marked(wanted, wanted)
   claim if wanted == white {
     color_at(to_print, at) == white and color_at(marked, at) == white
   }
