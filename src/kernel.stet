@@ -38,8 +38,16 @@ fn slope_of(lift: Lift) -> u16 {
   if lift.knee == 0 { 0 } else { u16((lift.floor << 16).ceil_div(lift.knee)) }
 }
 
-// Lifts and corrects `pixels` in place, paints their marks in `marked`, and counts the unreachable.
-pub fn correct_row(kernel: Kernel, edit pixels: [u8], edit marked: [u8]) -> Int {
+// Numbers of pixels. One pixel may count in both.
+pub data Tally { unreachable: Int = 0, lifted: Int = 0 }
+
+pub fn Tally.add(edit self, other: Tally) {
+  @unreachable += other.unreachable
+  @lifted += other.lifted
+}
+
+// Lifts and corrects `pixels` in place, and paints their marks in `marked`.
+pub fn correct_row(kernel: Kernel, edit pixels: [u8], edit marked: [u8]) -> Tally {
   require pixels.size % 3 == 0, marked.size == pixels.size
   claim are_done(kernel.recipe, old pixels, pixels, old marked, marked, pixels.size / 3)
 
@@ -47,12 +55,12 @@ pub fn correct_row(kernel: Kernel, edit pixels: [u8], edit marked: [u8]) -> Int 
     if pixel_at(old pixels, p) == white { pixel_at(pixels, p) == white }
   }
 
-  claim result == misses_in(kernel.recipe, old pixels, pixels.size / 3)
+  claim result.counts(kernel.recipe, old pixels, pixels.size / 3)
   claim same as plain_correct_row
 
   whole = pixels.size - pixels.size % block_bytes
-  unreachable = correct_blocks(kernel, edit pixels[..whole], edit marked[..whole])
-    + correct_rest(kernel, edit pixels[whole..], edit marked[whole..])
+  var tally = correct_blocks(kernel, edit pixels[..whole], edit marked[..whole])
+  tally.add(correct_rest(kernel, edit pixels[whole..], edit marked[whole..]))
 
   // The second call counts its pixels from `whole`.
   prove every p in whole / 3..pixels.size / 3 {
@@ -63,8 +71,8 @@ pub fn correct_row(kernel: Kernel, edit pixels: [u8], edit marked: [u8]) -> Int 
       and pixel_at(old marked, p) == pixel_at((old marked)[whole..], q)
   }
 
-  proof misses_add_up(kernel.recipe, old pixels, (old pixels)[..whole], 0, whole / 3)
-  proof misses_add_up(
+  proof counts_add_up(kernel.recipe, old pixels, (old pixels)[..whole], 0, whole / 3)
+  proof counts_add_up(
     kernel.recipe,
     old pixels,
     (old pixels)[whole..],
@@ -72,17 +80,17 @@ pub fn correct_row(kernel: Kernel, edit pixels: [u8], edit marked: [u8]) -> Int 
     (pixels.size - whole) / 3,
   )
 
-  unreachable
+  tally
 }
 
-// Pads a row's last few pixels to a block with white, which is never counted as unreachable.
-fn correct_rest(kernel: Kernel, edit pixels: [u8], edit marked: [u8]) -> Int {
+// Pads a row's last few pixels to a block with white, which is never counted.
+fn correct_rest(kernel: Kernel, edit pixels: [u8], edit marked: [u8]) -> Tally {
   require pixels.size < block_bytes, marked.size == pixels.size
   claim are_done(kernel.recipe, old pixels, pixels, old marked, marked, pixels.size / 3)
   proved require pixels.size % 3 == 0
-  claim result == misses_in(kernel.recipe, old pixels, pixels.size / 3)
+  claim result.counts(kernel.recipe, old pixels, pixels.size / 3)
 
-  if pixels.is_empty() { return 0 }
+  if pixels.is_empty() { return Tally {} }
 
   var block = [u8(255); block_bytes], marked_block = [u8(255); block_bytes]
   block[..pixels.size].copy_from(pixels)
@@ -91,25 +99,24 @@ fn correct_rest(kernel: Kernel, edit pixels: [u8], edit marked: [u8]) -> Int {
   // The white padding adds nothing to the count.
   spec padded = block
   prove every p in pixels.size / 3..lanes { pixel_at(padded, p) == white }
-  prove every p in pixels.size / 3..=lanes {
-    misses_in(kernel.recipe, padded, p) == misses_in(kernel.recipe, pixels, pixels.size / 3)
-  }
+  proof white_is_not_counted(kernel.recipe, padded, pixels.size / 3, lanes)
+  proof counts_add_up(kernel.recipe, padded, pixels, 0, pixels.size / 3)
 
-  unreachable = correct_blocks(kernel, edit block, edit marked_block)
+  tally = correct_blocks(kernel, edit block, edit marked_block)
   pixels.copy_from(block[..pixels.size])
   marked.copy_from(marked_block[..marked.size])
 
-  unreachable
+  tally
 }
 
-pub fn plain_correct_row(kernel: Kernel, edit pixels: [u8], edit marked: [u8]) -> Int {
+pub fn plain_correct_row(kernel: Kernel, edit pixels: [u8], edit marked: [u8]) -> Tally {
   require pixels.size % 3 == 0, marked.size == pixels.size
   claim are_done(kernel.recipe, old pixels, pixels, old marked, marked, pixels.size / 3)
-  claim result == misses_in(kernel.recipe, old pixels, pixels.size / 3)
+  claim result.counts(kernel.recipe, old pixels, pixels.size / 3)
 
-  var unreachable = 0
+  var tally = Tally {}
   for pixel in 0..pixels.size / 3 {
-    invariant unreachable == misses_in(kernel.recipe, old pixels, pixel)
+    invariant tally.counts(kernel.recipe, old pixels, pixel)
     invariant every i in 3 * pixel..pixels.size {
       pixels[i] == (old pixels)[i] and marked[i] == (old marked)[i]
     }
@@ -121,15 +128,16 @@ pub fn plain_correct_row(kernel: Kernel, edit pixels: [u8], edit marked: [u8]) -
     if kernel.recipe.lift.raises(wanted) {
       (marked[at + 2], marked[at + 1], marked[at]) =
         (lifted_color[0], lifted_color[1], lifted_color[2])
+      tally.lifted += 1
     }
 
     if not kernel.recipe.can_reach(wanted) {
       (marked[at + 2], marked[at + 1], marked[at]) = (mark_color[0], mark_color[1], mark_color[2])
-      unreachable += 1
+      tally.unreachable += 1
     }
   }
 
-  unreachable
+  tally
 }
 
 pub spec fn pixel_at(row: [u8], pixel: Int) -> Rgb {
@@ -156,34 +164,71 @@ pub spec fn are_done(
   }
 }
 
-// How many of the first `count` pixels are unreachable.
-pub spec fn misses_in(recipe: Recipe, row: [u8], count: Int) -> Int {
+// A claim about counts says the same of each of a Tally's numbers.
+pub type Kind = unreachable | lifted
+
+pub spec fn Kind.includes(self, recipe: Recipe, color: Rgb) -> Bool {
+  match self {
+    :unreachable => not recipe.can_reach(color)
+    :lifted => recipe.lift.raises(color)
+  }
+}
+
+pub spec fn Tally.get(self, kind: Kind) -> Int {
+  match kind {
+    :unreachable => @unreachable
+    :lifted => @lifted
+  }
+}
+
+// Says that this is the tally of the first `count` pixels.
+pub spec fn Tally.counts(self, recipe: Recipe, row: [u8], count: Int) -> Bool {
+  require 3 * count <= row.size
+
+  @unreachable == count_in(:unreachable, recipe, row, count)
+    and @lifted == count_in(:lifted, recipe, row, count)
+}
+
+// How many of the first `count` pixels are of this kind.
+pub spec fn count_in(kind: Kind, recipe: Recipe, row: [u8], count: Int) -> Int {
   require 3 * count <= row.size
   claim 0 <= result <= max(count, 0)
 
   if count <= 0 { return 0 }
-  misses_in(recipe, row, count - 1) + Int(not recipe.can_reach(pixel_at(row, count - 1)))
+  count_in(kind, recipe, row, count - 1) + Int(kind.includes(recipe, pixel_at(row, count - 1)))
 }
 
 // `part` holds `count` of the row's pixels, starting at `first`.
-proof fn misses_add_up(recipe: Recipe, row: [u8], part: [u8], first: Int, count: Int) {
+proof fn counts_add_up(recipe: Recipe, row: [u8], part: [u8], first: Int, count: Int) {
   require first >= 0, count >= 0, 3 * count <= part.size, 3 * (first + count) <= row.size
   require every i in 0..3 * count { part[i] == row[3 * first + i] }
-  claim misses_in(recipe, row, first + count)
-    == misses_in(recipe, row, first) + misses_in(recipe, part, count)
+  claim every kind: Kind {
+    count_in(kind, recipe, row, first + count)
+      == count_in(kind, recipe, row, first) + count_in(kind, recipe, part, count)
+  }
 
-  if count > 0 { misses_add_up(recipe, row, part, first, count - 1) }
+  if count > 0 { counts_add_up(recipe, row, part, first, count - 1) }
 }
 
-simd fn correct_blocks(kernel: Kernel, edit pixels: [u8], edit marked: [u8]) -> Int {
+proof fn white_is_not_counted(recipe: Recipe, row: [u8], first: Int, end: Int) {
+  require 0 <= first <= end, 3 * end <= row.size
+  require every p in first..end { pixel_at(row, p) == white }
+  claim every kind: Kind {
+    count_in(kind, recipe, row, end) == count_in(kind, recipe, row, first)
+  }
+
+  if first < end { white_is_not_counted(recipe, row, first, end - 1) }
+}
+
+simd fn correct_blocks(kernel: Kernel, edit pixels: [u8], edit marked: [u8]) -> Tally {
   require pixels.size % block_bytes == 0, marked.size == pixels.size
   claim are_done(kernel.recipe, old pixels, pixels, old marked, marked, pixels.size / 3)
-  claim result == misses_in(kernel.recipe, old pixels, pixels.size / 3)
+  claim result.counts(kernel.recipe, old pixels, pixels.size / 3)
 
-  var unreachable = 0
+  var tally = Tally {}
   for block in 0..pixels.size / block_bytes {
     invariant are_done(kernel.recipe, old pixels, pixels, old marked, marked, block * lanes)
-    invariant unreachable == misses_in(kernel.recipe, old pixels, block * lanes)
+    invariant tally.counts(kernel.recipe, old pixels, block * lanes)
 
     invariant every i in block * block_bytes..pixels.size {
       pixels[i] == (old pixels)[i] and marked[i] == (old marked)[i]
@@ -191,15 +236,19 @@ simd fn correct_blocks(kernel: Kernel, edit pixels: [u8], edit marked: [u8]) -> 
 
     at = block * block_bytes
     spec wanted = pixels[at..at + block_bytes]
-    proof misses_add_up(kernel.recipe, old pixels, wanted, block * lanes, lanes)
+    proof counts_add_up(kernel.recipe, old pixels, wanted, block * lanes, lanes)
     if is_white(pixels[at..at + block_bytes]) {
       prove every k in 0..lanes { pixel_at(wanted, k) == white }
-      prove every k in 0..=lanes { misses_in(kernel.recipe, wanted, k) == 0 }
+      proof white_is_not_counted(kernel.recipe, wanted, 0, lanes)
       continue
     }
 
     if kernel.recipe.lift.floor > 0 {
-      lift_block(kernel, edit pixels[at..at + block_bytes], edit marked[at..at + block_bytes])
+      tally.lifted += lift_block(
+        kernel,
+        edit pixels[at..at + block_bytes],
+        edit marked[at..at + block_bytes],
+      )
     }
 
     levels = needed_levels(kernel.recipe.correction, kernel.constants, pixels[at..at + block_bytes])
@@ -212,14 +261,14 @@ simd fn correct_blocks(kernel: Kernel, edit pixels: [u8], edit marked: [u8]) -> 
     }
 
     prove every k in 0..=lanes {
-      missed_lanes(levels, k) == misses_in(kernel.recipe, wanted, k)
+      missed_lanes(levels, k) == count_in(:unreachable, kernel.recipe, wanted, k)
     }
 
     if misses > 0 { paint_misses(levels, edit marked[at..at + block_bytes]) }
-    unreachable += misses
+    tally.unreachable += misses
   }
 
-  unreachable
+  tally
 }
 
 // White stays white and is never marked, so a plain background needs no arithmetic.
@@ -241,9 +290,11 @@ inline fn is_white(block: [u8]) -> Bool {
   tinted == 0
 }
 
-// Lifts a block's dark pixels in place, and paints them in `marked`.
-inline fn lift_block(kernel: Kernel, edit block: [u8], edit marked: [u8]) {
+// Lifts a block's dark pixels in place, paints them in `marked`, and returns their number.
+inline fn lift_block(kernel: Kernel, edit block: [u8], edit marked: [u8]) -> Int {
   require block.size == block_bytes, marked.size == block_bytes
+  claim 0 <= result <= lanes
+  claim result == count_in(:lifted, kernel.recipe, old block, lanes)
   claim every k in 0..lanes {
     color = pixel_at(old block, k)
     pixel_at(block, k) == kernel.recipe.lift.apply(color)
@@ -252,7 +303,9 @@ inline fn lift_block(kernel: Kernel, edit block: [u8], edit marked: [u8]) {
   }
 
   amounts = lift_amounts(kernel, block)
-  if count_raised(amounts) > 0 { raise(amounts, edit block, edit marked) }
+  lifted = count_raised(amounts)
+  if lifted > 0 { raise(amounts, edit block, edit marked) }
+  lifted
 }
 
 // What's added to each of a block's pixels.

@@ -7,8 +7,8 @@ fn expect_same_as_plain(correction: Correction, row: [u8], lift: Lift = no_lift)
   kernel = Kernel.new(Recipe { correction, lift })
   var pixels = copy row, marked = row.reversed()
   var plain_pixels = copy row, plain_marked = row.reversed()
-  unreachable = correct_row(kernel, edit pixels, edit marked)
-  expect unreachable == plain_correct_row(kernel, edit plain_pixels, edit plain_marked)
+  tally = correct_row(kernel, edit pixels, edit marked)
+  expect tally == plain_correct_row(kernel, edit plain_pixels, edit plain_marked)
   expect pixels == plain_pixels
   expect marked == plain_marked
 }
@@ -41,7 +41,7 @@ test "only unreachable pixels are marked, and the mark stays out of the correcte
   var pixels: List<u8> = [255, 255, 255, 200, 210, 220, 255, 255, 100]
   var marked = copy pixels
   expect correct_row(Kernel.new(Recipe { correction: scaled_ink(16) }), edit pixels, edit marked)
-    == 1
+    == Tally { unreachable: 1 }
   expect pixels == [255, 255, 255, 145, 165, 185, 255, 255, 0]
   expect marked == [255, 255, 255, 200, 210, 220, 255, 0, 255]
 }
@@ -79,7 +79,7 @@ test "a lifted pixel is marked green, or magenta if it's still out of reach" {
   var pixels: List<u8> = [0, 0, 0, 0, 0, 40, 55, 55, 55]
   var marked = copy pixels
   kernel = Kernel.new(Recipe { correction: scaled_ink(9), lift: lift_of(28, 56) })
-  expect correct_row(kernel, edit pixels, edit marked) == 1
+  expect correct_row(kernel, edit pixels, edit marked) == Tally { unreachable: 1, lifted: 2 }
   expect pixels == [0, 0, 0, 0, 0, 22, 30, 30, 30]
   expect marked == [0, 255, 0, 255, 0, 255, 55, 55, 55]
 }

@@ -334,7 +334,7 @@ fn tell(file: cli.File, outcome: Outcome) {
   match outcome {
     :saved(counts) => {
       name = printf.replace_control_chars(name_of(file))
-      share = "{counts.unreachable.with_commas()} of {counts.pixels.with_commas()} pixels"
+      share = "{counts.tally.unreachable.with_commas()} of {counts.pixels.with_commas()} pixels"
       Console.print("{name}: corrected, with {share} out of reach")
     }
     :refused(problem) => _ = report(stopped, "{file.text()}: {problem.message}")

@@ -2,16 +2,16 @@
 part proofs/picture
 
 import ./bmp { Layout }
-import ./kernel { Kernel, are_done, correct_row, misses_in, pixel_at }
+import ./kernel { Kernel, Kind, Tally, are_done, correct_row, count_in, pixel_at }
 import ./recipe { Recipe }
 import ./results { Job, color_at, color_in }
 
-pub data Counts { pixels: Int, unreachable: Int }
+pub data Counts { pixels: Int, tally: Tally }
 
 // Both files have the original's header, and differ from it only in their pixels.
 pub data Corrected {
   to_print: List<u8>,
-  marked: List<u8>,  // The original, with its unreachable pixels painted over.
+  marked: List<u8>,  // The original, with its unreachable and lifted pixels painted over.
   counts: Counts,
 }
 
@@ -26,14 +26,16 @@ pub fn correct(recipe: Recipe, take file: List<u8>) -> Corrected {
       and result.marked.size == job.file.size
       and job.has(:marked, 0, result.marked)
       and result.counts.pixels == layout.width * layout.height
-      and result.counts.unreachable == job.misses_before(job.file.size)
+      and every kind: Kind {
+        result.counts.tally.get(kind) == job.count_before(kind, job.file.size)
+      }
   }
 
   layout = bmp.layout_of(file)
   prove have_so_far(Job { recipe, layout, file }, 0, file, file, 0)
   var to_print = copy file
-  unreachable = correct_piece(Kernel.new(recipe), layout, 0, file.size, edit to_print, edit file)
-  counts = Counts { pixels: layout.width * layout.height, unreachable }
+  tally = correct_piece(Kernel.new(recipe), layout, 0, file.size, edit to_print, edit file)
+  counts = Counts { pixels: layout.width * layout.height, tally }
   Corrected { to_print, marked: file, counts }
 }
 
@@ -84,12 +86,14 @@ pub fn Pieces.correct<E>(
 
   claim every file: List<u8> {
     if succeeds and file.size == file_size and was_read(file) {
-      result.unreachable == Job { recipe, layout, file }.misses_before(file_size)
+      every kind: Kind {
+        result.tally.get(kind) == Job { recipe, layout, file }.count_before(kind, file_size)
+      }
     }
   }
 
   kernel = Kernel.new(recipe)
-  var unreachable = 0, at = 0, held = 0
+  var tally = Tally {}, at = 0, held = 0
   while at < file_size {
     invariant 0 <= at <= file_size
       and held == if at == 0 { 0 } else { min(overhang, file_size - at) }
@@ -98,7 +102,7 @@ pub fn Pieces.correct<E>(
       job = Job { recipe, layout, file }
       if file.size == file_size and was_read(file) {
         have_so_far(job, at, @to_print[..held], @marked[..held], at)
-          and unreachable == job.misses_before(at)
+          and every kind: Kind { tally.get(kind) == job.count_before(kind, at) }
       }
     }
 
@@ -115,7 +119,7 @@ pub fn Pieces.correct<E>(
       }
     }
 
-    unreachable += correct_piece(kernel, layout, at, at + size, edit to_print, edit marked)
+    tally.add(correct_piece(kernel, layout, at, at + size, edit to_print, edit marked))
     write_piece(write, at, to_print[..size], marked[..size])
 
     // The overhang begins the next piece.
@@ -124,7 +128,7 @@ pub fn Pieces.correct<E>(
     marked.copy_items(size, 0, held)
   }
 
-  Counts { pixels: layout.width * layout.height, unreachable }
+  Counts { pixels: layout.width * layout.height, tally }
 }
 
 // A claim can't name a callback's calls, so `Pieces.correct` makes them through these two.
@@ -148,8 +152,8 @@ spec fn is_written_to(end: Int) -> Bool {
   }
 }
 
-// Corrects the pixels whose first byte is in `from..to`, and returns how many are unreachable. Both
-// slices begin at the file's offset `from`.
+// Corrects the pixels whose first byte is in `from..to`, and returns their tally. Both slices begin
+// at the file's offset `from`.
 fn correct_piece(
   kernel: Kernel,
   layout: Layout,
@@ -157,26 +161,29 @@ fn correct_piece(
   to: Int,
   edit to_print: [u8],
   edit marked: [u8],
-) -> Int {
+) -> Tally {
   proved require 0 <= from < to, marked.size == to_print.size
   claim every file: List<u8> {
     job = Job { recipe: kernel.recipe, layout, file }
     if have_so_far(job, from, old to_print, old marked, from) {
-      have_so_far(job, from, to_print, marked, to)
-        and result == job.misses_before(to) - job.misses_before(from)
+      have_so_far(job, from, to_print, marked, to) and every kind: Kind {
+        result.get(kind) == job.count_before(kind, to) - job.count_before(kind, from)
+      }
     }
   }
 
   (start, stride) = (Int(layout.start), layout.stride())
 
-  var unreachable = 0
+  var tally = Tally {}
   for y in max(from - start, 0) / stride..min((to - start).ceil_div(stride), layout.height) {
     invariant every file: List<u8> {
       job = Job { recipe: kernel.recipe, layout, file }
       if have_so_far(job, from, old to_print, old marked, from) {
         have_so_far(job, from, to_print, marked, done_at(layout, from, to, y))
-          and unreachable
-            == job.misses_before(done_at(layout, from, to, y)) - job.misses_before(from)
+          and every kind: Kind {
+            tally.get(kind)
+              == job.count_before(kind, done_at(layout, from, to, y)) - job.count_before(kind, from)
+          }
       }
     }
 
@@ -191,17 +198,17 @@ fn correct_piece(
     spec unmarked = marked
     proof row_is_run(layout, from, to, y, from + first, from + end)
     if first < end {
-      unreachable += correct_row(kernel, edit to_print[first..end], edit marked[first..end])
+      tally.add(correct_row(kernel, edit to_print[first..end], edit marked[first..end]))
     }
 
-    prove every file: List<u8> {
+    prove every file: List<u8>, kind: Kind {
       job = Job { recipe: kernel.recipe, layout, file }
       if have_so_far(job, from, wanted, unmarked, done) {
         have_so_far(job, from, to_print, marked, next)
-          and job.misses_before(next)
-            == job.misses_before(done)
+          and job.count_before(kind, next)
+            == job.count_before(kind, done)
               + if first < end {
-                misses_in(kernel.recipe, wanted[first..end], (end - first) / 3)
+                count_in(kind, kernel.recipe, wanted[first..end], (end - first) / 3)
               } else {
                 0
               }
@@ -210,9 +217,9 @@ fn correct_piece(
       job = Job { recipe: kernel.recipe, layout, file }
       if have_so_far(job, from, wanted, unmarked, done) {
         if first < end {
-          run_is_done(job, from, done, next, first, end, wanted, to_print, unmarked, marked)
+          run_is_done(job, kind, from, done, next, first, end, wanted, to_print, unmarked, marked)
         } else {
-          gap_is_done(job, from, to_print, marked, done, next)
+          gap_is_done(job, kind, from, to_print, marked, done, next)
         }
       }
     }
@@ -220,13 +227,13 @@ fn correct_piece(
 
   // No pixel starts after the last row.
   spec done = done_at(layout, from, to, layout.height)
-  prove every file: List<u8> {
+  prove every file: List<u8>, kind: Kind {
     job = Job { recipe: kernel.recipe, layout, file }
     if have_so_far(job, from, to_print, marked, done) {
       have_so_far(job, from, to_print, marked, to)
-        and job.misses_before(to) == job.misses_before(done)
+        and job.count_before(kind, to) == job.count_before(kind, done)
     }
   }
 
-  unreachable
+  tally
 }

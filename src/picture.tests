@@ -2,8 +2,9 @@ import random
 import ./color { Rgb, white }
 import ./correction { term_count }
 import ./kernel { plain_correct_row }
-import ./recipe { mark_color }
-import ./samples { in_proportion, scaled_ink }
+import ./recipe { lifted_color, mark_color }
+import ./samples { example_correction, in_proportion, lift_of, scaled_ink }
+import ./shadows { Floor, Knee, no_lift }
 
 type Width = u16 where 1 <= it <= 80
 type Height = u16 where 1 <= it <= 4
@@ -13,8 +14,10 @@ test "every pixel gets the plain version's color and mark" (
   width: Width,
   height: Height,
   palette: [Rgb; 7],
+  floor: Floor,
+  knee: Knee,
 ) {
-  recipe = Recipe { correction: in_proportion(rows) }
+  recipe = Recipe { correction: in_proportion(rows), lift: each(no_lift, lift_of(floor, knee)) }
   colors = List.filled_by(Int(width) * height, at => palette[at % 7])
   original = bmp.encode(width, height, 300, (x, y) => colors[y * width + x])
 
@@ -22,11 +25,15 @@ test "every pixel gets the plain version's color and mark" (
     to_print: bmp.encode(width, height, 300, (x, y) => recipe.apply(colors[y * width + x])),
     marked: bmp.encode(width, height, 300, (x, y) => {
       color = colors[y * width + x]
-      if recipe.can_reach(color) { color } else { mark_color }
+      if not recipe.can_reach(color) { return mark_color }
+      if recipe.lift.raises(color) { lifted_color } else { color }
     }),
     counts: Counts {
       pixels: colors.size,
-      unreachable: colors.count(color => not recipe.can_reach(color)),
+      tally: Tally {
+        unreachable: colors.count(color => not recipe.can_reach(color)),
+        lifted: colors.count(color => recipe.lift.raises(color)),
+      },
     },
   }
 }
@@ -61,22 +68,14 @@ test "a damaged file is refused or corrected, and never panics" (at: u8, byte: u
 // The plain version: the whole file, a row at a time and without SIMD.
 fn plain_correct(recipe: Recipe, file: [u8]) -> Corrected {
   layout = bmp.layout_of(file)
-  var to_print = copy file, marked = copy file, unreachable = 0
+  var to_print = copy file, marked = copy file, tally = Tally {}
   for y in 0..layout.height {
     row = layout.start + y * layout.stride()
     end = row + 3 * layout.width
-    unreachable += plain_correct_row(
-      Kernel.new(recipe),
-      edit to_print[row..end],
-      edit marked[row..end],
-    )
+    tally.add(plain_correct_row(Kernel.new(recipe), edit to_print[row..end], edit marked[row..end]))
   }
 
-  Corrected {
-    to_print,
-    marked,
-    counts: Counts { pixels: layout.width * layout.height, unreachable },
-  }
+  Corrected { to_print, marked, counts: Counts { pixels: layout.width * layout.height, tally } }
 }
 
 fn correct_in_pieces(recipe: Recipe, file: [u8], edit pieces: Pieces) -> Corrected {
@@ -118,7 +117,7 @@ test "a picture in pieces matches the plain version" (
   size: u8,
   seed: u16,
 ) {
-  recipe = Recipe { correction: in_proportion(rows) }
+  recipe = Recipe { correction: in_proportion(rows), lift: each(no_lift, lift_of(48, 96)) }
   var pieces = Pieces.new(overhang + Int(size))
 
   // The second picture finds the first one's bytes in the pieces.
@@ -138,4 +137,12 @@ test "a piece may end anywhere in a header, a pixel or a row's padding" {
     var pieces = Pieces.new(size)
     expect correct_in_pieces(recipe, file, edit pieces) == plain_correct(recipe, file)
   }
+}
+
+test "a dark pixel that straddles two pieces is lifted once, and the black padding never" {
+  recipe = Recipe { correction: example_correction(), lift: lift_of(23, 46) }
+  file = bmp.encode(3, 3, 300, (x, y) => [u8(10 * x), u8(10 * y), 5])
+  var pieces = Pieces.new(each(overhang..=file.size))
+  corrected = correct_in_pieces(recipe, file, edit pieces)
+  expect corrected == plain_correct(recipe, file) and corrected.counts.tally.lifted == 9
 }

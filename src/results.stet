@@ -2,6 +2,7 @@
 // nothing of rows of lanes or of pieces.
 import ./bmp { Layout }
 import ./color { Rgb, white }
+import ./kernel { Kind }
 import ./recipe { Recipe }
 
 pub type Version = to_print | marked
@@ -40,17 +41,21 @@ pub spec fn Job.has(self, version: Version, from: Int, bytes: [u8]) -> Bool {
   @has_so_far(version, from, bytes, @file.size)
 }
 
-// How many unreachable pixels start before the offset `end`.
-pub spec fn Job.misses_before(self, end: Int) -> Int {
+// How many pixels of this kind start before the offset `end`.
+pub spec fn Job.count_before(self, kind: Kind, end: Int) -> Int {
   claim 0 <= result <= max(end, 0)
 
-  if end <= 0 { 0 } else { @misses_before(end - 1) + Int(@has_miss_at(end - 1)) }
+  if end <= 0 {
+    0
+  } else {
+    @count_before(kind, end - 1) + Int(@has_one_at(kind, end - 1))
+  }
 }
 
-pub spec fn Job.has_miss_at(self, at: Int) -> Bool {
+pub spec fn Job.has_one_at(self, kind: Kind, at: Int) -> Bool {
   @layout.pixel_holding(at) is some(pixel)
     and pixel == at
-    and not @recipe.can_reach(color_at(@file, at))
+    and kind.includes(@recipe, color_at(@file, at))
 }
 
 // The rest says what that means for the owner, by rows and columns.

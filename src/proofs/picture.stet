@@ -41,18 +41,27 @@ proof fn row_is_run(layout: Layout, from: Int, to: Int, y: Int, first: Int, end:
 }
 
 // Where no pixel starts, there's nothing to do.
-proof fn gap_is_done(job: Job, from: Int, to_print: [u8], marked: [u8], done: Int, next: Int) {
+proof fn gap_is_done(
+  job: Job,
+  kind: Kind,
+  from: Int,
+  to_print: [u8],
+  marked: [u8],
+  done: Int,
+  next: Int,
+) {
   require 0 <= done <= next, have_so_far(job, from, to_print, marked, done)
   require every at in done..next + 2 {
     not (job.layout.pixel_holding(at) is some(pixel) and done <= pixel < next)
   }
 
   claim have_so_far(job, from, to_print, marked, next)
-  claim job.misses_before(next) == job.misses_before(done)
+  claim job.count_before(kind, next) == job.count_before(kind, done)
 }
 
 proof fn run_is_done(
   job: Job,
+  kind: Kind,
   from: Int,
   done: Int,
   next: Int,
@@ -80,8 +89,9 @@ proof fn run_is_done(
   }
 
   claim have_so_far(job, from, sent, marked, next)
-  claim job.misses_before(next)
-    == job.misses_before(done) + misses_in(job.recipe, wanted[first..end], (end - first) / 3)
+  claim job.count_before(kind, next)
+    == job.count_before(kind, done)
+      + count_in(kind, job.recipe, wanted[first..end], (end - first) / 3)
 
   count = (end - first) / 3
   prove end == first + 3 * count and done <= from + first and from + end - 3 < next
@@ -98,18 +108,18 @@ proof fn run_is_done(
     prove pixel_at(wanted[first..end], p) == color and pixel_at(unmarked[first..end], p) == color
   }
 
-  run_is_counted(job, done, next, from + first, wanted[first..end])
+  run_is_counted(job, kind, done, next, from + first, wanted[first..end])
 }
 
-proof fn run_is_counted(job: Job, done: Int, next: Int, first: Int, run: [u8]) {
+proof fn run_is_counted(job: Job, kind: Kind, done: Int, next: Int, first: Int, run: [u8]) {
   require done >= 0, run.size > 0, is_run(job.layout, done, next, first, first + run.size)
   require every p in 0..run.size / 3 { pixel_at(run, p) == color_at(job.file, first + 3 * p) }
-  claim job.misses_before(next)
-    == job.misses_before(done) + misses_in(job.recipe, run, run.size / 3)
+  claim job.count_before(kind, next)
+    == job.count_before(kind, done) + count_in(kind, job.recipe, run, run.size / 3)
 
   prove every at in done..=next {
-    job.misses_before(at)
-      == job.misses_before(done)
-        + misses_in(job.recipe, run, (min(max(at - first, 0), run.size) + 2) / 3)
+    job.count_before(kind, at)
+      == job.count_before(kind, done)
+        + count_in(kind, job.recipe, run, (min(max(at - first, 0), run.size) + 2) / 3)
   }
 }
