@@ -7,10 +7,12 @@ import system
 import ./batch { Input, Outcome, is_plain_file, marked_path, name_of, to_print_path }
 import ./bmp
 import ./calibration { Calibration, Refusal, calibrate }
+import ./correction { Correction }
 import ./drafts { marked_folder }
 import ./measurements
 import ./profile { Profile }
 import ./recipe { Recipe }
+import ./shadows { Lift, floor_of, lowest_knee, max_knee, no_lift }
 import ./sheet
 
 // Learns a photo printer's color errors from a test sheet, and corrects portraits for it.
@@ -24,15 +26,25 @@ data Fit {
 }
 
 data Apply {
-  out: cli.File,      // where the corrected pictures go, with marked copies in FOLDER/marked
+  out: cli.File,  // where the corrected pictures go, with marked copies in FOLDER/marked
   may_replace: Bool,  // replace earlier results, which are known by their names alone
+  keeps_shadows: Bool,  // lift dark pixels into the printer's range, to keep the detail in hair
+  knee: Text?,  // lift them up to level N, from twice the profile's floor (the default) to 96
 }
+
+fn Apply.lifts(self) -> Bool { @keeps_shadows or @knee is not none }
 
 type Pictures = List<cli.File> where it.size > 0
 
 Command is cli.Cli
 Fit is cli.Cli { trusts_paper as "--trust-paper" }
-Apply is cli.Cli { out as "-o --out FOLDER", may_replace as "--replace" }
+
+Apply is cli.Cli {
+  out as "-o --out FOLDER",
+  may_replace as "--replace",
+  keeps_shadows as "--keep-shadows",
+  knee as "--shadows-to N"
+}
 
 // Exit codes
 const refused: u8 = 1
@@ -48,8 +60,7 @@ fn run(command: Command) -> u8 {
     :chart(sheet_file, readings) => write_chart(sheet_file, readings)
     :fit(readings, profile_file, options) =>
       fit_profile(readings, profile_file, options.trusts_paper)
-    :apply(profile_file, pictures, options) =>
-      apply_profile(profile_file, pictures, options.out, options.may_replace)
+    :apply(profile_file, pictures, options) => apply_profile(profile_file, pictures, options)
   }
 }
 
@@ -169,36 +180,40 @@ fn report_refusal(refusal: Refusal) -> u8 {
   report(refused, "the correction is refused, and nothing was saved: {refusal.reason}")
 }
 
-fn apply_profile(
-  profile_file: cli.File,
-  pictures: [cli.File],
-  out: cli.File,
-  may_replace: Bool,
-) -> u8 {
+fn apply_profile(profile_file: cli.File, pictures: [cli.File], options: Apply) -> u8 {
   claim never uses files except [files.read, io.make_folders, batch.correct_all]
   claim before io.make_folders(folder, _) {
-    folder == marked_folder(out.path()) and any inspect(named, into, replacing) returned inputs {
-      named == pictures
-        and into == out
-        and replacing == may_replace
-        and clash(inputs, out) returned none
-    }
+    folder == marked_folder(options.out.path())
+      and any inspect(named, into, replacing) returned inputs {
+        named == pictures
+          and into == options.out
+          and replacing == options.may_replace
+          and clash(inputs, options.out) returned none
+      }
   }
 
   claim before batch.correct_all(recipe, inputs, folder, replacing, _) {
-    inspect(pictures, out, may_replace) returned inputs
-      and folder == out
-      and replacing == may_replace
-      and clash(inputs, out) returned none
-      and any Profile.decode(_) returned decoded { recipe.correction == decoded.correction }
+    inspect(pictures, options.out, options.may_replace) returned inputs
+      and folder == options.out
+      and replacing == options.may_replace
+      and clash(inputs, options.out) returned none
+      and any Profile.decode(_) returned decoded {
+        recipe.correction == decoded.correction
+          and chosen_lift(decoded.correction, options) returned recipe.lift
+      }
   }
 
+  Apply { out, may_replace, .. } = options
   contents = io.read(profile_file.path())
   profile = Profile.decode(contents) catch e {
     return report(stopped, "{profile_file.text()} isn't a usable profile: {e}")
   }
 
-  recipe = Recipe { correction: profile.correction }
+  lift = chosen_lift(profile.correction, options) catch BadKnee { lowest } {
+    limits = "from {lowest} to {max_knee}"
+    return report(stopped, "--shadows-to has to be a whole number {limits} for this profile")
+  }
+
   inputs = inspect(pictures, out, may_replace) catch Danger(danger) {
     return report(stopped, danger.message)
   }
@@ -206,8 +221,48 @@ fn apply_profile(
   if clash(inputs, out) is some(message) { return report(stopped, message) }
   io.make_folders(marked_folder(out.path()))
 
+  lifts = options.lifts()
+  if lifts {
+    Console.print("Shadows: floor {lift.floor}, knee {lift.knee}")
+  }
+
   // One bad file doesn't hold up the other customers' pictures.
-  if batch.correct_all(recipe, inputs, out, may_replace, tell) { 0 } else { stopped }
+  recipe = Recipe { correction: profile.correction, lift }
+  are_all_saved = batch.correct_all(
+    recipe,
+    inputs,
+    out,
+    may_replace,
+    (file, outcome) => tell(file, outcome, lifts),
+  )
+  if are_all_saved { 0 } else { stopped }
+}
+
+type BadKnee { lowest: Int }
+
+// The knee comes as text, so that a number too large for an Int is told its limits too.
+fn chosen_lift(correction: Correction, options: Apply) -> Lift {
+  claim if options.knee is some(text) {
+    succeeds == (text.to_int() is some(knee) and 2 * floor_of(correction) <= knee <= 96)
+      and if succeeds {
+        result.floor == floor_of(correction) and text.to_int() == result.knee
+      }
+  } else if options.keeps_shadows {
+    succeeds and result.floor == floor_of(correction) and result.knee == 2 * result.floor
+  } else {
+    succeeds and result == no_lift
+  }
+
+  if not options.lifts() { return no_lift }
+
+  floor = floor_of(correction)
+  lowest = lowest_knee(floor)
+  knee = match options.knee {
+    some(text) => text.to_int() else fail BadKnee { lowest }
+    none => lowest
+  }
+
+  Lift.of(floor, knee) else fail BadKnee { lowest }
 }
 
 // Says why not, if two results could land on one file, or the marked copies outside `out`.
@@ -330,12 +385,13 @@ fn is_link(path: Path) -> Bool { file_details.metadata(path, follow: false)?.kin
 
 fn is_pipe(path: Path) -> Bool { io.stat(path)?.kind == :pipe }
 
-fn tell(file: cli.File, outcome: Outcome) {
+fn tell(file: cli.File, outcome: Outcome, counts_lifted: Bool) {
   match outcome {
     :saved(counts) => {
       name = printf.replace_control_chars(name_of(file))
       share = "{counts.tally.unreachable.with_commas()} of {counts.pixels.with_commas()} pixels"
-      Console.print("{name}: corrected, with {share} out of reach")
+      lifted = if counts_lifted { ", and {counts.tally.lifted.with_commas()} lifted" } else { "" }
+      Console.print("{name}: corrected, with {share} out of reach{lifted}")
     }
     :refused(problem) => _ = report(stopped, "{file.text()}: {problem.message}")
     :failed(error) => _ = report(stopped, "{error}")

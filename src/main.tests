@@ -1,4 +1,5 @@
 // These tests run the real main on a simulated machine.
+import json
 import sim
 import tasks
 import unix { FileControl }
@@ -10,6 +11,7 @@ import ./measurements { Measured }
 import ./picture
 import ./printers { Printer }
 import ./recipe { mark_color }
+import ./samples { deep_black, example_correction, weak_black }
 
 fn with_tool(scene: fn()) { scenarios.run(main, autostart: false, scene) }
 
@@ -754,5 +756,101 @@ test "two runs may write the same results at once" with scenarios {
   with_shop(() => {
     command = "apply batch.json in/asha.bmp -o print --replace"
     scenarios.check_concurrent(command, command)
+  })
+}
+
+// Black, a dark brown, the first gray that isn't lifted, and two blues that no lift brings in
+// reach.
+const hair: [Rgb] = [[0, 0, 0], [25, 22, 22], [45, 45, 45], [0, 0, 40], [0, 0, 46], white]
+
+const hair_line = "corrected, with 2 of 6 pixels out of reach, and 3 lifted\n"
+
+fn row_of(colors: [Rgb]) -> List<u8> { bmp.encode(u16(colors.size), 1, 300, (x, _) => colors[x]) }
+
+// Saves a profile with this correction, and another printer's scores.
+fn write_profile(correction: Correction) {
+  glossy = profile_of(:glossy)
+  write_file(
+    "p.json",
+    glossy.encode().replace(json.encode(glossy.correction.cubics), json.encode(correction.cubics)),
+  )
+}
+
+fn with_hair(scene: fn()) {
+  with_tool(() => {
+    write_profile(example_correction())
+    write_file("in/hair.bmp", row_of(hair))
+    scene()
+  })
+}
+
+test "either option lifts shadows, in either way of saving" with scenarios {
+  with_hair(() => {
+    original = each("in/hair.bmp", "/dev/hair.bmp")
+    write_file(original, row_of(hair))
+
+    lifted: [Rgb] = [[23, 23, 23], [35, 32, 32], [45, 45, 45], [3, 3, 43], [0, 0, 46], white]
+    green: Rgb = [0, 255, 0]
+    var wanted = files_on_disk()
+    wanted["a/hair.bmp"] = row_of(lifted.map(color => example_correction().apply(color)))
+    wanted["a/marked/hair.bmp"] =
+      row_of([green, green, [45, 45, 45], mark_color, mark_color, white])
+
+    options = each("--keep-shadows", "--shadows-to 46", "--shadows-to=46 --keep-shadows")
+    expect run_command("apply p.json {original} -o a {options}")
+      == CommandResult { stdout: "Shadows: floor 23, knee 46\nhair.bmp: {hair_line}" }
+    expect files_on_disk() == wanted
+  })
+}
+
+test "a bad knee writes nothing, and is told both limits" with scenarios {
+  with_hair(() => {
+    before = files_on_disk()
+    knee = each("45", "97", "0", "-50", "302", "99999999999999999999", "50.0", "5e1", "high", "''")
+    expect run_command(
+      "apply p.json in/hair.bmp -o a --shadows-to {knee} {each("", "--keep-shadows")}"
+    ) == stopped_with("--shadows-to has to be a whole number from 46 to 96 for this profile")
+    expect files_on_disk() == before
+  })
+}
+
+test "another knee replaces results only if asked, and a stopped run prints no line"
+    with scenarios {
+  with_hair(() => {
+    expect run_command("apply p.json in/hair.bmp -o a --keep-shadows").exit_code == 0
+    before = files_on_disk()
+    result = run_command(
+      "apply p.json in/hair.bmp {each("-o a", "-o in", "in/hair.bmp -o b", "-o p.json")} --shadows-to 96"
+    )
+    expect result.exit_code == 2 and result.stdout == "" and files_on_disk() == before
+
+    expect run_command(
+      "apply p.json in/hair.bmp -o a --keep-shadows --shadows-to 96 --replace"
+    ).stdout.starts_with("Shadows: floor 23, knee 96\nhair.bmp: corrected")
+    expect files_on_disk() != before
+  })
+}
+
+test "the floor and the knee are printed even if every picture fails" with scenarios {
+  with_tool(() => {
+    write_profile(weak_black())
+    expect run_command("apply p.json gone.bmp -o a --keep-shadows") == CommandResult {
+      ..stopped_with("\"gone.bmp\": no such file or folder"),
+      stdout: "Shadows: floor 48, knee 96\n",
+    }
+  })
+}
+
+test "with a floor of 0, the options change only what's printed" with scenarios {
+  with_hair(() => {
+    write_profile(deep_black())
+    plain = run_command("apply p.json in/hair.bmp -o a")
+    before = files_on_disk()
+    (option, knee) = each(("--keep-shadows", 0), ("--shadows-to 0", 0), ("--shadows-to 96", 96))
+    expect run_command("apply p.json in/hair.bmp -o a --replace {option}") == CommandResult {
+      stdout: "Shadows: floor 0, knee {knee}\n{plain.stdout.trim_end()}, and 0 lifted\n",
+    }
+
+    expect files_on_disk() == before
   })
 }
