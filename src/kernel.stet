@@ -304,6 +304,10 @@ inline fn lift_block(kernel: Kernel, edit block: [u8], edit marked: [u8]) -> Int
 
   amounts = lift_amounts(kernel, block)
   lifted = count_raised(amounts)
+  prove every k in 0..=lanes {
+    raised_lanes(amounts, k) == count_in(:lifted, kernel.recipe, block, k)
+  }
+
   if lifted > 0 { raise(amounts, edit block, edit marked) }
   lifted
 }
@@ -330,23 +334,59 @@ inline fn lift_amount(kernel: Kernel, brightest: u8) -> u8 {
   claim result == kernel.recipe.lift.amount(brightest)
 
   depth = u8(kernel.recipe.lift.knee).saturating_sub(brightest)
+  proof slope_is_exact(kernel.recipe.lift, depth)
   u8((u32(depth) * u32(kernel.slope)) >> 16)
 }
 
+// The slope is too large by less than 1 / 65,536, which no depth can make into 1 / knee.
+proof fn slope_is_exact(lift: Lift, depth: Int) {
+  require 0 <= depth <= lift.knee
+  claim if depth > 0 {
+    (depth * slope_of(lift)) / 65_536 == lift.floor * depth / lift.knee
+  } by {
+    cases lift.knee
+  }
+}
+
 inline fn count_raised(amounts: Amounts) -> Int {
+  claim result == raised_lanes(amounts, lanes)
+  claim if result == 0 {
+    every k in 0..lanes { amounts[k] == 0 }
+  }
+
   var raised: u32 = 0
   for k in 0..lanes {
+    invariant u64(raised) >> k == 0 and raised.count_ones() == raised_lanes(amounts, k)
+
+    proof one_more_bit(raised, k)
+
     raised |= if amounts[k] != 0 { u32(1) << k } else { 0 }
   }
 
   raised.count_ones()
 }
 
+spec fn raised_lanes(amounts: Amounts, count: Int) -> Int {
+  require count <= lanes
+
+  if count <= 0 {
+    0
+  } else {
+    raised_lanes(amounts, count - 1) + Int(amounts[count - 1] != 0)
+  }
+}
+
 inline fn raise(amounts: Amounts, edit block: [u8], edit marked: [u8]) {
   require block.size == block_bytes, marked.size == block_bytes
+  claim every i in 0..block_bytes { block[i] == (old block)[i] +% amounts[i / 3] }
+  claim every k in 0..lanes {
+    pixel_at(marked, k) == if amounts[k] != 0 { lifted_color } else { pixel_at(old marked, k) }
+  }
 
   var added = [u8(0); block_bytes]
   for k in 0..lanes {
+    invariant every i in 0..3 * k { added[i] == amounts[i / 3] }
+
     (added[3 * k], added[3 * k + 1], added[3 * k + 2]) = (amounts[k], amounts[k], amounts[k])
   }
 

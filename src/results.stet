@@ -3,7 +3,8 @@
 import ./bmp { Layout }
 import ./color { Rgb, white }
 import ./kernel { Kind }
-import ./recipe { Recipe }
+import ./recipe { Recipe, mark_color }
+import ./shadows { no_lift }
 
 pub type Version = to_print | marked
 
@@ -75,6 +76,28 @@ pub proof fn every_pixel_is_corrected(job: Job, to_print: [u8], marked: [u8], x:
   }
 
   prove every i in at..at + 3 { job.layout.pixel_holding(i) is some(pixel) and pixel == at }
+}
+
+// A pixel that isn't lifted comes out in both results as it does with no lift, and none with a
+// channel at the knee or above is lifted.
+pub proof fn only_shadows_are_lifted(recipe: Recipe, wanted: Rgb) {
+  claim if wanted.any(level => level >= recipe.lift.knee) { not recipe.lift.raises(wanted) }
+  claim if not recipe.lift.raises(wanted) { is_only_corrected(recipe, wanted) }
+  claim if recipe.lift == no_lift { is_only_corrected(recipe, wanted) }
+}
+
+spec fn is_only_corrected(recipe: Recipe, wanted: Rgb) -> Bool {
+  is_reached = recipe.correction.can_reach(wanted)
+  color_in(:to_print, recipe, wanted) == recipe.correction.apply(wanted)
+    and color_in(:marked, recipe, wanted) == (if is_reached { wanted } else { mark_color })
+    and Kind.unreachable.includes(recipe, wanted) == not is_reached
+}
+
+// The lift never changes a printed pixel, as of a face, without the marked copy showing it.
+pub proof fn no_lift_is_hidden(recipe: Recipe, wanted: Rgb) {
+  claim if color_in(:to_print, recipe, wanted) != recipe.correction.apply(wanted) {
+    color_in(:marked, recipe, wanted) != wanted
+  }
 }
 
 // The header, each row's padding and whatever follows the rows are copied unchanged.
