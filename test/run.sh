@@ -108,3 +108,34 @@ for n in $(seq 12); do ln sheet.bmp "crowd/$n.bmp"; done
 (ulimit -n 24 && exits_with 0 apply batch.json crowd/*.bmp --out few)
 for n in $(seq 12); do cmp "few/$n.bmp" print/sheet.bmp; done
 [ "$(ls -A few/marked | wc -l)" = 12 ]
+
+# Shadows are lifted alike in a batch, in a pipe and in a picture by itself.
+prints() { [ "$(cat out)" = "$(printf '%s\n' "$@")" ] || { echo "it printed: $(cat out)"; exit 1; }; }
+line() { echo "sheet.bmp: corrected, with $1 of 2,160,000 pixels out of reach, and $2 lifted"; }
+
+exits_with 2 apply batch.json sheet.bmp --out hair --shadows-to 45
+[ ! -e hair ]
+exits_with 0 apply batch.json sheet.bmp --out hair --keep-shadows
+prints "Shadows: floor 23, knee 46" "$(line 602,000 121,931)"
+cat original.bmp | exits_with 0 apply batch.json /dev/fd/3 crowd/*.bmp --out hair --keep-shadows 3<&0
+[ "$(grep -c 'with 602,000 .* and 121,931 lifted$' out)" = 13 ]
+for name in 3 $(ls crowd); do
+  cmp "hair/$name" hair/sheet.bmp
+  cmp "hair/marked/$name" hair/marked/sheet.bmp
+done
+
+exits_with 2 apply batch.json sheet.bmp --out hair --shadows-to 96
+grep -q -e --replace err
+exits_with 0 apply batch.json sheet.bmp --out hair --shadows-to 96 --replace
+prints "Shadows: floor 23, knee 96" "$(line 602,000 293,931)"
+
+# Profiles that were saved before there was a lift, with the highest floor and the lowest.
+exits_with 2 apply "$(dirname "$0")/weak.json" gone.bmp sheet.bmp --out weak --keep-shadows
+prints "Shadows: floor 48, knee 96" "$(line 749,731 293,931)"
+grep -q gone.bmp err
+exits_with 0 apply "$(dirname "$0")/deep.json" sheet.bmp --out deep --keep-shadows
+prints "Shadows: floor 0, knee 0" "$(line 430,000 0)"
+
+# The floor and the knee come before a failed picture's line too, when both go to one log.
+"$PROGRAM" apply batch.json gone.bmp --out hair --keep-shadows 2>&1 | cat > out
+prints "Shadows: floor 23, knee 46" 'printfix: "gone.bmp": no such file or folder'
