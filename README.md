@@ -38,6 +38,31 @@ Print tmp/print/sheet.bmp. It will look off on a screen, since it leans against 
 
 The exit code is 0 for success, 1 if a correction is refused, and 2 for a bad file or command line.
 
+## Keeping the detail in black hair
+By default, `apply` clips whatever is darker than the printer's black. `--keep-shadows` lifts dark pixels into the printer's range before they're corrected. So does `--shadows-to N`, which also sets the knee:
+
+    $ tmp/printfix apply tmp/batch.json tmp/sheet.bmp --out tmp/hair --keep-shadows
+    Shadows: floor 23, knee 46
+    sheet.bmp: corrected, with 602,000 of 2,160,000 pixels out of reach, and 121,931 lifted
+    $ tmp/printfix apply tmp/batch.json tmp/sheet.bmp --out tmp/hair --shadows-to 96 --replace
+    Shadows: floor 23, knee 96
+    sheet.bmp: corrected, with 602,000 of 2,160,000 pixels out of reach, and 293,931 lifted
+
+Black is raised to the *floor*, which is one more than the lightest gray from 0 to 47 that would need more than full ink. Any saved profile has one. Lighter pixels are raised less and less, and one with any channel at the *knee* or above is left alone. The knee is twice the floor, or N, which can be from there to 96. **Where the floor stops at 48, some shadows may still be clipped.** So may a tinted shadow, at any floor.
+
+In the marked copy, a lifted pixel is green, or magenta if it's still out of reach. Both count as lifted. Look for green on the face, since **a higher knee gives hair more contrast, but lightens the darkest skin.** These are the errors (ΔE) of the two darkest Monk tones, from one sheet on each of the simulated printers, whose floors are all 31:
+
+| Tone | Printer | Uncorrected | No lift | Usual knee (62) | Knee 96 |
+|-|-|-|-|-|-|
+| 9 | glossy | 12.6 | 0.6 | 1.1 | 5.5 |
+| 9 | absorbent | 6.7 | 0.6 | 1.1 | 5.4 |
+| 9 | greenish | 10.7 | 0.2 | 1.0 | 5.5 |
+| 10 | glossy | 13.1 | 0.7 | 4.8 | 8.2 |
+| 10 | absorbent | 7.6 | 0.7 | 4.8 | 7.9 |
+| 10 | greenish | 11.5 | 0.4 | 4.8 | 8.0 |
+
+So even the usual knee visibly lightens tone 10, and at 96 it can print further off than with no correction.
+
 ## How it works
 Each of red, green and blue gets a cubic polynomial in all three, which passes through white. They're fitted by least squares to 110 patches, with grays and skin tones counting eight times as much as the rest. Where a cubic would take a color for printable that lies well outside all of those readings, it's bent until it doesn't. The other 40 patches are only used to score the result. Each shows what has to be sent to get the color that it printed as, and its error is how far from that the color sent would be, without the correction and with it.
 
@@ -52,12 +77,13 @@ So `apply` runs at about the speed of the disk. These times are on four cores, f
 | One 24-megapixel picture | 0.08 s | 3 MB |
 | One passport photo | 10 ms | 3 MB |
 
-A picture that's read whole takes twice its size in memory.
+A picture that's read whole takes twice its size in memory. Lifting shadows adds about 0.4 ns to a dark pixel, about 5% to the day on a RAM disk, and no memory.
 
 ## What's proved, and what's tested
 Proved, for every input:
-- **Pixels.** In a row of any width, the SIMD code gives exactly the colors, the marks and the count of the plain fixed-point version. Under any correction, a pure white pixel stays pure white and isn't marked.
-- **Pictures.** Whether a picture is read whole or in pieces of any size, each pixel is corrected exactly once, and the count of unreachable pixels is right. The header, the padding and anything after the rows are copied unchanged. The picture to print holds only corrected colors, and the marked copy only the original's colors and marks. For pieces, this supposes that the file doesn't change while it's read. src/results.stet says what each byte has to be.
+- **Pixels.** In a row of any width, the SIMD code gives exactly the colors, the marks and the counts of the plain fixed-point version, with any lift or none. Under any correction and lift, a pure white pixel stays pure white and isn't marked.
+- **The lift.** It never darkens a channel, never takes one past the knee, and never puts two grays in the opposite order. That's said of the colors before they're corrected. A pixel with any channel at the knee or above isn't lifted, and one that isn't lifted comes out in both results as it does without the options. If the lift changes a pixel to print, the marked copy shows it. The floor is the one described above, and a knee is accepted exactly when it's from twice the floor to 96. That the amount added is floor × (knee − brightest channel) ÷ knee is only tested.
+- **Pictures.** Whether a picture is read whole or in pieces of any size, each pixel is corrected exactly once, and the counts of unreachable and lifted pixels are right. The header, the padding and anything after the rows are copied unchanged. The picture to print holds only corrected colors, and the marked copy only the original's colors and marks. For pieces, this supposes that the file doesn't change while it's read. src/results.stet says what each byte has to be.
 - **BMP files.** Reading a header never crashes. It's accepted exactly when it describes an uncompressed 24-bit picture whose rows all lie inside the file.
 - **What `apply` writes.** It writes nothing until it has found that no two of the pictures that it will correct have the same name, and that `marked` isn't a link. Then it only makes that folder, and saves each picture's two results or their drafts. It only does so for a picture that it found to be a pipe, or outside the output folder, and whose result would replace no file that lacks a marked copy. Without `--replace`, it has also found no file at either result's name, or else that the picture is a bad one, and it saves in a way that fails if the name is taken, unless it finds no plain file there, or one with the very same bytes. In both ways of saving, each result's bytes go only to that result's name. These proofs stop at the calls of the file library, and don't cover how the names are spelled or where they lead on a disk.
 - **What `fit` and `chart` write.** `fit` saves only a correction that it has accepted, and only accepts one whose weighted score is lower than the score with no correction. It accepts none whose columns it found mixed up, nor, without `--trust-paper`, one whose paper it named. Finding those is only tested. The correction is fitted without the left-out patches, and scored on them alone. Every one of them counts, named or not, in the weighted score and in its own kind's. Reading them from the CSV, and measuring each one's error, are only tested. `chart` only makes new files. It only removes one whose name it found free, that it tried to save, and that it finds to hold just those bytes.
@@ -65,14 +91,14 @@ Proved, for every input:
 Checked whenever a profile is read: its coefficients are small enough for 16-bit arithmetic, and its recorded score is an improvement.
 
 Only tested:
-- On three simulated printers with noisy readings, grays and all ten Monk skin tones print within 2 ΔE, and aren't marked. No real printer has been tried.
+- On three simulated printers with noisy readings, grays and all ten Monk skin tones print within 2 ΔE and aren't marked, unless they're lifted. No real printer has been tried.
 - On generated papers, each of 5,832 colors across sRGB is marked if it's 10 ΔE out of reach. Nearer the edge, the marks can err either way. The proofs only say that they follow the correction.
 - **A slip in a strong color can hide marks.** If the mistyped reading lies outside sRGB, or near the fit, it isn't named, and the printer seems to reach further than it does. After one of six common slips, that limit of 10 ΔE becomes 11 on the three printers, and 32 on the worst generated paper that was found. Fewer than 1 in 100 of those slips took it past 10. Other slips have no tested limit: in a search, a misplaced point in a\* left a color unmarked at 48 ΔE, and a random reading at 55.
 - A gray or a skin tone counts exactly as much as eight other patches, in the fit and in the score.
 - Good readings are accepted. A whole sheet that's shuffled, read by columns or one patch late is refused, and so is one whose a\* and b\* are swapped or negated in any way. A few readings out of order may be accepted.
 - After one of six common slips in any reading but the paper's, grays and skin still print closer than with no correction, and within 2.5 ΔE. Of those 2,682 sheets, all are accepted but one, where a slip in a left-out patch takes the score just past its limit.
 - A slip of 5 ΔE in the paper's reading is named and refused. A smaller one may pass, and then tints light colors by about as much, which can leave some further off than with no correction.
-- The built program's real vector instructions match the plain version on all 16,777,216 colors, for the example's correction.
+- The built program's real vector instructions match the plain version on all 16,777,216 colors, for the example's correction, with no lift and at three knees.
 - Without `--replace`, a taken name stops the whole run, and a file that takes a result's name during the run is kept.
 - Either way of saving changes a picture's two results and no other file, and no link leads a result onto an original or onto the picture to print. `fit` only replaces a profile. The checks are made before the writing, so they don't hold against a program that moves folders or links meanwhile.
 - A failed `chart` leaves neither of its files, unless the disk refuses the removal, and keeps any file that someone else saves meanwhile. After a disk error it knows its file only by the bytes, so it could mistake another run's identical blank one for it.

@@ -1,4 +1,8 @@
+import ./calibration { calibrate }
+import ./color { Lab }
 import ./correction { term_count }
+import ./fit { skin }
+import ./printers { Printer }
 import ./samples { deep_black, example_correction, in_proportion, lift_of, scaled_ink, weak_black }
 
 expect floor_of(example_correction()) == 23
@@ -42,4 +46,37 @@ test "the lift goes by the brightest channel, and is rounded down" {
 
 test "a floor of 0 lifts nothing, whatever the knee" {
   expect not lift_of(0, each(0, 1, 96)).raises([0, 0, 0])
+}
+
+test "the lift keeps dark grays apart in print, and a higher knee keeps more of them" {
+  correction = example_correction()
+  [clipped, usual, highest] = [no_lift, lift_of(23, 46), lift_of(23, 96)].map(lift => {
+    Set.of(List.filled_by(23, gray => correction.apply(lift.apply([u8(gray); 3])))).size
+  }) else panic("there are three lifts")
+
+  expect clipped < usual < highest
+}
+
+// README.md gives these figures.
+test "the two darkest Monk tones' errors: uncorrected, unlifted, at the usual knee and at 96" {
+  (printer, tone, errors) = each(
+    (Printer.glossy, 9, "12.6 0.6 1.1 5.5"),
+    (Printer.absorbent, 9, "6.7 0.6 1.1 5.4"),
+    (Printer.greenish, 9, "10.7 0.2 1.0 5.5"),
+    (Printer.glossy, 10, "13.1 0.7 4.8 8.2"),
+    (Printer.absorbent, 10, "7.6 0.7 4.8 7.9"),
+    (Printer.greenish, 10, "11.5 0.4 4.8 8.0"),
+  )
+
+  correction = calibrate(printer.measure()).correction
+  expect floor_of(correction) == 31
+
+  wanted = skin[tone - 1]
+  var sent: List<Rgb> = [wanted]
+  for lift in [no_lift, lift_of(31, 62), lift_of(31, 96)] {
+    sent.push(correction.apply(lift.apply(wanted)))
+  }
+
+  expect sent.map(color => printer.print(color).distance(Lab.of(wanted)).to_fixed(1)).join(" ")
+    == errors
 }
