@@ -5,7 +5,7 @@ import exec
 import io
 import /src/bmp
 import /src/calibration
-import /src/color { Rgb, map_channels }
+import /src/color { Rgb }
 import /src/correction { Correction }
 import /src/measurements
 import /src/profile { Profile }
@@ -27,7 +27,8 @@ fn color_at(x: Int, y: Int) -> Rgb {
 fn lifted(color: Rgb, knee: Int) -> Rgb {
   brightest = Int(max(max(color[0], color[1]), color[2]))
   if brightest >= knee { return color }
-  map_channels(color, level => u8(level + floor * (knee - brightest) / knee))
+  added = u8(floor * (knee - brightest) / knee)
+  [color[0] + added, color[1] + added, color[2] + added]
 }
 
 fn run_apply(knee: Int?) -> Text {
