@@ -82,7 +82,7 @@ A picture that's read whole takes twice its size in memory. Lifting shadows adds
 ## What's proved, and what's tested
 Proved, for every input:
 - **Pixels.** In a row of any width, the SIMD code gives exactly the colors, the marks and the counts of the plain fixed-point version, with any lift or none. Under any correction and lift, a pure white pixel stays pure white and isn't marked.
-- **The lift.** It never darkens a channel, never takes one past the knee, and never puts two grays in the opposite order. That's said of the colors before they're corrected. A pixel with any channel at the knee or above isn't lifted, and one that isn't lifted comes out in both results as it does without the options. If the lift changes a pixel to print, the marked copy shows it. The floor is the one described above, and a knee is accepted exactly when it's from twice the floor to 96. That the amount added is floor × (knee − brightest channel) ÷ knee is only tested.
+- **The lift.** It never darkens a channel, never takes one past the knee, and never puts two grays in the opposite order. That's said of the colors before they're corrected. A pixel with any channel at the knee or above isn't lifted, and one that isn't lifted comes out in both results as it does without the options. If the lift changes a pixel to print, that pixel is marked. The floor is the one described above, and a knee is accepted exactly when it's from twice the floor to 96. That the amount added is floor × (knee − brightest channel) ÷ knee is only tested.
 - **Pictures.** Whether a picture is read whole or in pieces of any size, each pixel is corrected exactly once, and the counts of unreachable and lifted pixels are right. The header, the padding and anything after the rows are copied unchanged. The picture to print holds only corrected colors, and the marked copy only the original's colors and marks. For pieces, this supposes that the file doesn't change while it's read. src/results.stet says what each byte has to be.
 - **BMP files.** Reading a header never crashes. It's accepted exactly when it describes an uncompressed 24-bit picture whose rows all lie inside the file.
 - **What `apply` writes.** It writes nothing until it has found that no two of the pictures that it will correct have the same name, and that `marked` isn't a link. Then it only makes that folder, and saves each picture's two results or their drafts. It only does so for a picture that it found to be a pipe, or outside the output folder, and whose result would replace no file that lacks a marked copy. Without `--replace`, it has also found no file at either result's name, or else that the picture is a bad one, and it saves in a way that fails if the name is taken, unless it finds no plain file there, or one with the very same bytes. In both ways of saving, each result's bytes go only to that result's name. These proofs stop at the calls of the file library, and don't cover how the names are spelled or where they lead on a disk.
