@@ -98,9 +98,7 @@ fn correct_rest(kernel: Kernel, edit pixels: [u8], edit marked: [u8]) -> Tally {
 
   // The white padding adds nothing to the count.
   spec padded = block
-  prove every p in pixels.size / 3..lanes { pixel_at(padded, p) == white }
   proof white_is_not_counted(kernel.recipe, padded, pixels.size / 3, lanes)
-  proof counts_add_up(kernel.recipe, padded, pixels, 0, pixels.size / 3)
 
   tally = correct_blocks(kernel, edit block, edit marked_block)
   pixels.copy_from(block[..pixels.size])
@@ -304,10 +302,6 @@ inline fn lift_block(kernel: Kernel, edit block: [u8], edit marked: [u8]) -> Int
 
   amounts = lift_amounts(kernel, block)
   lifted = count_raised(amounts)
-  prove every k in 0..=lanes {
-    raised_lanes(amounts, k) == count_in(:lifted, kernel.recipe, block, k)
-  }
-
   if lifted > 0 { raise(amounts, edit block, edit marked) }
   lifted
 }

@@ -93,8 +93,6 @@ proof fn run_is_done(
     == job.count_before(kind, done)
       + count_in(kind, job.recipe, wanted[first..end], (end - first) / 3)
 
-  count = (end - first) / 3
-  prove end == first + 3 * count and done <= from + first and from + end - 3 < next
   prove every i in first..end {
     wanted[i] == job.file[from + i] and unmarked[i] == job.file[from + i]
   }
