@@ -1,20 +1,22 @@
 # Notes
 
 ## Open questions about the spec
-None.
+- **Should `--darken` darken pure white too?** The ticket takes N from every pixel, but that would lay ink on the whole background, against rule 1, which the ticket doesn't mention. So (255, 255, 255) is left alone, and every other color is darkened, even (255, 255, 254). The price is a step of N levels wherever pure white meets nearly white, as in an uneven background or around a flash's highlight.
 
 ## Rules that must always hold
 1. Pure white stays exactly white, so the background takes no ink.
 2. A correction is accepted only if it reduces the error on patches that were left out of the fitting.
-3. The SIMD code gives exactly the pixels, marks and counts of the plain fixed-point version, whether or not shadows are lifted.
-4. Grays, and skin from the darkest to the lightest, print closer to the picture than they did without the correction. Only a lifted pixel is excused.
-5. Colors that the printer can't reach after any lift are marked, and so are lifted pixels. No mark goes on the picture that gets printed.
+3. The SIMD code gives exactly the pixels, marks and counts of the plain fixed-point version, whether or not pixels are darkened or lifted.
+4. Grays, and skin from the darkest to the lightest, print closer to the picture than they did without the correction. With `--darken`, errors are measured from the darkened color. Only a lifted pixel is excused.
+5. Colors that the printer can't reach after any darkening and lift are marked, and so are lifted pixels. No mark goes on the picture that gets printed.
 6. My original pictures and measurements are never overwritten, and a corrected picture keeps its size. The one exception is a file that `--replace` takes for an earlier result.
 7. Without `--replace`, `apply` changes no picture, profile or readings that were there before it ran.
 8. No profile is saved from swapped or negated columns, or from a named paper that I haven't vouched for.
 9. Every left-out patch counts in the score, named or not.
-10. A pixel with any channel at the knee or above comes out in both results exactly as it does with no lift.
-11. The lift never darkens a pixel, never takes one past the knee, and never puts two grays in the opposite order.
+10. A pixel with any channel at the knee or above, after any darkening, comes out in both results exactly as it does with no lift.
+11. The lift never darkens a pixel, never takes one past the knee, and never puts two grays in the opposite order. That goes by the darkened colors.
+12. Darkening never raises a channel, and never lowers one by more than N.
+13. `--darken 0` gives the same bytes and lines as no `--darken`, and neither is slowed by the option's being there.
 
 ## Other rules
 - Colors are judged relative to the bare paper, so a tinted paper's tint isn't corrected. Errors are ΔE 1976.
@@ -27,6 +29,9 @@ None.
 - Where several reasons to refuse apply, the fit's or the scores' is given first, then the columns', then the paper's.
 - A patch that prints more than 2 ΔE outside sRGB isn't fitted, but still shows how far the printer reaches.
 - A color is out of reach if some channel would need more than 4 levels past no ink or full ink. Each channel is clipped by itself, so a very strong color may print further off than it would with no correction.
+- `--darken N` takes N from each channel of every pixel but a pure white one, stopping at 0. That color is then lifted, corrected and judged for reach. The floor and the knee don't depend on N.
+- An N for `--darken` that isn't a whole number from 0 to 10 stops the run, with both limits in the message. It's checked before any file is read. If it's given twice, only the last counts, even if the first is bad.
+- Darkening has no mark, count or line. In the marked copy, a pixel that's neither magenta nor green has the original's color, and not the darkened one.
 - Shadows darker than the printer's black, as in black hair, are clipped and marked, unless `--keep-shadows` or `--shadows-to N` lifts them before they're corrected.
 - The floor is one more than the lightest gray from 0 to 47 for which the correction, before clipping, gives any channel a level below 0. It's 0 if there's none.
 - The knee is N, or else twice the floor. An N that isn't a whole number from twice the floor to 96 stops the run, with both limits in the message. It's checked after the profile and before the pictures. If it's given twice, only the last counts.
