@@ -5,6 +5,7 @@ import ./correction as plain
 import ./correction {
   Correction, Cubic, constant_term, fraction_bits, max_magnitude, reach_margin, size,
 }
+import ./darkening { Darkening, darken }
 import ./recipe { Recipe, lifted_color, mark_color }
 import ./shadows { Lift, brightest_of }
 
@@ -46,7 +47,7 @@ pub fn Tally.add(edit self, other: Tally) {
   @lifted += other.lifted
 }
 
-// Lifts and corrects `pixels` in place, and paints their marks in `marked`.
+// Darkens, lifts and corrects `pixels` in place, and paints their marks in `marked`.
 pub fn correct_row(kernel: Kernel, edit pixels: [u8], edit marked: [u8]) -> Tally {
   require pixels.size % 3 == 0, marked.size == pixels.size
   claim are_done(kernel.recipe, old pixels, pixels, old marked, marked, pixels.size / 3)
@@ -123,7 +124,7 @@ pub fn plain_correct_row(kernel: Kernel, edit pixels: [u8], edit marked: [u8]) -
     wanted: Rgb = [pixels[at + 2], pixels[at + 1], pixels[at]]
     [red, green, blue] = kernel.recipe.apply(wanted)
     (pixels[at + 2], pixels[at + 1], pixels[at]) = (red, green, blue)
-    if kernel.recipe.lift.raises(wanted) {
+    if kernel.recipe.lifts(wanted) {
       (marked[at + 2], marked[at + 1], marked[at]) =
         (lifted_color[0], lifted_color[1], lifted_color[2])
       tally.lifted += 1
@@ -168,7 +169,7 @@ pub type Kind = unreachable | lifted
 pub spec fn Kind.includes(self, recipe: Recipe, color: Rgb) -> Bool {
   match self {
     :unreachable => not recipe.can_reach(color)
-    :lifted => recipe.lift.raises(color)
+    :lifted => recipe.lifts(color)
   }
 }
 
@@ -241,6 +242,10 @@ simd fn correct_blocks(kernel: Kernel, edit pixels: [u8], edit marked: [u8]) -> 
       continue
     }
 
+    if kernel.recipe.darkening > 0 {
+      darken_block(kernel.recipe.darkening, edit pixels[at..at + block_bytes])
+    }
+
     if kernel.recipe.lift.floor > 0 {
       tally.lifted += lift_block(
         kernel,
@@ -288,11 +293,28 @@ inline fn is_white(block: [u8]) -> Bool {
   tinted == 0
 }
 
-// Lifts a block's dark pixels in place, paints them in `marked`, and returns their number.
+inline fn darken_block(darkening: Darkening, edit block: [u8]) {
+  require block.size == block_bytes
+  claim every k in 0..lanes {
+    pixel_at(block, k) == darken(pixel_at(old block, k), darkening)
+  }
+
+  var amounts = [u8(0); lanes]
+  for k in 0..lanes {
+    is_pure_white = (block[3 * k] & block[3 * k + 1] & block[3 * k + 2]) == 255
+    amounts[k] = if is_pure_white { 0 } else { darkening }
+  }
+
+  taken = spread(amounts)
+  for i in 0..block_bytes { block[i] = block[i].saturating_sub(taken[i]) }
+}
+
+// Lifts a block's dark pixels in place, paints them in `marked`, and returns their number. Any
+// darkening has been done already.
 inline fn lift_block(kernel: Kernel, edit block: [u8], edit marked: [u8]) -> Int {
   require block.size == block_bytes, marked.size == block_bytes
   claim 0 <= result <= lanes
-  claim result == count_in(:lifted, kernel.recipe, old block, lanes)
+  claim result == count_in(:lifted, Recipe { ..kernel.recipe, darkening: 0 }, old block, lanes)
   claim every k in 0..lanes {
     color = pixel_at(old block, k)
     pixel_at(block, k) == kernel.recipe.lift.apply(color)
@@ -306,8 +328,22 @@ inline fn lift_block(kernel: Kernel, edit block: [u8], edit marked: [u8]) -> Int
   lifted
 }
 
-// What's added to each of a block's pixels.
+// What's added to each of a block's pixels, or taken from it.
 type Amounts = [u8; lanes]
+
+// Repeats each pixel's amount for its three bytes.
+inline fn spread(amounts: Amounts) -> [u8; block_bytes] {
+  claim every i in 0..block_bytes { result[i] == amounts[i / 3] }
+
+  var bytes = [u8(0); block_bytes]
+  for k in 0..lanes {
+    invariant every i in 0..3 * k { bytes[i] == amounts[i / 3] }
+
+    (bytes[3 * k], bytes[3 * k + 1], bytes[3 * k + 2]) = (amounts[k], amounts[k], amounts[k])
+  }
+
+  bytes
+}
 
 inline fn lift_amounts(kernel: Kernel, block: [u8]) -> Amounts {
   require block.size == block_bytes
@@ -377,12 +413,7 @@ inline fn raise(amounts: Amounts, edit block: [u8], edit marked: [u8]) {
     pixel_at(marked, k) == if amounts[k] != 0 { lifted_color } else { pixel_at(old marked, k) }
   }
 
-  var added = [u8(0); block_bytes]
-  for k in 0..lanes {
-    invariant every i in 0..3 * k { added[i] == amounts[i / 3] }
-
-    (added[3 * k], added[3 * k + 1], added[3 * k + 2]) = (amounts[k], amounts[k], amounts[k])
-  }
+  added = spread(amounts)
 
   // No sum wraps, since none passes the knee.
   for i in 0..block_bytes { block[i] = block[i] +% added[i] }

@@ -3,8 +3,13 @@ import ./correction { term_count }
 import ./samples { example_correction, in_proportion, lift_of, scaled_ink }
 import ./shadows { Floor, Knee, no_lift }
 
-fn expect_same_as_plain(correction: Correction, row: [u8], lift: Lift = no_lift) {
-  kernel = Kernel.new(Recipe { correction, lift })
+fn expect_same_as_plain(
+  correction: Correction,
+  row: [u8],
+  lift: Lift = no_lift,
+  darkening: Darkening = 0,
+) {
+  kernel = Kernel.new(Recipe { correction, darkening, lift })
   var pixels = copy row, marked = row.reversed()
   var plain_pixels = copy row, plain_marked = row.reversed()
   tally = correct_row(kernel, edit pixels, edit marked)
@@ -52,18 +57,21 @@ test "a block that's white but for one byte is still corrected" {
   expect_same_as_plain(scaled_ink(16), row)
 }
 
-test "SIMD matches the plain version with any lift" (
+test "SIMD matches the plain version with any lift and darkening" (
   rows: [[i16; term_count]; 3],
+  darkening: Darkening,
   floor: Floor,
   knee: Knee,
   width: u8,
   seed: u16,
 ) {
   // Plain noise has few dark pixels, and a generated correction reaches few of them.
-  for darkening in 0..4 {
-    row = noise(width, seed).map(level => level >> darkening)
+  for shift in 0..4 {
+    row = noise(width, seed).map(level => level >> shift)
     for correction in [in_proportion(rows), example_correction()] {
       expect_same_as_plain(correction, row, lift_of(floor, knee))
+      expect_same_as_plain(correction, row, lift_of(floor, knee), darkening)
+      expect_same_as_plain(correction, row, no_lift, darkening)
     }
   }
 }
@@ -82,4 +90,19 @@ test "a lifted pixel is marked green, or magenta if it's still out of reach" {
   expect correct_row(kernel, edit pixels, edit marked) == Tally { unreachable: 1, lifted: 2 }
   expect pixels == [0, 0, 0, 0, 0, 22, 30, 30, 30]
   expect marked == [0, 255, 0, 255, 0, 255, 55, 55, 55]
+}
+
+test "a nearly white pixel is darkened wherever it is in a white row, and no other is" {
+  var pixels = List.filled(2 * block_bytes + 6, u8(255))
+  at = each(0..pixels.size)
+  pixels[at] = 254
+  original = copy pixels
+
+  var marked = copy original, darkened = copy original
+  darkened[at - at % 3..][..3].fill(245)
+  darkened[at] = 244
+
+  kernel = Kernel.new(Recipe { correction: scaled_ink(8), darkening: 10 })
+  expect correct_row(kernel, edit pixels, edit marked) == Tally {}
+  expect pixels == darkened and marked == original
 }

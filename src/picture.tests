@@ -1,6 +1,7 @@
 import random
 import ./color { Rgb, white }
 import ./correction { term_count }
+import ./darkening { Darkening }
 import ./kernel { plain_correct_row }
 import ./recipe { lifted_color, mark_color }
 import ./samples { example_correction, in_proportion, lift_of, scaled_ink }
@@ -16,8 +17,14 @@ test "every pixel gets the plain version's color and mark" (
   palette: [Rgb; 7],
   floor: Floor,
   knee: Knee,
+  darkening: Darkening,
 ) {
-  recipe = Recipe { correction: in_proportion(rows), lift: each(no_lift, lift_of(floor, knee)) }
+  recipe = Recipe {
+    correction: in_proportion(rows),
+    darkening: each(0, darkening),
+    lift: each(no_lift, lift_of(floor, knee)),
+  }
+
   colors = List.filled_by(Int(width) * height, at => palette[at % 7])
   original = bmp.encode(width, height, 300, (x, y) => colors[y * width + x])
 
@@ -26,13 +33,13 @@ test "every pixel gets the plain version's color and mark" (
     marked: bmp.encode(width, height, 300, (x, y) => {
       color = colors[y * width + x]
       if not recipe.can_reach(color) { return mark_color }
-      if recipe.lift.raises(color) { lifted_color } else { color }
+      if recipe.lifts(color) { lifted_color } else { color }
     }),
     counts: Counts {
       pixels: colors.size,
       tally: Tally {
         unreachable: colors.count(color => not recipe.can_reach(color)),
-        lifted: colors.count(color => recipe.lift.raises(color)),
+        lifted: colors.count(color => recipe.lifts(color)),
       },
     },
   }
@@ -41,9 +48,11 @@ test "every pixel gets the plain version's color and mark" (
 test "a white picture comes out byte for byte the same" (
   rows: [[i16; term_count]; 3],
   width: Width,
+  darkening: Darkening,
 ) {
   original = bmp.encode(width, 2, 600, (_, _) => white)
-  corrected = correct(Recipe { correction: in_proportion(rows) }, original)
+  recipe = Recipe { correction: in_proportion(rows), darkening: each(0, darkening) }
+  corrected = correct(recipe, original)
   expect corrected.to_print == original and corrected.marked == original
 }
 
@@ -145,4 +154,15 @@ test "a dark pixel that straddles two pieces is lifted once, and the black paddi
   var pieces = Pieces.new(each(overhang..=file.size))
   corrected = correct_in_pieces(recipe, file, edit pieces)
   expect corrected == plain_correct(recipe, file) and corrected.counts.tally.lifted == 9
+}
+
+test "a pixel that straddles two pieces is darkened once, and a white one never" {
+  recipe = Recipe { correction: scaled_ink(8), darkening: 8 }
+  original: [Rgb] = [[124, 90, 70], white, [254, 255, 255]]
+  darkened: [Rgb] = [[116, 82, 62], white, [246, 247, 247]]
+  file = bmp.encode(3, 3, 300, (x, _) => original[x])
+  var pieces = Pieces.new(each(overhang..=file.size))
+  corrected = correct_in_pieces(recipe, file, edit pieces)
+  expect corrected.to_print == bmp.encode(3, 3, 300, (x, _) => darkened[x])
+  expect corrected.marked == file
 }

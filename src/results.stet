@@ -2,6 +2,7 @@
 // nothing of rows of lanes or of pieces.
 import ./bmp { Layout }
 import ./color { Rgb, white }
+import ./darkening { darken }
 import ./kernel { Kind }
 import ./recipe { Recipe, mark_color }
 import ./shadows { no_lift }
@@ -79,23 +80,26 @@ pub proof fn every_pixel_is_corrected(job: Job, to_print: [u8], marked: [u8], x:
 }
 
 // A pixel that isn't lifted comes out in both results as it does with no lift, and none with a
-// channel at the knee or above is lifted.
+// channel at the knee or above, once it's darkened, is lifted.
 pub proof fn only_shadows_are_lifted(recipe: Recipe, wanted: Rgb) {
-  claim if wanted.any(level => level >= recipe.lift.knee) { not recipe.lift.raises(wanted) }
-  claim if not recipe.lift.raises(wanted) { is_only_corrected(recipe, wanted) }
-  claim if recipe.lift == no_lift { is_only_corrected(recipe, wanted) }
+  spec darkened = darken(wanted, recipe.darkening)
+  claim if darkened.any(level => level >= recipe.lift.knee) { not recipe.lifts(wanted) }
+  claim if not recipe.lifts(wanted) { is_corrected_as(recipe, wanted, darkened) }
+  claim if recipe.lift == no_lift { is_corrected_as(recipe, wanted, darkened) }
 }
 
-spec fn is_only_corrected(recipe: Recipe, wanted: Rgb) -> Bool {
-  is_reached = recipe.correction.can_reach(wanted)
-  color_in(:to_print, recipe, wanted) == recipe.correction.apply(wanted)
+// The pixel is corrected and judged as `color`, and keeps its own color wherever it has no mark.
+spec fn is_corrected_as(recipe: Recipe, wanted: Rgb, color: Rgb) -> Bool {
+  is_reached = recipe.correction.can_reach(color)
+  color_in(:to_print, recipe, wanted) == recipe.correction.apply(color)
     and color_in(:marked, recipe, wanted) == (if is_reached { wanted } else { mark_color })
     and Kind.unreachable.includes(recipe, wanted) == not is_reached
 }
 
 // The lift never changes a printed pixel, as of a face, without the marked copy showing it.
 pub proof fn no_lift_is_hidden(recipe: Recipe, wanted: Rgb) {
-  claim if color_in(:to_print, recipe, wanted) != recipe.correction.apply(wanted) {
+  spec darkened = darken(wanted, recipe.darkening)
+  claim if color_in(:to_print, recipe, wanted) != recipe.correction.apply(darkened) {
     color_in(:marked, recipe, wanted) != wanted
   }
 }
