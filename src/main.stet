@@ -8,6 +8,7 @@ import ./batch { Input, Outcome, is_plain_file, marked_path, name_of, to_print_p
 import ./bmp
 import ./calibration { Calibration, Refusal, calibrate }
 import ./correction { Correction }
+import ./darkening { Darkening, max_darkening }
 import ./drafts { marked_folder }
 import ./measurements
 import ./profile { Profile }
@@ -28,6 +29,7 @@ data Fit {
 data Apply {
   out: cli.File,  // where the corrected pictures go, with marked copies in FOLDER/marked
   may_replace: Bool,  // replace earlier results, which are known by their names alone
+  darkening: Text?,  // take N levels, from 0 to 10, off every color but pure white
   keeps_shadows: Bool,  // lift dark pixels into the printer's range, to keep the detail in hair
   knee: Text?,  // lift them up to level N, from twice the profile's floor (the default) to 96
 }
@@ -42,6 +44,7 @@ Fit is cli.Cli { trusts_paper as "--trust-paper" }
 Apply is cli.Cli {
   out as "-o --out FOLDER",
   may_replace as "--replace",
+  darkening as "--darken N",
   keeps_shadows as "--keep-shadows",
   knee as "--shadows-to N"
 }
@@ -197,11 +200,15 @@ fn apply_profile(profile_file: cli.File, pictures: [cli.File], options: Apply) -
       and folder == options.out
       and replacing == options.may_replace
       and clash(inputs, options.out) returned none
+      and chosen_darkening(options) == recipe.darkening
       and any Profile.decode(_) returned decoded {
         recipe.correction == decoded.correction
           and chosen_lift(decoded.correction, options) returned recipe.lift
       }
   }
+
+  darkening = chosen_darkening(options)
+    else return report(stopped, "--darken has to be a whole number from 0 to {max_darkening}")
 
   Apply { out, may_replace, .. } = options
   contents = io.read(profile_file.path())
@@ -227,7 +234,7 @@ fn apply_profile(profile_file: cli.File, pictures: [cli.File], options: Apply) -
   }
 
   // One bad file doesn't hold up the other customers' pictures.
-  recipe = Recipe { correction: profile.correction, lift }
+  recipe = Recipe { correction: profile.correction, darkening, lift }
   are_all_saved = batch.correct_all(
     recipe,
     inputs,
@@ -236,6 +243,19 @@ fn apply_profile(profile_file: cli.File, pictures: [cli.File], options: Apply) -
     (file, outcome) => tell(file, outcome, lifts),
   )
   if are_all_saved { 0 } else { stopped }
+}
+
+// N comes as text, so that a fraction or a word is told the limits too.
+fn chosen_darkening(options: Apply) -> Darkening? {
+  claim if options.darkening is some(text) {
+    (result is not none) == (text.to_int() is some(levels) and 0 <= levels <= 10)
+      and if result is some(chosen) { text.to_int() == Int(chosen) }
+  } else {
+    result == 0
+  }
+
+  text = options.darkening else return 0
+  Darkening.of(try text.to_int())
 }
 
 type BadKnee { lowest: Int }
