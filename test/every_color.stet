@@ -1,6 +1,6 @@
 // Tests run vector code a lane at a time, so this is what tries the real instructions. It has the
 // built program correct a picture of all 16,777,216 colors, and compares that with the plain
-// version, both with and without a lift.
+// version, both with and without a lift and a darkening.
 import exec
 import io
 import /src/bmp
@@ -23,7 +23,13 @@ fn color_at(x: Int, y: Int) -> Rgb {
   [red, green, blue]
 }
 
-// The lift in the owner's words, which shares no code with the program's.
+// The darkening and the lift, as NOTES.md words them. They share no code with the program's.
+fn darkened(color: Rgb, levels: Int) -> Rgb {
+  if color == [255, 255, 255] { return color }
+  [red, green, blue] = color
+  [u8(max(red - levels, 0)), u8(max(green - levels, 0)), u8(max(blue - levels, 0))]
+}
+
 fn lifted(color: Rgb, knee: Int) -> Rgb {
   brightest = Int(max(max(color[0], color[1]), color[2]))
   if brightest >= knee { return color }
@@ -31,30 +37,36 @@ fn lifted(color: Rgb, knee: Int) -> Rgb {
   [color[0] + added, color[1] + added, color[2] + added]
 }
 
-fn run_apply(knee: Int?) -> Text {
+fn run_apply(levels: Int, knee: Int?) -> Text {
   program = Env.get("PROGRAM") else panic("PROGRAM isn't set")
-  level =
-    knee else return exec.output("{program} apply batch.json all.bmp --out print", timeout: 2m)
-  exec.output(
-    "{program} apply batch.json all.bmp --out print --replace --shadows-to={level}",
-    timeout: 2m,
-  )
+  command: Command = match (levels, knee) {
+    (0, none) => "{program} apply batch.json all.bmp --out print"
+    (0, some(to)) => "{program} apply batch.json all.bmp --out print --replace --shadows-to={to}"
+    (_, none) => "{program} apply batch.json all.bmp --out print --replace --darken={levels}"
+    (_, some(to)) =>
+      "{program} apply batch.json all.bmp --out print --replace --darken={levels} --shadows-to={to}"
+  }
+
+  exec.output(command, timeout: 2m)
 }
 
 // Says what differs, if anything does.
-fn difference(correction: Correction, knee: Int?) -> Str? {
-  printed = run_apply(knee)
-  to_print =
-    bmp.encode(width, height, 300, (x, y) => correction.apply(lifted(color_at(x, y), knee else 0)))
+fn difference(correction: Correction, levels: Int, knee: Int?) -> Str? {
+  printed = run_apply(levels, knee)
+  to_print = bmp.encode(width, height, 300, (x, y) => {
+    correction.apply(lifted(darkened(color_at(x, y), levels), knee else 0))
+  })
+
   if io.read("print/all.bmp") != to_print { return "pixels" }
 
   var unreachable = 0, raised = 0
   marked = bmp.encode(width, height, 300, (x, y) => {
     original = color_at(x, y)
-    color = lifted(original, knee else 0)
-    if color != original { raised += 1 }
+    wanted = darkened(original, levels)
+    color = lifted(wanted, knee else 0)
+    if color != wanted { raised += 1 }
     if correction.can_reach(color) {
-      return if color == original { original } else { [0, 255, 0] }
+      return if color == wanted { original } else { [0, 255, 0] }
     }
 
     unreachable += 1
@@ -78,10 +90,13 @@ fn main() -> u8 {
   io.save("batch.json", profile.encode())
   io.save("all.bmp", bmp.encode(width, height, 300, color_at))
 
-  knees: [Int?] = [none, 46, 71, 96]
-  for knee in knees {
-    if difference(profile.correction, knee) is some(part) {
-      return io.report(1, "the {part} differ with a knee of {knee else 0}")
+  runs: [(Int, Int?)] = [(0, none), (0, 46), (0, 71), (0, 96), (10, none), (8, 46)]
+  for (levels, knee) in runs {
+    if difference(profile.correction, levels, knee) is some(part) {
+      return io.report(
+        1,
+        "the {part} differ with a darkening of {levels} and a knee of {knee else 0}",
+      )
     }
   }
 

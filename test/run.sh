@@ -139,3 +139,16 @@ prints "Shadows: floor 0, knee 0" "$(line 430,000 0)"
 # The floor and the knee come before a failed picture's line too, when both go to one log.
 "$PROGRAM" apply batch.json gone.bmp --out hair --keep-shadows 2>&1 | cat > out
 prints "Shadows: floor 23, knee 46" 'printfix: "gone.bmp": no such file or folder'
+
+# Pictures are darkened alike in a batch, in a pipe and by themselves, and white margins stay white.
+exits_with 2 apply batch.json sheet.bmp --out darker --darken 11
+[ ! -e darker ]
+exits_with 0 apply batch.json sheet.bmp --out darker --darken 8
+prints "sheet.bmp: corrected, with 680,931 of 2,160,000 pixels out of reach"
+cmp -n $((54 + 60 * 3600)) sheet.bmp darker/sheet.bmp
+cat original.bmp | exits_with 0 apply batch.json /dev/fd/3 crowd/*.bmp --out darker --darken 8 3<&0
+[ "$(grep -c 'with 680,931 .* out of reach$' out)" = 13 ]
+for name in 3 $(ls crowd); do
+  cmp "darker/$name" darker/sheet.bmp
+  cmp "darker/marked/$name" darker/marked/sheet.bmp
+done
