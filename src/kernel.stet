@@ -219,6 +219,19 @@ proof fn white_is_not_counted(recipe: Recipe, row: [u8], first: Int, end: Int) {
   if first < end { white_is_not_counted(recipe, row, first, end - 1) }
 }
 
+// Lifted pixels can be counted after they've been darkened.
+proof fn darkened_count_alike(recipe: Recipe, row: [u8], darkened: [u8], count: Int) {
+  require 0 <= count, 3 * count <= row.size, darkened.size == row.size
+  require every p in 0..count {
+    pixel_at(darkened, p) == darken(pixel_at(row, p), recipe.darkening)
+  }
+
+  claim count_in(:lifted, recipe, row, count)
+    == count_in(:lifted, Recipe { ..recipe, darkening: 0 }, darkened, count)
+
+  if count > 0 { darkened_count_alike(recipe, row, darkened, count - 1) }
+}
+
 simd fn correct_blocks(kernel: Kernel, edit pixels: [u8], edit marked: [u8]) -> Tally {
   require pixels.size % block_bytes == 0, marked.size == pixels.size
   claim are_done(kernel.recipe, old pixels, pixels, old marked, marked, pixels.size / 3)
@@ -246,6 +259,12 @@ simd fn correct_blocks(kernel: Kernel, edit pixels: [u8], edit marked: [u8]) -> 
       darken_block(kernel.recipe.darkening, edit pixels[at..at + block_bytes])
     }
 
+    spec darkened = pixels[at..at + block_bytes]
+    prove every k in 0..lanes {
+      pixel_at(darkened, k) == darken(pixel_at(wanted, k), kernel.recipe.darkening)
+    }
+
+    proof darkened_count_alike(kernel.recipe, wanted, darkened, lanes)
     if kernel.recipe.lift.floor > 0 {
       tally.lifted += lift_block(
         kernel,
@@ -254,8 +273,16 @@ simd fn correct_blocks(kernel: Kernel, edit pixels: [u8], edit marked: [u8]) -> 
       )
     }
 
+    prove every k in 0..lanes {
+      pixel_at(pixels[at..at + block_bytes], k) == kernel.recipe.lift.apply(pixel_at(darkened, k))
+    }
+
     levels = needed_levels(kernel.recipe.correction, kernel.constants, pixels[at..at + block_bytes])
     store_clipped(levels, edit pixels[at..at + block_bytes])
+
+    prove every k in 0..lanes {
+      pixel_at(pixels[at..at + block_bytes], k) == kernel.recipe.apply(pixel_at(wanted, k))
+    }
 
     // Most blocks have nothing to mark, and then `marked` isn't even read.
     misses = count_misses(levels)

@@ -88,6 +88,14 @@ pub proof fn only_shadows_are_lifted(recipe: Recipe, wanted: Rgb) {
   claim if recipe.lift == no_lift { is_corrected_as(recipe, wanted, darkened) }
 }
 
+// With a darkening of 0, a pixel is just lifted and corrected.
+pub proof fn zero_darkens_nothing(recipe: Recipe, wanted: Rgb) {
+  require recipe.darkening == 0
+  claim recipe.apply(wanted) == recipe.correction.apply(recipe.lift.apply(wanted))
+  claim recipe.can_reach(wanted) == recipe.correction.can_reach(recipe.lift.apply(wanted))
+  claim recipe.lifts(wanted) == recipe.lift.raises(wanted)
+}
+
 // The pixel is corrected and judged as `color`, and keeps its own color wherever it has no mark.
 spec fn is_corrected_as(recipe: Recipe, wanted: Rgb, color: Rgb) -> Bool {
   is_reached = recipe.correction.can_reach(color)
