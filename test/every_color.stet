@@ -37,6 +37,18 @@ fn lifted(color: Rgb, knee: Int) -> Rgb {
   [color[0] + added, color[1] + added, color[2] + added]
 }
 
+// What the plain version makes of one color. Working it out for every run would take a minute.
+data Answer { sent: Rgb, is_reached: Bool }
+
+fn answers_of(correction: Correction) -> List<Answer> {
+  List.filled_by(1 << 24, number => {
+    color = color_at(number, 0)
+    Answer { sent: correction.apply(color), is_reached: correction.can_reach(color) }
+  })
+}
+
+fn number_of(color: Rgb) -> Int { (Int(color[0]) << 16) + (Int(color[1]) << 8) + color[2] }
+
 fn run_apply(levels: Int, knee: Int?) -> Text {
   program = Env.get("PROGRAM") else panic("PROGRAM isn't set")
   command: Command = match (levels, knee) {
@@ -51,10 +63,10 @@ fn run_apply(levels: Int, knee: Int?) -> Text {
 }
 
 // Says what differs, if anything does.
-fn difference(correction: Correction, levels: Int, knee: Int?) -> Str? {
+fn difference(answers: [Answer], levels: Int, knee: Int?) -> Str? {
   printed = run_apply(levels, knee)
   to_print = bmp.encode(width, height, 300, (x, y) => {
-    correction.apply(lifted(darkened(color_at(x, y), levels), knee else 0))
+    answers[number_of(lifted(darkened(color_at(x, y), levels), knee else 0))].sent
   })
 
   if io.read("print/all.bmp") != to_print { return "pixels" }
@@ -65,7 +77,7 @@ fn difference(correction: Correction, levels: Int, knee: Int?) -> Str? {
     wanted = darkened(original, levels)
     color = lifted(wanted, knee else 0)
     if color != wanted { raised += 1 }
-    if correction.can_reach(color) {
+    if answers[number_of(color)].is_reached {
       return if color == wanted { original } else { [0, 255, 0] }
     }
 
@@ -90,9 +102,10 @@ fn main() -> u8 {
   io.save("batch.json", profile.encode())
   io.save("all.bmp", bmp.encode(width, height, 300, color_at))
 
+  answers = answers_of(profile.correction)
   runs: [(Int, Int?)] = [(0, none), (0, 46), (0, 71), (0, 96), (10, none), (8, 46)]
   for (levels, knee) in runs {
-    if difference(profile.correction, levels, knee) is some(part) {
+    if difference(answers, levels, knee) is some(part) {
       return io.report(
         1,
         "the {part} differ with a darkening of {levels} and a knee of {knee else 0}",
