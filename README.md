@@ -63,6 +63,18 @@ In the marked copy, a lifted pixel is green, or magenta if it's still out of rea
 
 So even the usual knee visibly lightens tone 10, and at 96 it can print further off than with no correction.
 
+## Printing a touch darker
+If the flash has washed a face out, `--darken N` takes N levels from each of a pixel's three channels, stopping at 0. N is a whole number from 0 to 10:
+
+    $ tmp/printfix apply tmp/batch.json tmp/sheet.bmp --out tmp/darker --darken 8
+    sheet.bmp: corrected, with 680,931 of 2,160,000 pixels out of reach
+
+**Pure white isn't darkened,** so the background still takes no ink. Every other color is, even (255, 255, 254). So a background that's only nearly white prints grayer, and an edge may show where it meets pure white.
+
+The darkened color is then lifted, if shadows are kept, corrected and judged for reach. The floor and the knee don't change. Darkening has no mark or count of its own, so the marked copy has the original's color wherever it isn't magenta or green.
+
+Darkening can take the darkest skin past the printer's black. On one sheet from each of the simulated printers, Monk tone 10 is marked as out of reach by `--darken 3`, and at 10 it prints 4 to 5.5 ΔE from the darkened color.
+
 ## How it works
 Each of red, green and blue gets a cubic polynomial in all three, which passes through white. They're fitted by least squares to 110 patches, with grays and skin tones counting eight times as much as the rest. Where a cubic would take a color for printable that lies well outside all of those readings, it's bent until it doesn't. The other 40 patches are only used to score the result. Each shows what has to be sent to get the color that it printed as, and its error is how far from that the color sent would be, without the correction and with it.
 
@@ -77,12 +89,13 @@ So `apply` runs at about the speed of the disk. These times are on four cores, f
 | One 24-megapixel picture | 0.08 s | 3 MB |
 | One passport photo | 10 ms | 3 MB |
 
-A picture that's read whole takes twice its size in memory. Lifting shadows adds about 0.4 ns to a dark pixel, about 5% to the day on a RAM disk, and no memory.
+A picture that's read whole takes twice its size in memory. Lifting shadows adds about 0.4 ns to a dark pixel, about 5% to the day on a RAM disk, and no memory. Darkening adds about 0.5 ns to a pixel, 15 to 25% to one large picture on a RAM disk, and no memory.
 
 ## What's proved, and what's tested
 Proved, for every input:
-- **Pixels.** In a row of any width, the SIMD code gives exactly the colors, the marks and the counts of the plain fixed-point version, with any lift or none. Under any correction and lift, a pure white pixel stays pure white and isn't marked.
-- **The lift.** It never darkens a channel, never takes one past the knee, and never puts two grays in the opposite order. That's said of the colors before they're corrected. A pixel with any channel at the knee or above isn't lifted, and one that isn't lifted comes out in both results as it does without the options. If the lift changes a pixel to print, that pixel is marked. The floor is the one described above, and a knee is accepted exactly when it's from twice the floor to 96. That the amount added is floor × (knee − brightest channel) ÷ knee is only tested.
+- **Pixels.** In a row of any width, the SIMD code gives exactly the colors, the marks and the counts of the plain fixed-point version, with any darkening and lift, or none. Under any correction, darkening and lift, a pure white pixel stays pure white and isn't marked.
+- **Darkening.** It takes exactly N from each channel of every color but pure white, stopping at 0. So it never raises a channel, or lowers one by more than N. With an N of 0, as without the option, a pixel is just lifted and corrected. N is accepted exactly when it's a whole number from 0 to 10. That the last of two counts is only tested.
+- **The lift.** It never darkens a channel, never takes one past the knee, and never puts two grays in the opposite order. That's said of the colors after any darkening, and before they're corrected. A pixel that then has any channel at the knee or above isn't lifted, and one that isn't lifted comes out in both results as it does with no lift. If the lift changes a pixel to print, that pixel is marked. The floor is the one described above, and a knee is accepted exactly when it's from twice the floor to 96. That the amount added is floor × (knee − brightest channel) ÷ knee is only tested.
 - **Pictures.** Whether a picture is read whole or in pieces of any size, each pixel is corrected exactly once, and the counts of unreachable and lifted pixels are right. The header, the padding and anything after the rows are copied unchanged. The picture to print holds only corrected colors, and the marked copy only the original's colors and marks. For pieces, this supposes that the file doesn't change while it's read. src/results.stet says what each byte has to be.
 - **BMP files.** Reading a header never crashes. It's accepted exactly when it describes an uncompressed 24-bit picture whose rows all lie inside the file.
 - **What `apply` writes.** It writes nothing until it has found that no two of the pictures that it will correct have the same name, and that `marked` isn't a link. Then it only makes that folder, and saves each picture's two results or their drafts. It only does so for a picture that it found to be a pipe, or outside the output folder, and whose result would replace no file that lacks a marked copy. Without `--replace`, it has also found no file at either result's name, or else that the picture is a bad one, and it saves in a way that fails if the name is taken, unless it finds no plain file there, or one with the very same bytes. In both ways of saving, each result's bytes go only to that result's name. These proofs stop at the calls of the file library, and don't cover how the names are spelled or where they lead on a disk.
@@ -91,14 +104,14 @@ Proved, for every input:
 Checked whenever a profile is read: its coefficients are small enough for 16-bit arithmetic, and its recorded score is an improvement.
 
 Only tested:
-- On three simulated printers with noisy readings, grays and all ten Monk skin tones print within 2 ΔE and aren't marked, unless they're lifted. No real printer has been tried.
+- On three simulated printers with noisy readings, grays and all ten Monk skin tones print within 2 ΔE and aren't marked, unless they're darkened or lifted. Darkened by any N, and not lifted, they print closer to the darkened color than it would with no correction. No real printer has been tried.
 - On generated papers, each of 5,832 colors across sRGB is marked if it's 10 ΔE out of reach. Nearer the edge, the marks can err either way. The proofs only say that they follow the correction.
 - **A slip in a strong color can hide marks.** If the mistyped reading lies outside sRGB, or near the fit, it isn't named, and the printer seems to reach further than it does. After one of six common slips, that limit of 10 ΔE becomes 11 on the three printers, and 32 on the worst generated paper that was found. Fewer than 1 in 100 of those slips took it past 10. Other slips have no tested limit: in a search, a misplaced point in a\* left a color unmarked at 48 ΔE, and a random reading at 55.
 - A gray or a skin tone counts exactly as much as eight other patches, in the fit and in the score.
 - Good readings are accepted. A whole sheet that's shuffled, read by columns or one patch late is refused, and so is one whose a\* and b\* are swapped or negated in any way. A few readings out of order may be accepted.
 - After one of six common slips in any reading but the paper's, grays and skin still print closer than with no correction, and within 2.5 ΔE. Of those 2,682 sheets, all are accepted but one, where a slip in a left-out patch takes the score just past its limit.
 - A slip of 5 ΔE in the paper's reading is named and refused. A smaller one may pass, and then tints light colors by about as much, which can leave some further off than with no correction.
-- The built program's real vector instructions match the plain version on all 16,777,216 colors, for the example's correction, with no lift and at three knees.
+- The built program's real vector instructions match the plain version on all 16,777,216 colors, for the example's correction, with no lift and at three knees, and darkened both with and without a lift.
 - Without `--replace`, a taken name stops the whole run, and a file that takes a result's name during the run is kept.
 - Either way of saving changes a picture's two results and no other file, and no link leads a result onto an original or onto the picture to print. `fit` only replaces a profile. The checks are made before the writing, so they don't hold against a program that moves folders or links meanwhile.
 - A failed `chart` leaves neither of its files, unless the disk refuses the removal, and keeps any file that someone else saves meanwhile. After a disk error it knows its file only by the bytes, so it could mistake another run's identical blank one for it.
