@@ -95,11 +95,17 @@ A picture that's read whole takes twice its size in memory. Lifting shadows adds
 Proved, for every input:
 - **Pixels.** In a row of any width, the SIMD code gives exactly the colors, the marks and the counts of the plain fixed-point version, with any darkening and lift, or none. Under any correction, darkening and lift, a pure white pixel stays pure white and isn't marked.
 - **Darkening.** It takes exactly N from each channel of every color but pure white, stopping at 0. So it never raises a channel, or lowers one by more than N. With an N of 0, as without the option, a pixel is just lifted and corrected. N is accepted exactly when it's a whole number from 0 to 10. That the last of two counts is only tested.
-- **The lift.** It never darkens a channel, never takes one past the knee, and never puts two grays in the opposite order. That's said of the colors after any darkening, and before they're corrected. A pixel that then has any channel at the knee or above isn't lifted, and one that isn't lifted comes out in both results as it does with no lift. If the lift changes a pixel to print, that pixel is marked. The floor is the one described above, and a knee is accepted exactly when it's from twice the floor to 96. That the amount added is floor × (knee − brightest channel) ÷ knee is only tested.
-- **Pictures.** Whether a picture is read whole or in pieces of any size, each pixel is corrected exactly once, and the counts of unreachable and lifted pixels are right. The header, the padding and anything after the rows are copied unchanged. The picture to print holds only corrected colors, and the marked copy only the original's colors and marks. For pieces, this supposes that the file doesn't change while it's read. src/results.stet says what each byte has to be.
-- **BMP files.** Reading a header never crashes. It's accepted exactly when it describes an uncompressed 24-bit picture whose rows all lie inside the file.
-- **What `apply` writes.** It writes nothing until it has found that no two of the pictures that it will correct have the same name, and that `marked` isn't a link. Then it only makes that folder, and saves each picture's two results or their drafts. It only does so for a picture that it found to be a pipe, or outside the output folder, and whose result would replace no file that lacks a marked copy. Without `--replace`, it has also found no file at either result's name, or else that the picture is a bad one, and it saves in a way that fails if the name is taken, unless it finds no plain file there, or one with the very same bytes. In both ways of saving, each result's bytes go only to that result's name. These proofs stop at the calls of the file library, and don't cover how the names are spelled or where they lead on a disk.
-- **What `fit` and `chart` write.** `fit` saves only a correction that it has accepted, and only accepts one whose weighted score is lower than the score with no correction. It accepts none whose columns it found mixed up, nor, without `--trust-paper`, one whose paper it named. Finding those is only tested. The correction is fitted without the left-out patches, and scored on them alone. Every one of them counts, named or not, in the weighted score and in its own kind's. Reading them from the CSV, and measuring each one's error, are only tested. `chart` only makes new files. It only removes one whose name it found free, that it tried to save, and that it finds to hold just those bytes.
+- **The lift.** It never darkens a channel, never takes one past the knee, and never puts two grays in the opposite order. A pixel that has any channel at the knee or above isn't lifted, and one that isn't lifted comes out in both results as it does with no lift. These rules go by the color after any darkening, and before it's corrected. If the lift changes a pixel to print, that pixel is marked. The floor is the one described above, and a knee is accepted exactly when it's from twice the floor to 96. That the amount added is floor × (knee − brightest channel) ÷ knee is only tested.
+- **Pictures.** Whether a picture is read whole or in pieces, each pixel is corrected exactly once, and the counts of unreachable and lifted pixels are right. The header, the padding and anything after the rows are copied unchanged. The picture to print holds only corrected colors, and the marked copy only the original's colors and marks. For pieces, this supposes that the file doesn't change while it's read, and it's only tested that the saved files are as long as the original. src/results.stet says what each byte has to be.
+- **BMP files.** Reading a header never crashes. It's accepted exactly when it's a Windows header (not the short OS/2 kind) for an uncompressed 24-bit picture whose rows all lie inside the file.
+- **What `apply` writes.** It only makes the output folders and saves each picture's two results or their drafts, and each result's bytes go only to that result's name. It writes nothing if two of the pictures to correct have the same name, or if `marked` is a link. It saves nothing for a picture that's inside the output folder, unless it's a pipe, or whose result would replace a file that has no marked copy.
+- **Without `--replace`,** `apply` only corrects a usable picture if no file has either result's name. It then asks for a save that replaces no file, except one with the very same bytes.
+- **What `fit` saves.** The correction is fitted without the left-out patches, and scored on them alone. Every one of them counts, named or not, in the weighted score and in its own kind's. It's saved only if the weighted "after" score is lower than the "before". That those really are the errors with and without the correction is only tested, and so is reading the CSV. Nothing is saved if `fit` finds the columns mixed up, or, without `--trust-paper`, names the paper. Finding those is only tested.
+- **What `chart` writes.** It only makes new files. It only removes one whose name was free, that it tried to save, and that holds just those bytes.
+
+The proofs about files say that the checks are made and obeyed, and take the file library on trust. It's only tested that the checks give the right answers: whether a name is taken, two names are the same, a path is a link or a pipe, or a picture is usable. So is how the results' paths are spelled, and where they lead on a disk.
+
+The proofs are also about one run. **If a run with `--replace` is cut short, or two overlap, a picture to print can be left beside another run's marked copy** (see REVIEWS.md). Run it again, alone, before you trust the marks.
 
 Checked whenever a profile is read: its coefficients are small enough for 16-bit arithmetic, and its recorded score is an improvement.
 
@@ -116,4 +122,4 @@ Only tested:
 - Either way of saving changes a picture's two results and no other file, and no link leads a result onto an original or onto the picture to print. `fit` only replaces a profile. The checks are made before the writing, so they don't hold against a program that moves folders or links meanwhile.
 - A failed `chart` leaves neither of its files, unless the disk refuses the removal, and keeps any file that someone else saves meanwhile. After a disk error it knows its file only by the bytes, so it could mistake another run's identical blank one for it.
 - A draft starts as zeros, so pages of zeros needn't be written, and a picture that changes while it's read is done again.
-- A picture that `apply` calls corrected survives a power cut, a result is never left half written under its name or without its marked copy, and each line has its own picture's count and comes in the order that the pictures were named.
+- A picture that `apply` calls corrected survives a power cut, a result is never left half written under its name or without a marked copy, and each line has its own picture's count and comes in the order that the pictures were named.
