@@ -273,6 +273,37 @@ test "--trust-paper accepts that sheet, and still names the paper" with scenario
   })
 }
 
+// These readings are from a printer that clips each color's chroma at 50.
+const clips_hard: [u8] = embed "../test/readings/clips_hard.csv"
+
+fn expect_refusal(result: CommandResult, scores: Str, words: [Str]) {
+  expect result.exit_code == 1 and result.stdout == scores
+  for word in words { expect result.stderr.contains(word) }
+  expect read_file("p.json") is none
+}
+
+test "fit refuses a printer that clips strong colors, whose skin it would turn green"
+    with scenarios {
+  with_tool(() => {
+    write_file("r.csv", clips_hard)
+    scores = """
+      Mean error (ΔE) on the left-out patches
+                     before   after
+      grays            4.27    1.29
+      skin             5.19    3.90
+      other colors    15.39   21.03
+      weighted         6.51    5.78
+      Measure these patches again, since they disagree with the rest: 68, 69, 73, 77, 78, 80, 81, 84, 85, 87, 88, 90, 91, 93, 99, 100, 102, 103, 104, 105, 106, 108, 114, 115, 118, 119, 120, 121, 124, 125, 127, 129, 130, 135, 136, 137, 138, 139, 141, 143, 144, 145, 146, 147, 148, 149, 150
+
+      """
+    expect_refusal(run_command("fit r.csv p.json"), scores, [
+      "too many",
+      "check the readings",
+      "turn off the driver's color management",
+    ])
+  })
+}
+
 test "a refused correction leaves the old profile alone" with scenarios {
   (measured, refusal) = each(
     (patches.map(patch => Measured { patch, printed: Lab.of(patch.sent) }), Refusal.no_better),
