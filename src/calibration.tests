@@ -2,7 +2,7 @@ import random
 import ./chart { gray_steps, patches }
 import ./color { Lab }
 import ./fit { error_in_print, expect_marks_from, grays, skin }
-import ./printers { Gain, Paper, Printer }
+import ./printers { Clipper, Gain, Paper, Printer }
 import ./samples { scaled_ink }
 
 fn refusal_of(measured: [Measured]) -> Refusal? {
@@ -85,6 +85,28 @@ test "on any paper, only the right way round for a* and b* is accepted" (
 
     expect (refusal_of(measured) is none) == (mistakes == 0)
     expect columns.are_mixed_up(measured) == (mistakes != 0)
+  }
+}
+
+// Expects that an accepted correction leaves no gray or skin tone more than `limit` ΔE further off
+// on paper, whatever its scores say.
+fn expect_harm_within(limit: F64, print: fn(Rgb) -> Lab) {
+  measured = patches.map(patch => Measured { patch, printed: print(patch.sent) })
+  if refusal_of(measured) is not none { return }
+
+  correction = calibrate(measured).correction
+  tones = patches.filter(patch => patch.kind == :skin).map(patch => patch.sent)
+  for wanted in tones + skin + grays {
+    error = print(correction.apply(wanted)).distance(Lab.of(wanted))
+    expect error <= print(wanted).distance(Lab.of(wanted)) + limit
+  }
+}
+
+test "however a printer clips, an accepted correction does little harm to grays or skin" {
+  (channel, gamma) = (each(0..3), each(0.8, 0.9, 1.1, 1.2))
+  for chroma in 30..100 by 2 {
+    clipper = Clipper { channel, gamma, max_chroma: F64(chroma) }
+    expect_harm_within(3.5, sent => clipper.print(sent))
   }
 }
 

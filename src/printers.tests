@@ -100,3 +100,16 @@ pub fn Paper.shortfall(self, wanted: Rgb) -> F64 {
 
   error
 }
+
+// A printer with perfect inks, but for a cast in one channel, whose driver clips strong colors.
+pub data Clipper { channel: Int, gamma: F64, max_chroma: F64 }
+
+pub fn Clipper.print(self, sent: Rgb) -> Lab {
+  var cast = sent
+  level = 255.0 * (F64(sent[@channel]) / 255.0).pow(@gamma)
+  cast[@channel] = u8(level.round().to_int_clamped(0, 255))
+
+  color = Lab.of(cast)
+  share = @max_chroma / max(color.a.hypot(color.b), @max_chroma)
+  Lab { ..color, a: share * color.a, b: share * color.b }
+}

@@ -14,6 +14,7 @@ pub fn Profile.accept(calibration: Calibration, trusts_paper: Bool = false) -> P
   claim succeeds == (calibration.refusal(trusts_paper) is none)
   claim if succeeds { not calibration.has_mixed_columns }
   claim if succeeds { trusts_paper or not calibration.suspects.has(1) }
+  claim if succeeds { calibration.suspects.size <= 20 }
   claim if succeeds {
     result.correction == calibration.correction and result.scores == calibration.scores
   }
