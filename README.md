@@ -27,6 +27,8 @@ A ΔE of about 2 can just be seen. If a reading looks mistyped, `fit` names its 
 
 `fit` refuses readings whose a\* and b\* columns look swapped or negated. **Readings on another scale, such as Hunter Lab, can still pass,** so check that the colorimeter is set to CIELAB.
 
+`fit` also refuses if it names more than 20 patches, and no option lifts that. Check the readings, and turn off the driver's color management, which may be clipping strong colors. **Milder clipping can still pass,** and leave some skin further off than with no correction.
+
 **4. Correct pictures,** which have to be 24-bit BMP files in sRGB. Name as many as you like. Here the chart stands in for a portrait:
 
     $ tmp/printfix apply tmp/batch.json tmp/sheet.bmp --out tmp/print

@@ -29,6 +29,7 @@ pub table Refusal | reason: Str {
   still_far       | "the error is still large, so the readings may be in the wrong order"
   mixed_columns   | "the a* and b* columns look swapped or negated, so check them"
   wrong_paper     | "patch 1, the bare paper, disagrees with the lightest grays, so measure it again, and use --trust-paper if it reads the same"
+  too_many_named  | "too many patches disagree with the rest, so check the readings, and turn off the driver's color management"
 }
 
 // Noise in the readings alone can move a score by about this much.
@@ -37,6 +38,10 @@ const noise: DeltaE = 0.5
 // Readings in the wrong order start so far off that even a useless correction brings them closer.
 // A real printer comes out at about 1 to 3.
 const max_error_after: DeltaE = 6
+
+// No cubic can follow a driver that clips strong colors. It bends skin in trying, and the scores
+// needn't show that, but many good readings then disagree with it.
+const max_suspects = 20
 
 // `measured` has every patch of the chart, in order.
 pub fn calibrate(measured: [Measured]) -> Calibration {
@@ -72,11 +77,13 @@ pub fn Calibration.refusal(self, trusts_paper: Bool = false) -> Refusal? {
   claim (result is none)
     == (@scores.refusal() is none
       and not @has_mixed_columns
-      and (trusts_paper or not @suspects.has(1)))
+      and (trusts_paper or not @suspects.has(1))
+      and @suspects.size <= 20)
 
   if @scores.refusal() is some(refusal) { return refusal }
   if @has_mixed_columns { return :mixed_columns }
   if @suspects.has(1) and not trusts_paper { return :wrong_paper }
+  if @suspects.size > max_suspects { return :too_many_named }
   none
 }
 

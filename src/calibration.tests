@@ -286,6 +286,18 @@ test "the scores' reasons come first, then the columns', and trust lifts only th
   expect and_scores.refusal(trusts_paper) == :still_far
 }
 
+test "more than 20 named patches are refused, after the older reasons" {
+  count = each(20, 21, 149)
+  good = calibrate(Printer.glossy.measure())
+  named = Calibration { ..good, suspects: List.filled_by(count, at => at + 2) }
+  and_paper = Calibration { ..named, suspects: List.filled_by(count, at => at + 1) }
+
+  refusal: Refusal? = if count > 20 { :too_many_named } else { none }
+  expect named.refusal() == refusal and and_paper.refusal(trusts_paper: true) == refusal
+  expect and_paper.refusal() == :wrong_paper
+  expect Calibration { ..named, has_mixed_columns: true }.refusal() == :mixed_columns
+}
+
 test "a slip in black is named, though the fit bends to meet it" {
   var measured = each(Printer.all).measure()
   slip = along_each_axis(each(8.0, 9.0, 18.0))

@@ -273,8 +273,10 @@ test "--trust-paper accepts that sheet, and still names the paper" with scenario
   })
 }
 
-// These readings are from a printer that clips each color's chroma at 50.
+// These readings are from printers that clip each color's chroma, at 50 and at about 70.
 const clips_hard: [u8] = embed "../test/readings/clips_hard.csv"
+const with_21_named: [u8] = embed "../test/readings/21_named.csv"
+const with_20_named: [u8] = embed "../test/readings/20_named.csv"
 
 fn expect_refusal(result: CommandResult, scores: Str, words: [Str]) {
   expect result.exit_code == 1 and result.stdout == scores
@@ -301,6 +303,42 @@ test "fit refuses a printer that clips strong colors, whose skin it would turn g
       "check the readings",
       "turn off the driver's color management",
     ])
+  })
+}
+
+test "fit refuses 21 named patches, whatever is trusted" with scenarios {
+  with_tool(() => {
+    write_file("r.csv", with_21_named)
+    scores = """
+      Mean error (ΔE) on the left-out patches
+                     before   after
+      grays            4.27    0.66
+      skin             5.19    0.63
+      other colors     8.09   10.28
+      weighted         5.36    2.17
+      Measure these patches again, since they disagree with the rest: 69, 78, 80, 81, 85, 90, 93, 95, 100, 106, 108, 115, 121, 124, 129, 137, 138, 141, 144, 146, 150
+
+      """
+    expect_refusal(run_command("fit r.csv p.json --trust-paper"), scores, ["too many"])
+  })
+}
+
+test "fit accepts 20 named patches" with scenarios {
+  with_tool(() => {
+    write_file("r.csv", with_20_named)
+    expect run_command("fit r.csv p.json") == CommandResult {
+      stdout: """
+        Mean error (ΔE) on the left-out patches
+                       before   after
+        grays            4.27    0.56
+        skin             5.19    0.70
+        other colors     8.20   10.76
+        weighted         5.37    2.24
+        Measure these patches again, since they disagree with the rest: 69, 78, 80, 81, 85, 90, 93, 100, 106, 108, 115, 121, 124, 129, 137, 138, 141, 144, 146, 150
+        Accepted, and saved as p.json.
+
+        """,
+    }
   })
 }
 
