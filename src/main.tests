@@ -342,6 +342,30 @@ test "fit accepts 20 named patches" with scenarios {
   })
 }
 
+const black_only_grays: [u8] = embed "../test/readings/black_only_grays.csv"
+
+test "fit refuses a printer that prints grays with black alone, since it would tint them"
+    with scenarios {
+  with_tool(() => {
+    write_file("r.csv", black_only_grays)
+    scores = """
+      Mean error (ΔE) on the left-out patches
+                     before   after
+      grays            5.10    1.47
+      skin             8.87    1.20
+      other colors    30.34   10.73
+      weighted        11.07    2.79
+      Measure these patches again, since they disagree with the rest: 96, 98, 102, 105, 106, 108, 111, 120, 121, 122, 124, 125, 126, 143, 144, 146, 147, 149, 150
+
+      """
+    expect_refusal(run_command("fit r.csv p.json {each("", "--trust-paper")}"), scores, [
+      "turn off black-only grays in the driver",
+      "print the chart again",
+      "--trust-grays",
+    ])
+  })
+}
+
 test "a refused correction leaves the old profile alone" with scenarios {
   (measured, refusal) = each(
     (patches.map(patch => Measured { patch, printed: Lab.of(patch.sent) }), Refusal.no_better),
