@@ -110,6 +110,16 @@ test "however a printer clips, an accepted correction does little harm to grays 
   }
 }
 
+test "on any paper, an accepted correction doesn't tint grays that print with black alone" (
+  gains: [Gain; 3],
+) {
+  paper = Paper.of(gains)
+  expect_harm_within(2.0, sent => {
+    color = paper.print(sent)
+    if sent == [sent[0]; 3] { Lab { ..color, a: 0.0, b: 0.0 } } else { color }
+  })
+}
+
 test "a mistyped reading is named, and doesn't spoil the fit" {
   printer = each(Printer.all)
   var measured = printer.measure()
