@@ -11,7 +11,7 @@
 5. Colors that the printer can't reach after any darkening and lift are marked, and so are lifted pixels. No mark goes on the picture that gets printed.
 6. My original pictures and measurements are never overwritten, and a corrected picture keeps its size. The one exception is a file that `--replace` takes for an earlier result.
 7. Without `--replace`, `apply` changes no picture, profile or readings that were there before it ran.
-8. No profile is saved from swapped or negated columns, or from a named paper that I haven't vouched for. Nor is one saved with more than 20 patches named.
+8. No profile is saved from swapped or negated columns, with more than 20 patches named, or from a named paper or all-neutral grays that I haven't vouched for.
 9. Every left-out patch counts in the score, named or not.
 10. A pixel with any channel at the knee or above, after any darkening, comes out in both results exactly as it does with no lift.
 11. The lift never darkens a pixel, never takes one past the knee, and never puts two grays in the opposite order. That goes by the darkened colors.
@@ -26,7 +26,7 @@
 - A refusal saves nothing, so an earlier profile of that name stays as it was.
 - A reading that's far from the fit counts for less in it, and sooner if it's a gray or a skin tone. A patch is named if, to print its reading, the correction would send a color more than 15 ΔE from the patch's own. So is a gray or skin patch that reads outside sRGB. Naming up to 20 patches other than the paper doesn't refuse the correction, but a left-out one still counts in the score, and can take it past the limit by itself.
 - The paper is named if it's more than 2.5 ΔE from where the next four grays point, and black if it's more than 4.5. A named paper refuses the correction. `--trust-paper` lifts that one refusal, at any distance.
-- Where several reasons to refuse apply, the fit's or the scores' is given first, then the columns', then the paper's, then too many named patches.
+- Where several reasons to refuse apply, the fit's or the scores' is given first, then the columns', then the paper's, then too many named patches, then neutral grays.
 - A patch that prints more than 2 ΔE outside sRGB isn't fitted, but still shows how far the printer reaches.
 - A color is out of reach if some channel would need more than 4 levels past no ink or full ink. Each channel is clipped by itself, so a very strong color may print further off than it would with no correction.
 - `--darken N` takes N from each channel of every pixel but a pure white one, stopping at 0. That color is then lifted, corrected and judged for reach. The floor and the knee don't depend on N.

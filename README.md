@@ -29,6 +29,8 @@ A ΔE of about 2 can just be seen. If a reading looks mistyped, `fit` names its 
 
 `fit` also refuses if it names more than 20 patches, and no option lifts that. Check the readings, and turn off the driver's color management, which may be clipping strong colors. **Milder clipping can still pass,** and leave some skin further off than with no correction.
 
+It refuses, too, if each of the grays, patches 1 to 24, has a chroma of 1.5 or less, relative to the paper. The driver may be printing them with black ink alone, and a correction would then tint them. Turn off black-only grays and print the chart again. If that's already off, add `--trust-grays`, which lifts this refusal alone. **Black-only grays that don't read neutral can still pass.**
+
 **4. Correct pictures,** which have to be 24-bit BMP files in sRGB. Name as many as you like. Here the chart stands in for a portrait:
 
     $ tmp/printfix apply tmp/batch.json tmp/sheet.bmp --out tmp/print

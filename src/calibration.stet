@@ -20,6 +20,7 @@ pub type Calibration {
   pub readonly scores: Scores,
   pub readonly suspects: List<Int>,  // The numbers of the patches to measure again.
   pub readonly has_mixed_columns: Bool,
+  pub readonly has_neutral_grays: Bool,
 }
 
 pub table Refusal | reason: Str {
@@ -30,6 +31,7 @@ pub table Refusal | reason: Str {
   mixed_columns   | "the a* and b* columns look swapped or negated, so check them"
   wrong_paper     | "patch 1, the bare paper, disagrees with the lightest grays, so measure it again, and use --trust-paper if it reads the same"
   too_many_named  | "too many patches disagree with the rest, so check the readings, and turn off the driver's color management"
+  neutral_grays   | "every gray reads neutral, so turn off black-only grays in the driver and print the chart again, or add --trust-grays if that's already off"
 }
 
 // Noise in the readings alone can move a score by about this much.
@@ -54,6 +56,7 @@ pub fn calibrate(measured: [Measured]) -> Calibration {
   }
 
   claim if succeeds { result.has_mixed_columns == columns.are_mixed_up(measured) }
+  claim if succeeds { result.has_neutral_grays == ramp.is_neutral(measured) }
 
   correction = fit(fitted(measured)) else fail Refusal.no_fit
   judges = left_out(measured)
@@ -68,22 +71,34 @@ pub fn calibrate(measured: [Measured]) -> Calibration {
   suspects = measured
     .filter(each => is_suspect(each, correction) or ends.has(each.patch.number))
     .map(each => each.patch.number)
-  Calibration { correction, scores, suspects, has_mixed_columns: columns.are_mixed_up(measured) }
+  Calibration {
+    correction,
+    scores,
+    suspects,
+    has_mixed_columns: columns.are_mixed_up(measured),
+    has_neutral_grays: ramp.is_neutral(measured),
+  }
 }
 
-// Returns none if this correction may be used. The scores can't show mixed-up columns or a slip in
-// the paper's reading, since those change the left-out patches too.
-pub fn Calibration.refusal(self, trusts_paper: Bool = false) -> Refusal? {
+// Returns none if this correction may be used. The scores can't show mixed-up columns, a slip in
+// the paper's reading or black-only grays, since those change the left-out patches too.
+pub fn Calibration.refusal(
+  self,
+  trusts_paper: Bool = false,
+  trusts_grays: Bool = false,
+) -> Refusal? {
   claim (result is none)
     == (@scores.refusal() is none
       and not @has_mixed_columns
       and (trusts_paper or not @suspects.has(1))
-      and @suspects.size <= 20)
+      and @suspects.size <= 20
+      and (trusts_grays or not @has_neutral_grays))
 
   if @scores.refusal() is some(refusal) { return refusal }
   if @has_mixed_columns { return :mixed_columns }
   if @suspects.has(1) and not trusts_paper { return :wrong_paper }
   if @suspects.size > max_suspects { return :too_many_named }
+  if @has_neutral_grays and not trusts_grays { return :neutral_grays }
   none
 }
 

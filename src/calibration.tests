@@ -88,25 +88,28 @@ test "on any paper, only the right way round for a* and b* is accepted" (
   }
 }
 
-// Expects that an accepted correction leaves no gray or skin tone more than `limit` ΔE further off
-// on paper, whatever its scores say.
-fn expect_harm_within(limit: F64, print: fn(Rgb) -> Lab) {
+// Returns the most that a gray or a skin tone prints further off once this printer has been fitted,
+// whatever the scores say. A refused correction does no harm.
+fn harm_on_paper(print: fn(Rgb) -> Lab) -> F64 {
   measured = patches.map(patch => Measured { patch, printed: print(patch.sent) })
-  if refusal_of(measured) is not none { return }
+  if refusal_of(measured) is not none { return 0.0 }
 
   correction = calibrate(measured).correction
   tones = patches.filter(patch => patch.kind == :skin).map(patch => patch.sent)
+  var harm = 0.0
   for wanted in tones + skin + grays {
     error = print(correction.apply(wanted)).distance(Lab.of(wanted))
-    expect error <= print(wanted).distance(Lab.of(wanted)) + limit
+    harm = max(harm, error - print(wanted).distance(Lab.of(wanted)))
   }
+
+  harm
 }
 
 test "however a printer clips, an accepted correction does little harm to grays or skin" {
   (channel, gamma) = (each(0..3), each(0.8, 0.9, 1.1, 1.2))
   for chroma in 30..100 by 2 {
     clipper = Clipper { channel, gamma, max_chroma: F64(chroma) }
-    expect_harm_within(3.5, sent => clipper.print(sent))
+    expect harm_on_paper(sent => clipper.print(sent)) <= 3.5
   }
 }
 
@@ -114,10 +117,12 @@ test "on any paper, an accepted correction doesn't tint grays that print with bl
   gains: [Gain; 3],
 ) {
   paper = Paper.of(gains)
-  expect_harm_within(2.0, sent => {
+  harm = harm_on_paper(sent => {
     color = paper.print(sent)
     if sent == [sent[0]; 3] { Lab { ..color, a: 0.0, b: 0.0 } } else { color }
   })
+
+  expect harm <= 2.0
 }
 
 test "a mistyped reading is named, and doesn't spoil the fit" {
@@ -306,6 +311,23 @@ test "more than 20 named patches are refused, after the older reasons" {
   expect named.refusal() == refusal and and_paper.refusal(trusts_paper: true) == refusal
   expect and_paper.refusal() == :wrong_paper
   expect Calibration { ..named, has_mixed_columns: true }.refusal() == :mixed_columns
+}
+
+test "neutral grays are the last reason to refuse, and trusting them lifts no other" {
+  neutral = Calibration { ..calibrate(Printer.glossy.measure()), has_neutral_grays: true }
+  trusts_grays = each(false, true)
+  expect neutral.refusal(each(false, true), trusts_grays)
+    == if trusts_grays { none } else { :neutral_grays }
+
+  far = Scores { ..neutral.scores, overall: Score { before: 9, after: 7 } }
+  for (calibration, refusal) in [
+    (Calibration { ..neutral, scores: far }, Refusal.still_far),
+    (Calibration { ..neutral, has_mixed_columns: true }, Refusal.mixed_columns),
+    (Calibration { ..neutral, suspects: [1] }, Refusal.wrong_paper),
+    (Calibration { ..neutral, suspects: List.filled_by(21, at => at + 2) }, Refusal.too_many_named),
+  ] {
+    expect calibration.refusal(trusts_grays: trusts_grays) == refusal
+  }
 }
 
 test "a slip in black is named, though the fit bends to meet it" {

@@ -24,6 +24,7 @@ type Command =
 
 data Fit {
   trusts_paper: Bool,  // accept patch 1 as it reads, once you have measured it again
+  trusts_grays: Bool,  // accept grays that all read neutral, once black-only grays are off
 }
 
 data Apply {
@@ -39,7 +40,10 @@ fn Apply.lifts(self) -> Bool { @keeps_shadows or @knee is not none }
 type Pictures = List<cli.File> where it.size > 0
 
 Command is cli.Cli
-Fit is cli.Cli { trusts_paper as "--trust-paper" }
+
+Fit is cli.Cli {
+  trusts_paper as "--trust-paper", trusts_grays as "--trust-grays"
+}
 
 Apply is cli.Cli {
   out as "-o --out FOLDER",
@@ -61,8 +65,7 @@ fn main() -> u8 {
 fn run(command: Command) -> u8 {
   match command {
     :chart(sheet_file, readings) => write_chart(sheet_file, readings)
-    :fit(readings, profile_file, options) =>
-      fit_profile(readings, profile_file, options.trusts_paper)
+    :fit(readings, profile_file, options) => fit_profile(readings, profile_file, options)
     :apply(profile_file, pictures, options) => apply_profile(profile_file, pictures, options)
   }
 }
@@ -121,10 +124,13 @@ fn take_back(file: NewFile) {
   }
 }
 
-fn fit_profile(readings: cli.File, profile_file: cli.File, trusts_paper: Bool) -> u8 {
+fn fit_profile(readings: cli.File, profile_file: cli.File, options: Fit) -> u8 {
   claim before io.save(_, bytes) {
-    any Profile.accept(judged, trusting) returned accepted {
-      calibrate returned judged and trusting == trusts_paper and bytes == accepted.encode().bytes
+    any Profile.accept(judged, trusts_paper, trusts_grays) returned accepted {
+      calibrate returned judged
+        and trusts_paper == options.trusts_paper
+        and trusts_grays == options.trusts_grays
+        and bytes == accepted.encode().bytes
     }
   }
 
@@ -144,7 +150,7 @@ fn fit_profile(readings: cli.File, profile_file: cli.File, trusts_paper: Bool) -
 
   calibration = calibrate(measured) catch refusal { return report_refusal(refusal) }
   print_scores(calibration)
-  profile = Profile.accept(calibration, trusts_paper) catch refusal {
+  profile = Profile.accept(calibration, options.trusts_paper, options.trusts_grays) catch refusal {
     return report_refusal(refusal)
   }
 

@@ -319,7 +319,9 @@ test "fit refuses 21 named patches, whatever is trusted" with scenarios {
       Measure these patches again, since they disagree with the rest: 69, 78, 80, 81, 85, 90, 93, 95, 100, 106, 108, 115, 121, 124, 129, 137, 138, 141, 144, 146, 150
 
       """
-    expect_refusal(run_command("fit r.csv p.json --trust-paper"), scores, ["too many"])
+    expect_refusal(run_command("fit r.csv p.json --trust-paper --trust-grays"), scores, [
+      "too many",
+    ])
   })
 }
 
@@ -363,6 +365,32 @@ test "fit refuses a printer that prints grays with black alone, since it would t
       "print the chart again",
       "--trust-grays",
     ])
+  })
+}
+
+// This printer's grays are all neutral, but patch 10 reads just under the limit.
+const balanced: [u8] = embed "../test/readings/balanced.csv"
+
+const balanced_scores = """
+  Mean error (ΔE) on the left-out patches
+                 before   after
+  grays            4.44    0.53
+  skin             6.02    0.36
+  other colors     5.52    1.18
+  weighted         5.44    0.54
+
+  """
+
+test "neutral grays are accepted only if they're trusted, or one has a tint" with scenarios {
+  with_tool(() => {
+    write_file("r.csv", balanced)
+    expect_refusal(run_command("fit r.csv p.json"), balanced_scores, ["--trust-grays"])
+
+    accepted = CommandResult { stdout: "{balanced_scores}Accepted, and saved as p.json.\n" }
+    expect run_command("fit r.csv p.json --trust-grays") == accepted
+
+    write_file("r.csv", balanced.replace("\n10,58.8,1.0,", "\n10,58.8,1.1,"))
+    expect run_command("fit r.csv p.json") == accepted
   })
 }
 

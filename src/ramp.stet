@@ -20,6 +20,16 @@ pub fn suspects(measured: [Measured]) -> List<Int> {
     .map(end => end.gray(measured, 0).patch.number)
 }
 
+// The extra is for rounding, since a reading of exactly 1.5 can come out a hair over once it's been
+// taken relative to the paper.
+const max_neutral_chroma = 1.5 + 1e-9
+
+// Returns true if no gray has a tint. The driver may then be printing exact grays with black ink
+// alone, so that they say nothing of the inks that a corrected gray would get.
+pub fn is_neutral(measured: [Measured]) -> Bool {
+  measured[..gray_steps].all(each => each.printed.a.hypot(each.printed.b) <= max_neutral_chroma)
+}
+
 // Returns how far this end is from where the next four grays point, in ΔE. They're taken as two
 // pairs, and the nearer counts, so that a slip in one of them isn't blamed on the end.
 fn End.miss(self, measured: [Measured]) -> F64 {
