@@ -36,6 +36,23 @@ exits_with 1 fit backward.csv batch.json
 exits_with 0 fit "$readings" batch.json
 grep -q '^Accepted' out
 
+# A profile can't be a pipe, though the readings can.
+mkfifo profile.pipe
+code=0
+timeout 10 "$PROGRAM" fit "$readings" profile.pipe > out 2> err || code=$?
+[ "$code" = 2 ] || { echo "fit into a named pipe: exit code $code"; exit 1; }
+[ -p profile.pipe ]
+[ ! -s out ]
+grep -q "it's a pipe" err
+{ timeout 10 "$PROGRAM" fit "$readings" /dev/stdout 2> err || echo "exit code $?"; } | cat > out
+[ "$(cat out)" = "exit code 2" ]
+grep -q "it's a pipe" err
+cat "$readings" | exits_with 0 fit /dev/stdin piped.json
+cmp piped.json batch.json
+
+# apply's profile can be one too.
+cat batch.json | exits_with 0 apply /dev/stdin sheet.bmp --out by_pipe
+
 cp sheet.bmp original.bmp
 exits_with 0 apply batch.json sheet.bmp --out print
 grep -q 'of 2,160,000 pixels' out
