@@ -159,9 +159,15 @@ fn fit_profile(readings: cli.File, profile_file: cli.File, options: Fit) -> u8 {
   0
 }
 
-// A slip on the command line mustn't cost the owner a portrait or a sheet's readings.
+// A slip on the command line mustn't cost the owner a portrait or a sheet's readings. This fails
+// for anything but an ordinary file, since reading a pipe could take forever.
 fn holds_something_else(profile_file: cli.File) -> Bool {
-  contents = io.read(profile_file.path()) catch io.Error { reason: :missing, .. } { return false }
+  file = file_details.open_regular_file(profile_file.path()) catch error {
+    if error.reason == :missing { return false }
+    fail error
+  }
+
+  contents = file.read_all()
   _ = Profile.decode(contents) catch _ { return true }
   false
 }

@@ -423,6 +423,18 @@ test "fit stops at bad readings, and never saves over them" with scenarios {
   })
 }
 
+test "fit stops at a profile that isn't an ordinary file, and writes nothing" with scenarios {
+  with_tool(() => {
+    write_file("in/r.csv", example())
+    write_file("/dev/printer", profile_of(:glossy).encode())
+    make_link("/dev/printer", "in", "link.json")
+    before = files_on_disk()
+    result = run_command("fit in/r.csv {each("in", "/dev/printer", "/dev/null", "in/link.json")}")
+    expect result.exit_code == 2 and result.stdout == "" and result.stderr.contains(": it's a ")
+    expect files_on_disk() == before
+  })
+}
+
 // A white background, a face, and a shirt that's bluer than any ink.
 const portrait: [Rgb; 3] = [white, [160, 113, 84], [0, 0, 255]]
 
