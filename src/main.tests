@@ -60,6 +60,17 @@ test "chart replaces nothing" with scenarios {
   })
 }
 
+fn needs_two_files() -> CommandResult {
+  stopped_with("the sheet and the readings need different files")
+}
+
+test "chart says that one name won't do for both files" with scenarios {
+  with_tool(() => {
+    expect run_command("chart z z") == needs_two_files()
+    expect files_on_disk().size == 0
+  })
+}
+
 test "a chart that failed can be tried again" with scenarios {
   with_tool(() => {
     expect run_command("chart y.bmp nodir/y.csv")
