@@ -71,6 +71,23 @@ test "chart says that one name won't do for both files" with scenarios {
   })
 }
 
+test "however a file's two names are spelled, chart says that it exists only if it does"
+    with scenarios {
+  with_tool(() => {
+    make_link("..", "mine", "up")
+    scenarios.main_host().edit_disk((edit disk) => { disk.ignores_case = true })
+    is_there = each(false, true)
+    if is_there { write_file("z", "an hour's work") }
+
+    names = ["z", "./z", "Z", "/here/z", "mine/../z", "mine/up/z"]
+    (first, second) = (each(names), each(names))
+    before = files_on_disk()
+    expect run_command("chart {first} {second}")
+      == if is_there { stopped_with("\"{first}\": it already exists") } else { needs_two_files() }
+    expect files_on_disk() == before
+  })
+}
+
 test "a chart that failed can be tried again" with scenarios {
   with_tool(() => {
     expect run_command("chart y.bmp nodir/y.csv")
