@@ -47,4 +47,5 @@
 - If `apply` is killed, or its output pipe is closed, it may leave hidden drafts in the output folder. Each is removed when that picture is next corrected.
 - A color profile inside a BMP file is ignored, and copied unchanged.
 - `chart` never replaces a file, and `fit` only replaces a valid profile. If the profile's name leads to anything but an ordinary file, such as a pipe, `fit` stops with exit code 2 before it reads anything. Its readings may come through a pipe, and so may `apply`'s profile.
+- If both of `chart`'s names lead to one new file, it says that they have to be different. A link at either name already exists, even if it leads to nothing.
 - A failed `chart` exits with 2, even if it only failed to print its line. It removes the files that it made, if they still hold what it wrote, and says so if the disk refuses.

@@ -1,5 +1,6 @@
 // printfix: reads the command line and the files, and says what happened.
 import cli
+import error as errors
 import file_details
 import io
 import printf
@@ -95,6 +96,10 @@ fn write_chart(sheet_file: cli.File, readings: cli.File) -> u8 {
       io.save_new(file.path, file.bytes) catch error {
         // The disk may have failed only after the file got its name.
         if error.reason == :other { take_back(file) }
+        if error.reason == :exists and leads_to(readings.path(), sheet_file.path()) {
+          fail errors.other("the sheet and the readings need different files")
+        }
+
         fail error
       }
 
@@ -110,6 +115,12 @@ fn write_chart(sheet_file: cli.File, readings: cli.File) -> u8 {
   }
 
   0
+}
+
+// Only the disk knows which names are the same, so `file` has to exist. This fails for a name such
+// as `z/`, which takes it for a folder.
+fn leads_to(name: Path, file: Path) -> Bool {
+  io.is_same_file(name, file) or io.is_within(name, file)
 }
 
 // Removes a file that was just saved, unless it has become someone else's.

@@ -67,6 +67,7 @@ fn needs_two_files() -> CommandResult {
 test "chart says that one name won't do for both files" with scenarios {
   with_tool(() => {
     expect run_command("chart z z") == needs_two_files()
+    expect run_command("chart z z/") == stopped_with("\"z/\": it isn't a folder")
     expect files_on_disk().size == 0
   })
 }
