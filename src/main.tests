@@ -1159,3 +1159,51 @@ test "a missing picture doesn't stop the rest from being darkened" with scenario
       }
   })
 }
+
+// Runs with different options give this face different results, both to print and marked.
+fn dark_face() -> List<u8> { row_of([[41, 36, 32]]) }
+
+const lifting = "--shadows-to 96"
+
+fn with_dark_face(scene: fn()) {
+  with_tool(() => {
+    write_profile(example_correction())
+    for path in ["in/face.bmp", "/dev/face.bmp"] { write_file(path, dark_face()) }
+    scene()
+  })
+}
+
+data Pair { to_print: List<u8>?, marked: List<u8>? }
+
+fn pair_on_disk() -> Pair {
+  Pair { to_print: read_file_bytes("out/face.bmp"), marked: read_file_bytes("out/marked/face.bmp") }
+}
+
+fn lifted_pair() -> Pair {
+  Pair { to_print: row_of([[42, 49, 35]]), marked: row_of([[0, 255, 0]]) }
+}
+
+fn plain_pair() -> Pair {
+  Pair { to_print: row_of([[26, 30, 17]]), marked: dark_face() }
+}
+
+fn expect_own_marks() {
+  pair = pair_on_disk()
+  expect pair.to_print is none or pair == lifted_pair() or pair == plain_pair()
+}
+
+test "a run that's killed leaves no lifted face without its green" with scenarios {
+  with_dark_face(() => {
+    expect run_command("apply p.json in/face.bmp -o out {lifting}").exit_code == 0
+    expect pair_on_disk() == lifted_pair()
+
+    redo = "apply p.json in/face.bmp -o out --replace"
+    operation = each(1..=100)
+    (_, killed) =
+      sim.pause_at_file_operation(operation, 1m, () => run_command(redo), _ => scenarios.kill())
+    if operation == 100 { expect killed is none }  // So none was left out.
+    expect_own_marks()
+
+    expect run_command(redo).exit_code == 0 and pair_on_disk() == plain_pair()
+  })
+}
