@@ -41,12 +41,19 @@ fn drafts_of(folders: Folders, from: Int, to: Int) -> List<Draft> {
   drafts
 }
 
-// A saved picture has both of its new files. Any other's are each whole, whether old or new.
+// A saved picture has both of its new files. Any other has both, old or new, or a marked copy
+// alone.
 fn expect_results(saved: [Counts?]) {
   for number, counts in saved {
     wanted = corrected(number)
-    (to_print, marked) = (io.read("out/{number}"), io.read("out/marked/{number}"))
-    expect to_print == wanted.to_print or (counts is none and to_print == earlier.bytes)
+    marked = io.read("out/marked/{number}")
+    if io.exists("out/{number}") {
+      own = if marked == wanted.marked { wanted.to_print[..] } else { earlier.bytes }
+      expect io.read("out/{number}") == own
+    } else {
+      expect counts is none
+    }
+
     expect marked == wanted.marked or (counts is none and marked == earlier.bytes)
     expect counts is none or counts == wanted.counts
   }

@@ -1207,3 +1207,76 @@ test "a run that's killed leaves no lifted face without its green" with scenario
     expect run_command(redo).exit_code == 0 and pair_on_disk() == plain_pair()
   })
 }
+
+fn either_way() -> Str { each("in/face.bmp", "/dev/face.bmp") }
+
+test "whatever cuts runs short, a picture to print has its own marks, and a rerun finishes it"
+    with scenarios {
+  with_dark_face(() => {
+    command = "apply p.json {either_way()} -o out"
+    if each(false, true) { expect run_command("{command} {lifting}").exit_code == 0 }
+
+    // The second run may build on what the first left unsynced.
+    option = either_mode()
+    simulate(() => {
+      _ = run_command("{command} {option}")
+      expect_own_marks()
+      _ = run_command("{command} {lifting} --replace")
+    })
+
+    expect_own_marks()
+    scenarios.power_loss()
+    expect_own_marks()
+    expect run_command("{command} --replace").exit_code == 0 and pair_on_disk() == plain_pair()
+  })
+}
+
+fn remove_unsynced(folder: Path, name: Str) {
+  scenarios.main_host().edit_disk((edit disk) => {
+    with Disk, FileControl = edit disk {
+      :ok(opened) = Disk.open(:path(folder), :manage, :default) else panic("it holds a result")
+      expect FileControl.remove_in(opened, name) is :done
+    }
+  })
+}
+
+test "no power cut brings back an earlier picture to print beside new marks" with scenarios {
+  with_dark_face(() => {
+    command = "apply p.json {either_way()} -o out"
+    expect run_command("{command} {lifting}").exit_code == 0
+
+    // A killed run may have removed it without a sync, and the owner may have removed both.
+    (removed, option) = each((0, "--replace"), (1, "--replace"), (2, ""))
+    change = each(0..=16)
+    if removed >= 1 { remove_unsynced("out", "face.bmp") }
+    if removed == 2 { remove_unsynced("out/marked", "face.bmp") }
+    scenarios.main_host().edit_disk((edit disk) => { disk.power_loss_after = change })
+
+    exit_code = run_command("{command} {option}").exit_code
+    if change == 16 { expect exit_code == 0 }  // So none was left out.
+    seed = each(0..6)
+    scenarios.main_host().edit_disk((edit disk) => disk.restart(seed))
+    expect_own_marks()
+  })
+}
+
+test "however two runs overlap, a picture to print has its own marks" with scenarios {
+  with_dark_face(() => {
+    first = "apply p.json {either_way()} -o out {lifting} {either_mode()}"
+    second = "apply p.json {either_way()} -o out --replace"
+    operation = each(1..=100)
+    (_, result) = sim.pause_at_file_operation(
+      operation,
+      1s,
+      () => run_command(first),
+      _ => {
+        expect_own_marks()
+        run_command(second)
+      },
+    )
+
+    if operation == 100 { expect result is none }  // So none was left out.
+    expect result is none or result?.exit_code == 0
+    expect pair_on_disk() == lifted_pair() or pair_on_disk() == plain_pair()
+  })
+}
