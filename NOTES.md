@@ -17,6 +17,7 @@
 11. The lift never darkens a pixel, never takes one past the knee, and never puts two grays in the opposite order. That goes by the darkened colors.
 12. Darkening never raises a channel, and never lowers one by more than N.
 13. `--darken 0` gives the same bytes and lines as no `--darken`, and neither is slowed by the option's being there.
+14. A picture to print is never beside another run's marked copy, or without one, even after a kill, a power cut, a disk error or overlapping runs.
 
 ## Other rules
 - Colors are judged relative to the bare paper, so a tinted paper's tint isn't corrected. Errors are ΔE 1976.
@@ -43,6 +44,8 @@
 - `apply` does nothing if a picture other than a pipe is inside the output folder, if a result would replace a file that isn't an earlier result, if that folder's `marked` is a link, or if two pictures that exist have the same name, ignoring ASCII case. Otherwise a picture that fails is reported, the rest are corrected, and the exit code is 2.
 - `apply` never follows or replaces a link at a result's name. That picture fails. A file at its other result's name counts as it would with no link.
 - `apply` works on several pictures at once, but prints their lines in the order they were named, each once both of its files are on the disk. A pipe, a missing file or one that met a failure is dealt with last, so the lines after it wait until then.
+- With `--replace`, a missing or unusable picture keeps its earlier results, and so does one with a read-only result. A replaced result keeps its permissions, but an unfinished picture may lose its picture to print, and those permissions with it.
+- Runs that save in one output folder take turns, by a lock on its `marked` folder. A run waits for as long as that takes, and says so after 10 s. It doesn't hold the lock while it waits for a picture to come through a pipe. On a disk that has no locks, every picture fails.
 - For a batch of 8 or more pictures, `apply` syncs the whole disk, and so also waits for what other programs have written to it.
 - If `apply` is killed, or its output pipe is closed, it may leave hidden drafts in the output folder. Each is removed when that picture is next corrected.
 - A color profile inside a BMP file is ignored, and copied unchanged.

@@ -40,6 +40,8 @@ Print tmp/print/sheet.bmp. It will look off on a screen, since it leans against 
 
 `apply` replaces nothing by default. If a file already has a result's name, it names that file and stops before it writes anything. To redo pictures, or to finish a run that was cut short, add `--replace`. That goes by names alone: it takes any file in marked for an earlier result, and so too the file of the same name in the output folder, **even if it's an original that you put there**. It still stops if any other file is in the way.
 
+A picture to print always has its own marked copy. A run that's cut short may leave a picture with a marked copy alone, and `--replace` finishes it. Runs that save in the same folder take turns. **On a network disk, that may only hold for runs on one computer.**
+
 The exit code is 0 for success, 1 if a correction is refused, and 2 for a bad file or command line.
 
 ## Keeping the detail in black hair
@@ -82,7 +84,7 @@ Darkening can take the darkest skin past the printer's black. On one sheet from 
 ## How it works
 Each of red, green and blue gets a cubic polynomial in all three, which passes through white. They're fitted by least squares to 110 patches, with grays and skin tones counting eight times as much as the rest. Where a cubic would take a color for printable that lies well outside all of those readings, it's bent until it doesn't. The other 40 patches are only used to score the result. Each shows what has to be sent to get the color that it printed as, and its error is how far from that the color sent would be, without the correction and with it.
 
-Pixels are corrected 32 at a time in 16-bit fixed point, at about 0.5 ns each on one core with AVX-512, and 1 ns with AVX2. Each core streams one picture after another into hidden drafts, 128 KB at a time. Meanwhile the main thread syncs the drafts in batches and gives them their names. A picture that comes through a pipe, or that meets any failure there, is read whole and saved by itself once the rest are done.
+Pixels are corrected 32 at a time in 16-bit fixed point, at about 0.5 ns each on one core with AVX-512, and 1 ns with AVX2. Each core streams one picture after another into hidden drafts, 128 KB at a time. Meanwhile the main thread syncs the drafts in batches and gives them their names. A picture that comes through a pipe, or that meets any failure there, is read whole and saved by itself once the rest are done. Either way, an earlier picture to print is removed first, then the marked copy is named, and then the new picture to print, with a sync after each step.
 
 So `apply` runs at about the speed of the disk. These times are on four cores, for a busy day of 2,000 passport crops and 20 camera pictures (5.9 GB in, and twice that out):
 
@@ -102,14 +104,12 @@ Proved, for every input:
 - **The lift.** It never darkens a channel, never takes one past the knee, and never puts two grays in the opposite order. A pixel that has any channel at the knee or above isn't lifted, and one that isn't lifted comes out in both results as it does with no lift. These rules go by the color after any darkening, and before it's corrected. If the lift changes a pixel to print, that pixel is marked. The floor is the one described above, and a knee is accepted exactly when it's from twice the floor to 96. That the amount added is floor × (knee − brightest channel) ÷ knee is only tested.
 - **Pictures.** Whether a picture is read whole or in pieces, each pixel is corrected exactly once, and the counts of unreachable and lifted pixels are right. The header, the padding and anything after the rows are copied unchanged. The picture to print holds only corrected colors, and the marked copy only the original's colors and marks. For pieces, this supposes that the file doesn't change while it's read, and it's only tested that the saved files are as long as the original. src/results.stet says what each byte has to be.
 - **BMP files.** Reading a header never crashes. It's accepted exactly when it's a Windows header (not the short OS/2 kind) for an uncompressed 24-bit picture whose rows all lie inside the file.
-- **What `apply` writes.** It only makes the output folders and saves each picture's two results or their drafts, and each result's bytes go only to that result's name. It writes nothing if two of the pictures to correct have the same name, or if `marked` is a link. It saves nothing for a picture that's inside the output folder, unless it's a pipe, or whose result would replace a file that has no marked copy.
+- **What `apply` writes.** It only makes the output folders, locks `marked`, and saves each picture's two results or their drafts, and each result's bytes go only to that result's name. With `--replace`, it also removes the earlier picture to print of a picture that it's saving. It writes nothing if two of the pictures to correct have the same name, or if `marked` is a link. It saves nothing for a picture that's inside the output folder, unless it's a pipe, or whose result would replace a file that has no marked copy.
 - **Without `--replace`,** `apply` only corrects a usable picture if no file has either result's name. It then asks for a save that replaces no file, except one with the very same bytes.
 - **What `fit` saves.** The correction is fitted without the left-out patches, and scored on them alone. Every one of them counts, named or not, in the weighted score and in its own kind's. It's saved only if the weighted "after" score is lower than the "before". That those really are the errors with and without the correction is only tested, and so is reading the CSV. Nothing is saved if `fit` finds the columns mixed up, or, without `--trust-paper`, names the paper. Finding those is only tested.
 - **What `chart` writes.** It only makes new files. It only removes one whose name was free, that it tried to save, and that holds just those bytes.
 
 The proofs about files say that the checks are made and obeyed, and take the file library on trust. It's only tested that the checks give the right answers: whether a name is taken, two names are the same, a path is a link or a pipe, or a picture is usable. So is how the results' paths are spelled, and where they lead on a disk.
-
-The proofs are also about one run. **If a run with `--replace` is cut short, or two overlap, a picture to print can be left beside another run's marked copy** (see REVIEWS.md). Run it again, alone, before you trust the marks.
 
 Checked whenever a profile is read: its coefficients are small enough for 16-bit arithmetic, and its recorded score is an improvement.
 
@@ -126,4 +126,5 @@ Only tested:
 - Either way of saving changes a picture's two results and no other file, and no link leads a result onto an original or onto the picture to print. `fit` only replaces a profile. The checks are made before the writing, so they don't hold against a program that moves folders or links meanwhile.
 - A failed `chart` leaves neither of its files, unless the disk refuses the removal, and keeps any file that someone else saves meanwhile. After a disk error it knows its file only by the bytes, so it could mistake another run's identical blank one for it.
 - A draft starts as zeros, so pages of zeros needn't be written, and a picture that changes while it's read is done again.
-- A picture that `apply` calls corrected survives a power cut, a result is never left half written under its name or without a marked copy, and each line has its own picture's count and comes in the order that the pictures were named.
+- A picture that `apply` calls corrected survives a power cut, a result is never left half written under its name, and each line has its own picture's count and comes in the order that the pictures were named.
+- A picture to print has its own marked copy after a kill, a power cut or a disk error, and however two runs overlap, in either way of saving. A rerun with `--replace` then finishes the picture.

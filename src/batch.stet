@@ -2,12 +2,13 @@
 // thread saves the drafts that have piled up, so the cores and the disk are busy at the same time.
 import cli
 import cores
+import file_changes { Writer, save_by_writer }
 import file_details
 import io
 import queue
 import ./bmp
-import ./drafts { Attempt, Draft, Folders, Saver, marked_folder }
-import ./picture { Counts, Pieces }
+import ./drafts { Attempt, Draft, Folders, Saver, marked_folder, take_turn }
+import ./picture { Corrected, Counts, Pieces }
 import ./recipe { Recipe }
 
 // A picture, and the error if it couldn't be checked that its results are safe to write.
@@ -78,31 +79,40 @@ pub fn is_plain_file(path: Path) -> Bool {
   file_details.metadata(path, follow: false)?.kind == :file
 }
 
-// Reads the picture whole. This handles what drafts don't, such as a pipe or any failing file.
+// Reads the picture whole. This handles what drafts don't, such as a pipe or any failing file. Its
+// results get their names in the same order as in `Saver.save`.
 fn correct_plainly(recipe: Recipe, file: cli.File, out: cli.File, may_replace: Bool) -> Outcome {
-  claim never uses files except [files.read, save_result]
+  claim never uses files except [files.read, take_turn, replace_results, add_results]
   claim before picture.correct(used, original) {
     used == recipe and io.read(file.path()) returned original
   }
 
   // Each of the two results is saved under its own name, and nothing else is.
-  claim before save_result(path, bytes, replacing) {
-    replacing == may_replace and any picture.correct(_, _) returned corrected {
-      (path == to_print_path(file, out) and bytes == corrected.to_print)
-        or (path == marked_path(file, out) and bytes == corrected.marked)
-    }
+  claim before replace_results(to_print, marked, corrected) {
+    may_replace and are_results_of(file, out, to_print, marked, corrected)
+  }
+
+  claim before add_results(to_print, marked, corrected) {
+    are_results_of(file, out, to_print, marked, corrected)
   }
 
   claim if result is :saved(counts) {
-    save_result(to_print_path(file, out)) returned _
-      and save_result(marked_path(file, out)) returned _
+    (replace_results returned _ or add_results returned _)
       and any picture.correct(_, _) returned corrected { counts == corrected.counts }
   }
 
   {
     corrected = picture.correct(recipe, io.read(file.path()))
-    save_result(marked_path(file, out), corrected.marked, may_replace)
-    save_result(to_print_path(file, out), corrected.to_print, may_replace)
+    (to_print, marked) = (to_print_path(file, out), marked_path(file, out))
+
+    // This comes after the reading, so that no other run waits for a pipe.
+    _turn = take_turn(out.path())
+    if may_replace {
+      replace_results(to_print, marked, corrected)
+    } else {
+      add_results(to_print, marked, corrected)
+    }
+
     Outcome.saved(corrected.counts)
   } catch e {
     match e {
@@ -112,26 +122,93 @@ fn correct_plainly(recipe: Recipe, file: cli.File, out: cli.File, may_replace: B
   }
 }
 
-fn save_result(path: Path, bytes: [u8], may_replace: Bool) {
+spec fn are_results_of(
+  file: cli.File,
+  out: cli.File,
+  to_print: Path,
+  marked: Path,
+  corrected: Corrected,
+) -> Bool {
+  to_print == to_print_path(file, out)
+    and marked == marked_path(file, out)
+    and picture.correct returned corrected
+}
+
+// Both saves begin before the earlier picture to print is removed. So they refuse a link or a
+// read-only file while both earlier results are still there, and keep their permissions.
+fn replace_results(to_print: Path, marked: Path, corrected: Corrected) {
+  claim never uses files except [save_after, io.remove]
+  claim before save_after(path, bytes, _) {
+    (path == to_print and bytes == corrected.to_print)
+      or (path == marked and bytes == corrected.marked)
+  }
+
+  claim before io.remove(path, _) { path == to_print }
+  claim if succeeds {
+    save_after(to_print) returned _ and save_after(marked) returned _
+  }
+
+  save_after(to_print, corrected.to_print, () => {
+    save_after(marked, corrected.marked, () => io.remove(to_print))
+  })
+}
+
+// Begins to save a file, calls `first`, and only then writes the file and names it.
+fn save_after(path: Path, bytes: [u8], first: fn() fails io.Error) {
+  claim never uses files except [save_by_writer, Writer.add, first]
+
+  // If `first` saves a file this way too, the same holds of that call's path and bytes.
+  claim before save_by_writer(to, _, _) { to == path } except [save_after]
+  claim before Writer.add(_, added) { added == bytes } except [save_after]
+  claim if succeeds { save_by_writer(path) returned _ and Writer.add returned _ }
+
+  save_by_writer(path, (edit draft) => {
+    first()
+    draft.add(bytes)
+  })
+}
+
+fn add_results(to_print: Path, marked: Path, corrected: Corrected) {
+  claim never uses files except [files.read, io.sync_parent, add_result]
+  claim before add_result(path, bytes) {
+    (path == to_print and bytes == corrected.to_print)
+      or (path == marked and bytes == corrected.marked)
+  }
+
+  claim if succeeds {
+    add_result(to_print) returned _ and add_result(marked) returned _
+  }
+
+  if holds_other_bytes(to_print, corrected.to_print) { fail io.error(to_print, :exists) }
+
+  // An earlier picture to print may have been removed without a sync.
+  io.sync_parent(to_print)
+  add_result(marked, corrected.marked)
+  add_result(to_print, corrected.to_print)
+}
+
+fn add_result(path: Path, bytes: [u8]) {
   claim never uses files except [files.read, io.save, io.save_new]
   claim before io.save_new(to, saved, _) { to == path and saved == bytes }
   claim before io.save(to, saved, _) {
     to == path
       and saved == bytes
-      and (may_replace or is_plain_file(path) returned false or io.read(path) returned bytes)
+      and (is_plain_file(path) returned false or io.read(path) returned bytes)
   }
 
   claim if succeeds { io.save_new(path) returned _ or io.save(path) returned _ }
 
-  if may_replace { return io.save(path, bytes) }
-
   io.save_new(path, bytes) catch error {
-    if error.reason != :exists or (is_plain_file(path) and io.read(path) != bytes) { fail error }
+    if error.reason != :exists or holds_other_bytes(path, bytes) { fail error }
 
     // Either this very result got its name as a draft before its batch failed, or else it's a link
     // or a folder, which `save` refuses.
     io.save(path, bytes)
   }
+}
+
+fn holds_other_bytes(path: Path, bytes: [u8]) -> Bool {
+  is_plain_file(path) and io.read(path) != bytes
 }
 
 // `told` pictures have been told of, and the next one has no outcome yet.

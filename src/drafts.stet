@@ -17,22 +17,28 @@ import ./results { Job }
 const worth_syncing_disk = 8
 
 // A picture's two results, written but not yet synced or named.
-pub type Draft { counts: Counts, to_print: OpenFile, marked: OpenFile }
+pub type Draft { name: Text, counts: Counts, to_print: OpenFile, marked: OpenFile }
 
 pub type Attempt = drafted(Draft) | refused(bmp.Problem) | gave_up
 
 pub fn marked_folder(out: Path) -> Path { "{out}/marked" }
 
-// Where the results go. It has to stay open for as long as its drafts are.
+// Waits until no other run is saving results in `out`, and keeps the others waiting until the lock
+// is dropped or this run ends, however it ends.
+pub fn take_turn(out: Path) -> io.Lock { io.lock("{marked_folder(out)}/") }
+
+// Where the results go. It has to stay open for as long as its drafts are, and other runs wait
+// meanwhile.
 pub type Folders {
   to_print: io.Folder,
   marked: io.Folder,
   are_on_one_disk: Bool,
   may_replace: Bool,
+  _turn: io.Lock,
 }
 
 pub fn Folders.open(out: Path, may_replace: Bool) -> Folders {
-  claim never uses files except [files.read, io.Folder.open_to_edit]
+  claim never uses files except [files.read, io.Folder.open_to_edit, take_turn]
   claim if succeeds {
     was_opened(out, result.to_print) and was_opened(marked_folder(out), result.marked)
   }
@@ -42,7 +48,7 @@ pub fn Folders.open(out: Path, may_replace: Bool) -> Folders {
   to_print = io.Folder.open_to_edit(out)
   marked = io.Folder.open_to_edit(marked_folder(out))
   are_on_one_disk = to_print.stat()?.device == marked.stat()?.device
-  Folders { to_print, marked, are_on_one_disk, may_replace }
+  Folders { to_print, marked, are_on_one_disk, may_replace, _turn: take_turn(out) }
 }
 
 spec fn was_opened(path: Path, folder: io.Folder) -> Bool {
@@ -82,6 +88,7 @@ pub fn Folders.draft(
     is_draft_in(@to_print, draft.to_print)
       and is_draft_in(@marked, draft.marked)
       and fill returned draft.counts
+      and draft.name == name
   }
 
   @try_draft(recipe, original, name, edit pieces) catch _ { :gave_up }
@@ -123,7 +130,7 @@ fn Folders.try_draft(
     return :gave_up
   }
 
-  :drafted(Draft { counts, to_print, marked })
+  :drafted(Draft { name, counts, to_print, marked })
 }
 
 // Returns a draft that holds `size` zeros.
@@ -245,25 +252,41 @@ pub type Saver { has_lost_writes: Bool }
 pub fn Saver.new() -> Saver { Saver { has_lost_writes: false } }
 
 // Returns each draft's counts if both of its files are now durable under their names, or else none.
+//
+// Two files can't get their names at once. So an earlier picture to print goes first, then the
+// marked copy is named, and then the new picture to print, with a sync after each step. Wherever
+// that stops, a picture to print has its own marked copy.
 pub fn Saver.save(edit self, folders: Folders, take drafts: List<Draft>) -> List<Counts?> {
   claim never uses files except [
     FileControl.sync_filesystem,
     OpenFile.sync,
     io.Folder.sync,
+    io.Folder.exists,
+    io.Folder.remove,
     Disk.publish,
     Disk.unlink,
   ]
 
+  claim before io.Folder.remove(folder, name, _) {
+    folders.may_replace
+      and identical(folder, folders.to_print)
+      and any draft in drafts { name == draft.name }
+  }
+
   are_synced = drafts.size >= worth_syncing_disk and @sync_disk(folders)
 
   // The disk reports a lost write just once, and it may have been to a draft of a later batch.
-  var has_marked = List<Bool>()
+  var is_clear = List<Bool>()
   for draft in drafts {
     is_whole = not @has_lost_writes and (are_synced or draft.sync())
-    has_marked.push(is_whole and publish(draft.marked))
+    is_clear.push(is_whole and folders.make_way(draft.name))
   }
 
-  // A result is known by its marked copy, so no power cut may leave it without one.
+  // Even if nothing was there, a run that was killed may have removed it without a sync.
+  if is_clear.has(true) and not sync_names(folders.to_print) { is_clear.fill(false) }
+
+  var has_marked = List<Bool>()
+  for i, draft in drafts { has_marked.push(is_clear[i] and publish(draft.marked)) }
   if has_marked.has(true) and not sync_names(folders.marked) { has_marked.fill(false) }
 
   var saved = List<Counts?>()
@@ -282,6 +305,16 @@ pub fn Saver.save(edit self, folders: Folders, take drafts: List<Draft>) -> List
   }
 
   saved
+}
+
+// Returns true if no picture to print has this name any more.
+fn Folders.make_way(self, name: Str) -> Bool {
+  if not @may_replace {
+    return not (@to_print.exists(name) catch _ { true })
+  }
+
+  @to_print.remove(name, durable: false) catch _ { return false }
+  true
 }
 
 fn Saver.sync_disk(edit self, folders: Folders) -> Bool {

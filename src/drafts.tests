@@ -72,16 +72,24 @@ test "saved drafts survive a power cut, and only a large batch syncs the whole d
   expect io.list_names("out/marked").size == count
 }
 
-test "a power cut or a failure at any step of a save leaves whole files" {
-  count = each(1, worth_syncing_disk)
-  folders = set_up(count)
-  drafts = drafts_of(folders, 0, count)
-  step = each(0..2 * count + 6)
+// Cuts the power, or has the disk fail, at each step in turn.
+fn save_with_fault(folders: Folders, take drafts: List<Draft>) -> List<Counts?> {
+  last = 3 * drafts.size + 6
+  step = each(0..=last)
   if each(false, true) { Disk.power_loss_after = step } else { Fs.failing_changes = [step] }
 
   var saver = Saver.new()
   saved = saver.save(folders, drafts)
   Fs.failing_changes = []
+  if step == last { expect saved.all(counts => counts is not none) }  // So none was left out.
+  saved
+}
+
+test "a power cut or a failure at any step of a save leaves whole files" {
+  count = each(1, worth_syncing_disk)
+  folders = set_up(count)
+  drafts = drafts_of(folders, 0, count)
+  saved = save_with_fault(folders, drafts)
   Disk.restart(each(0..3))
   expect_results(saved)
 }
@@ -95,16 +103,23 @@ test "no power cut or failure leaves a picture to print without its marked copy"
   }
 
   drafts = drafts_of(folders, 0, count)
-  step = each(0..2 * count + 6)
-  if each(false, true) { Disk.power_loss_after = step } else { Fs.failing_changes = [step] }
-
-  var saver = Saver.new()
-  _ = saver.save(folders, drafts)
-  Fs.failing_changes = []
+  _ = save_with_fault(folders, drafts)
   Disk.restart(each(0..9))
   for number in 0..count {
     if io.exists("out/{number}") { expect io.exists("out/marked/{number}") }
   }
+}
+
+test "without replacing, no marked copy is named beside a file that has taken the name" {
+  _ = set_up(0)
+  io.save("in/0", original(0))
+  folders = Folders.open("out", may_replace: false)
+  drafts = drafts_of(folders, 0, 1)
+  Disk.write_file("out/0", earlier.bytes)
+
+  var saver = Saver.new()
+  expect saver.save(folders, drafts) == [none]
+  expect io.read("out/0") == earlier.bytes and io.list_names("out/marked").is_empty()
 }
 
 test "a write that one batch's sync found lost isn't taken as saved in the next" {

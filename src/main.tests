@@ -1,8 +1,9 @@
 // These tests run the real main on a simulated machine.
+import file_details
 import json
 import sim
 import tasks
-import unix { FileControl }
+import unix { FileControl, FileInfo }
 import server/scenarios { CommandResult, read_file, read_file_bytes, run_command, write_file }
 import ./bmp
 import ./chart { patches }
@@ -1247,13 +1248,13 @@ test "no power cut brings back an earlier picture to print beside new marks" wit
 
     // A killed run may have removed it without a sync, and the owner may have removed both.
     (removed, option) = each((0, "--replace"), (1, "--replace"), (2, ""))
-    change = each(0..=16)
+    change = each(0..=24)
     if removed >= 1 { remove_unsynced("out", "face.bmp") }
     if removed == 2 { remove_unsynced("out/marked", "face.bmp") }
     scenarios.main_host().edit_disk((edit disk) => { disk.power_loss_after = change })
 
     exit_code = run_command("{command} {option}").exit_code
-    if change == 16 { expect exit_code == 0 }  // So none was left out.
+    if change == 24 { expect exit_code == 0 }  // So none was left out.
     seed = each(0..6)
     scenarios.main_host().edit_disk((edit disk) => disk.restart(seed))
     expect_own_marks()
@@ -1278,5 +1279,70 @@ test "however two runs overlap, a picture to print has its own marks" with scena
     if operation == 100 { expect result is none }  // So none was left out.
     expect result is none or result?.exit_code == 0
     expect pair_on_disk() == lifted_pair() or pair_on_disk() == plain_pair()
+  })
+}
+
+test "without --replace, no marked copy is left beside a file that took the name meanwhile"
+    with scenarios {
+  with_dark_face(() => {
+    command = "apply p.json {either_way()} -o out"
+    (_, was_taken) = sim.pause_at_file_operation(
+      each(1..=100),
+      1m,
+      () => run_command(command),
+      _ => {
+        // This is before anything is saved, but may be after the names were checked.
+        is_early = scenarios.main_host().edit_disk(disk => not disk.is_folder("out/marked"))
+        if is_early { write_file("out/face.bmp", "an hour's work") }
+        is_early
+      },
+    )
+
+    if was_taken != true { return }
+    expect pair_on_disk() == Pair { to_print: "an hour's work".bytes, marked: none }
+  })
+}
+
+test "a missing or unusable picture keeps its earlier results" with scenarios {
+  with_dark_face(() => {
+    expect run_command("apply p.json in/face.bmp -o out {lifting}").exit_code == 0
+    for path in ["in/face.bmp", "/dev/cut/face.bmp"] { write_file(path, dark_face()[..55]) }
+
+    picture = each("in/face.bmp", "/dev/cut/face.bmp", "gone/face.bmp")
+    expect run_command("apply p.json {picture} -o out --replace").exit_code == 2
+    expect pair_on_disk() == lifted_pair()
+  })
+}
+
+test "if either result is read-only, both are kept" with scenarios {
+  with_dark_face(() => {
+    command = "apply p.json {either_way()} -o out"
+    expect run_command("{command} {lifting}").exit_code == 0
+    path: Path = each("out/face.bmp", "out/marked/face.bmp")
+    scenarios.main_host().edit_disk((edit disk) => {
+      with Fs, Disk, FileInfo, FileControl = edit disk { file_details.chmod(path, 0o444) }
+    })
+
+    expect run_command("{command} --replace").exit_code == 2 and pair_on_disk() == lifted_pair()
+  })
+}
+
+test "a disk that can't sync its folders still takes results" with scenarios {
+  with_dark_face(() => {
+    scenarios.main_host().edit_disk((edit disk) => { disk.can_sync_folders = false })
+    command = "apply p.json {either_way()} -o out"
+    expect run_command("{command} {lifting}").exit_code == 0 and pair_on_disk() == lifted_pair()
+    expect run_command("{command} --replace").exit_code == 0 and pair_on_disk() == plain_pair()
+  })
+}
+
+test "on a disk where runs can't take turns, a picture fails and keeps its results" with scenarios {
+  with_dark_face(() => {
+    command = "apply p.json {either_way()} -o out"
+    expect run_command("{command} {lifting}").exit_code == 0
+    scenarios.main_host().edit_disk((edit disk) => { disk.has_flock = false })
+    expect run_command("{command} --replace")
+      == stopped_with("\"out/marked/\": the disk or system doesn't support that")
+    expect pair_on_disk() == lifted_pair()
   })
 }

@@ -169,3 +169,46 @@ for name in 3 $(ls crowd); do
   cmp "darker/$name" darker/sheet.bmp
   cmp "darker/marked/$name" darker/marked/sheet.bmp
 done
+
+# A picture to print always has its own marked copy. These two runs differ in both files.
+is_pair() { cmp -s "pairs/$1" "$2/sheet.bmp" && cmp -s "pairs/marked/$1" "$2/marked/sheet.bmp"; }
+expect_own_marks() {
+  for name in $(ls crowd); do
+    [ ! -e "pairs/$name" ] || is_pair "$name" print || is_pair "$name" hair ||
+      { echo "$name is beside another run's marked copy"; exit 1; }
+  done
+}
+
+"$PROGRAM" apply batch.json crowd/*.bmp --out pairs --replace --shadows-to 96 > other &
+exits_with 0 apply batch.json crowd/*.bmp --out pairs --replace
+wait $!
+expect_own_marks
+
+# A killed run blocks nothing.
+for delay in 0.02 0.05 0.1; do
+  exits_with 0 apply batch.json crowd/*.bmp --out pairs --replace --shadows-to 96
+  timeout -s KILL "$delay" "$PROGRAM" apply batch.json crowd/*.bmp --out pairs --replace > out ||
+    [ $? = 137 ]
+  expect_own_marks
+done
+
+# Nor does a run that's waiting for its pipe.
+timeout 60 "$PROGRAM" apply batch.json piped.bmp sheet.bmp --out pairs --replace > other &
+exec 3> piped.bmp
+timeout 50 "$PROGRAM" apply batch.json crowd/*.bmp --out pairs --replace > out 3>&-
+cat original.bmp >&3
+exec 3>&-
+wait $!
+for name in piped.bmp $(ls crowd); do is_pair "$name" print; done
+
+# Either way of saving keeps a replaced result's permissions.
+mkdir plain
+ln sheet.bmp plain/3
+exits_with 0 apply batch.json plain/3 --out pairs --shadows-to 96
+for picture in plain/3 /dev/fd/3; do
+  chmod 640 pairs/3
+  chmod 604 pairs/marked/3
+  cat original.bmp | exits_with 0 apply batch.json "$picture" --out pairs --replace 3<&0
+  is_pair 3 print
+  [ "$(stat -c %a pairs/3 pairs/marked/3 | tr '\n' ' ')" = "640 604 " ]
+done
