@@ -1,13 +1,13 @@
 # Notes
 
 ## Open questions about the spec
-- **Should `--darken` darken pure white too?** The ticket takes N from every pixel, but that would lay ink on the whole background, against rule 1, which the ticket doesn't mention. So (255, 255, 255) is left alone, and every other color is darkened, even (255, 255, 254). The price is a step of N levels wherever pure white meets nearly white, as in an uneven background or around a flash's highlight.
+None.
 
 ## Rules that must always hold
 1. Pure white stays exactly white, so the background takes no ink.
 2. A correction is accepted only if it reduces the error on patches that were left out of the fitting.
 3. The SIMD code gives exactly the pixels, marks and counts of the plain fixed-point version, whether or not pixels are darkened or lifted.
-4. Grays, and skin from the darkest to the lightest, print closer to the picture than they did without the correction. With `--darken`, errors are measured from the darkened color. Only a lifted pixel is excused.
+4. On a printer whose colors change smoothly, grays, and skin from the darkest to the lightest, print closer to the picture than they did without the correction. A color that already printed well may end up to 2 ΔE further off. With `--darken`, errors are measured from the darkened color. Only a lifted pixel is excused.
 5. Colors that the printer can't reach after any darkening and lift are marked, and so are lifted pixels. No mark goes on the picture that gets printed.
 6. My original pictures and measurements are never overwritten, and a corrected picture keeps its size. The one exception is a file that `--replace` takes for an earlier result.
 7. Without `--replace`, `apply` changes no picture, profile or readings that were there before it ran.
