@@ -106,7 +106,7 @@ Proved, for every input:
 - **BMP files.** Reading a header never crashes. It's accepted exactly when it's a Windows header (not the short OS/2 kind) for an uncompressed 24-bit picture whose rows all lie inside the file.
 - **What `apply` writes.** It only makes the output folders, locks `marked`, and saves each picture's two results or their drafts, and each result's bytes go only to that result's name. With `--replace`, it also removes the earlier picture to print of a picture that it's saving. It writes nothing if two of the pictures to correct have the same name, or if `marked` is a link. It saves nothing for a picture that's inside the output folder, unless it's a pipe, or whose result would replace a file that has no marked copy.
 - **Without `--replace`,** `apply` only corrects a usable picture if no file has either result's name. It then asks for a save that replaces no file, except one with the very same bytes.
-- **What `fit` saves.** The correction is fitted without the left-out patches, and scored on them alone. Every one of them counts, named or not, in the weighted score and in its own kind's. It's saved only if the weighted "after" score is lower than the "before". That those really are the errors with and without the correction is only tested, and so is reading the CSV. Nothing is saved if `fit` finds the columns mixed up, or, without `--trust-paper`, names the paper. Finding those is only tested.
+- **What `fit` saves.** The correction is fitted without the left-out patches, and scored on them alone. Every one of them counts, named or not, in the weighted score and in its own kind's. It's saved only if the weighted "after" score is lower than the "before". That those really are the errors with and without the correction is only tested, and so is reading the CSV. Nothing is saved if `fit` finds the columns mixed up or names more than 20 patches. Nor is it if `fit` names the paper, without `--trust-paper`, or finds every gray neutral, without `--trust-grays`. Finding those is only tested.
 - **What `chart` writes.** It only makes new files. It only removes one whose name was free, that it tried to save, and that holds just those bytes.
 
 The proofs about files say that the checks are made and obeyed, and take the file library on trust. It's only tested that the checks give the right answers: whether a name is taken, two names are the same, a path is a link or a pipe, or a picture is usable. So is how the results' paths are spelled, and where they lead on a disk.
@@ -117,13 +117,14 @@ Only tested:
 - On three simulated printers with noisy readings, grays and all ten Monk skin tones print within 2 ΔE and aren't marked, unless they're darkened or lifted. Darkened by any N, and not lifted, they print closer to the darkened color than it would with no correction. No real printer has been tried.
 - On generated papers, each of 5,832 colors across sRGB is marked if it's 10 ΔE out of reach. Nearer the edge, the marks can err either way. The proofs only say that they follow the correction.
 - **A slip in a strong color can hide marks.** If the mistyped reading lies outside sRGB, or near the fit, it isn't named, and the printer seems to reach further than it does. After one of six common slips, that limit of 10 ΔE becomes 11 on the three printers, and 32 on the worst generated paper that was found. Fewer than 1 in 100 of those slips took it past 10. Other slips have no tested limit: in a search, a misplaced point in a\* left a color unmarked at 48 ΔE, and a random reading at 55.
+- On 420 simulated printers that clip strong colors, no accepted correction leaves a gray or a skin tone more than 3.5 ΔE further off than with none. On generated papers whose exact grays print neutral, that limit is 2 ΔE, without `--trust-grays`.
 - A gray or a skin tone counts exactly as much as eight other patches, in the fit and in the score.
-- Good readings are accepted. A whole sheet that's shuffled, read by columns or one patch late is refused, and so is one whose a\* and b\* are swapped or negated in any way. A few readings out of order may be accepted.
+- Good readings are accepted, though all-neutral grays need `--trust-grays`. A whole sheet that's shuffled, read by columns or one patch late is refused, and so is one whose a\* and b\* are swapped or negated in any way. A few readings out of order may be accepted.
 - After one of six common slips in any reading but the paper's, grays and skin still print closer than with no correction, and within 2.5 ΔE. Of those 2,682 sheets, all are accepted but one, where a slip in a left-out patch takes the score just past its limit.
 - A slip of 5 ΔE in the paper's reading is named and refused. A smaller one may pass, and then tints light colors by about as much, which can leave some further off than with no correction.
 - The built program's real vector instructions match the plain version on all 16,777,216 colors, for the example's correction, with no lift and at three knees, and darkened both with and without a lift.
 - Without `--replace`, a taken name stops the whole run, and a file that takes a result's name during the run is kept.
-- Either way of saving changes a picture's two results and no other file, and no link leads a result onto an original or onto the picture to print. `fit` only replaces a profile. The checks are made before the writing, so they don't hold against a program that moves folders or links meanwhile.
+- Either way of saving changes a picture's two results and no other file, and no link leads a result onto an original or onto the picture to print. `fit` only replaces a profile, and stops if its name leads to a pipe or anything else but an ordinary file. The checks are made before the writing, so they don't hold against a program that moves folders or links meanwhile.
 - A failed `chart` leaves neither of its files, unless the disk refuses the removal, and keeps any file that someone else saves meanwhile. After a disk error it knows its file only by the bytes, so it could mistake another run's identical blank one for it.
 - A draft starts as zeros, so pages of zeros needn't be written, and a picture that changes while it's read is done again.
 - A picture that `apply` calls corrected survives a power cut, a result is never left half written under its name, and each line has its own picture's count and comes in the order that the pictures were named.

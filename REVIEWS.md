@@ -1,5 +1,7 @@
 # Reviews
 
+The four bugs in these two reviews have since been dealt with, and the question about `--darken` is settled. README.md gives the limits that remain.
+
 ## 2027-01-07, of dbbf00a
 Two bugs, neither of which loses an original. Below, p.json is fitted from examples/readings.csv.
 
