@@ -215,6 +215,39 @@ const example_file: [u8] = embed "../examples/readings.csv"
 
 fn example() -> Text { example_file.utf8_lossy() }
 
+test "fit reads a spreadsheet's file, and won't save over it if the names are swapped"
+    with scenarios {
+  with_tool(() => {
+    rows = example().lines()[1..].reversed().map(row => "x, {row.replace(",", " , ")}\r\n")
+    write_file("r.csv", "\u{feff}note,patch,L,a,b\r\n" + rows.join(""))
+    expect run_command("fit r.csv p.json") == CommandResult {
+      stdout: """
+        Mean error (ΔE) on the left-out patches
+                       before   after
+        grays            5.00    1.72
+        skin             4.98    1.02
+        other colors    15.52    3.17
+        weighted         6.65    1.58
+        Accepted, and saved as p.json.
+
+        """,
+    }
+
+    before = files_on_disk()
+    expect run_command("fit p.json r.csv")
+      == stopped_with("r.csv isn't a profile, so it won't be replaced")
+    expect files_on_disk() == before
+  })
+}
+
+test "fit stops at a missing patch, and writes nothing" with scenarios {
+  with_tool(() => {
+    write_file("r.csv", example().replace("\n77,56.5,53.5,47.4", ""))
+    expect run_command("fit r.csv p.json") == stopped_with("r.csv: patch 77 is missing")
+    expect files_on_disk().size == 1
+  })
+}
+
 test "a left-out patch that fit names still counts in the scores" with scenarios {
   with_tool(() => {
     write_file("r.csv", example().replace("\n7,71.0,", "\n7,7.1,"))
@@ -421,6 +454,26 @@ test "neutral grays are accepted only if they're trusted, or one has a tint" wit
 
     write_file("r.csv", balanced.replace("\n10,58.8,1.0,", "\n10,58.8,1.1,"))
     expect run_command("fit r.csv p.json") == accepted
+  })
+}
+
+test "fit refuses a printer that needs no correction" with scenarios {
+  with_tool(() => {
+    write_file("r.csv", csv_of(patches.map(patch => Measured {
+      patch,
+      printed: Lab.of(patch.sent),
+    })))
+
+    scores = """
+      Mean error (ΔE) on the left-out patches
+                     before   after
+      grays            0.00    0.00
+      skin             0.00    0.00
+      other colors     0.00    0.00
+      weighted         0.00    0.00
+
+      """
+    expect_refusal(run_command("fit r.csv p.json"), scores, ["doesn't reduce the error"])
   })
 }
 
@@ -944,6 +997,47 @@ fn with_hair(scene: fn()) {
     write_profile(example_correction())
     write_file("in/hair.bmp", row_of(hair))
     scene()
+  })
+}
+
+test "a danger stops the whole run, but an unusable picture only fails by itself" with scenarios {
+  with_tool(() => {
+    colors: [Rgb] = [
+      [3, 3, 3],
+      [0, 0, 127],
+      [58, 49, 42],
+      [124, 90, 70],
+      [96, 65, 52],
+      [100, 100, 100],
+    ]
+    face = bmp.encode(3, 2, 300, (x, y) => colors[3 * y + x])
+    var deep = copy face
+    deep[28] = 32  // These are its bits per pixel.
+
+    write_profile(example_correction())
+    for path in ["in/face.bmp", "more/Face.bmp", "old/face.bmp"] { write_file(path, face) }
+    write_file("in/cut.bmp", face[..face.size - 1])
+    write_file("in/deep.bmp", deep)
+    write_file("out/cut.bmp", "an earlier result")
+    write_file("out/marked/cut.bmp", "its marked copy")
+
+    var wanted = files_on_disk()
+    expect run_command("apply p.json in/face.bmp more/Face.bmp -o out")
+      == stopped_with("two of the pictures are named Face.bmp")
+    expect run_command("apply p.json in/face.bmp -o in --replace")
+      == stopped_with("in/face.bmp is inside in, so choose another folder for the results")
+    expect run_command("apply p.json in/face.bmp -o old --replace")
+      == stopped_with("old/face.bmp isn't an earlier result, so move it or choose another folder")
+    expect files_on_disk() == wanted
+
+    result = run_command("apply p.json in/cut.bmp in/deep.bmp in/face.bmp -o out")
+    expect result.exit_code == 2 and result.stderr.contains("24-bit")
+    expect result.stdout == "face.bmp: corrected, with 2 of 6 pixels out of reach\n"
+
+    corrected = picture.correct(Recipe { correction: example_correction() }, face)
+    wanted["out/face.bmp"] = corrected.to_print
+    wanted["out/marked/face.bmp"] = corrected.marked
+    expect files_on_disk() == wanted
   })
 }
 
