@@ -3,11 +3,12 @@
 import cli
 import cores
 import file_changes { Writer, save_by_writer }
-import file_details
 import io
 import queue
 import ./bmp
-import ./drafts { Attempt, Draft, Folders, Saver, marked_folder, take_turn }
+import ./drafts { Attempt, Draft, Folders, Saver }
+import ./file_kinds { is_ordinary_file }
+import ./output_folder { marked_path, name_of, take_turn, to_print_path }
 import ./picture { Corrected, Counts, Pieces }
 import ./recipe { Recipe }
 
@@ -62,21 +63,6 @@ pub fn correct_all(
   }
 
   progress.outcomes.all(outcome => outcome is some(:saved(_)))
-}
-
-pub fn name_of(file: cli.File) -> Text {
-  (first, last) = file.setting().path_text().cut_last('/')
-  last else first
-}
-
-pub fn to_print_path(file: cli.File, out: cli.File) -> Path { "{out.path()}/{name_of(file)}" }
-
-pub fn marked_path(file: cli.File, out: cli.File) -> Path {
-  "{marked_folder(out.path())}/{name_of(file)}"
-}
-
-pub fn is_plain_file(path: Path) -> Bool {
-  file_details.metadata(path, follow: false)?.kind == :file
 }
 
 // Reads the picture whole. This handles what drafts don't, such as a pipe or any failing file. Its
@@ -193,7 +179,7 @@ fn add_result(path: Path, bytes: [u8]) {
   claim before io.save(to, saved, _) {
     to == path
       and saved == bytes
-      and (is_plain_file(path) returned false or io.read(path) returned bytes)
+      and (is_ordinary_file(path) returned false or io.read(path) returned bytes)
   }
 
   claim if succeeds { io.save_new(path) returned _ or io.save(path) returned _ }
@@ -208,7 +194,7 @@ fn add_result(path: Path, bytes: [u8]) {
 }
 
 fn holds_other_bytes(path: Path, bytes: [u8]) -> Bool {
-  is_plain_file(path) and io.read(path) != bytes
+  is_ordinary_file(path) and io.read(path) != bytes
 }
 
 // `told` pictures have been told of, and the next one has no outcome yet.

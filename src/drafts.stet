@@ -8,6 +8,7 @@ import io
 import system { OpenFile }
 import unix { FileControl }
 import ./bmp
+import ./output_folder { marked_folder, take_turn }
 import ./picture { Counts, Pieces }
 import ./recipe { Recipe }
 import ./results { Job }
@@ -20,12 +21,6 @@ const worth_syncing_disk = 8
 pub type Draft { name: Text, counts: Counts, to_print: OpenFile, marked: OpenFile }
 
 pub type Attempt = drafted(Draft) | refused(bmp.Problem) | gave_up
-
-pub fn marked_folder(out: Path) -> Path { "{out}/marked" }
-
-// Waits until no other run is saving results in `out`, and keeps the others waiting until the lock
-// is dropped or this run ends, however it ends.
-pub fn take_turn(out: Path) -> io.Lock { io.lock("{marked_folder(out)}/") }
 
 // Where the results go. It has to stay open for as long as its drafts are, and other runs wait
 // meanwhile.

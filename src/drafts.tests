@@ -159,7 +159,7 @@ test "marked copies on another disk are synced too" {
   expect_results(saved)
 }
 
-test "a bad picture is refused, and what isn't a plain file is left to the caller" {
+test "a bad picture is refused, and what isn't an ordinary file is left to the caller" {
   folders = set_up(0)
   io.save("in/short", original(0)[..60])
   io.make_folders("in/folder")

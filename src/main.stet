@@ -5,13 +5,14 @@ import file_details
 import io
 import printf
 import system
-import ./batch { Input, Outcome, is_plain_file, marked_path, name_of, to_print_path }
+import ./batch { Input, Outcome }
 import ./bmp
 import ./calibration { Calibration, Refusal, calibrate }
 import ./correction { Correction }
 import ./darkening { Darkening, max_darkening }
-import ./drafts { marked_folder }
+import ./file_kinds { is_link, is_ordinary_file, is_pipe }
 import ./measurements
+import ./output_folder { marked_folder, marked_folder_text, marked_path, name_of, to_print_path }
 import ./profile { Profile }
 import ./recipe { Recipe }
 import ./shadows { Lift, floor_of, lowest_knee, max_knee, no_lift }
@@ -129,7 +130,7 @@ fn take_back(file: NewFile) {
   claim before io.remove(path, _) { path == file.path and io.read(file.path) returned file.bytes }
 
   {
-    if is_plain_file(file.path) and io.read(file.path) == file.bytes { io.remove(file.path) }
+    if is_ordinary_file(file.path) and io.read(file.path) == file.bytes { io.remove(file.path) }
   } catch error {
     _ = report(stopped, "a new file may be left behind: {error}")
   }
@@ -324,7 +325,7 @@ fn clash(inputs: [Input], out: cli.File) -> Text? {
   // Otherwise the marked copies could land on the originals, or on the pictures to print.
   marked = marked_folder(out.path())
   if is_link(marked) or io.is_same_file(marked, out.path()) {
-    return "{out.text()}/marked has to be a folder of its own, and not a link"
+    return "{marked_folder_text(out)} has to be a folder of its own, and not a link"
   }
 
   var names = Set<Text>()
@@ -372,13 +373,13 @@ fn check_safe(file: cli.File, out: cli.File, may_replace: Bool) {
   }
 
   claim if succeeds {
-    is_plain_file(to_print_path(file, out)) returned false
-      or is_plain_file(marked_path(file, out)) returned true
+    is_ordinary_file(to_print_path(file, out)) returned false
+      or is_ordinary_file(marked_path(file, out)) returned true
   }
 
   claim if succeeds and not may_replace {
-    (is_plain_file(to_print_path(file, out)) returned false
-        and is_plain_file(marked_path(file, out)) returned false)
+    (is_ordinary_file(to_print_path(file, out)) returned false
+        and is_ordinary_file(marked_path(file, out)) returned false)
       or is_bad_picture(file.path()) returned true
   }
 
@@ -393,9 +394,10 @@ fn check_safe(file: cli.File, out: cli.File, may_replace: Bool) {
   stat = io.stat(file.path()) else fail io.error(file.path(), :missing)
   if stat.kind == :folder { fail io.error(file.path(), :is_folder) }
 
-  has_to_print = is_plain_file(to_print_path(file, out))
-  has_marked = is_plain_file(marked_path(file, out))
-  taken = "{out.text()}/{if has_to_print { "" } else { "marked/" }}{name_of(file)}"
+  has_to_print = is_ordinary_file(to_print_path(file, out))
+  has_marked = is_ordinary_file(marked_path(file, out))
+  folder = if has_to_print { "{out.text()}" } else { marked_folder_text(out) }
+  taken = "{folder}/{name_of(file)}"
 
   // Every result has a marked copy, which is saved first. Any other file is the owner's own.
   if has_to_print and not has_marked {
@@ -423,10 +425,6 @@ fn is_bad_picture(path: Path) -> Bool {
 
 // Many disks ignore case.
 fn name_key(file: cli.File) -> Text { name_of(file).lower_ascii() }
-
-fn is_link(path: Path) -> Bool { file_details.metadata(path, follow: false)?.kind == :link }
-
-fn is_pipe(path: Path) -> Bool { io.stat(path)?.kind == :pipe }
 
 fn tell(file: cli.File, outcome: Outcome, counts_lifted: Bool) {
   match outcome {

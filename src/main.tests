@@ -558,7 +558,7 @@ fn files_on_disk() -> Map<Text, List<u8>> {
   scenarios.main_host().edit_disk(disk => copy disk.files)
 }
 
-// A plain file is saved by drafts, and a device is read whole.
+// An ordinary file is saved by drafts, and a device is read whole.
 test "either way of saving changes two files, and nothing else on the disk" with scenarios {
   correction = profile_of(:glossy).correction
   with_shop(() => {
