@@ -2,8 +2,7 @@
 // then share their syncs. As with `io.save`, a draft only gets its name once its bytes are on the
 // disk, and only counts as saved once that name is too.
 //
-// Nothing here says why a file failed. The caller does that picture again the plain way, which
-// does.
+// Nothing here says why a file failed. The caller passes that picture to whole.stet, which does.
 import io
 import system { OpenFile }
 import unix { FileControl }

@@ -5,7 +5,7 @@ import file_details
 import io
 import printf
 import system
-import ./batch { Input, Outcome }
+import ./batch { Input }
 import ./bmp
 import ./calibration { Calibration, Refusal, calibrate }
 import ./correction { Correction }
@@ -17,6 +17,7 @@ import ./profile { Profile }
 import ./recipe { Recipe }
 import ./shadows { Lift, floor_of, lowest_knee, max_knee, no_lift }
 import ./sheet
+import ./whole { Outcome }
 
 // Learns a photo printer's color errors from a test sheet, and corrects portraits for it.
 type Command =
