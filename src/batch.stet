@@ -3,16 +3,13 @@
 // Any picture that drafts.stet gives up on is then passed to whole.stet.
 import cli
 import cores
-import io
 import queue
 import ./drafts { Attempt, Draft, Folders, Saver }
 import ./output_folder { name_of }
 import ./picture { Pieces }
 import ./recipe { Recipe }
+import ./safety { Input }
 import ./whole { Outcome }
-
-// A picture, and the error if it couldn't be checked that its results are safe to write.
-pub data Input { file: cli.File, error: io.Error? }
 
 // Two pieces fit in a core's cache with room to spare.
 const piece_size = 128 << 10

@@ -5,16 +5,16 @@ import file_details
 import io
 import printf
 import system
-import ./batch { Input }
-import ./bmp
+import ./batch
 import ./calibration { Calibration, Refusal, calibrate }
 import ./correction { Correction }
 import ./darkening { Darkening, max_darkening }
-import ./file_kinds { is_link, is_ordinary_file, is_pipe }
+import ./file_kinds { is_ordinary_file }
 import ./measurements
-import ./output_folder { marked_folder, marked_folder_text, marked_path, name_of, to_print_path }
+import ./output_folder { marked_folder, name_of }
 import ./profile { Profile }
 import ./recipe { Recipe }
+import ./safety { Danger }
 import ./shadows { Lift, floor_of, lowest_knee, max_knee, no_lift }
 import ./sheet
 import ./whole { Outcome }
@@ -212,19 +212,13 @@ fn apply_profile(profile_file: cli.File, pictures: [cli.File], options: Apply) -
   claim never uses files except [files.read, io.make_folders, batch.correct_all]
   claim before io.make_folders(folder, _) {
     folder == marked_folder(options.out.path())
-      and any inspect(named, into, replacing) returned inputs {
-        named == pictures
-          and into == options.out
-          and replacing == options.may_replace
-          and clash(inputs, options.out) returned none
-      }
+      and safety.check_run(pictures, options.out, options.may_replace) returned _
   }
 
   claim before batch.correct_all(recipe, inputs, folder, replacing, _) {
-    inspect(pictures, options.out, options.may_replace) returned inputs
+    safety.check_run(pictures, options.out, options.may_replace) returned inputs
       and folder == options.out
       and replacing == options.may_replace
-      and clash(inputs, options.out) returned none
       and chosen_darkening(options) == recipe.darkening
       and any Profile.decode(_) returned decoded {
         recipe.correction == decoded.correction
@@ -246,11 +240,10 @@ fn apply_profile(profile_file: cli.File, pictures: [cli.File], options: Apply) -
     return report(stopped, "--shadows-to has to be a whole number {limits} for this profile")
   }
 
-  inputs = inspect(pictures, out, may_replace) catch Danger(danger) {
+  inputs = safety.check_run(pictures, out, may_replace) catch Danger(danger) {
     return report(stopped, danger.message)
   }
 
-  if clash(inputs, out) is some(message) { return report(stopped, message) }
   io.make_folders(marked_folder(out.path()))
 
   lifts = options.lifts()
@@ -309,123 +302,6 @@ fn chosen_lift(correction: Correction, options: Apply) -> Lift {
 
   Lift.of(floor, knee) else fail BadKnee { lowest }
 }
-
-// Says why not, if two results could land on one file, or the marked copies outside `out`.
-fn clash(inputs: [Input], out: cli.File) -> Text? {
-  claim if succeeds and result is none { is_link(marked_folder(out.path())) returned false }
-  claim if succeeds and result is none {
-    every j in 0..inputs.size {
-      every i in 0..j {
-        if inputs[i].error is none and inputs[j].error is none {
-          name_key(inputs[i].file) != name_key(inputs[j].file)
-        }
-      }
-    }
-  }
-
-  // Otherwise the marked copies could land on the originals, or on the pictures to print.
-  marked = marked_folder(out.path())
-  if is_link(marked) or io.is_same_file(marked, out.path()) {
-    return "{marked_folder_text(out)} has to be a folder of its own, and not a link"
-  }
-
-  var names = Set<Text>()
-  for Input { file, error } in inputs {
-    if error is not none { continue }
-
-    name = name_key(file)
-    if names.has(name) { return "two of the pictures are named {name_of(file)}" }
-    names.add(name)
-  }
-
-  none
-}
-
-// The output folder is one where a result could replace an original.
-type Danger { message: Text }
-
-// Fails if any picture is in danger. One that can't be checked gets an error, and fails by itself.
-fn inspect(pictures: [cli.File], out: cli.File, may_replace: Bool) -> List<Input> {
-  claim if succeeds {
-    result.size == pictures.size and every i in 0..pictures.size {
-      result[i].file == pictures[i]
-        and (result[i].error is not none or check_safe(pictures[i], out, may_replace) returned _)
-    }
-  }
-
-  var inputs = List<Input>()
-  for file in pictures {
-    error: io.Error? = {
-      check_safe(file, out, may_replace)
-      none
-    } catch io.Error(error) {
-      error
-    }
-
-    inputs.push(Input { file, error })
-  }
-
-  inputs
-}
-
-fn check_safe(file: cli.File, out: cli.File, may_replace: Bool) {
-  claim if succeeds {
-    is_pipe(file.path()) returned true or io.is_within(file.path(), out.path()) returned false
-  }
-
-  claim if succeeds {
-    is_ordinary_file(to_print_path(file, out)) returned false
-      or is_ordinary_file(marked_path(file, out)) returned true
-  }
-
-  claim if succeeds and not may_replace {
-    (is_ordinary_file(to_print_path(file, out)) returned false
-        and is_ordinary_file(marked_path(file, out)) returned false)
-      or is_bad_picture(file.path()) returned true
-  }
-
-  // A pipe is never replaced, and one from the shell is in no folder at all.
-  if not is_pipe(file.path()) and io.is_within(file.path(), out.path()) {
-    fail Danger {
-      message: "{file.text()} is inside {out.text()}, so choose another folder for the results",
-    }
-  }
-
-  // These may have no name for a result to take, as with `in/`.
-  stat = io.stat(file.path()) else fail io.error(file.path(), :missing)
-  if stat.kind == :folder { fail io.error(file.path(), :is_folder) }
-
-  has_to_print = is_ordinary_file(to_print_path(file, out))
-  has_marked = is_ordinary_file(marked_path(file, out))
-  folder = if has_to_print { "{out.text()}" } else { marked_folder_text(out) }
-  taken = "{folder}/{name_of(file)}"
-
-  // Every result has a marked copy, which is saved first. Any other file is the owner's own.
-  if has_to_print and not has_marked {
-    hint = if may_replace { "" } else { " (even --replace won't replace it)" }
-    fail Danger {
-      message: "{taken} isn't an earlier result, so move it or choose another folder{hint}",
-    }
-  }
-
-  if has_marked and not may_replace and not is_bad_picture(file.path()) {
-    fail Danger { message: "{taken} already exists, so choose another folder or use --replace" }
-  }
-}
-
-// Returns true if its header shows that the picture will fail by itself.
-fn is_bad_picture(path: Path) -> Bool {
-  // A pipe can only be read once.
-  if io.stat(path)?.kind != :file { return false }
-
-  file = io.open(path)
-  head = file.read_exact(0, bmp.header_size) else return true
-  _ = bmp.layout_from(head, file.size()) catch bmp.Problem(_) { return true }
-  false
-}
-
-// Many disks ignore case.
-fn name_key(file: cli.File) -> Text { name_of(file).lower_ascii() }
 
 fn tell(file: cli.File, outcome: Outcome, counts_lifted: Bool) {
   match outcome {
