@@ -1,22 +1,20 @@
 // printfix: reads the command line and the files, and says what happened.
 import cli
-import error as errors
 import file_details
 import io
 import printf
-import system
 import ./batch
 import ./calibration { Calibration, Refusal, calibrate }
+import ./chart_files { write_chart }
 import ./correction { Correction }
 import ./darkening { Darkening, max_darkening }
-import ./file_kinds { is_ordinary_file }
+import ./exit { refused, report, stopped }
 import ./measurements
 import ./output_folder { marked_folder, name_of }
 import ./profile { Profile }
 import ./recipe { Recipe }
 import ./safety { Danger }
 import ./shadows { Lift, floor_of, lowest_knee, max_knee, no_lift }
-import ./sheet
 import ./whole { Outcome }
 
 // Learns a photo printer's color errors from a test sheet, and corrects portraits for it.
@@ -56,10 +54,6 @@ Apply is cli.Cli {
   knee as "--shadows-to N"
 }
 
-// Exit codes
-const refused: u8 = 1
-const stopped: u8 = 2
-
 fn main() -> u8 {
   command = cli.read<Command>("printfix") catch e { return cli.report(e) }
   run(command) catch e { report(stopped, "{e}") }
@@ -67,73 +61,12 @@ fn main() -> u8 {
 
 fn run(command: Command) -> u8 {
   match command {
-    :chart(sheet_file, readings) => write_chart(sheet_file, readings)
+    :chart(sheet_file, readings) => {
+      write_chart(sheet_file, readings)
+      0
+    }
     :fit(readings, profile_file, options) => fit_profile(readings, profile_file, options)
     :apply(profile_file, pictures, options) => apply_profile(profile_file, pictures, options)
-  }
-}
-
-data NewFile { path: Path, bytes: List<u8> }
-
-// Neither file is ever replaced, since the form may have been filled in by now. A failure leaves
-// neither, so that nothing blocks the next try.
-fn write_chart(sheet_file: cli.File, readings: cli.File) -> u8 {
-  claim never uses files except [files.read, io.save_new, take_back]
-  claim before take_back(file) {
-    io.exists(file.path) returned false and io.save_new(file.path, file.bytes) called
-  }
-
-  new_files = [
-    NewFile { path: sheet_file.path(), bytes: sheet.bmp_file() },
-    NewFile { path: readings.path(), bytes: measurements.blank_form().into_bytes() },
-  ]
-
-  for file in new_files {
-    if io.exists(file.path) { fail io.error(file.path, :exists) }
-  }
-
-  var made = 0
-  {
-    for file in new_files {
-      io.save_new(file.path, file.bytes) catch error {
-        // The disk may have failed only after the file got its name.
-        if error.reason == :other { take_back(file) }
-        if error.reason == :exists and leads_to(readings.path(), sheet_file.path()) {
-          fail errors.other("the sheet and the readings need different files")
-        }
-
-        fail error
-      }
-
-      made += 1
-    }
-
-    io.write_stdout(
-      "Print {sheet_file.text()}, and enter each patch's L*a*b* in {readings.text()}.\n"
-    )
-  } catch error {
-    for file in new_files[..made] { take_back(file) }
-    fail error
-  }
-
-  0
-}
-
-// Only the disk knows which names are the same, so `file` has to exist. This fails for a name such
-// as `z/`, which takes it for a folder.
-fn leads_to(name: Path, file: Path) -> Bool {
-  io.is_same_file(name, file) or io.is_within(name, file)
-}
-
-// Removes a file that was just saved, unless it has become someone else's.
-fn take_back(file: NewFile) {
-  claim never uses files except [files.read, io.remove]
-  claim before io.remove(path, _) { path == file.path and io.read(file.path) returned file.bytes }
-
-  {
-    if is_ordinary_file(file.path) and io.read(file.path) == file.bytes { io.remove(file.path) }
-  } catch error {
-    _ = report(stopped, "a new file may be left behind: {error}")
   }
 }
 
@@ -314,8 +247,4 @@ fn tell(file: cli.File, outcome: Outcome, counts_lifted: Bool) {
     :refused(problem) => _ = report(stopped, "{file.text()}: {problem.message}")
     :failed(error) => _ = report(stopped, "{error}")
   }
-}
-
-fn report(exit_code: u8, message: Str) -> u8 {
-  io.report(exit_code, "printfix: {system.unquoted_line(message)}")
 }

@@ -13,6 +13,7 @@ import ./picture
 import ./printers { Printer }
 import ./recipe { mark_color }
 import ./samples { deep_black, example_correction, weak_black }
+import ./sheet
 
 fn with_tool(scene: fn()) { scenarios.run(main, autostart: false, scene) }
 
