@@ -1,11 +1,12 @@
 // Fits a correction to some of the chart, and judges it on the rest.
-import ./chart { Kind }
+import ./chart { Kind, paper_number }
 import ./color { Rgb }
 import ./columns
 import ./correction { Correction }
-import ./fit { error_of, fit, is_suspect }
+import ./fit { error_of, fit, should_name }
 import ./measurements { Measured }
 import ./ramp
+import ./trust { Trust }
 
 // Errors are compared as they're printed, to two places.
 pub type DeltaE = Decimal(2)
@@ -18,10 +19,12 @@ pub data Scores { grays: Score, skin: Score, other: Score, overall: Score }
 pub type Calibration {
   pub readonly correction: Correction,
   pub readonly scores: Scores,
-  pub readonly suspects: List<Int>,  // The numbers of the patches to measure again.
+  pub readonly named_patches: List<Int>,  // The numbers of the patches to measure again.
   pub readonly has_mixed_columns: Bool,
+  pub readonly has_named_paper: Bool,
   pub readonly has_neutral_grays: Bool,
 }
+  claim @has_named_paper == @named_patches.has(1)
 
 pub table Refusal | reason: Str {
   no_fit          | "no correction fits the readings, so they may be in the wrong order"
@@ -29,7 +32,7 @@ pub table Refusal | reason: Str {
   harms_faces     | "it makes grays or skin print worse"
   still_far       | "the error is still large, so the readings may be in the wrong order"
   mixed_columns   | "the a* and b* columns look swapped or negated, so check them"
-  wrong_paper     | "patch 1, the bare paper, disagrees with the lightest grays, so measure it again, and use --trust-paper if it reads the same"
+  named_paper     | "patch 1, the bare paper, disagrees with the lightest grays, so measure it again, and use --trust-paper if it reads the same"
   too_many_named  | "too many patches disagree with the rest, so check the readings, and turn off the driver's color management"
   neutral_grays   | "every gray reads neutral, so turn off black-only grays in the driver and print the chart again, or add --trust-grays if that's already off"
 }
@@ -43,7 +46,7 @@ const max_error_after: DeltaE = 6
 
 // No cubic can follow a driver that clips strong colors. It bends skin in trying, and the scores
 // needn't show that, but many good readings then disagree with it.
-const max_suspects = 20
+const max_named = 20
 
 // `measured` has every patch of the chart, in order.
 pub fn calibrate(measured: [Measured]) -> Calibration {
@@ -67,38 +70,35 @@ pub fn calibrate(measured: [Measured]) -> Calibration {
     overall: score(correction, judges),
   }
 
-  ends = ramp.suspects(measured)
-  suspects = measured
-    .filter(each => is_suspect(each, correction) or ends.has(each.patch.number))
+  ends = ramp.ends_to_name(measured)
+  named_patches = measured
+    .filter(each => should_name(each, correction) or ends.has(each.patch.number))
     .map(each => each.patch.number)
   Calibration {
     correction,
     scores,
-    suspects,
+    named_patches,
     has_mixed_columns: columns.are_mixed_up(measured),
+    has_named_paper: named_patches.has(paper_number),
     has_neutral_grays: ramp.is_neutral(measured),
   }
 }
 
 // Returns none if this correction may be used. The scores can't show mixed-up columns, a slip in
 // the paper's reading or black-only grays, since those change the left-out patches too.
-pub fn Calibration.refusal(
-  self,
-  trusts_paper: Bool = false,
-  trusts_grays: Bool = false,
-) -> Refusal? {
+pub fn Calibration.refusal(self, trust: Trust = Trust {}) -> Refusal? {
   claim (result is none)
     == (@scores.refusal() is none
       and not @has_mixed_columns
-      and (trusts_paper or not @suspects.has(1))
-      and @suspects.size <= 20
-      and (trusts_grays or not @has_neutral_grays))
+      and (trust.paper or not @has_named_paper)
+      and @named_patches.size <= 20
+      and (trust.grays or not @has_neutral_grays))
 
   if @scores.refusal() is some(refusal) { return refusal }
   if @has_mixed_columns { return :mixed_columns }
-  if @suspects.has(1) and not trusts_paper { return :wrong_paper }
-  if @suspects.size > max_suspects { return :too_many_named }
-  if @has_neutral_grays and not trusts_grays { return :neutral_grays }
+  if @has_named_paper and not trust.paper { return :named_paper }
+  if @named_patches.size > max_named { return :too_many_named }
+  if @has_neutral_grays and not trust.grays { return :neutral_grays }
   none
 }
 

@@ -22,7 +22,7 @@ test "a real printer's correction is accepted" (printer: Printer, seed: u16) {
   calibration = calibrate(printer.measure(seed))
   expect calibration.refusal() is none
   expect calibration.scores.overall.after * 3 < calibration.scores.overall.before
-  expect calibration.suspects == []
+  expect calibration.named_patches == []
 }
 
 test "left-out patches have no effect on the fit" (printer: Printer, reading: Rgb) {
@@ -134,7 +134,7 @@ test "a mistyped reading is named, and doesn't spoil the fit" {
   number = slip.patch.number
 
   calibration = calibrate(measured)
-  expect calibration.suspects == [number]
+  expect calibration.named_patches == [number]
   expect score(calibration.correction, left_out(printer.measure())).after < 1.5
 }
 
@@ -149,7 +149,8 @@ test "a mistyped strong color is named, or else it only counts toward the gamut"
 
     // If the cubics aren't fitted to this patch, it makes no difference what was sent for it.
     measured[at].patch.sent = [128, 128, 128]
-    expect calibration.suspects == [patch.number] or calibration.correction == fit(fitted(measured))
+    expect calibration.named_patches == [patch.number]
+      or calibration.correction == fit(fitted(measured))
   }
 }
 
@@ -251,19 +252,19 @@ fn along_each_axis(size: F64) -> Lab {
 
 test "a small slip in the paper's reading is named" {
   measured = with_paper_off_by(each(Printer.all), along_each_axis(each(5.0, 6.0, 7.0)))
-  expect calibrate(measured).suspects.has(1)
+  expect calibrate(measured).has_named_paper
 }
 
 test "a large slip in the paper's reading is named and refused" {
   measured = with_paper_off_by(each(Printer.all), along_each_axis(each(8.0, 10.0, 19.0)))
-  expect calibrate(measured).suspects.has(1)
+  expect calibrate(measured).has_named_paper
   expect refusal_of(measured) is not none
 }
 
 test "whatever the size of the slip, a sheet whose paper is named is refused" {
   measured = with_paper_off_by(each(Printer.all), along_each_axis(F64(each(0..=16)) / 2.0))
   calibration = calibrate(measured)
-  if calibration.suspects.has(1) { expect calibration.refusal() is not none }
+  if calibration.has_named_paper { expect calibration.refusal() is not none }
 }
 
 test "a printer that lays no ink for the lightest gray is accepted if its paper is trusted" {
@@ -273,60 +274,48 @@ test "a printer that lays no ink for the lightest gray is accepted if its paper 
     measured[step].printed = printer.print(patches[step - 1].sent)
   }
 
-  expect calibrate(measured).refusal(trusts_paper: true) is none
+  expect calibrate(measured).refusal(Trust { paper: true }) is none
 }
 
 test "the paper is named and refused past 2.5 ΔE" {
-  (miss, refusal): (F64, Refusal?) = each((2.49, none), (2.51, :wrong_paper))
+  (miss, refusal): (F64, Refusal?) = each((2.49, none), (2.51, :named_paper))
   var measured = Printer.glossy.measure()
   for step in 0..=4 {
     measured[step].printed = Lab { lightness: 100.0 - 3.0 * F64(step), a: 0.0, b: 0.0 }
   }
 
   measured[0].printed.b = miss
-  expect calibrate(measured).suspects.has(1) == (refusal is not none)
+  expect calibrate(measured).has_named_paper == (refusal is not none)
   expect refusal_of(measured) == refusal
 }
 
-test "the scores' reasons come first, then the columns', and trust lifts only the paper's" {
+test "the first reason to refuse is given, and trust lifts only its own" {
   good = calibrate(Printer.glossy.measure())
-  paper = Calibration { ..good, suspects: [1] }
-  and_columns = Calibration { ..paper, has_mixed_columns: true }
   far = Scores { ..good.scores, overall: Score { before: 9, after: 7 } }
-  and_scores = Calibration { ..and_columns, scores: far }
+  (is_far, has_mixed_columns) = (each(false, true), each(false, true))
+  (has_named_paper, has_neutral_grays) = (each(false, true), each(false, true))
+  trust = Trust { paper: each(false, true), grays: each(false, true) }
 
-  trusts_paper = each(false, true)
-  expect paper.refusal(trusts_paper) == if trusts_paper { none } else { :wrong_paper }
-  expect and_columns.refusal(trusts_paper) == :mixed_columns
-  expect and_scores.refusal(trusts_paper) == :still_far
-}
+  for named_count in [Int(has_named_paper), 20, 21, 149] {
+    calibration = Calibration {
+      correction: good.correction,
+      scores: if is_far { far } else { good.scores },
+      named_patches: List.filled_by(named_count, at => at + if has_named_paper { 1 } else { 2 }),
+      has_mixed_columns,
+      has_named_paper,
+      has_neutral_grays,
+    }
 
-test "more than 20 named patches are refused, after the older reasons" {
-  count = each(20, 21, 149)
-  good = calibrate(Printer.glossy.measure())
-  named = Calibration { ..good, suspects: List.filled_by(count, at => at + 2) }
-  and_paper = Calibration { ..named, suspects: List.filled_by(count, at => at + 1) }
+    in_order = [
+      (is_far, Refusal.still_far),
+      (has_mixed_columns, Refusal.mixed_columns),
+      (has_named_paper and not trust.paper, Refusal.named_paper),
+      (named_count > 20, Refusal.too_many_named),
+      (has_neutral_grays and not trust.grays, Refusal.neutral_grays),
+    ]
 
-  refusal: Refusal? = if count > 20 { :too_many_named } else { none }
-  expect named.refusal() == refusal and and_paper.refusal(trusts_paper: true) == refusal
-  expect and_paper.refusal() == :wrong_paper
-  expect Calibration { ..named, has_mixed_columns: true }.refusal() == :mixed_columns
-}
-
-test "neutral grays are the last reason to refuse, and trusting them lifts no other" {
-  neutral = Calibration { ..calibrate(Printer.glossy.measure()), has_neutral_grays: true }
-  trusts_grays = each(false, true)
-  expect neutral.refusal(each(false, true), trusts_grays)
-    == if trusts_grays { none } else { :neutral_grays }
-
-  far = Scores { ..neutral.scores, overall: Score { before: 9, after: 7 } }
-  for (calibration, refusal) in [
-    (Calibration { ..neutral, scores: far }, Refusal.still_far),
-    (Calibration { ..neutral, has_mixed_columns: true }, Refusal.mixed_columns),
-    (Calibration { ..neutral, suspects: [1] }, Refusal.wrong_paper),
-    (Calibration { ..neutral, suspects: List.filled_by(21, at => at + 2) }, Refusal.too_many_named),
-  ] {
-    expect calibration.refusal(trusts_grays: trusts_grays) == refusal
+    reasons = in_order.filter(((applies, _)) => applies).map(((_, reason)) => reason)
+    expect calibration.refusal(trust) == reasons.first()
   }
 }
 
@@ -334,13 +323,13 @@ test "a slip in black is named, though the fit bends to meet it" {
   var measured = each(Printer.all).measure()
   slip = along_each_axis(each(8.0, 9.0, 18.0))
   measured[23].printed = shifted(measured[23].printed, slip)
-  expect calibrate(measured).suspects.has(24)
+  expect calibrate(measured).named_patches.has(24)
 }
 
 test "two patches whose readings were swapped are both named" {
   swapped =
     rearranged(Printer.glossy.measure(), at => if at == 7 { 79 } else if at == 79 { 7 } else { at })
-  expect calibrate(swapped).suspects == [8, 80]
+  expect calibrate(swapped).named_patches == [8, 80]
 }
 
 test "a score is the weighted mean of the errors" {

@@ -11,8 +11,10 @@ pub table Kind | weight: Int {
 
 pub data Patch { number: Int, sent: Rgb, kind: Kind, is_left_out: Bool }
 
-// Patch 1 is white, so it's bare paper.
 pub const patches: List<Patch> = all_patches()
+
+// This patch is white, so it's bare paper.
+pub const paper_number = 1
 
 pub const gray_steps = 24
 

@@ -42,7 +42,7 @@ table doubtful_miss(kind: Kind) -> F64 {
 }
 
 // In ΔE, a good reading is seldom 10 away from the fit.
-const suspect_error = 15.0
+const max_good_error = 15.0
 
 // Returns none if no correction fits, as when the patches all read alike.
 pub fn fit(measured: [Measured]) -> Correction? {
@@ -77,10 +77,10 @@ fn fit_examples(examples: [Example], gamut: Gamut) -> Correction? {
 }
 
 // Returns true if this patch looks mismeasured or mistyped.
-pub fn is_suspect(measured: Measured, correction: Correction) -> Bool {
+pub fn should_name(measured: Measured, correction: Correction) -> Bool {
   // Only strong colors have a reason to print outside sRGB.
   if not is_in_srgb(measured.printed) { return measured.patch.kind != :other }
-  error_of(measured, wanted => correction.apply(wanted)) > suspect_error
+  error_of(measured, wanted => correction.apply(wanted)) > max_good_error
 }
 
 // A patch shows the right color to send for the color that it printed as. This is how far `choose`

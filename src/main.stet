@@ -15,18 +15,14 @@ import ./profile { Profile }
 import ./recipe { Recipe }
 import ./safety { Danger }
 import ./shadows { Lift, floor_of, lowest_knee, max_knee, no_lift }
+import ./trust { Trust }
 import ./whole { Outcome }
 
 // Learns a photo printer's color errors from a test sheet, and corrects portraits for it.
 type Command =
   | chart(sheet: cli.File, readings: cli.File)  // write a BMP to print, and a CSV to fill in
-  | fit(readings: cli.File, profile: cli.File, Fit)  // learn a correction from the filled-in CSV
+  | fit(readings: cli.File, profile: cli.File, Trust)  // learn a correction from the filled-in CSV
   | apply(profile: cli.File, pictures: Pictures, Apply)  // correct BMP portraits
-
-data Fit {
-  trusts_paper: Bool,  // accept patch 1 as it reads, once you have measured it again
-  trusts_grays: Bool,  // accept grays that all read neutral, once black-only grays are off
-}
 
 data Apply {
   out: cli.File,  // where the corrected pictures go, with marked copies in FOLDER/marked
@@ -41,10 +37,6 @@ fn Apply.lifts(self) -> Bool { @keeps_shadows or @knee is not none }
 type Pictures = List<cli.File> where it.size > 0
 
 Command is cli.Cli
-
-Fit is cli.Cli {
-  trusts_paper as "--trust-paper", trusts_grays as "--trust-grays"
-}
 
 Apply is cli.Cli {
   out as "-o --out FOLDER",
@@ -65,18 +57,15 @@ fn run(command: Command) -> u8 {
       write_chart(sheet_file, readings)
       0
     }
-    :fit(readings, profile_file, options) => fit_profile(readings, profile_file, options)
+    :fit(readings, profile_file, trust) => fit_profile(readings, profile_file, trust)
     :apply(profile_file, pictures, options) => apply_profile(profile_file, pictures, options)
   }
 }
 
-fn fit_profile(readings: cli.File, profile_file: cli.File, options: Fit) -> u8 {
+fn fit_profile(readings: cli.File, profile_file: cli.File, trust: Trust) -> u8 {
   claim before io.save(_, bytes) {
-    any Profile.accept(judged, trusts_paper, trusts_grays) returned accepted {
-      calibrate returned judged
-        and trusts_paper == options.trusts_paper
-        and trusts_grays == options.trusts_grays
-        and bytes == accepted.encode().bytes
+    any Profile.accept(judged, trusted) returned accepted {
+      calibrate returned judged and trusted == trust and bytes == accepted.encode().bytes
     }
   }
 
@@ -96,9 +85,7 @@ fn fit_profile(readings: cli.File, profile_file: cli.File, options: Fit) -> u8 {
 
   calibration = calibrate(measured) catch refusal { return report_refusal(refusal) }
   print_scores(calibration)
-  profile = Profile.accept(calibration, options.trusts_paper, options.trusts_grays) catch refusal {
-    return report_refusal(refusal)
-  }
+  profile = Profile.accept(calibration, trust) catch refusal { return report_refusal(refusal) }
 
   io.save(profile_file.path(), profile.encode())
   Console.print("Accepted, and saved as {profile_file.text()}.")
@@ -131,8 +118,8 @@ fn print_scores(calibration: Calibration) {
     Console.print(title.pad_end(13) + "{score.before}".pad_start(8) + "{score.after}".pad_start(8))
   }
 
-  if not calibration.suspects.is_empty() {
-    numbers = calibration.suspects.map(number => "{number}").join(", ")
+  if not calibration.named_patches.is_empty() {
+    numbers = calibration.named_patches.map(number => "{number}").join(", ")
     Console.print("Measure these patches again, since they disagree with the rest: {numbers}")
   }
 }

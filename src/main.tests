@@ -294,7 +294,7 @@ test "fit refuses a slip in the paper's reading, which would tint every picture"
     write_file("readings.csv", csv_of(measured))
     result = run_command("fit readings.csv batch.json")
     expect result.exit_code == 1 and result.stdout.contains("with the rest: 1, 70\n")
-    expect result.stderr.ends_with("{Refusal.wrong_paper.reason}\n")
+    expect result.stderr.ends_with("{Refusal.named_paper.reason}\n")
     expect read_file("batch.json") is none
 
     // No distance is too far to be vouched for.
@@ -303,11 +303,9 @@ test "fit refuses a slip in the paper's reading, which would tint every picture"
   })
 }
 
-fn example_with_doubted_paper() -> Text {
-  example().replace("\n1,95.0,0.9,-3.7", "\n1,95.0,0.9,0.0")
-}
+fn example_with_named_paper() -> Text { example().replace("\n1,95.0,0.9,-3.7", "\n1,95.0,0.9,0.0") }
 
-const doubted_paper_scores = """
+const named_paper_scores = """
   Mean error (ΔE) on the left-out patches
                  before   after
   grays            5.66    2.03
@@ -320,9 +318,9 @@ const doubted_paper_scores = """
 
 test "fit refuses the example with the paper's b* typed as 0" with scenarios {
   with_tool(() => {
-    write_file("r.csv", example_with_doubted_paper())
+    write_file("r.csv", example_with_named_paper())
     result = run_command("fit r.csv p.json")
-    expect result.exit_code == 1 and result.stdout == doubted_paper_scores
+    expect result.exit_code == 1 and result.stdout == named_paper_scores
     expect result.stderr.contains("measure it again") and result.stderr.contains("--trust-paper")
     expect read_file("p.json") is none
   })
@@ -330,9 +328,9 @@ test "fit refuses the example with the paper's b* typed as 0" with scenarios {
 
 test "--trust-paper accepts that sheet, and still names the paper" with scenarios {
   with_tool(() => {
-    write_file("r.csv", example_with_doubted_paper())
+    write_file("r.csv", example_with_named_paper())
     expect run_command("fit r.csv p.json --trust-paper")
-      == CommandResult { stdout: "{doubted_paper_scores}Accepted, and saved as p.json.\n" }
+      == CommandResult { stdout: "{named_paper_scores}Accepted, and saved as p.json.\n" }
     expect read_file("p.json") is not none
   })
 }

@@ -1,6 +1,6 @@
 // The CSV file in which the owner gives the measured color of each patch.
 import csv
-import ./chart { Patch, patches }
+import ./chart { Patch, paper_number, patches }
 import ./color { Lab }
 
 // A patch, and how it printed, relative to the paper's white.
@@ -37,7 +37,7 @@ pub fn parse(text: Str) -> List<Measured> {
     readings[row.patch] = Lab { lightness: row.lightness, a: row.a, b: row.b }
   }
 
-  paper = reading_of(readings, 1)
+  paper = reading_of(readings, paper_number)
   if not could_be_paper(paper) {
     fail Error { message: "patch 1 is bare paper, but its reading isn't near white" }
   }

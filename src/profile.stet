@@ -3,6 +3,7 @@
 import json { Json }
 import ./calibration { Calibration, Scores }
 import ./correction { Correction }
+import ./trust { Trust }
 
 pub type Profile { pub readonly correction: Correction, pub readonly scores: Scores }
   // This is also tested when a file is read.
@@ -10,21 +11,17 @@ pub type Profile { pub readonly correction: Correction, pub readonly scores: Sco
 
 Profile is Json { is_saved = true }
 
-pub fn Profile.accept(
-  calibration: Calibration,
-  trusts_paper: Bool = false,
-  trusts_grays: Bool = false,
-) -> Profile {
-  claim succeeds == (calibration.refusal(trusts_paper, trusts_grays) is none)
+pub fn Profile.accept(calibration: Calibration, trust: Trust = Trust {}) -> Profile {
+  claim succeeds == (calibration.refusal(trust) is none)
   claim if succeeds { not calibration.has_mixed_columns }
-  claim if succeeds { trusts_paper or not calibration.suspects.has(1) }
-  claim if succeeds { calibration.suspects.size <= 20 }
-  claim if succeeds { trusts_grays or not calibration.has_neutral_grays }
+  claim if succeeds { trust.paper or not calibration.has_named_paper }
+  claim if succeeds { calibration.named_patches.size <= 20 }
+  claim if succeeds { trust.grays or not calibration.has_neutral_grays }
   claim if succeeds {
     result.correction == calibration.correction and result.scores == calibration.scores
   }
 
-  if calibration.refusal(trusts_paper, trusts_grays) is some(refusal) { fail refusal }
+  if calibration.refusal(trust) is some(refusal) { fail refusal }
   Profile { correction: calibration.correction, scores: calibration.scores }
 }
 

@@ -7,16 +7,16 @@ import ./measurements { Measured }
 
 // Noise and the ramp's own curve never took a simulated sheet's paper more than 2.2 ΔE off, or its
 // black more than 3.1. Black gets more room, since a slip in it does less harm.
-table End | suspect_miss: F64 {
+table End | max_miss: F64 {
   paper   | 2.5
   black   | 4.5
 }
 
 // Returns the numbers of the end patches that look mismeasured or mistyped. `measured` has every
 // patch of the chart, in order.
-pub fn suspects(measured: [Measured]) -> List<Int> {
+pub fn ends_to_name(measured: [Measured]) -> List<Int> {
   End.all
-    .filter(end => end.miss(measured) > end.suspect_miss)
+    .filter(end => end.miss(measured) > end.max_miss)
     .map(end => end.gray(measured, 0).patch.number)
 }
 
