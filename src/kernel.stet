@@ -6,7 +6,7 @@ import ./correction {
   Correction, Cubic, constant_term, fraction_bits, max_magnitude, reach_margin, size,
 }
 import ./darkening { Darkening, darken }
-import ./recipe { Recipe, lifted_color, mark_color }
+import ./recipe { Recipe, lifted_color, unreachable_color }
 import ./shadows { Lift, brightest_of }
 
 // A row of lanes is one vector with AVX-512, and two with AVX2.
@@ -131,7 +131,8 @@ pub fn plain_correct_row(kernel: Kernel, edit pixels: [u8], edit marked: [u8]) -
     }
 
     if not kernel.recipe.can_reach(wanted) {
-      (marked[at + 2], marked[at + 1], marked[at]) = (mark_color[0], mark_color[1], mark_color[2])
+      (marked[at + 2], marked[at + 1], marked[at]) =
+        (unreachable_color[0], unreachable_color[1], unreachable_color[2])
       tally.unreachable += 1
     }
   }
@@ -163,18 +164,18 @@ pub spec fn are_done(
   }
 }
 
-// A claim about counts says the same of each of a Tally's numbers.
-pub type Kind = unreachable | lifted
+// A Tally has a number for each mark, and a claim about counts says the same of both.
+pub type Mark = unreachable | lifted
 
-pub spec fn Kind.includes(self, recipe: Recipe, color: Rgb) -> Bool {
+pub spec fn Mark.includes(self, recipe: Recipe, color: Rgb) -> Bool {
   match self {
     :unreachable => not recipe.can_reach(color)
     :lifted => recipe.lifts(color)
   }
 }
 
-pub spec fn Tally.get(self, kind: Kind) -> Int {
-  match kind {
+pub spec fn Tally.get(self, mark: Mark) -> Int {
+  match mark {
     :unreachable => @unreachable
     :lifted => @lifted
   }
@@ -188,22 +189,22 @@ pub spec fn Tally.counts(self, recipe: Recipe, row: [u8], count: Int) -> Bool {
     and @lifted == count_in(:lifted, recipe, row, count)
 }
 
-// How many of the first `count` pixels are of this kind.
-pub spec fn count_in(kind: Kind, recipe: Recipe, row: [u8], count: Int) -> Int {
+// How many of the first `count` pixels count toward this mark.
+pub spec fn count_in(mark: Mark, recipe: Recipe, row: [u8], count: Int) -> Int {
   require 3 * count <= row.size
   claim 0 <= result <= max(count, 0)
 
   if count <= 0 { return 0 }
-  count_in(kind, recipe, row, count - 1) + Int(kind.includes(recipe, pixel_at(row, count - 1)))
+  count_in(mark, recipe, row, count - 1) + Int(mark.includes(recipe, pixel_at(row, count - 1)))
 }
 
 // `part` holds `count` of the row's pixels, starting at `first`.
 proof fn counts_add_up(recipe: Recipe, row: [u8], part: [u8], first: Int, count: Int) {
   require first >= 0, count >= 0, 3 * count <= part.size, 3 * (first + count) <= row.size
   require every i in 0..3 * count { part[i] == row[3 * first + i] }
-  claim every kind: Kind {
-    count_in(kind, recipe, row, first + count)
-      == count_in(kind, recipe, row, first) + count_in(kind, recipe, part, count)
+  claim every mark: Mark {
+    count_in(mark, recipe, row, first + count)
+      == count_in(mark, recipe, row, first) + count_in(mark, recipe, part, count)
   }
 
   if count > 0 { counts_add_up(recipe, row, part, first, count - 1) }
@@ -212,8 +213,8 @@ proof fn counts_add_up(recipe: Recipe, row: [u8], part: [u8], first: Int, count:
 proof fn white_is_not_counted(recipe: Recipe, row: [u8], first: Int, end: Int) {
   require 0 <= first <= end, 3 * end <= row.size
   require every p in first..end { pixel_at(row, p) == white }
-  claim every kind: Kind {
-    count_in(kind, recipe, row, end) == count_in(kind, recipe, row, first)
+  claim every mark: Mark {
+    count_in(mark, recipe, row, end) == count_in(mark, recipe, row, first)
   }
 
   if first < end { white_is_not_counted(recipe, row, first, end - 1) }
@@ -285,17 +286,17 @@ simd fn correct_blocks(kernel: Kernel, edit pixels: [u8], edit marked: [u8]) -> 
     }
 
     // Most blocks have nothing to mark, and then `marked` isn't even read.
-    misses = count_misses(levels)
+    unreachable = count_unreachable(levels)
     prove every k in 0..lanes {
-      is_missed(levels, k) == not kernel.recipe.can_reach(pixel_at(wanted, k))
+      is_unreachable(levels, k) == not kernel.recipe.can_reach(pixel_at(wanted, k))
     }
 
     prove every k in 0..=lanes {
-      missed_lanes(levels, k) == count_in(:unreachable, kernel.recipe, wanted, k)
+      unreachable_lanes(levels, k) == count_in(:unreachable, kernel.recipe, wanted, k)
     }
 
-    if misses > 0 { paint_misses(levels, edit marked[at..at + block_bytes]) }
-    tally.unreachable += misses
+    if unreachable > 0 { paint_unreachable(levels, edit marked[at..at + block_bytes]) }
+    tally.unreachable += unreachable
   }
 
   tally
@@ -346,12 +347,12 @@ inline fn lift_block(kernel: Kernel, edit block: [u8], edit marked: [u8]) -> Int
     color = pixel_at(old block, k)
     pixel_at(block, k) == kernel.recipe.lift.apply(color)
       and pixel_at(marked, k)
-        == if kernel.recipe.lift.raises(color) { lifted_color } else { pixel_at(old marked, k) }
+        == if kernel.recipe.lift.lifts(color) { lifted_color } else { pixel_at(old marked, k) }
   }
 
   amounts = lift_amounts(kernel, block)
-  lifted = count_raised(amounts)
-  if lifted > 0 { raise(amounts, edit block, edit marked) }
+  lifted = count_lifted(amounts)
+  if lifted > 0 { lift_and_paint(amounts, edit block, edit marked) }
   lifted
 }
 
@@ -405,35 +406,35 @@ proof fn slope_is_exact(lift: Lift, depth: Int) {
   }
 }
 
-inline fn count_raised(amounts: Amounts) -> Int {
-  claim result == raised_lanes(amounts, lanes)
+inline fn count_lifted(amounts: Amounts) -> Int {
+  claim result == lifted_lanes(amounts, lanes)
   claim if result == 0 {
     every k in 0..lanes { amounts[k] == 0 }
   }
 
-  var raised: u32 = 0
+  var lifted: u32 = 0
   for k in 0..lanes {
-    invariant u64(raised) >> k == 0 and raised.count_ones() == raised_lanes(amounts, k)
+    invariant u64(lifted) >> k == 0 and lifted.count_ones() == lifted_lanes(amounts, k)
 
-    proof one_more_bit(raised, k)
+    proof one_more_bit(lifted, k)
 
-    raised |= if amounts[k] != 0 { u32(1) << k } else { 0 }
+    lifted |= if amounts[k] != 0 { u32(1) << k } else { 0 }
   }
 
-  raised.count_ones()
+  lifted.count_ones()
 }
 
-spec fn raised_lanes(amounts: Amounts, count: Int) -> Int {
+spec fn lifted_lanes(amounts: Amounts, count: Int) -> Int {
   require count <= lanes
 
   if count <= 0 {
     0
   } else {
-    raised_lanes(amounts, count - 1) + Int(amounts[count - 1] != 0)
+    lifted_lanes(amounts, count - 1) + Int(amounts[count - 1] != 0)
   }
 }
 
-inline fn raise(amounts: Amounts, edit block: [u8], edit marked: [u8]) {
+inline fn lift_and_paint(amounts: Amounts, edit block: [u8], edit marked: [u8]) {
   require block.size == block_bytes, marked.size == block_bytes
   claim every i in 0..block_bytes { block[i] == (old block)[i] +% amounts[i / 3] }
   claim every k in 0..lanes {
@@ -445,7 +446,7 @@ inline fn raise(amounts: Amounts, edit block: [u8], edit marked: [u8]) {
   // No sum wraps, since none passes the knee.
   for i in 0..block_bytes { block[i] = block[i] +% added[i] }
   for i in 0..block_bytes {
-    marked[i] = if added[i] != 0 { lifted_block[i] } else { marked[i] }
+    marked[i] = if added[i] != 0 { lifted_paint[i] } else { marked[i] }
   }
 }
 
@@ -516,32 +517,33 @@ inline fn store_clipped(levels: Levels, edit block: [u8]) {
   }
 }
 
-inline fn count_misses(levels: Levels) -> Int {
+inline fn count_unreachable(levels: Levels) -> Int {
   claim 0 <= result <= 32
-  claim result == missed_lanes(levels, lanes)
+  claim result == unreachable_lanes(levels, lanes)
   claim if result == 0 {
-    every k in 0..lanes { not is_missed(levels, k) }
+    every k in 0..lanes { not is_unreachable(levels, k) }
   }
 
-  var misses: u32 = 0
+  var unreachable: u32 = 0
   for k in 0..lanes {
-    invariant u64(misses) >> k == 0 and misses.count_ones() == missed_lanes(levels, k)
+    invariant u64(unreachable) >> k == 0
+      and unreachable.count_ones() == unreachable_lanes(levels, k)
 
-    proof one_more_bit(misses, k)
+    proof one_more_bit(unreachable, k)
 
-    misses |= if is_missed(levels, k) { u32(1) << k } else { 0 }
+    unreachable |= if is_unreachable(levels, k) { u32(1) << k } else { 0 }
   }
 
-  misses.count_ones()
+  unreachable.count_ones()
 }
 
-spec fn missed_lanes(levels: Levels, count: Int) -> Int {
+spec fn unreachable_lanes(levels: Levels, count: Int) -> Int {
   require count <= lanes
 
   if count <= 0 {
     0
   } else {
-    missed_lanes(levels, count - 1) + Int(is_missed(levels, count - 1))
+    unreachable_lanes(levels, count - 1) + Int(is_unreachable(levels, count - 1))
   }
 }
 
@@ -550,33 +552,34 @@ proof fn one_more_bit(bits: u32, k: Int) {
   claim (bits | (u32(1) << k)).count_ones() == bits.count_ones() + 1 by bits
 }
 
-inline fn paint_misses(levels: Levels, edit block: [u8]) {
+inline fn paint_unreachable(levels: Levels, edit block: [u8]) {
   require block.size == block_bytes
   claim every k in 0..lanes {
-    pixel_at(block, k) == if is_missed(levels, k) { mark_color } else { pixel_at(old block, k) }
+    pixel_at(block, k)
+      == if is_unreachable(levels, k) { unreachable_color } else { pixel_at(old block, k) }
   }
 
-  var paint = [u8(0); block_bytes]
+  var masks = [u8(0); block_bytes]
   for k in 0..lanes {
     invariant every j in 0..k {
-      pixel_at(paint, j) == if is_missed(levels, j) { white } else { [0, 0, 0] }
+      pixel_at(masks, j) == if is_unreachable(levels, j) { white } else { [0, 0, 0] }
     }
 
-    mask: u8 = if is_missed(levels, k) { 255 } else { 0 }
-    (paint[3 * k], paint[3 * k + 1], paint[3 * k + 2]) = (mask, mask, mask)
+    mask: u8 = if is_unreachable(levels, k) { 255 } else { 0 }
+    (masks[3 * k], masks[3 * k + 1], masks[3 * k + 2]) = (mask, mask, mask)
   }
 
   for i in 0..block_bytes {
     invariant every j in 0..block_bytes {
-      block[j] == if j < i and paint[j] != 0 { mark_block[j] } else { (old block)[j] }
+      block[j] == if j < i and masks[j] != 0 { unreachable_paint[j] } else { (old block)[j] }
     }
 
-    block[i] = if paint[i] != 0 { mark_block[i] } else { block[i] }
+    block[i] = if masks[i] != 0 { unreachable_paint[i] } else { block[i] }
   }
 }
 
-const mark_block = block_of(mark_color)
-const lifted_block = block_of(lifted_color)
+const unreachable_paint = block_of(unreachable_color)
+const lifted_paint = block_of(lifted_color)
 
 fn block_of(color: Rgb) -> [u8; block_bytes] {
   var block = [u8(0); block_bytes]
@@ -584,7 +587,7 @@ fn block_of(color: Rgb) -> [u8; block_bytes] {
   block
 }
 
-inline fn is_missed(levels: Levels, k: Int) -> Bool {
+inline fn is_unreachable(levels: Levels, k: Int) -> Bool {
   require 0 <= k < lanes
 
   (red, green, blue) = (levels[0][k], levels[1][k], levels[2][k])

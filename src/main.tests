@@ -11,7 +11,7 @@ import ./color { Lab, Rgb, white }
 import ./measurements { Measured }
 import ./picture
 import ./printers { Printer }
-import ./recipe { mark_color }
+import ./recipe { unreachable_color }
 import ./samples { deep_black, example_correction, weak_black }
 import ./sheet
 
@@ -547,7 +547,7 @@ test "apply writes each picture corrected, and a marked copy" with scenarios {
     for name in ["asha.bmp", "ravi.bmp"] {
       expect read_file_bytes("print/{name}")
         == file_of([white, correction.apply(face), correction.apply(shirt)])
-      expect read_file_bytes("print/marked/{name}") == file_of([white, face, mark_color])
+      expect read_file_bytes("print/marked/{name}") == file_of([white, face, unreachable_color])
       expect read_file_bytes("in/{name}") == file_of(portrait)
     }
   })
@@ -576,7 +576,7 @@ test "either way of saving changes two files, and nothing else on the disk" with
     [_, face, shirt] = portrait
     var wanted = files_on_disk()
     wanted["print/{name}"] = file_of([white, correction.apply(face), correction.apply(shirt)])
-    wanted["print/marked/{name}"] = file_of([white, face, mark_color])
+    wanted["print/marked/{name}"] = file_of([white, face, unreachable_color])
 
     expect run_command("apply batch.json '{original}' -o print {option}")
       == CommandResult { stdout: "{name}: {portrait_line}" }
@@ -1050,7 +1050,7 @@ test "either option lifts shadows, in either way of saving" with scenarios {
     var wanted = files_on_disk()
     wanted["a/hair.bmp"] = row_of(lifted.map(color => example_correction().apply(color)))
     wanted["a/marked/hair.bmp"] =
-      row_of([green, green, [45, 45, 45], mark_color, mark_color, white])
+      row_of([green, green, [45, 45, 45], unreachable_color, unreachable_color, white])
 
     options = each("--keep-shadows", "--shadows-to 46", "--shadows-to=46 --keep-shadows")
     expect run_command("apply p.json {original} -o a {options}")
@@ -1151,7 +1151,7 @@ test "--darken corrects the darkened colors, and marks the original, in either w
       [0; 3],
     ]
     var marked = copy face_row
-    for at in [1, 6, 7] { marked[at] = mark_color }
+    for at in [1, 6, 7] { marked[at] = unreachable_color }
 
     var wanted = files_on_disk()
     wanted["a/face.bmp"] = row_of(darkened.map(color => example_correction().apply(color)))
@@ -1182,8 +1182,16 @@ test "the lift goes by the darkened color, with the same floor and knee" with sc
       == row_of(lifted.map(color => example_correction().apply(color)))
 
     green: Rgb = [0, 255, 0]
-    expect read_file_bytes("c/marked/face.bmp")
-      == row_of([face_row[0], mark_color, green, face_row[3], face_row[4], green, green, green])
+    expect read_file_bytes("c/marked/face.bmp") == row_of([
+      face_row[0],
+      unreachable_color,
+      green,
+      face_row[3],
+      face_row[4],
+      green,
+      green,
+      green,
+    ])
   })
 }
 

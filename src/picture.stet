@@ -2,7 +2,7 @@
 part proofs/picture
 
 import ./bmp { Layout }
-import ./kernel { Kernel, Kind, Tally, are_done, correct_row, count_in, pixel_at }
+import ./kernel { Kernel, Mark, Tally, are_done, correct_row, count_in, pixel_at }
 import ./recipe { Recipe }
 import ./results { Job, color_at, color_in }
 
@@ -26,8 +26,8 @@ pub fn correct(recipe: Recipe, take file: List<u8>) -> Corrected {
       and result.marked.size == job.file.size
       and job.has(:marked, 0, result.marked)
       and result.counts.pixels == layout.width * layout.height
-      and every kind: Kind {
-        result.counts.tally.get(kind) == job.count_before(kind, job.file.size)
+      and every mark: Mark {
+        result.counts.tally.get(mark) == job.count_before(mark, job.file.size)
       }
   }
 
@@ -86,8 +86,8 @@ pub fn Pieces.correct<E>(
 
   claim every file: List<u8> {
     if succeeds and file.size == file_size and was_read(file) {
-      every kind: Kind {
-        result.tally.get(kind) == Job { recipe, layout, file }.count_before(kind, file_size)
+      every mark: Mark {
+        result.tally.get(mark) == Job { recipe, layout, file }.count_before(mark, file_size)
       }
     }
   }
@@ -102,7 +102,7 @@ pub fn Pieces.correct<E>(
       job = Job { recipe, layout, file }
       if file.size == file_size and was_read(file) {
         have_so_far(job, at, @to_print[..held], @marked[..held], at)
-          and every kind: Kind { tally.get(kind) == job.count_before(kind, at) }
+          and every mark: Mark { tally.get(mark) == job.count_before(mark, at) }
       }
     }
 
@@ -166,8 +166,8 @@ fn correct_piece(
   claim every file: List<u8> {
     job = Job { recipe: kernel.recipe, layout, file }
     if have_so_far(job, from, old to_print, old marked, from) {
-      have_so_far(job, from, to_print, marked, to) and every kind: Kind {
-        result.get(kind) == job.count_before(kind, to) - job.count_before(kind, from)
+      have_so_far(job, from, to_print, marked, to) and every mark: Mark {
+        result.get(mark) == job.count_before(mark, to) - job.count_before(mark, from)
       }
     }
   }
@@ -180,9 +180,9 @@ fn correct_piece(
       job = Job { recipe: kernel.recipe, layout, file }
       if have_so_far(job, from, old to_print, old marked, from) {
         have_so_far(job, from, to_print, marked, done_at(layout, from, to, y))
-          and every kind: Kind {
-            tally.get(kind)
-              == job.count_before(kind, done_at(layout, from, to, y)) - job.count_before(kind, from)
+          and every mark: Mark {
+            tally.get(mark)
+              == job.count_before(mark, done_at(layout, from, to, y)) - job.count_before(mark, from)
           }
       }
     }
@@ -201,14 +201,14 @@ fn correct_piece(
       tally.add(correct_row(kernel, edit to_print[first..end], edit marked[first..end]))
     }
 
-    prove every file: List<u8>, kind: Kind {
+    prove every file: List<u8>, mark: Mark {
       job = Job { recipe: kernel.recipe, layout, file }
       if have_so_far(job, from, wanted, unmarked, done) {
         have_so_far(job, from, to_print, marked, next)
-          and job.count_before(kind, next)
-            == job.count_before(kind, done)
+          and job.count_before(mark, next)
+            == job.count_before(mark, done)
               + if first < end {
-                count_in(kind, kernel.recipe, wanted[first..end], (end - first) / 3)
+                count_in(mark, kernel.recipe, wanted[first..end], (end - first) / 3)
               } else {
                 0
               }
@@ -217,9 +217,9 @@ fn correct_piece(
       job = Job { recipe: kernel.recipe, layout, file }
       if have_so_far(job, from, wanted, unmarked, done) {
         if first < end {
-          run_is_done(job, kind, from, done, next, first, end, wanted, to_print, unmarked, marked)
+          run_is_done(job, mark, from, done, next, first, end, wanted, to_print, unmarked, marked)
         } else {
-          gap_is_done(job, kind, from, to_print, marked, done, next)
+          gap_is_done(job, mark, from, to_print, marked, done, next)
         }
       }
     }
@@ -227,11 +227,11 @@ fn correct_piece(
 
   // No pixel starts after the last row.
   spec done = done_at(layout, from, to, layout.height)
-  prove every file: List<u8>, kind: Kind {
+  prove every file: List<u8>, mark: Mark {
     job = Job { recipe: kernel.recipe, layout, file }
     if have_so_far(job, from, to_print, marked, done) {
       have_so_far(job, from, to_print, marked, to)
-        and job.count_before(kind, to) == job.count_before(kind, done)
+        and job.count_before(mark, to) == job.count_before(mark, done)
     }
   }
 

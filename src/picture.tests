@@ -3,7 +3,7 @@ import ./color { Rgb, white }
 import ./correction { term_count }
 import ./darkening { Darkening }
 import ./kernel { plain_correct_row }
-import ./recipe { lifted_color, mark_color }
+import ./recipe { lifted_color, unreachable_color }
 import ./samples { example_correction, in_proportion, lift_of, scaled_ink }
 import ./shadows { Floor, Knee, no_lift }
 
@@ -32,7 +32,7 @@ test "every pixel gets the plain version's color and mark" (
     to_print: bmp.encode(width, height, 300, (x, y) => recipe.apply(colors[y * width + x])),
     marked: bmp.encode(width, height, 300, (x, y) => {
       color = colors[y * width + x]
-      if not recipe.can_reach(color) { return mark_color }
+      if not recipe.can_reach(color) { return unreachable_color }
       if recipe.lifts(color) { lifted_color } else { color }
     }),
     counts: Counts {

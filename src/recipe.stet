@@ -8,7 +8,7 @@ import ./shadows { Lift, no_lift }
 
 // Unreachable pixels are painted magenta, and any other lifted ones green. No face or background
 // has either color.
-pub const mark_color: Rgb = [255, 0, 255]
+pub const unreachable_color: Rgb = [255, 0, 255]
 pub const lifted_color: Rgb = [0, 255, 0]
 
 pub data Recipe { correction: Correction, darkening: Darkening = 0, lift: Lift = no_lift }
@@ -26,10 +26,10 @@ pub fn Recipe.can_reach(self, wanted: Rgb) -> Bool {
   @correction.can_reach(@lift.apply(darken(wanted, @darkening)))
 }
 
-pub fn Recipe.lifts(self, wanted: Rgb) -> Bool { @lift.raises(darken(wanted, @darkening)) }
+pub fn Recipe.lifts(self, wanted: Rgb) -> Bool { @lift.lifts(darken(wanted, @darkening)) }
 
 // What the marked copy shows for `wanted`, where it held `unmarked`.
 pub spec fn Recipe.marked(self, wanted: Rgb, unmarked: Rgb) -> Rgb {
-  if not @can_reach(wanted) { return mark_color }
+  if not @can_reach(wanted) { return unreachable_color }
   if @lifts(wanted) { lifted_color } else { unmarked }
 }

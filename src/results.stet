@@ -3,8 +3,8 @@
 import ./bmp { Layout }
 import ./color { Rgb, white }
 import ./darkening { darken }
-import ./kernel { Kind }
-import ./recipe { Recipe, mark_color }
+import ./kernel { Mark }
+import ./recipe { Recipe, unreachable_color }
 import ./shadows { no_lift }
 
 pub type Version = to_print | marked
@@ -43,21 +43,21 @@ pub spec fn Job.has(self, version: Version, from: Int, bytes: [u8]) -> Bool {
   @has_so_far(version, from, bytes, @file.size)
 }
 
-// How many pixels of this kind start before the offset `end`.
-pub spec fn Job.count_before(self, kind: Kind, end: Int) -> Int {
+// How many of the pixels that start before the offset `end` count toward this mark.
+pub spec fn Job.count_before(self, mark: Mark, end: Int) -> Int {
   claim 0 <= result <= max(end, 0)
 
   if end <= 0 {
     0
   } else {
-    @count_before(kind, end - 1) + Int(@has_one_at(kind, end - 1))
+    @count_before(mark, end - 1) + Int(@has_one_at(mark, end - 1))
   }
 }
 
-pub spec fn Job.has_one_at(self, kind: Kind, at: Int) -> Bool {
+pub spec fn Job.has_one_at(self, mark: Mark, at: Int) -> Bool {
   @layout.pixel_holding(at) is some(pixel)
     and pixel == at
-    and kind.includes(@recipe, color_at(@file, at))
+    and mark.includes(@recipe, color_at(@file, at))
 }
 
 // The rest says what that means for the owner, by rows and columns.
@@ -93,15 +93,15 @@ pub proof fn zero_darkens_nothing(recipe: Recipe, wanted: Rgb) {
   require recipe.darkening == 0
   claim recipe.apply(wanted) == recipe.correction.apply(recipe.lift.apply(wanted))
   claim recipe.can_reach(wanted) == recipe.correction.can_reach(recipe.lift.apply(wanted))
-  claim recipe.lifts(wanted) == recipe.lift.raises(wanted)
+  claim recipe.lifts(wanted) == recipe.lift.lifts(wanted)
 }
 
 // The pixel is corrected and judged as `color`, and keeps its own color wherever it has no mark.
 spec fn is_corrected_as(recipe: Recipe, wanted: Rgb, color: Rgb) -> Bool {
   is_reached = recipe.correction.can_reach(color)
   color_in(:to_print, recipe, wanted) == recipe.correction.apply(color)
-    and color_in(:marked, recipe, wanted) == (if is_reached { wanted } else { mark_color })
-    and Kind.unreachable.includes(recipe, wanted) == not is_reached
+    and color_in(:marked, recipe, wanted) == (if is_reached { wanted } else { unreachable_color })
+    and Mark.unreachable.includes(recipe, wanted) == not is_reached
 }
 
 // The lift never changes a printed pixel, as of a face, without the marked copy showing it.

@@ -32,7 +32,7 @@ fn is_clipped(correction: Correction, gray: u8) -> Bool {
   correction.cubics.any(cubic => needed_level(cubic, [gray, gray, gray]) < 0)
 }
 
-// Black is raised to the floor, and lighter pixels by less and less, down to nothing at the knee.
+// Black is lifted to the floor, and lighter pixels by less and less, down to nothing at the knee.
 pub type Lift { pub readonly floor: Floor, pub readonly knee: Knee }
   claim 2 * @floor <= @knee
 
@@ -66,7 +66,7 @@ pub fn Lift.apply(self, color: Rgb) -> Rgb {
   [u8(color[0] + added), u8(color[1] + added), u8(color[2] + added)]
 }
 
-pub fn Lift.raises(self, color: Rgb) -> Bool {
+pub fn Lift.lifts(self, color: Rgb) -> Bool {
   claim result == (@apply(color) != color)
 
   @amount(brightest_of(color)) >= 1

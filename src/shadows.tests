@@ -38,14 +38,14 @@ test "the lift goes by the brightest channel, and is rounded down" {
   lift = lift_of(23, 46)
   expect lift.apply([0, 0, 0]) == [23, 23, 23]
   expect lift.apply([25, 22, 22]) == [35, 32, 32]
-  expect lift.apply([0, 44, 0]) == [1, 45, 1] and lift.raises([0, 44, 0])
+  expect lift.apply([0, 44, 0]) == [1, 45, 1] and lift.lifts([0, 44, 0])
 
   unlifted: Rgb = each([45, 45, 45], [0, 0, 46], [0, 46, 0], [46, 0, 0], [255, 255, 255])
-  expect lift.apply(unlifted) == unlifted and not lift.raises(unlifted)
+  expect lift.apply(unlifted) == unlifted and not lift.lifts(unlifted)
 }
 
 test "a floor of 0 lifts nothing, whatever the knee" {
-  expect not lift_of(0, each(0, 1, 96)).raises([0, 0, 0])
+  expect not lift_of(0, each(0, 1, 96)).lifts([0, 0, 0])
 }
 
 test "the lift keeps dark grays apart in print, and a higher knee keeps more of them" {

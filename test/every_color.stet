@@ -9,7 +9,7 @@ import /src/color { Rgb }
 import /src/correction { Correction }
 import /src/measurements
 import /src/profile { Profile }
-import /src/recipe { mark_color }
+import /src/recipe { unreachable_color }
 
 const readings: [u8] = embed "../examples/readings.csv"
 const floor = 23  // For those readings.
@@ -71,26 +71,27 @@ fn difference(answers: [Answer], levels: Int, knee: Int?) -> Str? {
 
   if io.read("print/all.bmp") != to_print { return "pixels" }
 
-  var unreachable = 0, raised = 0
+  var unreachable_count = 0, lifted_count = 0
   marked = bmp.encode(width, height, 300, (x, y) => {
     original = color_at(x, y)
     wanted = darkened(original, levels)
     color = lifted(wanted, knee else 0)
-    if color != wanted { raised += 1 }
+    if color != wanted { lifted_count += 1 }
     if answers[number_of(color)].is_reached {
       return if color == wanted { original } else { [0, 255, 0] }
     }
 
-    unreachable += 1
-    mark_color
+    unreachable_count += 1
+    unreachable_color
   })
 
   if io.read("print/marked/all.bmp") != marked { return "marks" }
 
-  line = "all.bmp: corrected, with {unreachable.with_commas()} of 16,781,306 pixels out of reach"
+  line =
+    "all.bmp: corrected, with {unreachable_count.with_commas()} of 16,781,306 pixels out of reach"
   lines = match knee {
     some(level) =>
-      "Shadows: floor {floor}, knee {level}\n{line}, and {raised.with_commas()} lifted\n"
+      "Shadows: floor {floor}, knee {level}\n{line}, and {lifted_count.with_commas()} lifted\n"
     none => "{line}\n"
   }
 

@@ -8,7 +8,7 @@ import /src/color { Rgb, white }
 import /src/correction { Correction }
 import /src/measurements
 import /src/profile { Profile }
-import /src/recipe { mark_color }
+import /src/recipe { unreachable_color }
 
 const readings: [u8] = embed "../examples/readings.csv"
 const count = 200
@@ -37,7 +37,7 @@ fn check_files(correction: Correction, number: Int) -> Text? {
     pixels += 1
     if correction.can_reach(color) { return color }
     unreachable += 1
-    mark_color
+    unreachable_color
   })
 
   if io.read("print/marked/{number}.bmp") != marked { return none }

@@ -43,7 +43,7 @@ proof fn row_is_run(layout: Layout, from: Int, to: Int, y: Int, first: Int, end:
 // Where no pixel starts, there's nothing to do.
 proof fn gap_is_done(
   job: Job,
-  kind: Kind,
+  mark: Mark,
   from: Int,
   to_print: [u8],
   marked: [u8],
@@ -56,12 +56,12 @@ proof fn gap_is_done(
   }
 
   claim have_so_far(job, from, to_print, marked, next)
-  claim job.count_before(kind, next) == job.count_before(kind, done)
+  claim job.count_before(mark, next) == job.count_before(mark, done)
 }
 
 proof fn run_is_done(
   job: Job,
-  kind: Kind,
+  mark: Mark,
   from: Int,
   done: Int,
   next: Int,
@@ -89,9 +89,9 @@ proof fn run_is_done(
   }
 
   claim have_so_far(job, from, sent, marked, next)
-  claim job.count_before(kind, next)
-    == job.count_before(kind, done)
-      + count_in(kind, job.recipe, wanted[first..end], (end - first) / 3)
+  claim job.count_before(mark, next)
+    == job.count_before(mark, done)
+      + count_in(mark, job.recipe, wanted[first..end], (end - first) / 3)
 
   prove every i in first..end {
     wanted[i] == job.file[from + i] and unmarked[i] == job.file[from + i]
@@ -106,18 +106,18 @@ proof fn run_is_done(
     prove pixel_at(wanted[first..end], p) == color and pixel_at(unmarked[first..end], p) == color
   }
 
-  run_is_counted(job, kind, done, next, from + first, wanted[first..end])
+  run_is_counted(job, mark, done, next, from + first, wanted[first..end])
 }
 
-proof fn run_is_counted(job: Job, kind: Kind, done: Int, next: Int, first: Int, run: [u8]) {
+proof fn run_is_counted(job: Job, mark: Mark, done: Int, next: Int, first: Int, run: [u8]) {
   require done >= 0, run.size > 0, is_run(job.layout, done, next, first, first + run.size)
   require every p in 0..run.size / 3 { pixel_at(run, p) == color_at(job.file, first + 3 * p) }
-  claim job.count_before(kind, next)
-    == job.count_before(kind, done) + count_in(kind, job.recipe, run, run.size / 3)
+  claim job.count_before(mark, next)
+    == job.count_before(mark, done) + count_in(mark, job.recipe, run, run.size / 3)
 
   prove every at in done..=next {
-    job.count_before(kind, at)
-      == job.count_before(kind, done)
-        + count_in(kind, job.recipe, run, (min(max(at - first, 0), run.size) + 2) / 3)
+    job.count_before(mark, at)
+      == job.count_before(mark, done)
+        + count_in(mark, job.recipe, run, (min(max(at - first, 0), run.size) + 2) / 3)
   }
 }
