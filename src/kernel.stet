@@ -1,5 +1,7 @@
 // Corrects rows of pixels with SIMD, 32 at a time in 16-bit lanes. A pixel is three bytes, in BMP's
 // order of blue, green and red.
+part kernel/plain, kernel/rows, proofs/kernel
+
 import ./color { Rgb, white }
 import ./correction as plain
 import ./correction {
@@ -12,6 +14,16 @@ import ./shadows { Lift, brightest_of }
 // A row of lanes is one vector with AVX-512, and two with AVX2.
 const lanes = 32
 const block_bytes = 3 * lanes
+
+// Each mark's color, repeated to fill a block.
+const unreachable_paint = block_of(unreachable_color)
+const lifted_paint = block_of(lifted_color)
+
+fn block_of(color: Rgb) -> [u8; block_bytes] {
+  var block = [u8(0); block_bytes]
+  for i in 0..block_bytes { block[i] = color[2 - i % 3] }
+  block
+}
 
 // A recipe with its constants worked out, which would take too long to do for every row.
 pub type Kernel { pub readonly recipe: Recipe, constants: [i16; 3], slope: u16 }
@@ -106,131 +118,6 @@ fn correct_rest(kernel: Kernel, edit pixels: [u8], edit marked: [u8]) -> Tally {
   marked.copy_from(marked_block[..marked.size])
 
   tally
-}
-
-pub fn plain_correct_row(kernel: Kernel, edit pixels: [u8], edit marked: [u8]) -> Tally {
-  require pixels.size % 3 == 0, marked.size == pixels.size
-  claim are_done(kernel.recipe, old pixels, pixels, old marked, marked, pixels.size / 3)
-  claim result.counts(kernel.recipe, old pixels, pixels.size / 3)
-
-  var tally = Tally {}
-  for pixel in 0..pixels.size / 3 {
-    invariant tally.counts(kernel.recipe, old pixels, pixel)
-    invariant every i in 3 * pixel..pixels.size {
-      pixels[i] == (old pixels)[i] and marked[i] == (old marked)[i]
-    }
-
-    at = 3 * pixel
-    wanted: Rgb = [pixels[at + 2], pixels[at + 1], pixels[at]]
-    [red, green, blue] = kernel.recipe.apply(wanted)
-    (pixels[at + 2], pixels[at + 1], pixels[at]) = (red, green, blue)
-    if kernel.recipe.lifts(wanted) {
-      (marked[at + 2], marked[at + 1], marked[at]) =
-        (lifted_color[0], lifted_color[1], lifted_color[2])
-      tally.lifted += 1
-    }
-
-    if not kernel.recipe.can_reach(wanted) {
-      (marked[at + 2], marked[at + 1], marked[at]) =
-        (unreachable_color[0], unreachable_color[1], unreachable_color[2])
-      tally.unreachable += 1
-    }
-  }
-
-  tally
-}
-
-pub spec fn pixel_at(row: [u8], pixel: Int) -> Rgb {
-  require 0 <= pixel, 3 * pixel + 3 <= row.size
-
-  [row[3 * pixel + 2], row[3 * pixel + 1], row[3 * pixel]]
-}
-
-// Says that the first `count` pixels have the plain version's colors and marks.
-pub spec fn are_done(
-  recipe: Recipe,
-  wanted: [u8],
-  sent: [u8],
-  unmarked: [u8],
-  marked: [u8],
-  count: Int,
-) -> Bool {
-  require 3 * count <= min(min(wanted.size, sent.size), min(unmarked.size, marked.size))
-
-  every p in 0..count {
-    color = pixel_at(wanted, p)
-    pixel_at(sent, p) == recipe.apply(color)
-      and pixel_at(marked, p) == recipe.marked(color, pixel_at(unmarked, p))
-  }
-}
-
-// A Tally has a number for each mark, and a claim about counts says the same of both.
-pub type Mark = unreachable | lifted
-
-pub spec fn Mark.includes(self, recipe: Recipe, color: Rgb) -> Bool {
-  match self {
-    :unreachable => not recipe.can_reach(color)
-    :lifted => recipe.lifts(color)
-  }
-}
-
-pub spec fn Tally.get(self, mark: Mark) -> Int {
-  match mark {
-    :unreachable => @unreachable
-    :lifted => @lifted
-  }
-}
-
-// Says that this is the tally of the first `count` pixels.
-pub spec fn Tally.counts(self, recipe: Recipe, row: [u8], count: Int) -> Bool {
-  require 3 * count <= row.size
-
-  @unreachable == count_in(:unreachable, recipe, row, count)
-    and @lifted == count_in(:lifted, recipe, row, count)
-}
-
-// How many of the first `count` pixels count toward this mark.
-pub spec fn count_in(mark: Mark, recipe: Recipe, row: [u8], count: Int) -> Int {
-  require 3 * count <= row.size
-  claim 0 <= result <= max(count, 0)
-
-  if count <= 0 { return 0 }
-  count_in(mark, recipe, row, count - 1) + Int(mark.includes(recipe, pixel_at(row, count - 1)))
-}
-
-// `part` holds `count` of the row's pixels, starting at `first`.
-proof fn counts_add_up(recipe: Recipe, row: [u8], part: [u8], first: Int, count: Int) {
-  require first >= 0, count >= 0, 3 * count <= part.size, 3 * (first + count) <= row.size
-  require every i in 0..3 * count { part[i] == row[3 * first + i] }
-  claim every mark: Mark {
-    count_in(mark, recipe, row, first + count)
-      == count_in(mark, recipe, row, first) + count_in(mark, recipe, part, count)
-  }
-
-  if count > 0 { counts_add_up(recipe, row, part, first, count - 1) }
-}
-
-proof fn white_is_not_counted(recipe: Recipe, row: [u8], first: Int, end: Int) {
-  require 0 <= first <= end, 3 * end <= row.size
-  require every p in first..end { pixel_at(row, p) == white }
-  claim every mark: Mark {
-    count_in(mark, recipe, row, end) == count_in(mark, recipe, row, first)
-  }
-
-  if first < end { white_is_not_counted(recipe, row, first, end - 1) }
-}
-
-// Lifted pixels can be counted after they've been darkened.
-proof fn darkened_count_alike(recipe: Recipe, row: [u8], darkened: [u8], count: Int) {
-  require 0 <= count, 3 * count <= row.size, darkened.size == row.size
-  require every p in 0..count {
-    pixel_at(darkened, p) == darken(pixel_at(row, p), recipe.darkening)
-  }
-
-  claim count_in(:lifted, recipe, row, count)
-    == count_in(:lifted, Recipe { ..recipe, darkening: 0 }, darkened, count)
-
-  if count > 0 { darkened_count_alike(recipe, row, darkened, count - 1) }
 }
 
 simd fn correct_blocks(kernel: Kernel, edit pixels: [u8], edit marked: [u8]) -> Tally {
@@ -396,16 +283,6 @@ inline fn lift_amount(kernel: Kernel, brightest: u8) -> u8 {
   u8((u32(depth) * u32(kernel.slope)) >> 16)
 }
 
-// The slope is too large by less than 1 / 65,536, which no depth can make into 1 / knee.
-proof fn slope_is_exact(lift: Lift, depth: Int) {
-  require 0 <= depth <= lift.knee
-  claim if depth > 0 {
-    (depth * slope_of(lift)) / 65_536 == lift.floor * depth / lift.knee
-  } by {
-    cases lift.knee
-  }
-}
-
 inline fn count_lifted(amounts: Amounts) -> Int {
   claim result == lifted_lanes(amounts, lanes)
   claim if result == 0 {
@@ -422,16 +299,6 @@ inline fn count_lifted(amounts: Amounts) -> Int {
   }
 
   lifted.count_ones()
-}
-
-spec fn lifted_lanes(amounts: Amounts, count: Int) -> Int {
-  require count <= lanes
-
-  if count <= 0 {
-    0
-  } else {
-    lifted_lanes(amounts, count - 1) + Int(amounts[count - 1] != 0)
-  }
 }
 
 inline fn lift_and_paint(amounts: Amounts, edit block: [u8], edit marked: [u8]) {
@@ -537,21 +404,6 @@ inline fn count_unreachable(levels: Levels) -> Int {
   unreachable.count_ones()
 }
 
-spec fn unreachable_lanes(levels: Levels, count: Int) -> Int {
-  require count <= lanes
-
-  if count <= 0 {
-    0
-  } else {
-    unreachable_lanes(levels, count - 1) + Int(is_unreachable(levels, count - 1))
-  }
-}
-
-proof fn one_more_bit(bits: u32, k: Int) {
-  require 0 <= k < lanes, u64(bits) >> k == 0
-  claim (bits | (u32(1) << k)).count_ones() == bits.count_ones() + 1 by bits
-}
-
 inline fn paint_unreachable(levels: Levels, edit block: [u8]) {
   require block.size == block_bytes
   claim every k in 0..lanes {
@@ -578,15 +430,6 @@ inline fn paint_unreachable(levels: Levels, edit block: [u8]) {
   }
 }
 
-const unreachable_paint = block_of(unreachable_color)
-const lifted_paint = block_of(lifted_color)
-
-fn block_of(color: Rgb) -> [u8; block_bytes] {
-  var block = [u8(0); block_bytes]
-  for i in 0..block_bytes { block[i] = color[2 - i % 3] }
-  block
-}
-
 inline fn is_unreachable(levels: Levels, k: Int) -> Bool {
   require 0 <= k < lanes
 
@@ -600,8 +443,6 @@ inline fn centered(level: u8) -> i16 {
 
   i16.wrap((u16(level) << 8) ^ 0x8000)
 }
-
-spec fn level_of(fraction: i16) -> u8 { u8(Int(fraction) / 256 + 128) }
 
 inline fn evaluate(cubic: Cubic, red: i16, green: i16, blue: i16) -> i16 {
   proved require red % 256 == 0, green % 256 == 0, blue % 256 == 0
