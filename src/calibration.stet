@@ -50,7 +50,7 @@ const max_named = 20
 
 // `measured` has every patch of the chart, in order.
 pub fn calibrate(measured: [Measured]) -> Calibration {
-  claim if succeeds { fit(fitted(measured)) == result.correction }
+  claim if succeeds { fit(patches_to_fit(measured)) == result.correction }
   claim if succeeds {
     result.scores.overall == score(result.correction, left_out(measured))
       and result.scores.grays == score(result.correction, of_kind(left_out(measured), :gray))
@@ -61,7 +61,7 @@ pub fn calibrate(measured: [Measured]) -> Calibration {
   claim if succeeds { result.has_mixed_columns == columns.are_mixed_up(measured) }
   claim if succeeds { result.has_neutral_grays == ramp.is_neutral(measured) }
 
-  correction = fit(fitted(measured)) else fail Refusal.no_fit
+  correction = fit(patches_to_fit(measured)) else fail Refusal.no_fit
   judges = left_out(measured)
   scores = Scores {
     grays: score(correction, of_kind(judges, :gray)),
@@ -117,7 +117,7 @@ pub fn Scores.refusal(self) -> Refusal? {
 
 fn Score.is_worse(self) -> Bool { @after > @before + noise }
 
-fn fitted(measured: [Measured]) -> List<Measured> {
+fn patches_to_fit(measured: [Measured]) -> List<Measured> {
   claim every each in result { not each.patch.is_left_out }
 
   measured.filter(each => not each.patch.is_left_out)

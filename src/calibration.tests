@@ -1,9 +1,10 @@
 import random
 import ./chart { gray_steps, patches }
 import ./color { Lab }
-import ./fit { error_in_print, expect_marks_from, grays, skin }
-import ./printers { Clipper, Gain, Paper, Printer }
-import ./samples { scaled_ink }
+import ./printers {
+  Clipper, Gain, Paper, Printer, error_in_print, exact_sheet, expect_marks_from, perfect_sheet,
+}
+import ./samples { grays, monk_tones, no_correction }
 
 fn refusal_of(measured: [Measured]) -> Refusal? {
   calibration = calibrate(measured) catch refusal { return refusal }
@@ -43,10 +44,7 @@ test "a correction that only helps the fitted patches is refused" (printer: Prin
   expect refusal_of(measured) == :no_better
 }
 
-test "a perfect printer's tie is refused" {
-  expect refusal_of(patches.map(patch => Measured { patch, printed: Lab.of(patch.sent) }))
-    == :no_better
-}
+test "a perfect printer's tie is refused" { expect refusal_of(perfect_sheet()) == :no_better }
 
 test "a correction that helps on average but harms skin or grays is refused" {
   kind = each(Kind.skin, Kind.gray)
@@ -91,13 +89,13 @@ test "on any paper, only the right way round for a* and b* is accepted" (
 // Returns the most that a gray or a skin tone prints further off once this printer has been fitted,
 // whatever the scores say. A refused correction does no harm.
 fn harm_on_paper(print: fn(Rgb) -> Lab) -> F64 {
-  measured = patches.map(patch => Measured { patch, printed: print(patch.sent) })
+  measured = exact_sheet(print)
   if refusal_of(measured) is not none { return 0.0 }
 
   correction = calibrate(measured).correction
   tones = patches.filter(patch => patch.kind == :skin).map(patch => patch.sent)
   var harm = 0.0
-  for wanted in tones + skin + grays {
+  for wanted in tones + monk_tones + grays {
     error = print(correction.apply(wanted)).distance(Lab.of(wanted))
     harm = max(harm, error - print(wanted).distance(Lab.of(wanted)))
   }
@@ -150,7 +148,7 @@ test "a mistyped strong color is named, or else it only counts toward the gamut"
     // If the cubics aren't fitted to this patch, it makes no difference what was sent for it.
     measured[at].patch.sent = [128, 128, 128]
     expect calibration.named_patches == [patch.number]
-      or calibration.correction == fit(fitted(measured))
+      or calibration.correction == fit(patches_to_fit(measured))
   }
 }
 
@@ -175,7 +173,7 @@ test "a slip in the palest yellow skin patch doesn't tint pale faces" {
   var measured = printer.measure()
   measured[65].printed = mistyped(measured[65].printed, each(Slip.all))
   correction = calibrate(measured).correction
-  for wanted in skin[..4] { expect error_in_print(printer, correction, wanted) < 2.5 }
+  for wanted in monk_tones[..4] { expect error_in_print(printer, correction, wanted) < 2.5 }
 }
 
 // The paper's reading has its own tests, below.
@@ -183,8 +181,8 @@ test "after a slip in any other reading, grays and skin still print closer than 
   set_time_limit(120s)
   (printer, slip) = (each(Printer.all), each(Slip.all))
   good = printer.measure()
-  colors = copy skin + grays
-  uncorrected = colors.map(wanted => error_in_print(printer, scaled_ink(8), wanted))
+  colors = copy monk_tones + grays
+  uncorrected = colors.map(wanted => error_in_print(printer, no_correction(), wanted))
 
   for at in 1..patches.size {
     var measured = copy good
@@ -220,7 +218,7 @@ test "a slip in a strong color widens the hull only so far, and marks no skin or
     measured[at].printed = mistyped(good[at].printed, slip)
     correction = calibrate(measured).correction
     expect_marks_from(limit, paper, correction)
-    for wanted in copy skin + grays { expect correction.can_reach(wanted) }
+    for wanted in copy monk_tones + grays { expect correction.can_reach(wanted) }
   }
 }
 

@@ -1,9 +1,8 @@
 import ./chart { patches }
+import ./printers { exact_sheet }
 
 // With no color in any reading, all eight ways tie.
-fn colorless() -> List<Measured> {
-  patches.map(patch => Measured { patch, printed: Lab { ..Lab.of(patch.sent), a: 0.0, b: 0.0 } })
-}
+fn colorless() -> List<Measured> { exact_sheet(sent => Lab { ..Lab.of(sent), a: 0.0, b: 0.0 }) }
 
 // Moves a colorless reading this many ΔE toward its patch's own hue.
 fn tint(edit measured: Measured, chroma: F64) {

@@ -1,8 +1,8 @@
-import ./samples { in_proportion, scaled_ink }
+import ./samples { in_proportion, no_correction, scaled_ink }
 
 test "a perfect printer's correction changes nothing, and reaches everything" (color: Rgb) {
-  expect scaled_ink(8).apply(color) == color
-  expect scaled_ink(8).can_reach(color)
+  expect no_correction().apply(color) == color
+  expect no_correction().can_reach(color)
 }
 
 test "white stays white under any correction" (rows: [[i16; term_count]; 3]) {

@@ -1,7 +1,6 @@
 import ./calibration { calibrate }
-import ./fit { error_in_print, grays, skin }
-import ./printers { Printer }
-import ./samples { scaled_ink }
+import ./printers { Printer, error_in_print }
+import ./samples { grays, monk_tones, no_correction }
 
 expect darken([124, 90, 70], 8) == [116, 82, 62]
 expect darken([60, 40, 4], 8) == [52, 32, 0]
@@ -22,11 +21,11 @@ test "darkened skin and grays print closer to the darkened color than with no co
   seed: u16,
 ) {
   correction = calibrate(printer.measure(seed)).correction
-  for original in copy skin + grays {
+  for original in copy monk_tones + grays {
     for levels in 1..=max_darkening {
       wanted = darken(original, u8(levels))
       expect error_in_print(printer, correction, wanted)
-        < error_in_print(printer, scaled_ink(8), wanted)
+        < error_in_print(printer, no_correction(), wanted)
     }
   }
 }
@@ -35,7 +34,7 @@ test "darkened skin and grays print closer to the darkened color than with no co
 test "a few levels take the darkest Monk tone out of reach" {
   printer = each(Printer.all)
   correction = calibrate(printer.measure()).correction
-  darkest = skin[9]
+  darkest = monk_tones[9]
   expect correction.can_reach(darken(darkest, 1)) and not correction.can_reach(darken(darkest, 3))
   expect 4.0 < error_in_print(printer, correction, darken(darkest, 10)) < 5.5
 }

@@ -1,6 +1,6 @@
 import random
 import ./correction { term_count }
-import ./samples { example_correction, in_proportion, lift_of, scaled_ink }
+import ./samples { example_correction, in_proportion, lift_of, no_correction, scaled_ink }
 import ./shadows { Floor, Knee, no_lift }
 
 fn expect_same_as_plain(
@@ -102,7 +102,7 @@ test "a nearly white pixel is darkened wherever it is in a white row, and no oth
   darkened[at - at % 3..][..3].fill(245)
   darkened[at] = 244
 
-  kernel = Kernel.new(Recipe { correction: scaled_ink(8), darkening: 10 })
+  kernel = Kernel.new(Recipe { correction: no_correction(), darkening: 10 })
   expect correct_row(kernel, edit pixels, edit marked) == Tally {}
   expect pixels == darkened and marked == original
 }

@@ -10,7 +10,7 @@ import ./chart { patches }
 import ./color { Lab, Rgb, white }
 import ./measurements { Measured }
 import ./picture
-import ./printers { Printer }
+import ./printers { Printer, perfect_sheet }
 import ./recipe { unreachable_color }
 import ./samples { deep_black, example_correction, weak_black }
 import ./sheet
@@ -478,7 +478,7 @@ test "fit refuses a printer that needs no correction" with scenarios {
 
 test "a refused correction leaves the old profile alone" with scenarios {
   (measured, refusal) = each(
-    (patches.map(patch => Measured { patch, printed: Lab.of(patch.sent) }), Refusal.no_better),
+    (perfect_sheet(), Refusal.no_better),
     (patches.map(patch => Measured { patch, printed: Lab.of(white) }), Refusal.no_fit),
   )
 

@@ -1,8 +1,10 @@
+import ./printers { perfect_sheet }
+
 // The rows that a perfect printer would give, without the header.
 fn perfect_rows() -> List<Text> {
-  patches.map(patch => {
-    reading = Lab.of(patch.sent)
-    "{patch.number},{reading.lightness.to_fixed(3)},{reading.a.to_fixed(3)},{reading.b.to_fixed(3)}"
+  perfect_sheet().map(each => {
+    Lab { lightness, a, b } = each.printed
+    "{each.patch.number},{lightness.to_fixed(3)},{a.to_fixed(3)},{b.to_fixed(3)}"
   })
 }
 

@@ -4,7 +4,7 @@ import ./correction { term_count }
 import ./darkening { Darkening }
 import ./kernel { plain_correct_row }
 import ./recipe { lifted_color, unreachable_color }
-import ./samples { example_correction, in_proportion, lift_of, scaled_ink }
+import ./samples { example_correction, in_proportion, lift_of, no_correction, scaled_ink }
 import ./shadows { Floor, Knee, no_lift }
 
 type Width = u16 where 1 <= it <= 80
@@ -70,7 +70,7 @@ test "a damaged file is refused or corrected, and never panics" (at: u8, byte: u
   var file = bmp.encode(3, 2, 300, (_, _) => [9, 9, 9])
   index = Int(at) % file.size
   if byte is some(value) { file[index] = value } else { file.truncate(index) }
-  corrected = correct(Recipe { correction: scaled_ink(8) }, file) catch _ { return }
+  corrected = correct(Recipe { correction: no_correction() }, file) catch _ { return }
   expect corrected.to_print == file
 }
 
@@ -157,7 +157,7 @@ test "a dark pixel that straddles two pieces is lifted once, and the black paddi
 }
 
 test "a pixel that straddles two pieces is darkened once, and a white one never" {
-  recipe = Recipe { correction: scaled_ink(8), darkening: 8 }
+  recipe = Recipe { correction: no_correction(), darkening: 8 }
   original: [Rgb] = [[124, 90, 70], white, [254, 255, 255]]
   darkened: [Rgb] = [[116, 82, 62], white, [246, 247, 247]]
   file = bmp.encode(3, 3, 300, (x, _) => original[x])

@@ -3,6 +3,7 @@
 import random
 import ./chart { patches }
 import ./color { Lab, Rgb, map_channels }
+import ./correction { Correction }
 import ./measurements { Measured }
 
 // Each column is how much that ink's dots spread on the batch of paper.
@@ -78,6 +79,14 @@ pub fn Paper.measure(self, seed: u16 = 0) -> List<Measured> {
   measured
 }
 
+// Prints the chart with `print`, and reads it without any noise.
+pub fn exact_sheet(print: fn(Rgb) -> Lab) -> List<Measured> {
+  patches.map(patch => Measured { patch, printed: print(patch.sent) })
+}
+
+// The readings of a printer that needs no correction.
+pub fn perfect_sheet() -> List<Measured> { exact_sheet(sent => Lab.of(sent)) }
+
 // Returns how far the nearest color that the printer can make is from `wanted`, by a search that
 // takes ever smaller steps.
 pub fn Paper.shortfall(self, wanted: Rgb) -> F64 {
@@ -112,4 +121,20 @@ pub fn Clipper.print(self, sent: Rgb) -> Lab {
   color = Lab.of(cast)
   share = @max_chroma / max(color.a.hypot(color.b), @max_chroma)
   Lab { ..color, a: share * color.a, b: share * color.b }
+}
+
+// Returns how far `wanted` prints from itself with this correction, in ΔE.
+pub fn error_in_print(printer: Printer, correction: Correction, wanted: Rgb) -> F64 {
+  printer.print(correction.apply(wanted)).distance(Lab.of(wanted))
+}
+
+// Expects a mark on each color that's at least `limit` ΔE out of reach.
+pub fn expect_marks_from(limit: F64, paper: Paper, correction: Correction) {
+  // Nearly all of these colors lie between the anchors, and between the probes.
+  for at in 0..18 * 18 * 18 {
+    wanted: Rgb = [u8(at % 18 * 15), u8(at / 18 % 18 * 15), u8(at / 18 / 18 * 15)]
+    expect not correction.can_reach(wanted)
+      or paper.print(correction.apply(wanted)).distance(Lab.of(wanted)) < limit
+      or paper.shortfall(wanted) < limit
+  }
 }

@@ -1,13 +1,33 @@
-// Corrections and lifts for the tests of several modules.
+// Colors, corrections and lifts for the tests of several modules.
+import ./color { Rgb }
 import ./correction { Correction, Cubic, term_count }
 import ./shadows { Floor, Knee, Lift }
 
-// Multiplies each channel's ink by `eighths` / 8, so 8 changes nothing.
+// The Monk skin tone scale, which isn't where the chart's tones come from.
+pub const monk_tones: [Rgb] = [
+  [246, 237, 228],
+  [243, 231, 219],
+  [247, 234, 208],
+  [234, 218, 186],
+  [215, 189, 150],
+  [160, 126, 86],
+  [130, 92, 67],
+  [96, 65, 52],
+  [58, 49, 42],
+  [41, 36, 32],
+]
+
+// Every fifth gray that's lighter than the printers' black.
+pub const grays: List<Rgb> = List.filled_by(43, i => [u8(40 + 5 * i); 3])
+
+// Multiplies each channel's ink by `eighths` / 8.
 pub fn scaled_ink(eighths: i16) -> Correction {
   var rows = [[i16(0); term_count]; 3]
   (rows[0][0], rows[1][10], rows[2][16]) = (128 * eighths, 128 * eighths, 128 * eighths)
   Correction { cubics: [Cubic(rows[0]), Cubic(rows[1]), Cubic(rows[2])] }
 }
+
+pub fn no_correction() -> Correction { scaled_ink(8) }
 
 // Returns a correction with coefficients in these proportions. Generated coefficients are nearly
 // always too large for a Cubic, so those are scaled down to its limit.

@@ -1,19 +1,21 @@
 import ./calibration { calibrate }
 import ./color { Lab }
 import ./correction { term_count }
-import ./fit { skin }
 import ./printers { Printer }
-import ./samples { deep_black, example_correction, in_proportion, lift_of, scaled_ink, weak_black }
+import ./samples {
+  deep_black, example_correction, in_proportion, lift_of, monk_tones, no_correction, scaled_ink,
+  weak_black,
+}
 
 expect floor_of(example_correction()) == 23
 expect floor_of(weak_black()) == 48
 expect floor_of(deep_black()) == 0
 
 // Black needs a level of exactly 0 here, which isn't below it.
-expect floor_of(scaled_ink(8)) == 0
+expect floor_of(no_correction()) == 0
 
 test "any one channel sets the floor" {
-  var correction = scaled_ink(8)
+  var correction = no_correction()
   channel = each(0..3)
   correction.cubics[channel] = scaled_ink(9).cubics[channel]
   expect floor_of(correction) == 28
@@ -71,7 +73,7 @@ test "the two darkest Monk tones' errors: uncorrected, unlifted, at the usual kn
   correction = calibrate(printer.measure()).correction
   expect floor_of(correction) == 31
 
-  wanted = skin[tone - 1]
+  wanted = monk_tones[tone - 1]
   var sent: List<Rgb> = [wanted]
   for lift in [no_lift, lift_of(31, 62), lift_of(31, 96)] {
     sent.push(correction.apply(lift.apply(wanted)))
