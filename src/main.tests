@@ -21,22 +21,31 @@ fn stopped_with(message: Str) -> CommandResult {
   CommandResult { exit_code: 2, stderr: "printfix: {message}\n" }
 }
 
+// Tries pausing the command before each of its file operations in turn, while `meanwhile` runs, for
+// at most `max_pause`. Returns both results. The second is none if the command ended first.
+fn run_with_pause<T>(
+  command: Str,
+  max_operations: Int,
+  max_pause: Duration = 1m,
+  meanwhile: concurrent fn() -> T,
+) -> (CommandResult, T?) {
+  operation = each(1..=max_operations)
+  (result, outcome) =
+    sim.pause_at_file_operation(operation, max_pause, () => run_command(command), _ => meanwhile())
+
+  if operation == max_operations { expect outcome is none }  // So none was left out.
+  (result, outcome)
+}
+
 // Has someone else save a file, before each of the command's file operations in turn. Returns none
 // if the command got to that name first.
 fn run_while_taking(name: Str, command: Str, max_operations: Int) -> CommandResult? {
-  operation = each(1..=max_operations)
-  (result, was_taken) = sim.pause_at_file_operation(
-    operation,
-    1m,
-    () => run_command(command),
-    _ => {
-      is_free = read_file_bytes(name) is none
-      if is_free { write_file(name, "an hour's work") }
-      is_free
-    },
-  )
+  (result, was_taken) = run_with_pause(command, max_operations, () => {
+    is_free = read_file_bytes(name) is none
+    if is_free { write_file(name, "an hour's work") }
+    is_free
+  })
 
-  if operation == max_operations { expect was_taken is none }  // So none was left out.
   if was_taken == true { result } else { none }
 }
 
@@ -142,20 +151,17 @@ test "chart keeps a file that takes one of its names while it runs, and leaves n
 
 test "a failed chart keeps a file that has taken its sheet's place" with scenarios {
   with_tool(() => {
-    operation = each(1..=20)
-    _ = sim.pause_at_file_operation(
-      operation,
-      1m,
-      () => run_command("chart y.bmp y.csv"),
-      _ => {
-        if read_file("y.csv") is none {
-          for name in ["y.bmp", "y.csv"] { write_file(name, "an hour's work") }
-        }
-      },
-    )
+    (_, were_taken) = run_with_pause("chart y.bmp y.csv", max_operations: 30, () => {
+      is_early = read_file("y.csv") is none
+      if is_early {
+        for name in ["y.bmp", "y.csv"] { write_file(name, "an hour's work") }
+      }
+
+      is_early
+    })
 
     expect files_on_disk().size == 2
-    if operation == 20 { expect read_file("y.csv") == measurements.blank_form() }
+    if were_taken != true { expect read_file("y.csv") == measurements.blank_form() }
   })
 }
 
@@ -271,9 +277,7 @@ test "a left-out patch that fit names still counts in the scores" with scenarios
 test "fit refuses the example with its a* and b* swapped" with scenarios {
   with_tool(() => {
     write_file("r.csv", example().replace("patch,L,a,b", "patch,L,b,a"))
-    result = run_command("fit r.csv p.json {each("", "--trust-paper")}")
-    expect result.exit_code == 1 and result.stderr.contains("columns")
-    expect result.stdout == """
+    scores = """
       Mean error (ΔE) on the left-out patches
                      before   after
       grays            4.92    1.42
@@ -283,7 +287,12 @@ test "fit refuses the example with its a* and b* swapped" with scenarios {
       Measure these patches again, since they disagree with the rest: 135, 136, 143, 144
 
       """
-    expect read_file("p.json") is none
+    expect_refusal(
+      run_command("fit r.csv p.json {each("", "--trust-paper")}"),
+      scores,
+      :mixed_columns,
+      ["columns"],
+    )
   })
 }
 
@@ -291,15 +300,21 @@ test "fit refuses a slip in the paper's reading, which would tint every picture"
   with_tool(() => {
     var measured = Printer.glossy.measure()
     measured[0].printed.a = 9.0
-    write_file("readings.csv", csv_of(measured))
-    result = run_command("fit readings.csv batch.json")
-    expect result.exit_code == 1 and result.stdout.contains("with the rest: 1, 70\n")
-    expect result.stderr.ends_with("{Refusal.named_paper.reason}\n")
-    expect read_file("batch.json") is none
+    write_file("r.csv", csv_of(measured))
+    scores = """
+      Mean error (ΔE) on the left-out patches
+                     before   after
+      grays            8.61    1.71
+      skin             8.09    1.14
+      other colors    30.74    3.02
+      weighted        11.83    1.62
+      Measure these patches again, since they disagree with the rest: 1, 70
+
+      """
+    expect_refusal(run_command("fit r.csv p.json"), scores, :named_paper)
 
     // No distance is too far to be vouched for.
-    expect run_command("fit readings.csv batch.json --trust-paper")
-      == CommandResult { stdout: "{result.stdout}Accepted, and saved as batch.json.\n" }
+    expect run_command("fit r.csv p.json --trust-paper") == accepted_with(scores)
   })
 }
 
@@ -319,18 +334,16 @@ const named_paper_scores = """
 test "fit refuses the example with the paper's b* typed as 0" with scenarios {
   with_tool(() => {
     write_file("r.csv", example_with_named_paper())
-    result = run_command("fit r.csv p.json")
-    expect result.exit_code == 1 and result.stdout == named_paper_scores
-    expect result.stderr.contains("measure it again") and result.stderr.contains("--trust-paper")
-    expect read_file("p.json") is none
+    expect_refusal(run_command("fit r.csv p.json"), named_paper_scores, :named_paper, [
+      "measure it again", "--trust-paper",
+    ])
   })
 }
 
 test "--trust-paper accepts that sheet, and still names the paper" with scenarios {
   with_tool(() => {
     write_file("r.csv", example_with_named_paper())
-    expect run_command("fit r.csv p.json --trust-paper")
-      == CommandResult { stdout: "{named_paper_scores}Accepted, and saved as p.json.\n" }
+    expect run_command("fit r.csv p.json --trust-paper") == accepted_with(named_paper_scores)
     expect read_file("p.json") is not none
   })
 }
@@ -340,8 +353,17 @@ const clips_hard: [u8] = embed "../test/readings/clips_hard.csv"
 const with_21_named: [u8] = embed "../test/readings/21_named.csv"
 const with_20_named: [u8] = embed "../test/readings/20_named.csv"
 
-fn expect_refusal(result: CommandResult, scores: Str, words: [Str]) {
-  expect result.exit_code == 1 and result.stdout == scores
+fn accepted_with(scores: Str) -> CommandResult {
+  CommandResult { stdout: "{scores}Accepted, and saved as p.json.\n" }
+}
+
+fn refusal_line(refusal: Refusal) -> Text {
+  "printfix: the correction is refused, and nothing was saved: {refusal.reason}\n"
+}
+
+// `words` are ones that the refusal's reason has to use.
+fn expect_refusal(result: CommandResult, scores: Str, refusal: Refusal, words: [Str] = []) {
+  expect result == CommandResult { exit_code: 1, stdout: scores, stderr: refusal_line(refusal) }
   for word in words { expect result.stderr.contains(word) }
   expect read_file("p.json") is none
 }
@@ -360,7 +382,7 @@ test "fit refuses a printer that clips strong colors, whose skin it would turn g
       Measure these patches again, since they disagree with the rest: 68, 69, 73, 77, 78, 80, 81, 84, 85, 87, 88, 90, 91, 93, 99, 100, 102, 103, 104, 105, 106, 108, 114, 115, 118, 119, 120, 121, 124, 125, 127, 129, 130, 135, 136, 137, 138, 139, 141, 143, 144, 145, 146, 147, 148, 149, 150
 
       """
-    expect_refusal(run_command("fit r.csv p.json"), scores, [
+    expect_refusal(run_command("fit r.csv p.json"), scores, :too_many_named, [
       "too many",
       "check the readings",
       "turn off the driver's color management",
@@ -381,9 +403,12 @@ test "fit refuses 21 named patches, whatever is trusted" with scenarios {
       Measure these patches again, since they disagree with the rest: 69, 78, 80, 81, 85, 90, 93, 95, 100, 106, 108, 115, 121, 124, 129, 137, 138, 141, 144, 146, 150
 
       """
-    expect_refusal(run_command("fit r.csv p.json --trust-paper --trust-grays"), scores, [
-      "too many",
-    ])
+    expect_refusal(
+      run_command("fit r.csv p.json --trust-paper --trust-grays"),
+      scores,
+      :too_many_named,
+      ["too many"],
+    )
   })
 }
 
@@ -422,11 +447,12 @@ test "fit refuses a printer that prints grays with black alone, since it would t
       Measure these patches again, since they disagree with the rest: 96, 98, 102, 105, 106, 108, 111, 120, 121, 122, 124, 125, 126, 143, 144, 146, 147, 149, 150
 
       """
-    expect_refusal(run_command("fit r.csv p.json {each("", "--trust-paper")}"), scores, [
-      "turn off black-only grays in the driver",
-      "print the chart again",
-      "--trust-grays",
-    ])
+    expect_refusal(
+      run_command("fit r.csv p.json {each("", "--trust-paper")}"),
+      scores,
+      :neutral_grays,
+      ["turn off black-only grays in the driver", "print the chart again", "--trust-grays"],
+    )
   })
 }
 
@@ -446,9 +472,11 @@ const balanced_scores = """
 test "neutral grays are accepted only if they're trusted, or one has a tint" with scenarios {
   with_tool(() => {
     write_file("r.csv", balanced)
-    expect_refusal(run_command("fit r.csv p.json"), balanced_scores, ["--trust-grays"])
+    expect_refusal(run_command("fit r.csv p.json"), balanced_scores, :neutral_grays, [
+      "--trust-grays",
+    ])
 
-    accepted = CommandResult { stdout: "{balanced_scores}Accepted, and saved as p.json.\n" }
+    accepted = accepted_with(balanced_scores)
     expect run_command("fit r.csv p.json --trust-grays") == accepted
 
     write_file("r.csv", balanced.replace("\n10,58.8,1.0,", "\n10,58.8,1.1,"))
@@ -472,7 +500,9 @@ test "fit refuses a printer that needs no correction" with scenarios {
       weighted         0.00    0.00
 
       """
-    expect_refusal(run_command("fit r.csv p.json"), scores, ["doesn't reduce the error"])
+    expect_refusal(run_command("fit r.csv p.json"), scores, :no_better, [
+      "doesn't reduce the error",
+    ])
   })
 }
 
@@ -486,9 +516,7 @@ test "a refused correction leaves the old profile alone" with scenarios {
     write_file("readings.csv", csv_of(measured))
     write_file("batch.json", profile_of(:glossy).encode())
     result = run_command("fit readings.csv batch.json {each("", "--trust-paper")}")
-    expect result.exit_code == 1
-    expect result.stderr
-      == "printfix: the correction is refused, and nothing was saved: {refusal.reason}\n"
+    expect result.exit_code == 1 and result.stderr == refusal_line(refusal)
     expect read_file("batch.json") == profile_of(:glossy).encode()
   })
 }
@@ -520,19 +548,30 @@ test "fit stops at a profile that isn't an ordinary file, and writes nothing" wi
 // A white background, a face, and a shirt that's bluer than any ink.
 const portrait: [Rgb; 3] = [white, [160, 113, 84], [0, 0, 255]]
 
-fn file_of(colors: [Rgb; 3]) -> List<u8> { bmp.encode(3, 1, 300, (x, _) => colors[x]) }
-
 const portrait_line = "corrected, with 1 of 3 pixels out of reach\n"
 
 fn with_shop(scene: fn()) {
   with_tool(() => {
     write_file("batch.json", profile_of(:glossy).encode())
     for name in ["in/asha.bmp", "in/ravi.bmp", "more/Asha.bmp"] {
-      write_file(name, file_of(portrait))
+      write_file(name, row_of(portrait))
     }
 
     scene()
   })
+}
+
+// Tries both ways of saving the picture at `path`, and returns the path to give to `apply`. An
+// ordinary file is saved by drafts. The simulated disk takes a copy in /dev for a device, and that
+// is read whole, as a pipe would be.
+fn either_way(path: Str) -> Text {
+  is_read_whole = each(false, true)
+  if not is_read_whole { return path }
+
+  (first, last) = path.cut_last('/')
+  device = "/dev/{last else first}"
+  write_file(device, read_file_bytes(path) else panic("the picture has to be written first"))
+  device
 }
 
 fn either_mode() -> Str { each("", "--replace") }
@@ -546,9 +585,9 @@ test "apply writes each picture corrected, and a marked copy" with scenarios {
     [_, face, shirt] = portrait
     for name in ["asha.bmp", "ravi.bmp"] {
       expect read_file_bytes("print/{name}")
-        == file_of([white, correction.apply(face), correction.apply(shirt)])
-      expect read_file_bytes("print/marked/{name}") == file_of([white, face, unreachable_color])
-      expect read_file_bytes("in/{name}") == file_of(portrait)
+        == row_of([white, correction.apply(face), correction.apply(shirt)])
+      expect read_file_bytes("print/marked/{name}") == row_of([white, face, unreachable_color])
+      expect read_file_bytes("in/{name}") == row_of(portrait)
     }
   })
 }
@@ -557,13 +596,12 @@ fn files_on_disk() -> Map<Text, List<u8>> {
   scenarios.main_host().edit_disk(disk => copy disk.files)
 }
 
-// An ordinary file is saved by drafts, and a device is read whole.
 test "either way of saving changes two files, and nothing else on the disk" with scenarios {
   correction = profile_of(:glossy).correction
   with_shop(() => {
     name = each("asha.bmp", "ASHA", ".asha.bmp", "आशा.bmp", "marked.bmp", "a\\b.bmp")
-    original = "{each("in", "/dev")}/{name}"
-    write_file(original, file_of(portrait))
+    write_file("in/{name}", row_of(portrait))
+    original = either_way("in/{name}")
     for folder in ["print", "print/marked"] {
       write_file("{folder}/ravi.bmp", "another customer's")
     }
@@ -575,8 +613,8 @@ test "either way of saving changes two files, and nothing else on the disk" with
 
     [_, face, shirt] = portrait
     var wanted = files_on_disk()
-    wanted["print/{name}"] = file_of([white, correction.apply(face), correction.apply(shirt)])
-    wanted["print/marked/{name}"] = file_of([white, face, unreachable_color])
+    wanted["print/{name}"] = row_of([white, correction.apply(face), correction.apply(shirt)])
+    wanted["print/marked/{name}"] = row_of([white, face, unreachable_color])
 
     expect run_command("apply batch.json '{original}' -o print {option}")
       == CommandResult { stdout: "{name}: {portrait_line}" }
@@ -613,13 +651,13 @@ test "apply won't write over an original" with scenarios {
     out = each("in", "./in/", ".", "more/../in")
     expect run_command("apply batch.json in/asha.bmp -o {out} {either_mode()}")
       == stopped_with("in/asha.bmp is inside {out}, so choose another folder for the results")
-    expect read_file_bytes("in/asha.bmp") == file_of(portrait)
+    expect read_file_bytes("in/asha.bmp") == row_of(portrait)
   })
 }
 
 test "apply won't write over another day's original that has the same name" with scenarios {
   with_shop(() => {
-    write_file("yesterday/ravi.bmp", file_of([white, white, [96, 65, 52]]))
+    write_file("yesterday/ravi.bmp", row_of([white, white, [96, 65, 52]]))
     before = files_on_disk()
     (option, hint) = each(("", " (even --replace won't replace it)"), ("--replace", ""))
     expect run_command("apply batch.json in/asha.bmp in/ravi.bmp -o yesterday {option}")
@@ -651,8 +689,7 @@ test "if any result's name is taken, apply names that file and writes nothing" w
 
     contents = each(crop(1), concat(["an hour's work"]), [])
     for name in taken { write_file(name, contents) }
-    ravi = each("in/ravi.bmp", "/dev/ravi.bmp")
-    write_file(ravi, file_of(portrait))
+    ravi = either_way("in/ravi.bmp")
 
     before = files_on_disk()
     result = run_command("apply batch.json in/asha.bmp {ravi} -o print")
@@ -668,8 +705,7 @@ test "if any result's name is taken, apply names that file and writes nothing" w
 
 test "apply keeps a file that takes a result's name while it runs" with scenarios {
   with_shop(() => {
-    original = each("in/asha.bmp", "/dev/asha.bmp")
-    write_file(original, file_of(portrait))
+    original = either_way("in/asha.bmp")
     name = each("print/asha.bmp", "print/marked/asha.bmp")
     result = run_while_taking(name, "apply batch.json {original} -o print", max_operations: 100)
       else return
@@ -753,8 +789,8 @@ test "a link at a result's name is never followed" with scenarios {
 
 test "whatever is wrong with one picture, only that one fails" with scenarios {
   with_shop(() => {
-    write_file("in/cut.bmp", file_of(portrait)[..60])
-    write_file("locked/mira.bmp", file_of(portrait))
+    write_file("in/cut.bmp", row_of(portrait)[..60])
+    write_file("locked/mira.bmp", row_of(portrait))
     make_link("loop.bmp", "in", "loop.bmp")
     scenarios.main_host().edit_disk((edit disk) => { disk.denied = ["locked/mira.bmp"] })
 
@@ -786,9 +822,9 @@ test "whatever is wrong with one picture, only that one fails" with scenarios {
 test "a picture that fails alone doesn't hold up the rest, even if its results' names are taken"
     with scenarios {
   with_shop(() => {
-    write_file("cut/mira.bmp", file_of(portrait)[..60])
+    write_file("cut/mira.bmp", row_of(portrait)[..60])
     write_file("jpeg/mira.bmp", "JFIF")
-    write_file("locked/mira.bmp", file_of(portrait))
+    write_file("locked/mira.bmp", row_of(portrait))
     scenarios.main_host().edit_disk((edit disk) => { disk.denied = ["locked/mira.bmp"] })
     for folder in ["print", "print/marked"] { write_file("{folder}/mira.bmp", "an earlier result") }
 
@@ -815,7 +851,7 @@ test "a picture that couldn't be checked isn't corrected, even if it can be read
     with scenarios {
   with_shop(() => {
     // This path leads nowhere until apply makes print/marked, and then into the output folder.
-    write_file("print/mira.bmp", file_of(portrait))
+    write_file("print/mira.bmp", row_of(portrait))
     before = files_on_disk()
     expect run_command(
       "apply batch.json print/marked/../mira.bmp -o print {either_mode()}"
@@ -829,7 +865,7 @@ test "apply won't write over an original on a disk that ignores case" with scena
     scenarios.main_host().edit_disk((edit disk) => { disk.ignores_case = true })
     expect run_command("apply batch.json in/asha.bmp -o IN {either_mode()}")
       == stopped_with("in/asha.bmp is inside IN, so choose another folder for the results")
-    expect read_file_bytes("in/asha.bmp") == file_of(portrait)
+    expect read_file_bytes("in/asha.bmp") == row_of(portrait)
   })
 }
 
@@ -960,7 +996,7 @@ test "of two runs that want the same names at once, only one gets them" with sce
     expect codes.sorted() == [0, 2]
     wanted = picture.correct(
       Recipe { correction: profile_of(:glossy).correction },
-      if codes[0] == 0 { file_of(portrait) } else { crop(1) },
+      if codes[0] == 0 { row_of(portrait) } else { crop(1) },
     )
     expect read_file_bytes("print/asha.bmp") == wanted.to_print
     expect read_file_bytes("print/marked/asha.bmp") == wanted.marked
@@ -991,10 +1027,11 @@ fn write_profile(correction: Correction) {
   )
 }
 
-fn with_hair(scene: fn()) {
+// Starts with the example's profile in p.json, and a picture that's one row of these colors.
+fn with_picture(path: Str, colors: [Rgb], scene: fn()) {
   with_tool(() => {
     write_profile(example_correction())
-    write_file("in/hair.bmp", row_of(hair))
+    write_file(path, row_of(colors))
     scene()
   })
 }
@@ -1041,9 +1078,8 @@ test "a danger stops the whole run, but an unusable picture only fails by itself
 }
 
 test "either option lifts shadows, in either way of saving" with scenarios {
-  with_hair(() => {
-    original = each("in/hair.bmp", "/dev/hair.bmp")
-    write_file(original, row_of(hair))
+  with_picture("in/hair.bmp", hair, () => {
+    original = either_way("in/hair.bmp")
 
     lifted: [Rgb] = [[23, 23, 23], [35, 32, 32], [45, 45, 45], [3, 3, 43], [0, 0, 46], white]
     green: Rgb = [0, 255, 0]
@@ -1060,7 +1096,7 @@ test "either option lifts shadows, in either way of saving" with scenarios {
 }
 
 test "a bad knee writes nothing, and is told both limits" with scenarios {
-  with_hair(() => {
+  with_picture("in/hair.bmp", hair, () => {
     before = files_on_disk()
     knee = each("45", "97", "0", "-50", "302", "99999999999999999999", "50.0", "5e1", "high", "''")
     expect run_command(
@@ -1072,7 +1108,7 @@ test "a bad knee writes nothing, and is told both limits" with scenarios {
 
 test "another knee replaces results only if asked, and a stopped run prints no line"
     with scenarios {
-  with_hair(() => {
+  with_picture("in/hair.bmp", hair, () => {
     expect run_command("apply p.json in/hair.bmp -o a --keep-shadows").exit_code == 0
     before = files_on_disk()
     result = run_command(
@@ -1098,13 +1134,13 @@ test "the floor and the knee are printed even if every picture fails" with scena
 }
 
 test "with a floor of 0, the options change only what's printed" with scenarios {
-  with_hair(() => {
+  with_picture("in/hair.bmp", hair, () => {
     write_profile(deep_black())
-    plain = run_command("apply p.json in/hair.bmp -o a")
+    without = run_command("apply p.json in/hair.bmp -o a")
     before = files_on_disk()
     (option, knee) = each(("--keep-shadows", 0), ("--shadows-to 0", 0), ("--shadows-to 96", 96))
     expect run_command("apply p.json in/hair.bmp -o a --replace {option}") == CommandResult {
-      stdout: "Shadows: floor 0, knee {knee}\n{plain.stdout.trim_end()}, and 0 lifted\n",
+      stdout: "Shadows: floor 0, knee {knee}\n{without.stdout.trim_end()}, and 0 lifted\n",
     }
 
     expect files_on_disk() == before
@@ -1122,23 +1158,14 @@ const face_row: [Rgb] = [
   [3, 3, 3],
 ]
 
-fn with_face(scene: fn()) {
-  with_tool(() => {
-    write_profile(example_correction())
-    write_file("face.bmp", row_of(face_row))
-    scene()
-  })
-}
-
 fn face_line(unreachable: Int) -> Text {
   "face.bmp: corrected, with {unreachable} of 8 pixels out of reach"
 }
 
 test "--darken corrects the darkened colors, and marks the original, in either way of saving"
     with scenarios {
-  with_face(() => {
-    original = each("face.bmp", "/dev/face.bmp")
-    write_file(original, row_of(face_row))
+  with_picture("face.bmp", face_row, () => {
+    original = either_way("face.bmp")
 
     darkened: [Rgb] = [
       [116, 82, 62],
@@ -1164,7 +1191,7 @@ test "--darken corrects the darkened colors, and marks the original, in either w
 }
 
 test "the lift goes by the darkened color, with the same floor and knee" with scenarios {
-  with_face(() => {
+  with_picture("face.bmp", face_row, () => {
     expect run_command("apply p.json face.bmp -o c --darken 8 --keep-shadows")
       == CommandResult { stdout: "Shadows: floor 23, knee 46\n{face_line(1)}, and 4 lifted\n" }
 
@@ -1196,7 +1223,7 @@ test "the lift goes by the darkened color, with the same floor and knee" with sc
 }
 
 test "a darkened portrait's white background takes no ink and no mark" with scenarios {
-  with_face(() => {
+  with_picture("face.bmp", face_row, () => {
     original = row_of([white, [124, 90, 70], [255, 255, 254]])
     write_file("face.bmp", original)
     expect run_command(
@@ -1211,7 +1238,7 @@ test "a darkened portrait's white background takes no ink and no mark" with scen
 }
 
 test "a bad darkening writes nothing, and is told both limits" with scenarios {
-  with_face(() => {
+  with_picture("face.bmp", face_row, () => {
     before = files_on_disk()
     levels = each("11", "2.5", "-1", "264", "99999999999999999999", "some", "''", "5 --darken 11")
     expect run_command("apply p.json face.bmp -o a --darken {levels} {each("", "--keep-shadows")}")
@@ -1221,16 +1248,16 @@ test "a bad darkening writes nothing, and is told both limits" with scenarios {
 }
 
 test "--darken 0 changes no byte and no line" with scenarios {
-  with_face(() => {
+  with_picture("face.bmp", face_row, () => {
     command = "apply p.json face.bmp -o a --replace {each("", "--keep-shadows")}"
-    plain = run_command(command)
+    without = run_command(command)
     before = files_on_disk()
-    expect run_command("{command} --darken 0") == plain and files_on_disk() == before
+    expect run_command("{command} --darken 0") == without and files_on_disk() == before
   })
 }
 
 test "another darkening replaces results only if asked" with scenarios {
-  with_face(() => {
+  with_picture("face.bmp", face_row, () => {
     expect run_command("apply p.json face.bmp -o a --darken 0")
       == CommandResult { stdout: "{face_line(2)}\n" }
 
@@ -1246,14 +1273,14 @@ test "another darkening replaces results only if asked" with scenarios {
 }
 
 test "of two darkenings, only the last counts" with scenarios {
-  with_face(() => {
+  with_picture("face.bmp", face_row, () => {
     expect run_command("apply p.json face.bmp -o b --darken {each(1, 11)} --darken 10")
       == CommandResult { stdout: "{face_line(4)}\n" }
   })
 }
 
 test "a missing picture doesn't stop the rest from being darkened" with scenarios {
-  with_face(() => {
+  with_picture("face.bmp", face_row, () => {
     expect run_command("apply p.json gone.bmp face.bmp -o d --shadows-to 96 --darken 10")
       == CommandResult {
         ..stopped_with("\"gone.bmp\": no such file or folder"),
@@ -1263,17 +1290,9 @@ test "a missing picture doesn't stop the rest from being darkened" with scenario
 }
 
 // Runs with different options give this face different results, both to print and marked.
-fn dark_face() -> List<u8> { row_of([[41, 36, 32]]) }
+const dark_face: [Rgb] = [[41, 36, 32]]
 
 const lifting = "--shadows-to 96"
-
-fn with_dark_face(scene: fn()) {
-  with_tool(() => {
-    write_profile(example_correction())
-    for path in ["in/face.bmp", "/dev/face.bmp"] { write_file(path, dark_face()) }
-    scene()
-  })
-}
 
 data Pair { to_print: List<u8>?, marked: List<u8>? }
 
@@ -1285,37 +1304,32 @@ fn lifted_pair() -> Pair {
   Pair { to_print: row_of([[42, 49, 35]]), marked: row_of([[0, 255, 0]]) }
 }
 
-fn plain_pair() -> Pair {
-  Pair { to_print: row_of([[26, 30, 17]]), marked: dark_face() }
+fn unlifted_pair() -> Pair {
+  Pair { to_print: row_of([[26, 30, 17]]), marked: row_of(dark_face) }
 }
 
 fn expect_own_marks() {
   pair = pair_on_disk()
-  expect pair.to_print is none or pair == lifted_pair() or pair == plain_pair()
+  expect pair.to_print is none or pair == lifted_pair() or pair == unlifted_pair()
 }
 
 test "a run that's killed leaves no lifted face without its green" with scenarios {
-  with_dark_face(() => {
+  with_picture("in/face.bmp", dark_face, () => {
     expect run_command("apply p.json in/face.bmp -o out {lifting}").exit_code == 0
     expect pair_on_disk() == lifted_pair()
 
     redo = "apply p.json in/face.bmp -o out --replace"
-    operation = each(1..=100)
-    (_, killed) =
-      sim.pause_at_file_operation(operation, 1m, () => run_command(redo), _ => scenarios.kill())
-    if operation == 100 { expect killed is none }  // So none was left out.
+    _ = run_with_pause(redo, max_operations: 100, () => scenarios.kill())
     expect_own_marks()
 
-    expect run_command(redo).exit_code == 0 and pair_on_disk() == plain_pair()
+    expect run_command(redo).exit_code == 0 and pair_on_disk() == unlifted_pair()
   })
 }
 
-fn either_way() -> Str { each("in/face.bmp", "/dev/face.bmp") }
-
 test "whatever cuts runs short, a picture to print has its own marks, and a rerun finishes it"
     with scenarios {
-  with_dark_face(() => {
-    command = "apply p.json {either_way()} -o out"
+  with_picture("in/face.bmp", dark_face, () => {
+    command = "apply p.json {either_way("in/face.bmp")} -o out"
     if each(false, true) { expect run_command("{command} {lifting}").exit_code == 0 }
 
     // The second run may build on what the first left unsynced.
@@ -1329,7 +1343,7 @@ test "whatever cuts runs short, a picture to print has its own marks, and a reru
     expect_own_marks()
     scenarios.power_loss()
     expect_own_marks()
-    expect run_command("{command} --replace").exit_code == 0 and pair_on_disk() == plain_pair()
+    expect run_command("{command} --replace").exit_code == 0 and pair_on_disk() == unlifted_pair()
   })
 }
 
@@ -1343,8 +1357,8 @@ fn remove_unsynced(folder: Path, name: Str) {
 }
 
 test "no power cut brings back an earlier picture to print beside new marks" with scenarios {
-  with_dark_face(() => {
-    command = "apply p.json {either_way()} -o out"
+  with_picture("in/face.bmp", dark_face, () => {
+    command = "apply p.json {either_way("in/face.bmp")} -o out"
     expect run_command("{command} {lifting}").exit_code == 0
 
     // A killed run may have removed it without a sync, and the owner may have removed both.
@@ -1363,41 +1377,29 @@ test "no power cut brings back an earlier picture to print beside new marks" wit
 }
 
 test "however two runs overlap, a picture to print has its own marks" with scenarios {
-  with_dark_face(() => {
-    first = "apply p.json {either_way()} -o out {lifting} {either_mode()}"
-    second = "apply p.json {either_way()} -o out --replace"
-    operation = each(1..=100)
-    (_, result) = sim.pause_at_file_operation(
-      operation,
-      1s,
-      () => run_command(first),
-      _ => {
-        expect_own_marks()
-        run_command(second)
-      },
-    )
+  with_picture("in/face.bmp", dark_face, () => {
+    first = "apply p.json {either_way("in/face.bmp")} -o out {lifting} {either_mode()}"
+    second = "apply p.json {either_way("in/face.bmp")} -o out --replace"
+    (_, result) = run_with_pause(first, max_operations: 100, max_pause: 1s, () => {
+      expect_own_marks()
+      run_command(second)
+    })
 
-    if operation == 100 { expect result is none }  // So none was left out.
     expect result is none or result?.exit_code == 0
-    expect pair_on_disk() == lifted_pair() or pair_on_disk() == plain_pair()
+    expect pair_on_disk() == lifted_pair() or pair_on_disk() == unlifted_pair()
   })
 }
 
 test "without --replace, no marked copy is left beside a file that took the name meanwhile"
     with scenarios {
-  with_dark_face(() => {
-    command = "apply p.json {either_way()} -o out"
-    (_, was_taken) = sim.pause_at_file_operation(
-      each(1..=100),
-      1m,
-      () => run_command(command),
-      _ => {
-        // This is before anything is saved, but may be after the names were checked.
-        is_early = scenarios.main_host().edit_disk(disk => not disk.is_folder("out/marked"))
-        if is_early { write_file("out/face.bmp", "an hour's work") }
-        is_early
-      },
-    )
+  with_picture("in/face.bmp", dark_face, () => {
+    command = "apply p.json {either_way("in/face.bmp")} -o out"
+    (_, was_taken) = run_with_pause(command, max_operations: 100, () => {
+      // This is before anything is saved, but may be after the names were checked.
+      is_early = scenarios.main_host().edit_disk(disk => not disk.is_folder("out/marked"))
+      if is_early { write_file("out/face.bmp", "an hour's work") }
+      is_early
+    })
 
     if was_taken != true { return }
     expect pair_on_disk() == Pair { to_print: "an hour's work".bytes, marked: none }
@@ -1405,19 +1407,19 @@ test "without --replace, no marked copy is left beside a file that took the name
 }
 
 test "a missing or unusable picture keeps its earlier results" with scenarios {
-  with_dark_face(() => {
+  with_picture("in/face.bmp", dark_face, () => {
     expect run_command("apply p.json in/face.bmp -o out {lifting}").exit_code == 0
-    for path in ["in/face.bmp", "/dev/cut/face.bmp"] { write_file(path, dark_face()[..55]) }
+    write_file("in/face.bmp", row_of(dark_face)[..55])
 
-    picture = each("in/face.bmp", "/dev/cut/face.bmp", "gone/face.bmp")
+    picture = if each(false, true) { "gone/face.bmp" } else { either_way("in/face.bmp") }
     expect run_command("apply p.json {picture} -o out --replace").exit_code == 2
     expect pair_on_disk() == lifted_pair()
   })
 }
 
 test "if either result is read-only, both are kept" with scenarios {
-  with_dark_face(() => {
-    command = "apply p.json {either_way()} -o out"
+  with_picture("in/face.bmp", dark_face, () => {
+    command = "apply p.json {either_way("in/face.bmp")} -o out"
     expect run_command("{command} {lifting}").exit_code == 0
     path: Path = each("out/face.bmp", "out/marked/face.bmp")
     scenarios.main_host().edit_disk((edit disk) => {
@@ -1429,17 +1431,17 @@ test "if either result is read-only, both are kept" with scenarios {
 }
 
 test "a disk that can't sync its folders still takes results" with scenarios {
-  with_dark_face(() => {
+  with_picture("in/face.bmp", dark_face, () => {
     scenarios.main_host().edit_disk((edit disk) => { disk.can_sync_folders = false })
-    command = "apply p.json {either_way()} -o out"
+    command = "apply p.json {either_way("in/face.bmp")} -o out"
     expect run_command("{command} {lifting}").exit_code == 0 and pair_on_disk() == lifted_pair()
-    expect run_command("{command} --replace").exit_code == 0 and pair_on_disk() == plain_pair()
+    expect run_command("{command} --replace").exit_code == 0 and pair_on_disk() == unlifted_pair()
   })
 }
 
 test "on a disk where runs can't take turns, a picture fails and keeps its results" with scenarios {
-  with_dark_face(() => {
-    command = "apply p.json {either_way()} -o out"
+  with_picture("in/face.bmp", dark_face, () => {
+    command = "apply p.json {either_way("in/face.bmp")} -o out"
     expect run_command("{command} {lifting}").exit_code == 0
     scenarios.main_host().edit_disk((edit disk) => { disk.has_flock = false })
     expect run_command("{command} --replace")
