@@ -1,6 +1,5 @@
 // These tests run the real main on a simulated machine.
 import file_details
-import json
 import sim
 import tasks
 import unix { FileControl, FileInfo }
@@ -13,17 +12,34 @@ import ./picture
 import ./printers { Printer, perfect_sheet }
 import ./recipe { unreachable_color }
 import ./samples { deep_black, example_correction, weak_black }
-import ./sheet
+import ./scenes/shop {
+  crop, csv_of, either_mode, either_way, portrait, portrait_line, profile_of, row_of, with_picture,
+  with_shop, write_profile,
+}
 
-fn with_tool(scene: fn()) { scenarios.run(main, autostart: false, scene) }
+pub fn with_tool(scene: fn()) { scenarios.run(main, autostart: false, scene) }
 
-fn stopped_with(message: Str) -> CommandResult {
+pub fn stopped_with(message: Str) -> CommandResult {
   CommandResult { exit_code: 2, stderr: "printfix: {message}\n" }
+}
+
+pub fn files_on_disk() -> Map<Text, List<u8>> {
+  scenarios.main_host().edit_disk(disk => copy disk.files)
+}
+
+pub fn make_link(target: Path, folder: Path, name: Str) {
+  write_file("{folder.display()}/notes.txt", "makes the folder")
+  scenarios.main_host().edit_disk((edit disk) => {
+    with Disk, FileControl = edit disk {
+      :ok(opened) = Disk.open(:path(folder), :manage, :default) else panic("it was just made")
+      expect FileControl.symlink_in(target, opened, name) is :done
+    }
+  })
 }
 
 // Tries pausing the command before each of its file operations in turn, while `meanwhile` runs, for
 // at most `max_pause`. Returns both results. The second is none if the command ended first.
-fn run_with_pause<T>(
+pub fn run_with_pause<T>(
   command: Str,
   max_operations: Int,
   max_pause: Duration = 1m,
@@ -39,7 +55,7 @@ fn run_with_pause<T>(
 
 // Has someone else save a file, before each of the command's file operations in turn. Returns none
 // if the command got to that name first.
-fn run_while_taking(name: Str, command: Str, max_operations: Int) -> CommandResult? {
+pub fn run_while_taking(name: Str, command: Str, max_operations: Int) -> CommandResult? {
   (result, was_taken) = run_with_pause(command, max_operations, () => {
     is_free = read_file_bytes(name) is none
     if is_free { write_file(name, "an hour's work") }
@@ -47,145 +63,6 @@ fn run_while_taking(name: Str, command: Str, max_operations: Int) -> CommandResu
   })
 
   if was_taken == true { result } else { none }
-}
-
-test "chart writes the sheet and the form" with scenarios {
-  with_tool(() => {
-    expect run_command("chart sheet.bmp readings.csv") == CommandResult {
-      stdout: "Print sheet.bmp, and enter each patch's L*a*b* in readings.csv.\n",
-    }
-
-    expect read_file("readings.csv") == measurements.blank_form()
-    file = read_file_bytes("sheet.bmp") else panic("the sheet wasn't written")
-    expect bmp.layout_of(file) == bmp.Layout { start: 54, width: 1200, height: 1800 }
-  })
-}
-
-test "chart replaces nothing" with scenarios {
-  with_tool(() => {
-    write_file("mine", "an hour's work")
-    expect run_command(each("chart sheet.bmp mine", "chart mine readings.csv"))
-      == stopped_with("\"mine\": it already exists")
-    expect read_file("mine") == "an hour's work"
-    expect read_file_bytes("sheet.bmp") is none and read_file("readings.csv") is none
-  })
-}
-
-fn needs_two_files() -> CommandResult {
-  stopped_with("the sheet and the readings need different files")
-}
-
-test "chart says that one name won't do for both files" with scenarios {
-  with_tool(() => {
-    expect run_command("chart z z") == needs_two_files()
-    expect run_command("chart z z/") == stopped_with("\"z/\": it isn't a folder")
-    expect files_on_disk().size == 0
-  })
-}
-
-test "however a file's two names are spelled, chart says that it exists only if it does"
-    with scenarios {
-  with_tool(() => {
-    make_link("..", "mine", "up")
-    scenarios.main_host().edit_disk((edit disk) => { disk.ignores_case = true })
-    is_there = each(false, true)
-    if is_there { write_file("z", "an hour's work") }
-
-    names = ["z", "./z", "Z", "/here/z", "mine/../z", "mine/up/z"]
-    (first, second) = (each(names), each(names))
-    before = files_on_disk()
-    expect run_command("chart {first} {second}")
-      == if is_there { stopped_with("\"{first}\": it already exists") } else { needs_two_files() }
-    expect files_on_disk() == before
-  })
-}
-
-test "a chart that failed can be tried again" with scenarios {
-  with_tool(() => {
-    expect run_command("chart y.bmp nodir/y.csv")
-      == stopped_with("\"nodir/y.csv\": no such file or folder")
-    expect run_command("chart y.bmp y.csv")
-      == CommandResult { stdout: "Print y.bmp, and enter each patch's L*a*b* in y.csv.\n" }
-  })
-}
-
-test "whichever name is bad, chart leaves the disk as it was" with scenarios {
-  with_tool(() => {
-    write_file("mine/notes", "an hour's work")
-    scenarios.main_host().edit_disk((edit disk) => { disk.denied = ["locked"] })
-    bad = each("nodir/y", "mine/notes/y", "y/", "locked", "z", "./z", "mine/../z", "z/y")
-    before = files_on_disk()
-    expect run_command(each("chart z {bad}", "chart {bad} z")).exit_code == 2
-    expect files_on_disk() == before
-  })
-}
-
-test "wherever the disk fails, chart leaves both files or neither" with scenarios {
-  with_tool(() => {
-    change = each(0..=12)
-    scenarios.main_host().edit_disk((edit disk) => { disk.failing_changes = [change] })
-    exit_code = run_command("chart y.bmp y.csv").exit_code
-    expect (exit_code, files_on_disk().size) is (0, 2) | (2, 0)
-    if change == 12 { expect exit_code == 0 }  // So none was left out.
-  })
-}
-
-test "a disk that fills up leaves neither of chart's files" with scenarios {
-  room = sheet.bmp_file().size + each(-1, 0, 1)
-  with_tool(() => {
-    scenarios.main_host().edit_disk((edit disk) => { disk.free_bytes = room })
-    expect run_command("chart y.bmp y.csv").exit_code == 2
-    expect files_on_disk().size == 0
-  })
-}
-
-test "chart keeps a file that takes one of its names while it runs, and leaves no other"
-    with scenarios {
-  with_tool(() => {
-    name = each("y.bmp", "y.csv")
-    result = run_while_taking(name, "chart y.bmp y.csv", max_operations: 30) else return
-    expect result.exit_code == 2 and read_file(name) == "an hour's work"
-    expect files_on_disk().size == 1
-  })
-}
-
-test "a failed chart keeps a file that has taken its sheet's place" with scenarios {
-  with_tool(() => {
-    (_, were_taken) = run_with_pause("chart y.bmp y.csv", max_operations: 30, () => {
-      is_early = read_file("y.csv") is none
-      if is_early {
-        for name in ["y.bmp", "y.csv"] { write_file(name, "an hour's work") }
-      }
-
-      is_early
-    })
-
-    expect files_on_disk().size == 2
-    if were_taken != true { expect read_file("y.csv") == measurements.blank_form() }
-  })
-}
-
-test "chart says so if the disk refuses the removal too" with scenarios {
-  with_tool(() => {
-    change = each(4..=9)
-    scenarios.main_host().edit_disk((edit disk) => { disk.failing_changes = [change, 0, 0, 0, 0] })
-    result = run_command("chart y.bmp y.csv")
-    expect result.exit_code == 2 and result.stderr.contains("may be left behind: \"y.bmp\"")
-  })
-}
-
-fn csv_of(measured: [Measured]) -> Text {
-  var text = "patch,L,a,b\n"
-  for each in measured {
-    Lab { lightness, a, b } = each.printed
-    text.add("{each.patch.number},{lightness.to_fixed(2)},{a.to_fixed(2)},{b.to_fixed(2)}\n")
-  }
-
-  text
-}
-
-fn profile_of(printer: Printer) -> Profile {
-  Profile.accept(calibrate(measurements.parse(csv_of(printer.measure()))))
 }
 
 test "fit shows the scores, and saves an accepted correction" with scenarios {
@@ -545,37 +422,6 @@ test "fit stops at a profile that isn't an ordinary file, and writes nothing" wi
   })
 }
 
-// A white background, a face, and a shirt that's bluer than any ink.
-const portrait: [Rgb; 3] = [white, [160, 113, 84], [0, 0, 255]]
-
-const portrait_line = "corrected, with 1 of 3 pixels out of reach\n"
-
-fn with_shop(scene: fn()) {
-  with_tool(() => {
-    write_file("batch.json", profile_of(:glossy).encode())
-    for name in ["in/asha.bmp", "in/ravi.bmp", "more/Asha.bmp"] {
-      write_file(name, row_of(portrait))
-    }
-
-    scene()
-  })
-}
-
-// Tries both ways of saving the picture at `path`, and returns the path to give to `apply`. An
-// ordinary file is saved by drafts. The simulated disk takes a copy in /dev for a device, and that
-// is read whole, as a pipe would be.
-fn either_way(path: Str) -> Text {
-  is_read_whole = each(false, true)
-  if not is_read_whole { return path }
-
-  (first, last) = path.cut_last('/')
-  device = "/dev/{last else first}"
-  write_file(device, read_file_bytes(path) else panic("the picture has to be written first"))
-  device
-}
-
-fn either_mode() -> Str { each("", "--replace") }
-
 test "apply writes each picture corrected, and a marked copy" with scenarios {
   with_shop(() => {
     expect run_command("apply batch.json in/asha.bmp in/ravi.bmp --out print")
@@ -590,10 +436,6 @@ test "apply writes each picture corrected, and a marked copy" with scenarios {
       expect read_file_bytes("in/{name}") == row_of(portrait)
     }
   })
-}
-
-fn files_on_disk() -> Map<Text, List<u8>> {
-  scenarios.main_host().edit_disk(disk => copy disk.files)
 }
 
 test "either way of saving changes two files, and nothing else on the disk" with scenarios {
@@ -735,16 +577,6 @@ test "apply won't let one customer's picture replace another's" with scenarios {
     expect run_command("apply batch.json in/asha.bmp more/Asha.bmp -o print {either_mode()}")
       == stopped_with("two of the pictures are named Asha.bmp")
     expect read_file_bytes("print/asha.bmp") is none
-  })
-}
-
-fn make_link(target: Path, folder: Path, name: Str) {
-  write_file("{folder.display()}/notes.txt", "makes the folder")
-  scenarios.main_host().edit_disk((edit disk) => {
-    with Disk, FileControl = edit disk {
-      :ok(opened) = Disk.open(:path(folder), :manage, :default) else panic("it was just made")
-      expect FileControl.symlink_in(target, opened, name) is :done
-    }
   })
 }
 
@@ -906,10 +738,6 @@ fn write_crops(count: Int) -> Text {
   names
 }
 
-fn crop(number: Int) -> List<u8> {
-  bmp.encode(u16(3 * number + 3), 1, 300, (x, _) => portrait[x % 3])
-}
-
 fn crop_line(number: Int) -> Text {
   "{number}.bmp: corrected, with {number + 1} of {3 * number + 3} pixels out of reach\n"
 }
@@ -1015,26 +843,6 @@ test "two runs may write the same results at once" with scenarios {
 const hair: [Rgb] = [[0, 0, 0], [25, 22, 22], [45, 45, 45], [0, 0, 40], [0, 0, 46], white]
 
 const hair_line = "corrected, with 2 of 6 pixels out of reach, and 3 lifted\n"
-
-fn row_of(colors: [Rgb]) -> List<u8> { bmp.encode(u16(colors.size), 1, 300, (x, _) => colors[x]) }
-
-// Saves a profile with this correction, and another printer's scores.
-fn write_profile(correction: Correction) {
-  glossy = profile_of(:glossy)
-  write_file(
-    "p.json",
-    glossy.encode().replace(json.encode(glossy.correction.cubics), json.encode(correction.cubics)),
-  )
-}
-
-// Starts with the example's profile in p.json, and a picture that's one row of these colors.
-fn with_picture(path: Str, colors: [Rgb], scene: fn()) {
-  with_tool(() => {
-    write_profile(example_correction())
-    write_file(path, row_of(colors))
-    scene()
-  })
-}
 
 test "a danger stops the whole run, but an unusable picture only fails by itself" with scenarios {
   with_tool(() => {
