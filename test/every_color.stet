@@ -23,7 +23,7 @@ fn color_at(x: Int, y: Int) -> Rgb {
   [red, green, blue]
 }
 
-// The darkening and the lift, as NOTES.md words them. They share no code with the program's.
+// The darkening and the lift, as README.md words them. They share no code with the program's.
 fn darkened(color: Rgb, levels: Int) -> Rgb {
   if color == [255, 255, 255] { return color }
   [red, green, blue] = color
